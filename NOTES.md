@@ -1,0 +1,20 @@
+# Notes
+
+## Open questions
+- **Should the first digit count too?** The spec picks numbers by length, separators and the Luhn
+  digit alone, so that's what is done. About one in ten other numbers of 13 to 19 digits passes that
+  test, such as a timestamp in milliseconds, an order id or a long decimal fraction, and masking
+  can't be undone. Asking for an issuer's prefix would spare most timestamps.
+- **What about a last line that's never finished,** as in a log whose service died and which was
+  then rotated? It waits for ever, and each report shows its size. Adding a newline releases it.
+
+## Rules that must always hold
+1. No card number on a finished line is left readable after a pass, wherever the reads fall.
+2. Only the leading digits of card numbers change. A log keeps its length and every other byte,
+   including what a service appends meanwhile.
+3. No digit is overwritten until its position is safely in the journal, so the next pass finishes
+   whatever a kill or a blackout left half-masked.
+4. An old journal never damages a log that has since been rotated or rewritten.
+5. The journal and the report never give away a masked digit.
+6. An unfinished last line is left alone until it's finished.
+7. Each number is counted once in its file's total, however often a pass is cut short.
