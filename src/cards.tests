@@ -1,0 +1,46 @@
+fn found(text: Str) -> List<Text> {
+  find(text).map(number => text.bytes[number.start..number.end].utf8_lossy())
+}
+
+test "finds the issuers' test numbers, however they're grouped" {
+  number = each(
+    "4222222222222",
+    "30569309025904",
+    "378282246310005",
+    "4111111111111111",
+    "6205500000000000004",
+    "4222 222 222 222",
+    "3056 930902 5904",
+    "3782-822463-10005",
+    "5555 5555 5555 4444",
+    "5555-5555 5555-4444",
+    "6205 5000 0000 0000 004",
+  )
+  (before, after) = each(("", ""), ("pan=", "&cvv=123"), ("%B", "^DOE/J"), ("12 ", " 2027"))
+  expect found("{before}{number}{after}").has(number)
+}
+
+test "passes over what isn't a card number" {
+  text = each(
+    "",
+    "4111111111111112",  // The check digit is wrong.
+    "411111111117",      // These pass the Luhn test, with 12 and 20 digits.
+    "41111111111111111115",
+    "94111111111111111",
+    "4111  1111 1111 1111",
+    "4111 1111\n1111 1111",
+    "41 11 11 11 11 11 11 11",
+    "2027-01-07 10:14:00",
+    "00000000-0000-0000-0000-000000000000",
+    "**** ****1111 1111",
+  )
+  expect found(text).is_empty()
+}
+
+test "numbers that overlap are all found, and count as one" {
+  text = "0006 4111 1111 1111 1111"
+  expect found(text) == ["0006 4111 1111 1111", "4111 1111 1111 1111"]
+  expect count(find(text)) == 1
+}
+
+expect count(find("4111 1111 1111 1111 5555 5555 5555 4444,4222222222222")) == 3
