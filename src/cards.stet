@@ -1,4 +1,4 @@
-// Finds likely card numbers in bytes.
+// Finds likely card numbers in bytes, and masks them.
 
 // The ways that a card number is written. `*` is a digit to hide, `#` is one of the last four,
 // which stay, and a space stands for a space or a dash.
@@ -97,4 +97,22 @@ pub fn count(numbers: [Number]) -> Size {
   }
 
   counted
+}
+
+// Also finishes a number that's partly masked, and does nothing to one that's fully masked.
+pub fn mask(edit text: [u8], numbers: [Number]) {
+  require numbers.all(number => number.end <= text.size)
+
+  for number in numbers {
+    for at in number.start..number.hidden_end {
+      if text[at].is_digit() { text[at] = '*' }
+    }
+  }
+}
+
+// Masks the card numbers in a file's name or a message, before it's saved or shown.
+pub fn masked(text: Str) -> Text {
+  var bytes = copy text.bytes
+  mask(edit bytes, find(text))
+  bytes.into_text() else panic("masking only swaps one ASCII byte for another")
 }

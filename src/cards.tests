@@ -1,3 +1,5 @@
+import ./model
+
 fn found(text: Str) -> List<Text> {
   find(text).map(number => text.bytes[number.start..number.end].utf8_lossy())
 }
@@ -44,3 +46,24 @@ test "numbers that overlap are all found, and count as one" {
 }
 
 expect count(find("4111 1111 1111 1111 5555 5555 5555 4444,4222222222222")) == 3
+
+expect masked("pan=4111111111111111;") == "pan=************1111;"
+expect masked("3782-822463-10005 é") == "****-******-*0005 é"
+expect masked("0006 4111 1111 1111 1111") == "**** **** **** **** 1111"
+
+test "known positions finish a half-masked number that a search misses" {
+  var text = copy "**** **11 1111 1111".bytes
+  expect find(text).is_empty()
+  mask(edit text, find("4111 1111 1111 1111"))
+  expect text == "**** **** **** 1111".bytes
+}
+
+test "every shape is masked as the model does it" {
+  text = model.card_text(each(model.Shape.all), each(u32(1), 2, 3), each(false, true))
+  expect masked(text) == model.with_cards_masked(text)
+}
+
+test "any text is masked as the model does it" (pieces: List<model.Piece>) {
+  text = model.log_text(pieces)
+  expect masked(text) == model.with_cards_masked(text)
+}

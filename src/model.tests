@@ -1,0 +1,120 @@
+// A slow, plain version of the masking rule as README.md words it, and logs to try it on. It shares
+// nothing with the program.
+import random
+
+fn has_card_shape(groups: List<Int>) -> Bool {
+  if not (13 <= groups.sum() <= 19) { return false }
+  in_fours = groups[..groups.size - 1].all(size => size == 4) and groups[groups.size - 1] <= 4
+  others: List<List<Int>> = [[4, 3, 3, 3], [4, 4, 5], [4, 6, 4], [4, 6, 5], [4, 5, 6]]
+  groups.size == 1 or in_fours or others.has(groups)
+}
+
+fn luhn_sum(digits: [u8]) -> Int {
+  var sum = 0
+  for place, digit in digits.reversed() {
+    product = Int(digit - '0') * (1 + place % 2)
+    sum += product / 10 + product % 10
+  }
+
+  sum
+}
+
+fn is_card(written: [u8]) -> Bool {
+  groups = written.replace("-", " ").split(' ').map(group => group.size)
+  written.all(byte => byte.is_digit() or byte is ' ' | '-')
+    and has_card_shape(groups)
+    and not groups.has(0)
+    and luhn_sum(written.filter(byte => byte.is_digit())) % 10 == 0
+}
+
+pub fn with_cards_masked(text: Str) -> Text {
+  var result = copy text.bytes
+  for start in 0..text.size {
+    if not text[start].is_digit() or (start > 0 and text[start - 1].is_digit()) { continue }
+    for end in start + 13..=min(start + 23, text.size) {
+      if (end < text.size and text[end].is_digit()) or not is_card(text.bytes[start..end]) {
+        continue
+      }
+
+      var digits_after = 0
+      for at in reverse start..end {
+        if not text[at].is_digit() { continue }
+        if digits_after >= 4 { result[at] = '*' }
+        digits_after += 1
+      }
+    }
+  }
+
+  result.utf8_lossy()
+}
+
+pub type Digit = Int where 0 <= it <= 9
+
+pub type Piece =
+  | card(Shape, seed: u32, is_dashed: Bool)
+  | group(u16)
+  | digit(Digit)
+  | filler(Filler)
+
+// The sizes of a number's groups. The last four aren't shapes that a card has.
+pub table Shape | groups: Str {
+  solid_13      | "13"
+  solid_14      | "14"
+  solid_15      | "15"
+  solid_16      | "16"
+  solid_17      | "17"
+  solid_18      | "18"
+  solid_19      | "19"
+  fours_13      | "4 4 4 1"
+  fours_14      | "4 4 4 2"
+  fours_15      | "4 4 4 3"
+  fours_16      | "4 4 4 4"
+  fours_17      | "4 4 4 4 1"
+  fours_18      | "4 4 4 4 2"
+  fours_19      | "4 4 4 4 3"
+  old_visa      | "4 3 3 3"
+  maestro       | "4 4 5"
+  diners        | "4 6 4"
+  amex          | "4 6 5"
+  uatp          | "4 5 6"
+  too_short     | "12"
+  too_long      | "20"
+  five_fours    | "4 4 4 4 4"
+  halves        | "8 8"
+}
+
+pub table Filler | text: Str {
+  space          | " "
+  dash           | "-"
+  newline        | "\n"
+  word           | "payé="
+  star           | "*"
+}
+
+// Writes a number that passes the Luhn test.
+pub fn card_text(shape: Shape, seed: u32, is_dashed: Bool) -> Text {
+  var rng = random.new(seed), groups = List<Text>()
+  for size in shape.groups.words() {
+    count = size.to_int() else panic("a shape holds numbers")
+    groups.push(List.filled_by(count, _ => "{rng.below(10)}").join(""))
+  }
+
+  var text = groups.join(if is_dashed { "-" } else { " " })
+  text.truncate(text.size - 1)
+  sum = luhn_sum("{text}0".bytes.filter(byte => byte.is_digit()))
+  "{text}{(10 - sum % 10) % 10}"
+}
+
+pub fn log_text(pieces: [Piece]) -> Text {
+  var text = ""
+  for piece in pieces {
+    text.add(match piece {
+      :card(shape, seed, is_dashed) => "{card_text(shape, seed, is_dashed)} "
+      :group(number) => "{(number % 10_000).zero_pad(4)} "
+      :digit(digit) => "{digit}"
+      :filler(filler) => copy filler.text
+    })
+  }
+
+  text
+}
