@@ -99,8 +99,11 @@ pub fn count(numbers: [Number]) -> Size {
   counted
 }
 
+// Bytes in which the numbers at known positions are masked.
+pub type Masked { pub readonly bytes: List<u8>, pub readonly numbers: List<Number> }
+
 // Also finishes a number that's partly masked, and does nothing to one that's fully masked.
-pub fn mask(edit text: [u8], numbers: [Number]) {
+pub fn mask(take text: List<u8>, take numbers: List<Number>) -> Masked {
   require numbers.all(number => number.end <= text.size)
 
   for number in numbers {
@@ -108,11 +111,16 @@ pub fn mask(edit text: [u8], numbers: [Number]) {
       if text[at].is_digit() { text[at] = '*' }
     }
   }
+
+  Masked { bytes: text, numbers }
+}
+
+pub fn find_and_mask(take text: List<u8>) -> Masked {
+  numbers = find(text)
+  mask(text, numbers)
 }
 
 // Masks the card numbers in a file's name or a message, before it's saved or shown.
 pub fn masked(text: Str) -> Text {
-  var bytes = copy text.bytes
-  mask(edit bytes, find(text))
-  bytes.into_text() else panic("masking only swaps one ASCII byte for another")
+  find_and_mask(text.bytes).bytes.into_text() else panic("masking only swaps ASCII for ASCII")
 }

@@ -52,10 +52,9 @@ expect masked("3782-822463-10005 é") == "****-******-*0005 é"
 expect masked("0006 4111 1111 1111 1111") == "**** **** **** **** 1111"
 
 test "known positions finish a half-masked number that a search misses" {
-  var text = copy "**** **11 1111 1111".bytes
+  text = "**** **11 1111 1111"
   expect find(text).is_empty()
-  mask(edit text, find("4111 1111 1111 1111"))
-  expect text == "**** **** **** 1111".bytes
+  expect mask(text.bytes, find("4111 1111 1111 1111")).bytes == "**** **** **** 1111".bytes
 }
 
 test "every shape is masked as the model does it" {

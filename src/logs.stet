@@ -2,15 +2,22 @@
 import io
 import ./cards
 
-pub type Log { file: io.File }
+// How much text on each side of a number is checked just before the number is overwritten.
+const margin = 32
+
+// The name is the one on the command line, with any card number in it masked.
+pub data LogId { name: Text, device: Int, inode: Int }
+
+pub type Log { file: io.File, pub readonly id: LogId }
 
 // How far a log had got when a pass came to it.
 pub data Extent { lines_end: Size, size: Size }
 
 pub fn open(path: Path) -> Log {
   file = io.open_to_write(path, create: false)
-  if file.stat().kind is not :file { fail file.error(:not_file) }
-  Log { file }
+  stat = file.stat()
+  if stat.kind is not :file { fail file.error(:not_file) }
+  Log { file, id: LogId { name: cards.masked(file.name), device: stat.device, inode: stat.inode } }
 }
 
 // Reads bytes that the log is known to have had, so if they're gone, it has been cut short.
@@ -57,3 +64,30 @@ pub fn Log.read_piece(self, at: Size, lines_end: Size, read_size: Size) -> List<
   if not rest.ends_with("\n") { fail @file.error(:changed) }
   rest
 }
+
+fn only_hides_digits(before: [u8], after: [u8]) -> Bool {
+  if before.size != after.size { return false }
+  for i, byte in before {
+    if after[i] != byte and not (byte.is_digit() and after[i] == '*') { return false }
+  }
+
+  true
+}
+
+// Writes the masks of the piece that was read at `at`.
+pub fn Log.overwrite(self, at: Size, piece: cards.Masked) {
+  for number in piece.numbers {
+    // The log may have been truncated since it was read. A write would then make it grow again, or
+    // damage its new lines.
+    from = max(number.start - margin, 0)
+    to = min(number.end + margin, piece.bytes.size)
+    if not only_hides_digits(@read(at + from, to - from), piece.bytes[from..to]) {
+      fail @file.error(:changed)
+    }
+
+    // This is written even if it reads as masked, since after a failed sync it may not be on disk.
+    @file.write_at(at + number.start, piece.bytes[number.start..number.hidden_end])
+  }
+}
+
+pub fn Log.sync(self) { @file.sync() }

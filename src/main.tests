@@ -1,30 +1,65 @@
 // These tests run the whole program on a simulated machine.
-import server/scenarios { CommandResult, run_command, write_file }
+import server/scenarios {
+  CommandResult, read_file, read_file_bytes, run_command, set_disk_fault, write_file,
+}
+import ./model
 
 // Small reads let a short log cross many of their boundaries.
 fn with_log(text: Str, read_size: Size = 32, scene: fn()) {
   scenarios.run(() => run(read_size), autostart: false, files: [("log", text)], scene)
 }
 
-test "a number is found wherever the reads fall" with scenarios {
+fn scrub_logs(arguments: Str) -> CommandResult { run_command("--state state {arguments}") }
+
+test "a number is masked wherever the reads fall" with scenarios {
   with_log("a 4111 1111 1111 1111 b\n4222222222222\n", each(1..=40), () => {
-    expect run_command("log") == CommandResult { stdout: "log: 2 found, 0 bytes waiting\n" }
+    expect scrub_logs("log") == CommandResult { stdout: "log: 2 masked, 0 bytes waiting\n" }
+    expect read_file("log") == "a **** **** **** 1111 b\n*********2222\n"
   })
 }
 
 test "an unfinished last line waits for the next pass" with scenarios {
   with_log("ok\n4111111111111111 and", each(4, 32), () => {
-    expect run_command("log").stdout == "log: 0 found, 20 bytes waiting\n"
+    expect scrub_logs("log").stdout == "log: 0 masked, 20 bytes waiting\n"
+    expect read_file("log") == "ok\n4111111111111111 and"
     write_file("log", "ok\n4111111111111111 and more\n")
-    expect run_command("log").stdout == "log: 1 found, 0 bytes waiting\n"
+    expect scrub_logs("log").stdout == "log: 1 masked, 0 bytes waiting\n"
+  })
+}
+
+test "any log ends up as the model says" (pieces: List<model.Piece>, size: u8) with scenarios {
+  text = model.log_text(pieces)
+  lines_end = if text.find_last('\n') is some(at) { at + 1 } else { 0 }
+  with_log(text, 1 + Int(size), () => {
+    expect scrub_logs("log").exit_code == 0
+    expect read_file("log") == model.with_cards_masked(text[..lines_end]) + text[lines_end..]
+  })
+}
+
+test "nothing is masked if the journal can't be saved" with scenarios {
+  with_log("4111111111111111\n", () => {
+    expect scrub_logs("gone").exit_code == 1
+    set_disk_fault(:full)
+    expect scrub_logs("log").exit_code != 0
+    expect read_file("log") == "4111111111111111\n"
+  })
+}
+
+test "a damaged journal stops the pass, and is kept" with scenarios {
+  with_log("4111111111111111\n", () => {
+    expect scrub_logs("gone").exit_code == 1
+    write_file("state/journal", "junk")
+    expect scrub_logs("log")
+      == CommandResult { exit_code: 2, stderr: "cardmask: state: the journal is damaged\n" }
+    expect read_file("state/journal") == "junk"
   })
 }
 
 test "a log that fails doesn't hold up the others" with scenarios {
   with_log("4111111111111111\n", () => {
-    expect run_command("gone log") == CommandResult {
+    expect scrub_logs("gone log") == CommandResult {
       exit_code: 1,
-      stdout: "log: 1 found, 0 bytes waiting\n",
+      stdout: "log: 1 masked, 0 bytes waiting\n",
       stderr: "cardmask: gone: no such file or folder\n",
     }
   })
@@ -33,7 +68,7 @@ test "a log that fails doesn't hold up the others" with scenarios {
 test "a card number in a file's name isn't shown" with scenarios {
   with_log("", () => {
     write_file("4111111111111111.log", "")
-    result = run_command("4111111111111111.log 4222222222222.log")
+    result = scrub_logs("4111111111111111.log 4222222222222.log")
     expect result.stdout.starts_with("************1111.log: ")
     expect result.stderr == "cardmask: *********2222.log: no such file or folder\n"
   })
@@ -41,7 +76,8 @@ test "a card number in a file's name isn't shown" with scenarios {
 
 test "usage" with scenarios {
   scenarios.run(main, autostart: false, () => {
-    expect run_command("").exit_code == 2
+    expect run_command("log").exit_code == 2
+    expect scrub_logs("").exit_code == 2
     expect run_command("--help").stdout.contains("usage")
   })
 }

@@ -3,12 +3,19 @@
 set -eu
 
 printf 'paid with 4111 1111 1111 1111\nunfinished 4222222222222' > app.log
-[ "$("$PROGRAM" app.log)" = 'app.log: 1 found, 24 bytes waiting' ]
+[ "$("$PROGRAM" -s state app.log)" = 'app.log: 1 masked, 24 bytes waiting' ]
+printf 'paid with **** **** **** 1111\nunfinished 4222222222222' | cmp - app.log
 
 # Only regular files are taken, so a pipe can't hang a pass.
 mkfifo pipe
 mkdir folder
 code=0
-"$PROGRAM" pipe folder 2> err || code=$?
+"$PROGRAM" -s state pipe folder 2> err || code=$?
 [ "$code" = 1 ]
 [ "$(wc -l < err)" = 2 ]
+
+# flock(1) on the state folder keeps a pass out.
+code=0
+flock state "$PROGRAM" -s state app.log 2> err || code=$?
+[ "$code" = 2 ]
+grep -q 'another pass is running' err

@@ -1,0 +1,59 @@
+// What passes remember. It's one file, which is replaced whole, so a blackout can't tear it.
+import bytes { Bytes }
+import io
+import sha256
+import ./cards
+import ./logs { LogId }
+
+// The numbers in one piece of a log. The digest is of the piece once it's masked, because a digest
+// of the digits would give them away to anyone who tried them all.
+pub type Batch {
+  pub readonly log: LogId,
+  pub readonly start: Size,
+  size: Size,
+  numbers: List<cards.Number>,
+  digest: [u8; 32],
+} where numbers.all(number => number.end <= size)
+
+pub fn Batch.new(log: LogId, start: Size, piece: cards.Masked) -> Batch {
+  digest = sha256.sha256(piece.bytes)
+  Batch { log, start, size: piece.bytes.size, numbers: piece.numbers, digest }
+}
+
+Batch is Bytes
+
+data Contents { unfinished: List<Batch> = [] }
+
+Contents is Bytes { is_saved = true }
+
+pub type Journal { path: Path, lock: io.Lock, contents: Contents }
+
+pub table Refusal | message: Str {
+  in_use          | "another pass is running"
+  damaged         | "the journal is damaged"
+}
+
+// Keeps other passes out until the Journal is dropped.
+pub fn Journal.open(folder: Path) -> Journal {
+  io.make_private_folders(folder)
+  lock = io.lock("{folder}/", 0s) catch io.Error { reason: :busy, .. } { fail Refusal.in_use }
+  path: Path = "{folder}/journal"
+  saved = io.read(path) catch io.Error { reason: :missing, .. } {
+    return Journal { path, lock, contents: Contents {} }
+  }
+
+  Journal { path, lock, contents: bytes.try_decode<Contents>(saved) else fail Refusal.damaged }
+}
+
+pub fn Journal.save(self) { io.save_private(@path, bytes.encode(@contents)) }
+
+// When this returns, the batch is on the disk.
+pub fn Journal.record(edit self, batch: Batch) {
+  @contents.unfinished.push_unique(batch)
+  @save()
+}
+
+// This waits for the next save, since finishing a batch twice does no harm.
+pub fn Journal.retire(edit self, batch: Batch) {
+  @contents.unfinished.retain(other => other != batch)
+}
