@@ -3,7 +3,7 @@ import bytes { Bytes }
 import io
 import sha256
 import ./cards
-import ./logs { LogId }
+import ./logs { Log, LogId }
 
 // The numbers in one piece of a log. The digest is of the piece once it's masked, because a digest
 // of the digits would give them away to anyone who tried them all.
@@ -18,6 +18,19 @@ pub type Batch {
 pub fn Batch.new(log: LogId, start: Size, piece: cards.Masked) -> Batch {
   digest = sha256.sha256(piece.bytes)
   Batch { log, start, size: piece.bytes.size, numbers: piece.numbers, digest }
+}
+
+pub fn Batch.count(self) -> Size { cards.count(@numbers) }
+
+// Returns the batch's piece with its masks finished, if the log has that piece. It goes by the
+// contents, since neither a name nor an inode says that a log hasn't been rewritten.
+pub fn Batch.find_in(self, log: Log) -> cards.Masked? {
+  piece = cards.mask(try log.read_if_there(@start, @size), @numbers)
+  if sha256.sha256(piece.bytes) == @digest { piece } else { none }
+}
+
+fn Batch.is_same_batch(self, other: Batch) -> Bool {
+  @log.is_same_log(other.log) and @start == other.start and @digest == other.digest
 }
 
 Batch is Bytes
@@ -45,15 +58,18 @@ pub fn Journal.open(folder: Path) -> Journal {
   Journal { path, lock, contents: bytes.try_decode<Contents>(saved) else fail Refusal.damaged }
 }
 
+pub fn Journal.unfinished(self) -> List<Batch> { @contents.unfinished }
+
 pub fn Journal.save(self) { io.save_private(@path, bytes.encode(@contents)) }
 
 // When this returns, the batch is on the disk.
 pub fn Journal.record(edit self, batch: Batch) {
-  @contents.unfinished.push_unique(batch)
+  @retire(batch)
+  @contents.unfinished.push(batch)
   @save()
 }
 
 // This waits for the next save, since finishing a batch twice does no harm.
 pub fn Journal.retire(edit self, batch: Batch) {
-  @contents.unfinished.retain(other => other != batch)
+  @contents.unfinished.retain(other => not other.is_same_batch(batch))
 }

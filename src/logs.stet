@@ -8,6 +8,11 @@ const margin = 32
 // The name is the one on the command line, with any card number in it masked.
 pub data LogId { name: Text, device: Int, inode: Int }
 
+// A log keeps its device when it's renamed, and its name when a restart renumbers the devices.
+pub fn LogId.is_same_log(self, other: LogId) -> Bool {
+  @inode == other.inode and (@device == other.device or @name == other.name)
+}
+
 pub type Log { file: io.File, pub readonly id: LogId }
 
 // How far a log had got when a pass came to it.
@@ -23,6 +28,12 @@ pub fn open(path: Path) -> Log {
 // Reads bytes that the log is known to have had, so if they're gone, it has been cut short.
 fn Log.read(self, at: Size, size: Size) -> List<u8> {
   @file.read_exact(at, size) else fail @file.error(:changed)
+}
+
+// Returns none if the log ends first.
+pub fn Log.read_if_there(self, at: Size, size: Size) -> List<u8>? {
+  if at + size > @file.size() { return none }
+  @file.read_exact(at, size)
 }
 
 // Finds where the last finished line ends. `from` is in a line that's known to be finished, or just

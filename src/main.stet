@@ -23,21 +23,27 @@ fn safe_to_show(line: Str) -> Text { printf.replace_control_chars(cards.masked(l
 
 fn complain(message: Str) { io.print_error(safe_to_show("cardmask: {message}")) }
 
+fn counts_line(name: Str, counts: scrub.Counts) -> Text {
+  "{safe_to_show(name)}: {counts.masked} masked, {counts.resumed} resumed, "
+    + "{counts.waiting_bytes} bytes waiting"
+}
+
+fn unfinished_message(batch: journals.Batch) -> Text {
+  "{batch.log.name}: {batch.count().with_noun("number", "numbers")} may be half-masked. "
+    + "Run again with that log, under its new name if it was rotated"
+}
+
 fn show(report: scrub.Report) -> u8 {
-  var exit_code: u8 = 0
   for outcome in report.outcomes {
     match outcome {
-      :scrubbed(name, counts) => Console.print(
-        "{safe_to_show(name)}: {counts.masked} masked, {counts.waiting_bytes} bytes waiting"
-      )
-      :failed(e) => {
-        complain(e.unquoted())
-        exit_code = 1
-      }
+      :scrubbed(name, counts) => Console.print(counts_line(name, counts))
+      :failed(e) => complain(e.unquoted())
     }
   }
 
-  exit_code
+  for batch in report.unfinished { complain(unfinished_message(batch)) }
+
+  if report.is_complete() { 0 } else { 1 }
 }
 
 fn run(read_size: Size) -> u8 {

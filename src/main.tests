@@ -1,7 +1,10 @@
 // These tests run the whole program on a simulated machine.
 import server/scenarios {
-  CommandResult, read_file, read_file_bytes, run_command, set_disk_fault, write_file,
+  CommandResult, check_concurrent, main_host, power_loss, read_file, read_file_bytes, run_command,
+  set_disk_fault, write_file,
 }
+import sim
+import ./logs
 import ./model
 
 // Small reads let a short log cross many of their boundaries.
@@ -13,17 +16,18 @@ fn scrub_logs(arguments: Str) -> CommandResult { run_command("--state state {arg
 
 test "a number is masked wherever the reads fall" with scenarios {
   with_log("a 4111 1111 1111 1111 b\n4222222222222\n", each(1..=40), () => {
-    expect scrub_logs("log") == CommandResult { stdout: "log: 2 masked, 0 bytes waiting\n" }
+    expect scrub_logs("log")
+      == CommandResult { stdout: "log: 2 masked, 0 resumed, 0 bytes waiting\n" }
     expect read_file("log") == "a **** **** **** 1111 b\n*********2222\n"
   })
 }
 
 test "an unfinished last line waits for the next pass" with scenarios {
   with_log("ok\n4111111111111111 and", each(4, 32), () => {
-    expect scrub_logs("log").stdout == "log: 0 masked, 20 bytes waiting\n"
+    expect scrub_logs("log").stdout == "log: 0 masked, 0 resumed, 20 bytes waiting\n"
     expect read_file("log") == "ok\n4111111111111111 and"
     write_file("log", "ok\n4111111111111111 and more\n")
-    expect scrub_logs("log").stdout == "log: 1 masked, 0 bytes waiting\n"
+    expect scrub_logs("log").stdout == "log: 1 masked, 0 resumed, 0 bytes waiting\n"
   })
 }
 
@@ -59,7 +63,7 @@ test "a log that fails doesn't hold up the others" with scenarios {
   with_log("4111111111111111\n", () => {
     expect scrub_logs("gone log") == CommandResult {
       exit_code: 1,
-      stdout: "log: 1 masked, 0 bytes waiting\n",
+      stdout: "log: 1 masked, 0 resumed, 0 bytes waiting\n",
       stderr: "cardmask: gone: no such file or folder\n",
     }
   })
@@ -79,5 +83,51 @@ test "usage" with scenarios {
     expect run_command("log").exit_code == 2
     expect scrub_logs("").exit_code == 2
     expect run_command("--help").stdout.contains("usage")
+  })
+}
+
+const leaky = "a 4111 1111 1111 1111 b\n378282246310005\nok\n4222222222222 5555555555554444\n"
+const scrubbed = "a **** **** **** 1111 b\n***********0005\nok\n*********2222 ************4444\n"
+
+// Leaves "log" as a blackout in the middle of a write would, with its batch in the journal.
+fn half_mask() {
+  write_file("log", "pan=4111111111111111\n")
+  main_host().run_function(() => {
+    batch = journals.Batch(logs.open("log").id, 0, cards.find_and_mask(io.read("log")))
+    var journal = journals.Journal.open("state")
+    journal.record(batch)
+    io.open_to_write("log").write_at(4, "*****")
+  })
+}
+
+test "a half-masked number is finished" with scenarios {
+  with_log("", () => {
+    half_mask()
+    expect scrub_logs("log")
+      == CommandResult { stdout: "log: 0 masked, 1 resumed, 0 bytes waiting\n" }
+    expect read_file("log") == "pan=************1111\n"
+  })
+}
+
+test "whatever cuts two passes short, a third finishes the work for good" with scenarios {
+  with_log(leaky, () => {
+    simulate(
+      () => for _ in 0..2 {
+        _ = scrub_logs("log")
+        log = read_file("log") else panic("the log is gone")
+        expect log.size == leaky.size
+        for at, byte in log.bytes { expect byte == leaky[at] or byte == scrubbed[at] }
+      }
+    )
+
+    expect scrub_logs("log").exit_code == 0
+    power_loss()
+    expect read_file("log") == scrubbed
+  })
+}
+
+test "two passes at once act as if one ran after the other" with scenarios {
+  with_log(leaky, () => {
+    check_concurrent("-s state log", "-s state log", busy: ["another pass is running"])
   })
 }
