@@ -7,6 +7,11 @@
   can't be undone. Asking for an issuer's prefix would spare most timestamps.
 - **What about a last line that's never finished,** as in a log whose service died and which was
   then rotated? It waits for ever, and each report shows its size. Adding a newline releases it.
+- **Does anything truncate the logs,** as logrotate's `copytruncate` does? The spec only speaks of
+  appending. Each number is read again just before it's overwritten, but a truncation between those
+  two system calls would let that one write grow the file, and a copy made meanwhile could catch a
+  number half-masked. Rotating under `flock STATE_DIR logrotate …` rules out both. Rotating by
+  rename needs no lock.
 
 ## Rules that must always hold
 1. No card number on a finished line is left readable after a pass, wherever the reads fall.

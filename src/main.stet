@@ -11,6 +11,7 @@ const usual_read_size = 4 << 20
 // Masks all but the last four digits of the card numbers in each log, in place.
 data Options {
   state: cli.File,  // the folder for the journal, which has to be the same in every pass
+  forget: Bool,     // give up on half-masked numbers that none of these logs has
   logs: Logs,
 }
 
@@ -30,7 +31,7 @@ fn counts_line(name: Str, counts: scrub.Counts) -> Text {
 
 fn unfinished_message(batch: journals.Batch) -> Text {
   "{batch.log.name}: {batch.count().with_noun("number", "numbers")} may be half-masked. "
-    + "Run again with that log, under its new name if it was rotated"
+    + "Run again with that log and its rotated copies, or with --forget if they're gone"
 }
 
 fn show(report: scrub.Report) -> u8 {
@@ -52,6 +53,7 @@ fn run(read_size: Size) -> u8 {
     state_folder: options.state.path(),
     paths: options.logs.map(log => log.path()),
     read_size,
+    forgets_lost: options.forget,
   }
 
   report = scrub.run(plan) catch e {

@@ -131,3 +131,77 @@ test "two passes at once act as if one ran after the other" with scenarios {
     check_concurrent("-s state log", "-s state log", busy: ["another pass is running"])
   })
 }
+
+const still_unfinished = "cardmask: log: 1 number may be half-masked. "
+  + "Run again with that log and its rotated copies, or with --forget if they're gone\n"
+
+type Rotation = renamed | copied_and_truncated
+
+fn rotate(rotation: Rotation, new_text: Str) {
+  main_host().run_function(() => {
+    match rotation {
+      :renamed => io.rename("log", "log.1")
+      :copied_and_truncated => io.copy_file("log", "log.1")
+    }
+
+    file = io.open_to_write("log")
+    file.resize(0)
+    file.add(new_text)
+  })
+}
+
+test "a number is finished in the rotated log, and the new log is spared" with scenarios {
+  with_log("", () => {
+    half_mask()
+    new_text = each("", "ref=1234567890123456\n")
+    rotate(each(Rotation.all), new_text)
+
+    result = scrub_logs("log")
+    expect result.exit_code == 1 and result.stderr == still_unfinished
+
+    expect scrub_logs(each("log log.1", "log.1 log")).exit_code == 0
+    expect read_file("log.1") == "pan=************1111\n"
+    expect read_file("log") == new_text
+    expect scrub_logs("log").exit_code == 0
+  })
+}
+
+test "finishing a backup doesn't excuse the log itself" with scenarios {
+  with_log("", () => {
+    half_mask()
+    main_host().run_function(() => io.copy_file("log", "backup"))
+    expect scrub_logs("backup").stderr == still_unfinished
+    expect scrub_logs("log").exit_code == 0
+    for name in ["log", "backup"] { expect read_file(name) == "pan=************1111\n" }
+  })
+}
+
+test "--forget gives up on a lost log, but only in a pass where no log fails" with scenarios {
+  with_log("", () => {
+    half_mask()
+    write_file("log", "")
+    expect scrub_logs("--forget log gone").stderr.ends_with(still_unfinished)
+    expect scrub_logs("--forget log").exit_code == 0
+    expect scrub_logs("log").exit_code == 0
+  })
+}
+
+test "a truncation is noticed unless it comes between a check and its write" with scenarios {
+  var regrown = 0
+  for operation in 1..=80 {
+    with_log("pan=4111111111111111\n", () => {
+      (_, truncation) = sim.pause_at_file_operation(
+        operation,
+        1m,
+        () => scrub_logs("log"),
+        _ => write_file("log", ""),
+      )
+
+      if operation == 80 { expect truncation is none }  // So no operation was left out.
+      if truncation is not none and read_file("log") != "" { regrown += 1 }
+    })
+  }
+
+  // A write can't be told not to grow the file. NOTES.md says how to rotate safely.
+  expect regrown == 1
+}
