@@ -2,6 +2,7 @@
 import bytes { Bytes }
 import io
 import sha256
+import ./bookmarks { Bookmark }
 import ./cards
 import ./logs { Log, LogId }
 
@@ -35,7 +36,7 @@ fn Batch.is_same_batch(self, other: Batch) -> Bool {
 
 Batch is Bytes
 
-data Contents { unfinished: List<Batch> = [] }
+data Contents { unfinished: List<Batch> = [], bookmarks: List<Bookmark> = [] }
 
 Contents is Bytes { is_saved = true }
 
@@ -72,4 +73,22 @@ pub fn Journal.record(edit self, batch: Batch) {
 // This waits for the next save, since finishing a batch twice does no harm.
 pub fn Journal.retire(edit self, batch: Batch) {
   @contents.unfinished.retain(other => not other.is_same_batch(batch))
+}
+
+pub fn Journal.bookmark(self, log: LogId) -> Bookmark? {
+  @contents.bookmarks.first_where(bookmark => bookmark.log.is_same_log(log))
+}
+
+// This waits for the next save too, so a batch is retired and counted in the same one.
+pub fn Journal.set_bookmark(edit self, take bookmark: Bookmark) {
+  @contents.bookmarks.retain(other => not other.log.is_same_log(bookmark.log))
+  @contents.bookmarks.push(bookmark)
+}
+
+// Drops the bookmark of each log that has been rotated away, and whose name one of these now has.
+pub fn Journal.drop_replaced_bookmarks(edit self, current: [LogId]) {
+  @contents.bookmarks.retain(bookmark => {
+    current.any(id => id.is_same_log(bookmark.log))
+      or current.all(id => id.name != bookmark.log.name)
+  })
 }

@@ -11,6 +11,7 @@ const usual_read_size = 4 << 20
 // Masks all but the last four digits of the card numbers in each log, in place.
 data Options {
   state: cli.File,  // the folder for the journal, which has to be the same in every pass
+  rescan: Bool,     // read each log from its top, and not just what has been added
   forget: Bool,     // give up on half-masked numbers that none of these logs has
   logs: Logs,
 }
@@ -26,7 +27,7 @@ fn complain(message: Str) { io.print_error(safe_to_show("cardmask: {message}")) 
 
 fn counts_line(name: Str, counts: scrub.Counts) -> Text {
   "{safe_to_show(name)}: {counts.masked} masked, {counts.resumed} resumed, "
-    + "{counts.waiting_bytes} bytes waiting"
+    + "{counts.total} in all, {counts.waiting_bytes} bytes waiting"
 }
 
 fn unfinished_message(batch: journals.Batch) -> Text {
@@ -53,6 +54,7 @@ fn run(read_size: Size) -> u8 {
     state_folder: options.state.path(),
     paths: options.logs.map(log => log.path()),
     read_size,
+    rescans: options.rescan,
     forgets_lost: options.forget,
   }
 

@@ -14,20 +14,25 @@ fn with_log(text: Str, read_size: Size = 32, scene: fn()) {
 
 fn scrub_logs(arguments: Str) -> CommandResult { run_command("--state state {arguments}") }
 
+// Adds to the log as a service does, without syncing it.
+fn append(text: Str) {
+  main_host().run_function(() => io.open_to_write("log").add(text))
+}
+
 test "a number is masked wherever the reads fall" with scenarios {
   with_log("a 4111 1111 1111 1111 b\n4222222222222\n", each(1..=40), () => {
     expect scrub_logs("log")
-      == CommandResult { stdout: "log: 2 masked, 0 resumed, 0 bytes waiting\n" }
+      == CommandResult { stdout: "log: 2 masked, 0 resumed, 2 in all, 0 bytes waiting\n" }
     expect read_file("log") == "a **** **** **** 1111 b\n*********2222\n"
   })
 }
 
 test "an unfinished last line waits for the next pass" with scenarios {
   with_log("ok\n4111111111111111 and", each(4, 32), () => {
-    expect scrub_logs("log").stdout == "log: 0 masked, 0 resumed, 20 bytes waiting\n"
+    expect scrub_logs("log").stdout == "log: 0 masked, 0 resumed, 0 in all, 20 bytes waiting\n"
     expect read_file("log") == "ok\n4111111111111111 and"
-    write_file("log", "ok\n4111111111111111 and more\n")
-    expect scrub_logs("log").stdout == "log: 1 masked, 0 resumed, 0 bytes waiting\n"
+    append(" more\n")
+    expect scrub_logs("log").stdout == "log: 1 masked, 0 resumed, 1 in all, 0 bytes waiting\n"
   })
 }
 
@@ -63,7 +68,7 @@ test "a log that fails doesn't hold up the others" with scenarios {
   with_log("4111111111111111\n", () => {
     expect scrub_logs("gone log") == CommandResult {
       exit_code: 1,
-      stdout: "log: 1 masked, 0 resumed, 0 bytes waiting\n",
+      stdout: "log: 1 masked, 0 resumed, 1 in all, 0 bytes waiting\n",
       stderr: "cardmask: gone: no such file or folder\n",
     }
   })
@@ -89,22 +94,26 @@ test "usage" with scenarios {
 const leaky = "a 4111 1111 1111 1111 b\n378282246310005\nok\n4222222222222 5555555555554444\n"
 const scrubbed = "a **** **** **** 1111 b\n***********0005\nok\n*********2222 ************4444\n"
 
-// Leaves "log" as a blackout in the middle of a write would, with its batch in the journal.
-fn half_mask() {
-  write_file("log", "pan=4111111111111111\n")
+fn record_batch() {
   main_host().run_function(() => {
     batch = journals.Batch(logs.open("log").id, 0, cards.find_and_mask(io.read("log")))
     var journal = journals.Journal.open("state")
     journal.record(batch)
-    io.open_to_write("log").write_at(4, "*****")
   })
+}
+
+// Leaves "log" as a blackout in the middle of a write would, with its batch in the journal.
+fn half_mask() {
+  write_file("log", "pan=4111111111111111\n")
+  record_batch()
+  write_file("log", "pan=*****11111111111\n")
 }
 
 test "a half-masked number is finished" with scenarios {
   with_log("", () => {
     half_mask()
     expect scrub_logs("log")
-      == CommandResult { stdout: "log: 0 masked, 1 resumed, 0 bytes waiting\n" }
+      == CommandResult { stdout: "log: 0 masked, 1 resumed, 1 in all, 0 bytes waiting\n" }
     expect read_file("log") == "pan=************1111\n"
   })
 }
@@ -120,7 +129,8 @@ test "whatever cuts two passes short, a third finishes the work for good" with s
       }
     )
 
-    expect scrub_logs("log").exit_code == 0
+    result = scrub_logs("log")
+    expect result.exit_code == 0 and result.stdout.contains(" 4 in all")
     power_loss()
     expect read_file("log") == scrubbed
   })
@@ -204,4 +214,96 @@ test "a truncation is noticed unless it comes between a check and its write" wit
 
   // A write can't be told not to grow the file. NOTES.md says how to rotate safely.
   expect regrown == 1
+}
+
+test "a log that grows by any steps ends up as if it were scrubbed once" (
+  steps: List<List<model.Piece>>,
+) with scenarios {
+  with_log("", () => {
+    var text = ""
+    for step in steps.first_items(4) {
+      append(model.log_text(step))
+      text.add(model.log_text(step))
+      expect scrub_logs("log").exit_code == 0
+    }
+
+    append("\n")
+    expect scrub_logs("log").exit_code == 0
+    expect read_file("log") == model.with_cards_masked("{text}\n")
+  })
+}
+
+test "what a service appends during a pass is kept, and masked by the next" with scenarios {
+  with_log("4222222222222\n41111111", () => {
+    operation = each(1..=80)
+    added = "11111111\n378282246310005"
+    (_, appended) =
+      sim.pause_at_file_operation(operation, 1m, () => scrub_logs("log"), _ => append(added))
+    if operation == 80 { expect appended is none }  // So no operation was left out.
+    if appended is none { append(added) }
+
+    expect scrub_logs("log").stdout.ends_with("2 in all, 15 bytes waiting\n")
+    expect read_file("log") == "*********2222\n************1111\n378282246310005"
+  })
+}
+
+test "a blackout after a pass doesn't lose the total" with scenarios {
+  with_log(leaky, () => {
+    expect scrub_logs("log").exit_code == 0
+    append("not yet synced\n")
+    expect scrub_logs("log").exit_code == 0
+    power_loss()
+    expect scrub_logs("log").stdout == "log: 0 masked, 0 resumed, 4 in all, 0 bytes waiting\n"
+  })
+}
+
+test "a renamed log keeps its total, and a new one starts again" with scenarios {
+  with_log(leaky, () => {
+    expect scrub_logs("log").exit_code == 0
+    rotate(:renamed, "4222222222222\n")
+    expect scrub_logs("log log.1").stdout == """
+      log: 1 masked, 0 resumed, 1 in all, 0 bytes waiting
+      log.1: 0 masked, 0 resumed, 4 in all, 0 bytes waiting
+
+      """
+  })
+}
+
+test "a log that was truncated and has grown back is read from its top" with scenarios {
+  filler = "the same line\n".repeat(400)
+  (before, after) = each(("", filler), (filler, ""))
+  with_log("{before}no number yet\n{after}", 1000, () => {
+    expect scrub_logs("log").exit_code == 0
+    rotate(:copied_and_truncated, "{before}4222222222222\n{after}")
+    expect scrub_logs("log").stdout == "log: 1 masked, 0 resumed, 1 in all, 0 bytes waiting\n"
+  })
+}
+
+test "only --rescan goes back for an edit in the middle of a log" with scenarios {
+  filler = "the same line\n".repeat(400)
+  with_log("{leaky}{filler}no number yet\n{filler}", 1000, () => {
+    expect scrub_logs("log").exit_code == 0
+    write_file("log", "{scrubbed}{filler}4222222222222\n{filler}")
+    expect scrub_logs("log").stdout.starts_with("log: 0 masked, 0 resumed, 4 in all")
+    expect scrub_logs("--rescan log").stdout.starts_with("log: 1 masked, 0 resumed, 5 in all")
+  })
+}
+
+// Returns the journal while the batch is in it, the report, and the journal after the pass.
+fn traces_of(number: Str) -> List<List<u8>?> {
+  var traces = List<List<u8>?>()
+  with_log("pan={number}\n", () => {
+    record_batch()
+    traces.push(read_file_bytes("state/journal"))
+    traces.push(copy scrub_logs("log").stdout.bytes)
+    traces.push(read_file_bytes("state/journal"))
+  })
+
+  traces
+}
+
+test "cards with the same last four leave the same journal and report" with scenarios {
+  traces = traces_of("4111111111111111")
+  expect traces.all(trace => trace is not none)
+  expect traces == traces_of("5500000000081111")
 }

@@ -1,15 +1,26 @@
 // One pass over the logs.
 import io
+import ./bookmarks { Cursor }
 import ./cards
 import ./journals { Batch, Journal }
 import ./logs
 
-pub data Plan { state_folder: Path, paths: List<Path>, read_size: Size, forgets_lost: Bool }
+// A long stretch with no numbers in it is bookmarked this often, so that a kill loses little work.
+const pieces_per_save = 64
+
+pub data Plan {
+  state_folder: Path,
+  paths: List<Path>,
+  read_size: Size,
+  rescans: Bool,
+  forgets_lost: Bool,
+}
 
 pub data Counts {
-  masked: Size = 0,
-  resumed: Size = 0,        // begun by a pass that was cut short
-  waiting_bytes: Size = 0,  // in an unfinished last line
+  masked: Size,
+  resumed: Size,        // begun by a pass that was cut short
+  total: Size,          // in this pass and all the earlier ones
+  waiting_bytes: Size,  // in an unfinished last line
 }
 
 pub type Outcome = scrubbed(name: Text, Counts) | failed(io.Error)
@@ -43,13 +54,17 @@ fn write_masks(edit journal: Journal, log: logs.Log, at: Size, piece: cards.Mask
 }
 
 // Finishes what earlier passes began in this log, and returns how many numbers that was.
-fn Pass.resume(edit self, log: logs.Log) -> Size {
+fn Pass.resume(edit self, log: logs.Log, edit cursor: Cursor) -> Size {
   var resumed = 0
   for edit inherited in @inherited {
     piece = inherited.batch.find_in(log) else continue
     write_masks(edit @journal, log, inherited.batch.start, piece)
     inherited.is_finished = true
     resumed += inherited.batch.count()
+    if inherited.batch.start == cursor.offset {
+      cursor.advance(piece)
+      @journal.set_bookmark(cursor.bookmark())
+    }
   }
 
   @searched.push(log.id)
@@ -67,20 +82,36 @@ fn Pass.retire_moved(edit self) {
   }
 }
 
-fn Pass.scrub(edit self, path: Path) -> Counts {
-  log = logs.open(path)
-  resumed = @resume(log)
-
-  extent = log.extent(0, @read_size)
-  var masked = 0, at = 0
-  while at < extent.lines_end {
-    piece = cards.find_and_mask(log.read_piece(at, extent.lines_end, @read_size))
-    if not piece.numbers.is_empty() { write_masks(edit @journal, log, at, piece) }
+// Masks the numbers from the cursor up to `lines_end`, and returns how many there were.
+fn Pass.scan(edit self, log: logs.Log, edit cursor: Cursor, lines_end: Size) -> Size {
+  var masked = 0, pieces = 0
+  while cursor.offset < lines_end {
+    piece = cards.find_and_mask(log.read_piece(cursor.offset, lines_end, @read_size))
+    if not piece.numbers.is_empty() { write_masks(edit @journal, log, cursor.offset, piece) }
     masked += cards.count(piece.numbers)
-    at += piece.bytes.size
+    cursor.advance(piece)
+    @journal.set_bookmark(cursor.bookmark())
+
+    // A bookmark on lines that a blackout then took would no longer fit, and lose its total.
+    pieces += 1
+    is_save_due = pieces % pieces_per_save == 0
+    if is_save_due or cursor.offset == lines_end { log.sync() }
+    if is_save_due { @journal.save() }
   }
 
-  Counts { masked, resumed, waiting_bytes: extent.size - extent.lines_end }
+  masked
+}
+
+fn Pass.scrub(edit self, path: Path, rescans: Bool) -> Counts {
+  log = logs.open(path)
+  var cursor = Cursor(log, @journal.bookmark(log.id))
+  resumed = @resume(log, edit cursor)
+  if rescans { cursor.rewind() }
+  @journal.set_bookmark(cursor.bookmark())
+
+  extent = log.extent(cursor.offset, @read_size)
+  masked = @scan(log, edit cursor, extent.lines_end)
+  Counts { masked, resumed, total: cursor.total, waiting_bytes: extent.size - extent.lines_end }
 }
 
 // A log that fails doesn't hold up the others.
@@ -90,10 +121,12 @@ pub fn run(plan: Plan) -> Report {
   var pass = Pass { journal, read_size: plan.read_size, inherited }
   var outcomes = List<Outcome>()
   for path in plan.paths {
-    outcomes.push(Outcome.scrubbed("{path}", pass.scrub(path)) catch e { :failed(e) })
+    outcome = Outcome.scrubbed("{path}", pass.scrub(path, plan.rescans)) catch e { :failed(e) }
+    outcomes.push(outcome)
   }
 
   pass.retire_moved()
+  pass.journal.drop_replaced_bookmarks(pass.searched)
 
   // A batch isn't known to be lost while a log that might have it can't be scrubbed.
   if plan.forgets_lost and all_scrubbed(outcomes) {

@@ -3,7 +3,7 @@
 set -eu
 
 printf 'paid with 4111 1111 1111 1111\nunfinished 4222222222222' > app.log
-[ "$("$PROGRAM" -s state app.log)" = 'app.log: 1 masked, 0 resumed, 24 bytes waiting' ]
+[ "$("$PROGRAM" -s state app.log)" = 'app.log: 1 masked, 0 resumed, 1 in all, 24 bytes waiting' ]
 printf 'paid with **** **** **** 1111\nunfinished 4222222222222' | cmp - app.log
 
 # Only regular files are taken, so a pipe can't hang a pass.

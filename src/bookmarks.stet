@@ -1,0 +1,55 @@
+// How far each log has been scrubbed, so that a pass only reads what's new.
+import bytes { Bytes }
+import sha256
+import ./cards
+import ./logs { Log, LogId }
+
+// A log is taken to have only grown if it still has this many of the first and last bytes that were
+// scrubbed. Its size wouldn't show that it was truncated and has grown back.
+const sample_size = 4096
+
+pub type Bookmark { pub readonly log: LogId, offset: Size, total: Size, digest: [u8; 32] }
+
+pub Bookmark is Bytes
+
+// A bookmark that's in use. The samples come from the pieces that were scrubbed, and aren't read
+// back later, when the log may have been rewritten.
+pub type Cursor {
+  log: LogId,
+  pub readonly offset: Size = 0,
+  pub readonly total: Size = 0,  // how many numbers have been masked in this log
+  first_bytes: List<u8> = [],
+  last_bytes: List<u8> = [],
+}
+
+// Starts from the bookmark if that still fits the log, and otherwise from the top.
+pub fn Cursor.new(log: Log, saved: Bookmark?) -> Cursor {
+  top = Cursor { log: log.id }
+  bookmark = saved else return top
+  size = min(bookmark.offset, sample_size)
+  cursor = Cursor {
+    log: log.id,
+    offset: bookmark.offset,
+    total: bookmark.total,
+    first_bytes: log.read_if_there(0, size) else return top,
+    last_bytes: log.read_if_there(bookmark.offset - size, size) else return top,
+  }
+
+  if cursor.digest() == bookmark.digest { cursor } else { top }
+}
+
+fn Cursor.digest(self) -> [u8; 32] { sha256.sha256(@first_bytes + @last_bytes) }
+
+pub fn Cursor.bookmark(self) -> Bookmark {
+  Bookmark { log: @log, offset: @offset, total: @total, digest: @digest() }
+}
+
+pub fn Cursor.advance(edit self, piece: cards.Masked) {
+  @offset += piece.bytes.size
+  @total += cards.count(piece.numbers)
+  @first_bytes.extend(piece.bytes.first_items(sample_size - @first_bytes.size))
+  @last_bytes.extend(piece.bytes.last_items(sample_size))
+  @last_bytes = copy @last_bytes.last_items(sample_size)
+}
+
+pub fn Cursor.rewind(edit self) { self = Cursor { log: @log, total: @total } }
