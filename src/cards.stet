@@ -34,9 +34,35 @@ fn is_separator(byte: u8) -> Bool { byte == ' ' or byte == '-' }
 // A card number never has such a byte in it, so text can be cut after one and searched in pieces.
 pub fn is_break(byte: u8) -> Bool { not byte.is_digit() and not is_separator(byte) }
 
+// Every second digit from the right is doubled, and the digits of the results are added up.
+spec fn luhn_sum(written: [u8]) -> Int {
+  if written.is_empty() { return 0 }
+  rest = written[1..]
+  if not written[0].is_digit() { return luhn_sum(rest) }
+  product = (Int(written[0]) - 48) * (1 + rest.count(byte => byte.is_digit()) % 2)
+  product / 10 + product % 10 + luhn_sum(rest)
+}
+
+spec fn is_likely_number(text: [u8], start: Int, layout: [u8]) -> Bool {
+  end = start + layout.size
+  0 <= start
+    and end <= text.size
+    and (start == 0 or not text[start - 1].is_digit())
+    and (end == text.size or not text[end].is_digit())
+    and every i in 0..layout.size {
+      if layout[i] == ' ' { text[start + i] is ' ' | '-' } else { text[start + i].is_digit() }
+    }
+    and luhn_sum(text[start..end]) % 10 == 0
+}
+
 fn passes_luhn(written: [u8]) -> Bool {
+  claim result == (luhn_sum(written) % 10 == 0)
+
   var sum = 0, is_doubled = false
-  for byte in reverse written {
+  for at, byte in reverse written {
+    invariant sum == luhn_sum(written[at..])
+    invariant is_doubled == (written[at..].count(each => each.is_digit()) % 2 == 1)
+
     if not byte.is_digit() { continue }
     digit = Int(byte - '0')
     sum += if not is_doubled { digit } else if digit < 5 { 2 * digit } else { 2 * digit - 9 }
@@ -49,6 +75,8 @@ fn passes_luhn(written: [u8]) -> Bool {
 fn has_digit_at(text: [u8], at: Int) -> Bool { 0 <= at < text.size and text[at].is_digit() }
 
 fn is_number_at(text: [u8], start: Size, layout: [u8]) -> Bool {
+  claim result == is_likely_number(text, start, layout)
+
   end = start + layout.size
   if end > text.size or has_digit_at(text, start - 1) or has_digit_at(text, end) { return false }
 
@@ -60,11 +88,55 @@ fn is_number_at(text: [u8], start: Size, layout: [u8]) -> Bool {
   passes_luhn(text[start..end])
 }
 
+spec fn describes(number: Number, start: Int, layout: [u8]) -> Bool {
+  number.start == start
+    and number.end == start + layout.size
+    and layout.find_last('*') == number.hidden_end - start - 1
+}
+
+// If a likely number with this layout starts at `at`, it's among `numbers`.
+spec fn is_covered(numbers: [Number], text: [u8], at: Int, layout: [u8]) -> Bool {
+  if is_likely_number(text, at, layout) {
+    any number in numbers { describes(number, at, layout) }
+  }
+}
+
+spec fn is_genuine(number: Number, text: [u8]) -> Bool {
+  any layout in layouts {
+    is_likely_number(text, number.start, layout) and describes(number, number.start, layout)
+  }
+}
+
+fn numbers_at(text: [u8], start: Size) -> List<Number> {
+  claim every number in result { is_genuine(number, text) }
+  claim every layout in layouts { is_covered(result, text, start, layout) }
+
+  var numbers = List<Number>()
+  for done, layout in layouts {
+    invariant every tried in layouts[..done] { is_covered(numbers, text, start, tried) }
+
+    if not is_number_at(text, start, layout) { continue }
+    last_hidden = layout.find_last('*') else panic("every layout hides a digit")
+    numbers.push(Number { start, hidden_end: start + last_hidden + 1, end: start + layout.size })
+  }
+
+  numbers
+}
+
 // Returns every likely number, in order of where it starts. They may overlap, since in a row of
 // groups there's no telling which four are the card, and choosing wrongly would leave it readable.
 pub fn find(text: [u8]) -> List<Number> {
+  claim every number in result { is_genuine(number, text) }
+  claim every at in 0..text.size {
+    every layout in layouts { is_covered(result, text, at, layout) }
+  }
+
   var numbers = List<Number>(), start = 0
   while start + shortest_layout <= text.size {
+    invariant every at in 0..start {
+      every layout in layouts { is_covered(numbers, text, at, layout) }
+    }
+
     // Looking from the far end skips most of a log without reading it.
     if text[start..start + shortest_layout].find_last_where(is_break) is some(offset) {
       start += offset + 1
@@ -72,15 +144,7 @@ pub fn find(text: [u8]) -> List<Number> {
     }
 
     if text[start].is_digit() and not has_digit_at(text, start - 1) {
-      for layout in layouts {
-        if not is_number_at(text, start, layout) { continue }
-        last_hidden = layout.find_last('*') else panic("every layout hides a digit")
-        numbers.push(Number {
-          start,
-          hidden_end: start + last_hidden + 1,
-          end: start + layout.size,
-        })
-      }
+      numbers.extend(numbers_at(text, start))
     }
 
     start += 1
@@ -99,12 +163,23 @@ pub fn count(numbers: [Number]) -> Size {
   counted
 }
 
+spec fn is_hidden(numbers: [Number], at: Int) -> Bool {
+  any number in numbers { number.start <= at < number.hidden_end }
+}
+
 // Bytes in which the numbers at known positions are masked.
 pub type Masked { pub readonly bytes: List<u8>, pub readonly numbers: List<Number> }
+  claim every at, byte in @bytes {
+    if is_hidden(@numbers, at) { not byte.is_digit() }
+  }
 
 // Also finishes a number that's partly masked, and does nothing to one that's fully masked.
 pub fn mask(take text: List<u8>, take numbers: List<Number>) -> Masked {
   require numbers.all(number => number.end <= text.size)
+  claim result.numbers == old numbers and result.bytes.size == (old text).size
+  claim every at, byte in old text {
+    result.bytes[at] == if byte.is_digit() and is_hidden(old numbers, at) { '*' } else { byte }
+  }
 
   for number in numbers {
     for at in number.start..number.hidden_end {
@@ -116,6 +191,25 @@ pub fn mask(take text: List<u8>, take numbers: List<Number>) -> Masked {
 }
 
 pub fn find_and_mask(take text: List<u8>) -> Masked {
+  claim result.bytes.size == (old text).size
+
+  // No likely number is left readable.
+  claim every start in 0..(old text).size {
+    every layout in layouts {
+      if is_likely_number(old text, start, layout) {
+        every i in 0..layout.size {
+          if layout[i] == '*' { result.bytes[start + i] == '*' }
+        }
+      }
+    }
+  }
+
+  // Nothing is lost but their leading digits.
+  claim every number in result.numbers { is_genuine(number, old text) }
+  claim every at, byte in old text {
+    result.bytes[at] == byte or (byte.is_digit() and is_hidden(result.numbers, at))
+  }
+
   numbers = find(text)
   mask(text, numbers)
 }

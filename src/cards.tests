@@ -66,3 +66,10 @@ test "any text is masked as the model does it" (pieces: List<model.Piece>) {
   text = model.log_text(pieces)
   expect masked(text) == model.with_cards_masked(text)
 }
+
+test "each layout has 13 to 19 digits, and keeps just the last four" {
+  for layout in layouts {
+    digits = layout.replace(" ", "")
+    expect 13 <= digits.size <= 19 and digits == "*".repeat(digits.size - 4) + "####"
+  }
+}
