@@ -169,6 +169,7 @@ spec fn is_hidden(numbers: [Number], at: Int) -> Bool {
 
 // Bytes in which the numbers at known positions are masked.
 pub type Masked { pub readonly bytes: List<u8>, pub readonly numbers: List<Number> }
+  claim every number in @numbers { number.end <= @bytes.size }
   claim every at, byte in @bytes {
     if is_hidden(@numbers, at) { not byte.is_digit() }
   }

@@ -12,7 +12,7 @@ pub type Batch {
   pub readonly log: LogId,
   pub readonly start: Size,
   size: Size,
-  numbers: List<cards.Number>,
+  pub readonly numbers: List<cards.Number>,
   digest: [u8; 32],
 } where numbers.all(number => number.end <= size)
 
@@ -65,6 +65,12 @@ pub fn Journal.save(self) { io.save_private(@path, bytes.encode(@contents)) }
 
 // When this returns, the batch is on the disk.
 pub fn Journal.record(edit self, batch: Batch) {
+  claim if succeeds {
+    @contents.unfinished.has(batch)
+      and last io.save_private(_, saved) returned _
+      and saved == bytes.encode(@contents)
+  }
+
   @retire(batch)
   @contents.unfinished.push(batch)
   @save()

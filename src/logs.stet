@@ -87,6 +87,24 @@ fn only_hides_digits(before: [u8], after: [u8]) -> Bool {
 
 // Writes the masks of the piece that was read at `at`.
 pub fn Log.overwrite(self, at: Size, piece: cards.Masked) {
+  // Each write is one number's leading digits.
+  claim before io.File.write_at(_, offset, data) {
+    any number in piece.numbers {
+      offset == at + number.start and data == piece.bytes[number.start..number.hidden_end]
+    }
+  }
+
+  // It only covers bytes that were just seen in the log, and only turns digits into stars.
+  claim before io.File.write_at(_, offset, data) {
+    last io.File.read_exact(_, seen_at, _) returned some(seen)
+      and seen_at <= offset
+      and offset + data.size <= seen_at + seen.size
+      and every i, byte in data {
+        was = seen[offset - seen_at + i]
+        byte == was or (was.is_digit() and byte == '*')
+      }
+  }
+
   for number in piece.numbers {
     // The log may have been truncated since it was read. A write would then make it grow again, or
     // damage its new lines.

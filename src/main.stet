@@ -4,7 +4,20 @@ import io
 import printf
 import ./cards
 import ./journals
+import ./logs
 import ./scrub
+
+// Only `write_masks` writes to a log, and nothing resizes, renames or removes one.
+claim never uses logs.Log.overwrite except [scrub.write_masks]
+
+claim never uses files except [
+  files.read,
+  io.open_to_write,
+  io.File.sync,
+  logs.Log.overwrite,
+  journals.Journal.open,
+  journals.Journal.save,
+]
 
 const usual_read_size = 4 << 20
 

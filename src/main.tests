@@ -4,7 +4,6 @@ import server/scenarios {
   set_disk_fault, write_file,
 }
 import sim
-import ./logs
 import ./model
 
 // Small reads let a short log cross many of their boundaries.

@@ -44,7 +44,25 @@ type Pass {
 
 // The only place where a log is changed. An inherited batch is recorded again, since the pass that
 // saved it may have been killed before the save reached the disk.
-fn write_masks(edit journal: Journal, log: logs.Log, at: Size, piece: cards.Masked) {
+internal fn write_masks(edit journal: Journal, log: logs.Log, at: Size, piece: cards.Masked) {
+  // The positions are in the journal before a digit is overwritten.
+  claim before logs.Log.overwrite(target, offset, written) {
+    last Journal.record(_, recorded) returned _
+      and recorded.log == target.id
+      and recorded.start == offset
+      and recorded.numbers == written.numbers
+  }
+
+  // They stay there until the masks are on the disk.
+  claim if fails {
+    every Journal.record(_, recorded) returned _ { journal.unfinished().has(recorded) }
+  }
+
+  claim if succeeds { logs.Log.overwrite returned _ }
+  claim if succeeds {
+    after logs.Log.overwrite(_, _, _) returned _ { io.File.sync returned _ }
+  }
+
   batch = Batch(log.id, at, piece)
   log.sync()  // The service may not have, and the journal mustn't describe lines that can be lost.
   journal.record(batch)
