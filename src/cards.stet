@@ -112,9 +112,7 @@ fn numbers_at(text: [u8], start: Size) -> List<Number> {
   claim every layout in layouts { is_covered(result, text, start, layout) }
 
   var numbers = List<Number>()
-  for done, layout in layouts {
-    invariant every tried in layouts[..done] { is_covered(numbers, text, start, tried) }
-
+  for layout in layouts {
     if not is_number_at(text, start, layout) { continue }
     last_hidden = layout.find_last('*') else panic("every layout hides a digit")
     numbers.push(Number { start, hidden_end: start + last_hidden + 1, end: start + layout.size })
