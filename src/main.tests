@@ -135,6 +135,14 @@ test "whatever cuts two passes short, a third finishes the work for good" with s
   })
 }
 
+test "a blackout that takes the service's unsynced lines leaves nothing unfinished" with scenarios {
+  with_log("", () => {
+    append(leaky)
+    simulate(() => { _ = scrub_logs("log") })
+    expect scrub_logs("log").exit_code == 0
+  })
+}
+
 test "two passes at once act as if one ran after the other" with scenarios {
   with_log(leaky, () => {
     check_concurrent("-s state log", "-s state log", busy: ["another pass is running"])
@@ -305,4 +313,26 @@ test "cards with the same last four leave the same journal and report" with scen
   traces = traces_of("4111111111111111")
   expect traces.all(trace => trace is not none)
   expect traces == traces_of("5500000000081111")
+}
+
+test "the journal doesn't grow as a log is rotated" with scenarios {
+  with_log(leaky, () => {
+    var sizes = Set<Int?>()
+    for _ in 0..4 {
+      expect scrub_logs("log").exit_code == 0
+      sizes.add(read_file_bytes("state/journal")?.size)
+      rotate(:renamed, leaky)
+    }
+
+    expect sizes.size == 1
+  })
+}
+
+test "bytes that aren't text, and CR LF, are kept" with scenarios {
+  with_log("", () => {
+    junk: List<u8> = [0, 0xff, 0xc3]
+    write_file("log", concat([junk, "4222222222222", junk, "4222222222222\r\n"]))
+    expect scrub_logs("log").exit_code == 0
+    expect read_file_bytes("log") == concat([junk, "*********2222", junk, "*********2222\r\n"])
+  })
 }
