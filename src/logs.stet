@@ -87,6 +87,8 @@ fn only_hides_digits(before: [u8], after: [u8]) -> Bool {
 
 // Writes the masks of the piece that was read at `at`.
 pub fn Log.overwrite(self, at: Size, piece: cards.Masked) {
+  claim never uses files except [files.read, io.File.write_at]
+
   // Each write is one number's leading digits.
   claim before io.File.write_at(_, offset, data) {
     any number in piece.numbers {
