@@ -23,3 +23,18 @@
 5. The journal and the report never give away a masked digit.
 6. An unfinished last line is left alone until it's finished.
 7. Each number is counted once in its file's total, however often a pass is cut short.
+
+## Other rules
+- Only digits bound a number, so one that touches letters, as in `%B4111111111111111^`, is masked.
+  A run of 20 or more digits isn't searched.
+- Where likely numbers overlap in a row of groups, all of them are masked, even if that takes the
+  real card's last four, and they count as one.
+- Scanning masked text again, as in a copy or with `--rescan`, can mask the four digits that were
+  kept, if they and the groups after them happen to pass as a number.
+- Numbers are only found in ASCII digits. A compressed or UTF-16 log isn't understood.
+- A log counts as only having grown if the first and last 4 KB that were scrubbed are as they were.
+  Otherwise it's read from its top, and its total starts again, as a copy's does.
+- A link on the command line is followed. Anything but a regular file is refused.
+- A card number in a log's name is masked in the report and the journal. The file isn't renamed.
+- A damaged journal stops every pass until someone restores or removes it.
+- A log's bookmark, of about 100 bytes, stays in the journal until another log takes its name.
