@@ -36,5 +36,6 @@
   Otherwise it's read from its top, and its total starts again, as a copy's does.
 - A link on the command line is followed. Anything but a regular file is refused.
 - A card number in a log's name is masked in the report and the journal. The file isn't renamed.
-- A damaged journal stops every pass until someone restores or removes it.
+- A damaged journal stops every pass until someone restores or removes it. A journal from before
+  there was a checksum is still read, with only its form checked, and is saved again with one.
 - A log's bookmark, of about 100 bytes, stays in the journal until another log takes its name.

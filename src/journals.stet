@@ -40,6 +40,32 @@ data Contents { unfinished: List<Batch> = [], bookmarks: List<Bookmark> = [] }
 
 Contents is Bytes { is_saved = true }
 
+// The file is this line, the SHA-256 of the rest, and then the contents.
+const header = "cardmask journal\n"
+
+fn encode(contents: Contents) -> List<u8> {
+  claim decode(result) == contents
+
+  body = bytes.encode(contents)
+  concat([header, sha256.sha256(body), body])
+}
+
+// Returns none if the file is damaged.
+fn decode(saved: [u8]) -> Contents? {
+  rest = saved.strip_prefix(header) else return decode_without_checksum(saved)
+  body = try rest.slice(32, rest.size)
+  if rest[..32] != sha256.sha256(body) { return none }
+  bytes.try_decode<Contents>(body)
+}
+
+// The first version saved just the contents, and its last journal may have unfinished batches.
+fn decode_without_checksum(saved: [u8]) -> Contents? {
+  contents = try bytes.try_decode<Contents>(saved)
+
+  // A field that's missing would otherwise be read as empty.
+  if bytes.encode(contents) == saved { contents } else { none }
+}
+
 pub type Journal { path: Path, lock: io.Lock, contents: Contents }
 
 pub table Refusal | message: Str {
@@ -56,19 +82,19 @@ pub fn Journal.open(folder: Path) -> Journal {
     return Journal { path, lock, contents: Contents {} }
   }
 
-  Journal { path, lock, contents: bytes.try_decode<Contents>(saved) else fail Refusal.damaged }
+  Journal { path, lock, contents: decode(saved) else fail Refusal.damaged }
 }
 
 pub fn Journal.unfinished(self) -> List<Batch> { @contents.unfinished }
 
-pub fn Journal.save(self) { io.save_private(@path, bytes.encode(@contents)) }
+pub fn Journal.save(self) { io.save_private(@path, encode(@contents)) }
 
 // When this returns, the batch is on the disk.
 pub fn Journal.record(edit self, batch: Batch) {
   claim if succeeds {
     @contents.unfinished.has(batch)
       and last io.save_private(_, saved) returned _
-      and saved == bytes.encode(@contents)
+      and saved == encode(@contents)
   }
 
   @retire(batch)

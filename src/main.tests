@@ -3,6 +3,7 @@ import server/scenarios {
   CommandResult, check_concurrent, main_host, power_loss, read_file, read_file_bytes, run_command,
   set_disk_fault, write_file,
 }
+import codec
 import sim
 import ./model
 
@@ -113,6 +114,38 @@ test "a half-masked number is finished" with scenarios {
     half_mask()
     expect scrub_logs("log")
       == CommandResult { stdout: "log: 0 masked, 1 resumed, 1 in all, 0 bytes waiting\n" }
+    expect read_file("log") == "pan=************1111\n"
+  })
+}
+
+// The first version left this after it had masked one line, and recorded the batch for a second.
+const first_version_journal =
+  "82df4904efa104006e2d96f9ac02c7830507df3083a607436c6f67010158202640fb60591587a6da6b74eadd9d0a937e"
+    + "12001c2c10840f2b6be2d698ecac2a0ea105ba39f461006ef9acfcfaa103241ff46184af1404100e830507df3083"
+    + "a607436c6f67015820d610d31c6c7bc03dd6a5006c962923a42a1a2a865306306f38b152e6b353a40815"
+
+test "a journal from before there was a checksum is still followed" with scenarios {
+  with_log("*********2222\npan=*****11111111111\n", () => {
+    write_file("state/journal", codec.from_hex(first_version_journal) else panic("it's hex"))
+    expect scrub_logs("log")
+      == CommandResult { stdout: "log: 0 masked, 1 resumed, 2 in all, 0 bytes waiting\n" }
+    expect read_file("log") == "*********2222\npan=************1111\n"
+  })
+}
+
+test "a flipped bit in the journal stops even --forget, until it's restored" with scenarios {
+  with_log("", () => {
+    half_mask()
+    saved = read_file_bytes("state/journal") else panic("the batch was recorded")
+    var damaged = copy saved
+    damaged[each(0, saved.size / 2, saved.size - 1)] ^= 1
+    write_file("state/journal", damaged)
+    expect scrub_logs("--forget log")
+      == CommandResult { exit_code: 2, stderr: "cardmask: state: the journal is damaged\n" }
+    expect read_file_bytes("state/journal") == damaged
+
+    write_file("state/journal", saved)
+    expect scrub_logs("log").exit_code == 0
     expect read_file("log") == "pan=************1111\n"
   })
 }

@@ -1,0 +1,35 @@
+const app_log = LogId { name: "app.log", device: 1, inode: 12 }
+
+fn batch_of(text: Str) -> Batch { Batch(app_log, 100, cards.find_and_mask(text.bytes)) }
+
+fn sample() -> Contents {
+  Contents { unfinished: [batch_of("pan=4111111111111111\n")] }
+}
+
+test "every flipped bit is damage" {
+  saved = encode(sample())
+  expect decode(saved) == sample()
+  for at in 0..saved.size {
+    for bit in 0..8 {
+      var damaged = copy saved
+      damaged[at] ^= u8(1 << bit)
+      expect decode(damaged) is none
+    }
+  }
+}
+
+test "a journal that's cut short, zeroed or added to is damaged" {
+  saved = encode(each(sample(), Contents {}))
+  for size in 0..saved.size {
+    expect decode(saved[..size]) is none
+    expect decode(concat([List.filled(size + 1, u8(0)), saved[size + 1..]])) is none
+  }
+
+  expect decode(concat([saved, "\n"])) is none
+}
+
+test "a record with no fields isn't taken for the first version's empty journal" {
+  expect decode(bytes.encode(Contents {})) == Contents {}
+  expect bytes.try_decode<Contents>([0x80]) == Contents {}
+  expect decode([0x80]) is none
+}
