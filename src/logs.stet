@@ -19,6 +19,9 @@ pub type Log { file: io.File, pub readonly id: LogId }
 pub data Extent { lines_end: Size, size: Size }
 
 pub fn open(path: Path) -> Log {
+  // This name is the one that goes in the journal.
+  claim if succeeds { result.id.name == cards.masked(path.display()) }
+
   file = io.open_to_write(path, create: false)
   stat = file.stat()
   if stat.kind is not :file { fail file.error(:not_file) }

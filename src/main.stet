@@ -19,6 +19,11 @@ claim never uses files except [
   journals.Journal.save,
 ]
 
+// Nothing else prints. `cli.read` prints the help, and a lock only logs in a wait that has no
+// limit.
+claim never uses Log except [complain, io.lock]
+claim never uses Stdout except [print_counts, cli.read]
+
 const usual_read_size = 4 << 20
 
 // Masks all but the last four digits of the card numbers in each log, in place.
@@ -33,14 +38,27 @@ type Logs = List<cli.File> where it.size > 0
 
 Options is cli.Cli { state as "-s --state DIR", logs as "LOG" }
 
-// A file's name can hold a card number too, so all that's shown goes through here.
+// A file's name or an option can hold a card number too, so all that's shown goes through here.
 fn safe_to_show(line: Str) -> Text { printf.replace_control_chars(cards.masked(line)) }
 
 fn complain(message: Str) { io.print_error(safe_to_show("cardmask: {message}")) }
 
-fn counts_line(name: Str, counts: scrub.Counts) -> Text {
-  "{safe_to_show(name)}: {counts.masked} masked, {counts.resumed} resumed, "
-    + "{counts.total} in all, {counts.waiting_bytes} bytes waiting"
+fn print_counts(name: Str, counts: scrub.Counts) {
+  Console.print(
+    "{safe_to_show(name)}: {counts.masked} masked, {counts.resumed} resumed, "
+      + "{counts.total} in all, {counts.waiting_bytes} bytes waiting"
+  )
+}
+
+fn usage_message(e: cli.Error) -> Text {
+  if e.reason is :unknown_option and e.position is some(at) {
+    // The library shows a control character as, say, \x01. Those digits would run into a card
+    // number that came next, and it would no longer be recognized.
+    option = "{Env.args()[at]}"
+    if cards.masked(option) != option { return "unknown option {option.cut('=').0}" }
+  }
+
+  "{e}"
 }
 
 fn unfinished_message(batch: journals.Batch) -> Text {
@@ -51,7 +69,7 @@ fn unfinished_message(batch: journals.Batch) -> Text {
 fn show(report: scrub.Report) -> u8 {
   for outcome in report.outcomes {
     match outcome {
-      :scrubbed(name, counts) => Console.print(counts_line(name, counts))
+      :scrubbed(name, counts) => print_counts(name, counts)
       :failed(e) => complain(e.unquoted())
     }
   }
@@ -62,7 +80,11 @@ fn show(report: scrub.Report) -> u8 {
 }
 
 fn run(read_size: Size) -> u8 {
-  options = cli.read<Options>("cardmask") catch e { return cli.report(e) }
+  options = cli.read<Options>("cardmask") catch e {
+    complain("{usage_message(e)} (see --help)")
+    return 2
+  }
+
   plan = scrub.Plan {
     state_folder: options.state.path(),
     paths: options.logs.map(log => log.path()),

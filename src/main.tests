@@ -83,9 +83,43 @@ test "a card number in a file's name isn't shown" with scenarios {
   })
 }
 
+test "a card number in a file's name isn't saved" with scenarios {
+  with_log("", () => {
+    write_file("4111111111111111.log", "4222222222222\n")
+    expect scrub_logs("4111111111111111.log").exit_code == 0
+    journal = read_file_bytes("state/journal") else panic("the pass saved it")
+    expect journal.contains("************1111.log") and not journal.contains("11111")
+  })
+}
+
+test "a card number in a wrong argument isn't shown" with scenarios {
+  (arguments, message) = each(
+    ("--4111111111111111", "unknown option --************1111 (see --help)"),
+    ("-4111111111111111", "unknown option -************1111 (see --help)"),
+    ("'--4111 1111 1111 1111=x'", "unknown option --**** **** **** 1111 (see --help)"),
+    ("'--\u{1}4111111111111111'", "unknown option --\u{fffd}************1111 (see --help)"),
+    ("--pan=4111111111111111", "unknown option --pan (see --help)"),
+    ("--rescan=4111111111111111", "--rescan doesn't take a value (see --help)"),
+    ("-s log/4111111111111111 log", "log/************1111: it isn't a folder"),
+  )
+  with_log("", () => {
+    expect scrub_logs(arguments) == CommandResult { exit_code: 2, stderr: "cardmask: {message}\n" }
+  })
+}
+
+test "a control character in a name doesn't hide a card number, or get shown" with scenarios {
+  with_log("", () => {
+    write_file("\u{1}4111111111111111", "")
+    result = scrub_logs("'\u{1}4111111111111111' '\u{1}4222222222222'")
+    expect result.stdout.starts_with("\u{fffd}************1111: ")
+    expect result.stderr == `cardmask: \u{1}*********2222: no such file or folder` + "\n"
+  })
+}
+
 test "usage" with scenarios {
   scenarios.run(main, autostart: false, () => {
-    expect run_command("log").exit_code == 2
+    expect run_command("log")
+      == CommandResult { exit_code: 2, stderr: "cardmask: --state is needed (see --help)\n" }
     expect scrub_logs("").exit_code == 2
     expect run_command("--help").stdout.contains("usage")
   })
