@@ -190,7 +190,7 @@ pub fn mask(take text: List<u8>, take numbers: List<Number>) -> Masked {
 }
 
 pub fn find_and_mask(take text: List<u8>) -> Masked {
-  claim result.bytes.size == (old text).size
+  claim result.bytes.size == (old text).size and result.numbers == find(old text)
 
   // No likely number is left readable.
   claim every start in 0..(old text).size {
@@ -211,6 +211,21 @@ pub fn find_and_mask(take text: List<u8>) -> Masked {
 
   numbers = find(text)
   mask(text, numbers)
+}
+
+// Where these numbers are hidden, each text may have any digit, or a star.
+pub spec fn differ_only_in_hidden_digits(a: [u8], b: [u8], numbers: [Number]) -> Bool {
+  a.size == b.size and every at in 0..a.size {
+    a[at] == b[at]
+      or (is_hidden(numbers, at) and a[at] is '0'..='9' | '*' and b[at] is '0'..='9' | '*')
+  }
+}
+
+// A batch and a bookmark only learn of a piece from its Masked, which says where the numbers were
+// and nothing else about their hidden digits.
+pub proof fn hidden_digits_leave_no_trace(a: List<u8>, b: List<u8>) {
+  require find(a) == find(b), differ_only_in_hidden_digits(a, b, find(a))
+  claim find_and_mask(a) == find_and_mask(b)
 }
 
 // Masks the card numbers in a file's name or a message, before it's saved or shown.

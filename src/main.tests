@@ -4,6 +4,7 @@ import server/scenarios {
   set_disk_fault, write_file,
 }
 import codec
+import random
 import sim
 import ./model
 
@@ -17,6 +18,27 @@ fn scrub_logs(arguments: Str) -> CommandResult { run_command("--state state {arg
 // Adds to the log as a service does, without syncing it.
 fn append(text: Str) {
   main_host().run_function(() => io.open_to_write("log").add(text))
+}
+
+const most_operations = 80  // more than a pass over a few lines makes
+
+type Stop = kill | blackout | disk_failure
+
+// Returns none if the pass has fewer file operations, and so wasn't stopped.
+fn scrub_until(operation: Int, stop: Stop, arguments: Str) -> CommandResult? {
+  (result, stopped) = sim.pause_at_file_operation(
+    operation,
+    1m,
+    () => scrub_logs(arguments),
+    caller => match stop {
+      :kill => sim.kill(caller)
+      :blackout => power_loss()
+      :disk_failure => main_host().edit_disk(disk => { disk.failing_calls = [0] })
+    },
+  )
+
+  main_host().edit_disk(disk => { disk.failing_calls = [] })
+  stopped.map(_ => result)
 }
 
 test "a number is masked wherever the reads fall" with scenarios {
@@ -380,6 +402,45 @@ test "cards with the same last four leave the same journal and report" with scen
   traces = traces_of("4111111111111111")
   expect traces.all(trace => trace is not none)
   expect traces == traces_of("5500000000081111")
+}
+
+// Returns each file in the state folder by its contents, since a temporary one has a random name.
+fn saved_state() -> List<List<u8>> {
+  paths = main_host().edit_disk(disk => disk.files.keys())
+  paths.filter(path => path.contains("state/")).filter_map(path => read_file_bytes(path))
+}
+
+// Where numbers overlap, their positions depend on the digits, so the twin has to have the same.
+fn twin_in_same_places(card: Str, edit rng: random.Rng) -> Text {
+  loop {
+    twin = model.twin_of(card, edit rng)
+    if twin != card and cards.find(twin) == cards.find(card) { return twin }
+  }
+}
+
+// Returns all that's printed and saved by a pass that's stopped, and by the one after it.
+fn traces_after(card: Str, operation: Int, stop: Stop) -> List<(CommandResult?, List<List<u8>>)> {
+  var traces = List<(CommandResult?, List<List<u8>>)>()
+  with_log("", () => {
+    write_file("{card}.log", "pan={card}\nagain, {card}\n")
+    traces.push((scrub_until(operation, stop, "'{card}.log'"), saved_state()))
+    traces.push((scrub_logs("'{card}.log'"), saved_state()))
+  })
+
+  traces
+}
+
+test "wherever a pass stops, nothing saved or shown depends on the masked digits" with scenarios {
+  (operation, stop) = (each(1..=most_operations), each(Stop.kill, :disk_failure))
+
+  // Each operation gets another card, and that covers every shape.
+  shapes = model.Shape.all[..Int(model.Shape.too_short)]
+  card = model.card_text(shapes[operation % shapes.size], u32(operation), operation % 2 == 0)
+  var rng = random.new(operation)
+  traces = traces_after(card, operation, stop)
+  expect traces == traces_after(twin_in_same_places(card, edit rng), operation, stop)
+  expect traces[1].0?.exit_code == 0 and not traces[1].1.is_empty()
+  if operation == most_operations { expect traces[0].0 is none }  // So no operation was left out.
 }
 
 test "the journal doesn't grow as a log is rotated" with scenarios {

@@ -105,6 +105,16 @@ pub fn card_text(shape: Shape, seed: u32, is_dashed: Bool) -> Text {
   "{text}{(10 - sum % 10) % 10}"
 }
 
+// Draws another number with the same shape and last four digits, which passes the Luhn test too.
+pub fn twin_of(card: Str, edit rng: random.Rng) -> Text {
+  places = List.filled_by(card.size, at => at).filter(at => card[at].is_digit())
+  var twin = copy card.bytes
+  loop {
+    for at in places[..places.size - 4] { twin[at] = '0' + u8(rng.below(10)) }
+    if luhn_sum(twin.filter(byte => byte.is_digit())) % 10 == 0 { return twin.utf8_lossy() }
+  }
+}
+
 pub fn log_text(pieces: [Piece]) -> Text {
   var text = ""
   for piece in pieces {
