@@ -353,6 +353,32 @@ test "a blackout after a pass doesn't lose the total" with scenarios {
   })
 }
 
+test "a bookmark never covers lines that a blackout can take" with scenarios {
+  (operation, stop) = (each(1..=260), each(Stop.kill, :disk_failure))
+  with_log(leaky, () => {
+    expect scrub_logs("log").exit_code == 0
+
+    // Each line is a piece, and there are enough for a save along the way.
+    append("a line that isn't yet synced.\n".repeat(70))
+    stopped = scrub_until(operation, stop, "log")
+    if operation == 260 { expect stopped is none }  // So no operation was left out.
+    power_loss()
+    expect scrub_logs("log").stdout.starts_with("log: 0 masked, 0 resumed, 4 in all")
+  })
+}
+
+test "a long stretch with no numbers is bookmarked before its end" with scenarios {
+  var journals_left = Set<List<u8>?>()
+  for operation in 1..=260 by 4 {
+    with_log("a line that has no numbers.....\n".repeat(100), () => {
+      _ = scrub_until(operation, :kill, "log")
+      journals_left.add(read_file_bytes("state/journal"))
+    })
+  }
+
+  expect journals_left.size == 3  // none, one from along the way, and the last
+}
+
 test "a renamed log keeps its total, and a new one starts again" with scenarios {
   with_log(leaky, () => {
     expect scrub_logs("log").exit_code == 0

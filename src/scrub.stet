@@ -102,6 +102,12 @@ fn Pass.retire_moved(edit self) {
 
 // Masks the numbers from the cursor up to `lines_end`, and returns how many there were.
 fn Pass.scan(edit self, log: logs.Log, edit cursor: Cursor, lines_end: Size) -> Size {
+  // A bookmark on lines that a blackout then took would no longer fit, and lose its total. It's
+  // saved even if the scan fails, so the lines are synced before it moves.
+  claim before Journal.set_bookmark(_, _) { io.File.sync returned _ }
+
+  if cursor.offset < lines_end { log.sync() }
+
   var masked = 0, pieces = 0
   while cursor.offset < lines_end {
     piece = cards.find_and_mask(log.read_piece(cursor.offset, lines_end, @read_size))
@@ -110,11 +116,8 @@ fn Pass.scan(edit self, log: logs.Log, edit cursor: Cursor, lines_end: Size) -> 
     cursor.advance(piece)
     @journal.set_bookmark(cursor.bookmark())
 
-    // A bookmark on lines that a blackout then took would no longer fit, and lose its total.
     pieces += 1
-    is_save_due = pieces % pieces_per_save == 0
-    if is_save_due or cursor.offset == lines_end { log.sync() }
-    if is_save_due { @journal.save() }
+    if pieces % pieces_per_save == 0 { @journal.save() }
   }
 
   masked
