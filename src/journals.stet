@@ -118,9 +118,11 @@ pub fn Journal.set_bookmark(edit self, take bookmark: Bookmark) {
 }
 
 // Drops the bookmark of each log that has been rotated away, and whose name one of these now has.
+// A log that has an unfinished batch is expected back.
 pub fn Journal.drop_replaced_bookmarks(edit self, current: [LogId]) {
   @contents.bookmarks.retain(bookmark => {
     current.any(id => id.is_same_log(bookmark.log))
       or current.all(id => id.name != bookmark.log.name)
+      or @contents.unfinished.any(batch => batch.log.is_same_log(bookmark.log))
   })
 }

@@ -150,9 +150,11 @@ test "usage" with scenarios {
 const leaky = "a 4111 1111 1111 1111 b\n378282246310005\nok\n4222222222222 5555555555554444\n"
 const scrubbed = "a **** **** **** 1111 b\n***********0005\nok\n*********2222 ************4444\n"
 
-fn record_batch() {
+// Records one batch, for all of the log from `start` on.
+fn record_batch(start: Size = 0) {
   main_host().run_function(() => {
-    batch = journals.Batch(logs.open("log").id, 0, cards.find_and_mask(io.read("log")))
+    piece = cards.find_and_mask(io.read("log")[start..])
+    batch = journals.Batch(logs.open("log").id, start, piece)
     var journal = journals.Journal.open("state")
     journal.record(batch)
   })
@@ -163,6 +165,15 @@ fn half_mask() {
   write_file("log", "pan=4111111111111111\n")
   record_batch()
   write_file("log", "pan=*****11111111111\n")
+}
+
+// The same, in a line that was added after a pass had masked the four numbers above it.
+fn half_mask_after_a_pass() {
+  write_file("log", leaky)
+  expect scrub_logs("log").exit_code == 0
+  write_file("log", "{scrubbed}pan=4111111111111111\n")
+  record_batch(scrubbed.size)
+  write_file("log", "{scrubbed}pan=*****11111111111\n")
 }
 
 test "a half-masked number is finished" with scenarios {
@@ -279,6 +290,29 @@ test "finishing a backup doesn't excuse the log itself" with scenarios {
     expect scrub_logs("backup").stderr == still_unfinished
     expect scrub_logs("log").exit_code == 0
     for name in ["log", "backup"] { expect read_file(name) == "pan=************1111\n" }
+  })
+}
+
+test "a renamed log keeps its total until its half-masked number is finished" with scenarios {
+  with_log("", () => {
+    half_mask_after_a_pass()
+    rotate(:renamed, "")
+    expect scrub_logs("log").stderr == still_unfinished
+    expect scrub_logs("log log.1").stdout.contains("log.1: 0 masked, 1 resumed, 5 in all")
+  })
+}
+
+test "a renamed log that fails loses neither its batch nor its total" with scenarios {
+  operation = each(1..=most_operations)
+  with_log("", () => {
+    half_mask_after_a_pass()
+    main_host().run_function(() => io.copy_file("log", "backup"))
+    rotate(:renamed, "")
+    stopped = scrub_until(operation, :disk_failure, "log backup log.1")
+    if operation == most_operations { expect stopped is none }  // So no operation was left out.
+
+    expect scrub_logs("log log.1").stdout.ends_with(" 5 in all, 0 bytes waiting\n")
+    expect read_file("log.1") == "{scrubbed}pan=************1111\n"
   })
 }
 
@@ -472,8 +506,9 @@ test "wherever a pass stops, nothing saved or shown depends on the masked digits
 test "the journal doesn't grow as a log is rotated" with scenarios {
   with_log(leaky, () => {
     var sizes = Set<Int?>()
+    (arguments, exit_code) = each(("log", 0), ("log gone", 1))
     for _ in 0..4 {
-      expect scrub_logs("log").exit_code == 0
+      expect scrub_logs(arguments).exit_code == exit_code
       sizes.add(read_file_bytes("state/journal")?.size)
       rotate(:renamed, leaky)
     }

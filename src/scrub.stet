@@ -146,8 +146,12 @@ pub fn run(plan: Plan) -> Report {
     outcomes.push(outcome)
   }
 
-  pass.retire_moved()
-  pass.journal.drop_replaced_bookmarks(pass.searched)
+  // A file that failed may be a log that was rotated away, and that still needs its batch and
+  // total.
+  if not outcomes.any(outcome => outcome is :failed(e) and e.reason is not :missing) {
+    pass.retire_moved()
+    pass.journal.drop_replaced_bookmarks(pass.searched)
+  }
 
   // A batch isn't known to be lost while a log that might have it can't be scrubbed.
   if plan.forgets_lost and all_scrubbed(outcomes) {
