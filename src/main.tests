@@ -235,6 +235,28 @@ test "whatever cuts two passes short, a third finishes the work for good" with s
   })
 }
 
+test "a log that's named twice, and fails once, has each number counted once" with scenarios {
+  operation = each(1..=most_operations)
+  with_log(leaky, 1000, () => {
+    stopped = scrub_until(operation, :disk_failure, "log log")
+    if operation == most_operations { expect stopped is none }  // So no operation was left out.
+    result = scrub_logs("log")
+    expect result.exit_code == 0 and result.stdout.contains(" 4 in all")
+    expect read_file("log") == scrubbed
+  })
+}
+
+test "a number is reported as resumed once, though its log is named twice" with scenarios {
+  with_log("", () => {
+    half_mask()
+    expect scrub_logs("log log").stdout == """
+      log: 0 masked, 1 resumed, 1 in all, 0 bytes waiting
+      log: 0 masked, 0 resumed, 1 in all, 0 bytes waiting
+
+      """
+  })
+}
+
 test "a blackout that takes the service's unsynced lines leaves nothing unfinished" with scenarios {
   with_log("", () => {
     append(leaky)
@@ -280,6 +302,22 @@ test "a number is finished in the rotated log, and the new log is spared" with s
     expect read_file("log.1") == "pan=************1111\n"
     expect read_file("log") == new_text
     expect scrub_logs("log").exit_code == 0
+  })
+}
+
+test "a number that's journaled for both a log and its copy is resumed once" with scenarios {
+  operation = each(1..=most_operations)
+  with_log("", () => {
+    half_mask()
+    rotate(:copied_and_truncated, "")
+    stopped = scrub_until(operation, :kill, "log log.1")
+    if operation == most_operations { expect stopped is none }  // So no operation was left out.
+
+    // The pass may have been killed before or after its last save.
+    result = scrub_logs("log log.1")
+    expect result.exit_code == 0
+    expect [0, 1].any(n => result.stdout.contains("log.1: 0 masked, {n} resumed, 1 in all"))
+    expect read_file("log.1") == "pan=************1111\n"
   })
 }
 

@@ -32,14 +32,15 @@ fn all_scrubbed(outcomes: [Outcome]) -> Bool { outcomes.all(outcome => outcome i
 
 pub fn Report.is_complete(self) -> Bool { @unfinished.is_empty() and all_scrubbed(@outcomes) }
 
-// A batch that an earlier pass left unfinished.
+// A batch that was left unfinished, by an earlier pass or by a log that failed in this one.
 type Inherited { batch: Batch, is_finished: Bool = false }
 
 type Pass {
   journal: Journal,
   read_size: Size,
-  inherited: List<Inherited>,
+  inherited: List<Inherited> = [],
   searched: List<logs.LogId> = [],  // the logs that have been searched for those
+  resumed_at: List<(logs.LogId, Size)> = [],
 }
 
 // The only place where a log is changed. An inherited batch is recorded again, since the pass that
@@ -71,15 +72,27 @@ internal fn write_masks(edit journal: Journal, log: logs.Log, at: Size, piece: c
   journal.retire(batch)
 }
 
+// A log that has just failed may be named again, and a scan would miss what it left half-masked.
+fn Pass.inherit(edit self) {
+  for batch in @journal.unfinished() {
+    if not @inherited.any(known => known.batch == batch) { @inherited.push(Inherited { batch }) }
+  }
+}
+
 // Finishes what earlier passes began in this log, and returns how many numbers that was.
 fn Pass.resume(edit self, log: logs.Log, edit cursor: Cursor) -> Size {
   var resumed = 0
   for edit inherited in @inherited {
     piece = inherited.batch.find_in(log) else continue
-    write_masks(edit @journal, log, inherited.batch.start, piece)
+    start = inherited.batch.start
+    write_masks(edit @journal, log, start, piece)
     inherited.is_finished = true
+
+    // A log may be named twice, or have a piece that was journaled for its copy too.
+    if @resumed_at.any(((id, at)) => id.is_same_log(log.id) and at == start) { continue }
+    @resumed_at.push((log.id, start))
     resumed += inherited.batch.count()
-    if inherited.batch.start == cursor.offset {
+    if start == cursor.offset {
       cursor.advance(piece)
       @journal.set_bookmark(cursor.bookmark())
     }
@@ -137,11 +150,10 @@ fn Pass.scrub(edit self, path: Path, rescans: Bool) -> Counts {
 
 // A log that fails doesn't hold up the others.
 pub fn run(plan: Plan) -> Report {
-  journal = Journal.open(plan.state_folder)
-  inherited = journal.unfinished().map(batch => Inherited { batch })
-  var pass = Pass { journal, read_size: plan.read_size, inherited }
+  var pass = Pass { journal: Journal.open(plan.state_folder), read_size: plan.read_size }
   var outcomes = List<Outcome>()
   for path in plan.paths {
+    pass.inherit()
     outcome = Outcome.scrubbed("{path}", pass.scrub(path, plan.rescans)) catch e { :failed(e) }
     outcomes.push(outcome)
   }
