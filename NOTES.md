@@ -34,6 +34,9 @@
 - Numbers are only found in ASCII digits. A compressed or UTF-16 log isn't understood.
 - A log counts as only having grown if the first and last 4 KB that were scrubbed are as they were.
   Otherwise it's read from its top, and its total starts again, as a copy's does.
+- Journaled numbers are finished in any named file that has their piece at the same place, byte for
+  byte apart from the hidden digits. A copy made while they were half-masked is only finished if
+  it's named by the time that they're finished in the log itself.
 - A link on the command line is followed. Anything but a regular file is refused.
 - A card number in a log's name is masked in the report and the journal. The file isn't renamed.
 - A damaged journal stops every pass until someone restores or removes it. A journal from before

@@ -213,6 +213,38 @@ pub fn find_and_mask(take text: List<u8>) -> Masked {
   mask(text, numbers)
 }
 
+// Masks numbers that were found earlier. Returns none if one has no star yet and fails the Luhn
+// test, since other digits have then taken its place.
+pub fn mask_again(take text: List<u8>, numbers: List<Number>) -> Masked? {
+  require numbers.all(number => number.end <= text.size)
+  claim (result is not none) == every number in numbers { may_be_card(old text, number) }
+  claim if result is some(piece) { piece == mask(old text, numbers) }
+
+  for number in numbers {
+    written = text[number.start..number.end]
+    if not written.has('*') and not passes_luhn(written) { return none }
+  }
+
+  mask(text, numbers)
+}
+
+spec fn may_be_card(text: [u8], number: Number) -> Bool {
+  written = text[number.start..number.end]
+  written.has('*') or luhn_sum(written) % 10 == 0
+}
+
+// Each byte may or may not have been overwritten, in any order.
+pub spec fn is_partly_masked(text: [u8], original: [u8], piece: Masked) -> Bool {
+  text.size == original.size
+    and text.size == piece.bytes.size
+    and every at in 0..text.size { text[at] == original[at] or text[at] == piece.bytes[at] }
+}
+
+pub proof fn any_part_is_finished(original: List<u8>, text: List<u8>) {
+  require is_partly_masked(text, original, find_and_mask(original))
+  claim mask_again(text, find(original)) == find_and_mask(original)
+}
+
 // Where these numbers are hidden, each text may have any digit, or a star.
 pub spec fn differ_only_in_hidden_digits(a: [u8], b: [u8], numbers: [Number]) -> Bool {
   a.size == b.size and every at in 0..a.size {

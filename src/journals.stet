@@ -23,11 +23,33 @@ pub fn Batch.new(log: LogId, start: Size, piece: cards.Masked) -> Batch {
 
 pub fn Batch.count(self) -> Size { cards.count(@numbers) }
 
-// Returns the batch's piece with its masks finished, if the log has that piece. It goes by the
+// Returns the batch's piece with its masks finished, if this text is that piece. It goes by the
 // contents, since neither a name nor an inode says that a log hasn't been rewritten.
-pub fn Batch.find_in(self, log: Log) -> cards.Masked? {
-  piece = cards.mask(try log.read_if_there(@start, @size), @numbers)
+fn Batch.finish(self, take text: List<u8>) -> cards.Masked? {
+  require text.size == @size
+  claim if result is some(piece) {
+    piece == cards.mask_again(old text, @numbers) and sha256.sha256(piece.bytes) == @digest
+  }
+
+  piece = try cards.mask_again(text, @numbers)
   if sha256.sha256(piece.bytes) == @digest { piece } else { none }
+}
+
+// Whichever of a piece's stars reached the disk, its batch recognizes it and supplies the rest.
+pub proof fn half_masked_is_finished(log: LogId, start: Size, original: List<u8>, text: List<u8>) {
+  require cards.is_partly_masked(text, original, cards.find_and_mask(original))
+  claim Batch(log, start, cards.find_and_mask(original)).finish(text)
+    == cards.find_and_mask(original)
+
+  cards.any_part_is_finished(original, text)
+}
+
+pub fn Batch.find_in(self, log: Log) -> cards.Masked? {
+  claim if succeeds and result is some(piece) {
+    piece.numbers == @numbers and sha256.sha256(piece.bytes) == @digest
+  }
+
+  @finish(try log.read_if_there(@start, @size))
 }
 
 fn Batch.is_same_batch(self, other: Batch) -> Bool {
@@ -89,12 +111,21 @@ pub fn Journal.unfinished(self) -> List<Batch> { @contents.unfinished }
 
 pub fn Journal.save(self) { io.save_private(@path, encode(@contents)) }
 
+spec fn is_other_piece(a: Batch, b: Batch) -> Bool {
+  a.log.inode != b.log.inode or a.start != b.start or a.digest != b.digest
+}
+
 // When this returns, the batch is on the disk.
 pub fn Journal.record(edit self, batch: Batch) {
   claim if succeeds {
     @contents.unfinished.has(batch)
       and last io.save_private(_, saved) returned _
       and saved == encode(@contents)
+  }
+
+  // No other piece's positions are lost.
+  claim every other in old @contents.unfinished {
+    if is_other_piece(other, batch) { @contents.unfinished.has(other) }
   }
 
   @retire(batch)
@@ -104,6 +135,10 @@ pub fn Journal.record(edit self, batch: Batch) {
 
 // This waits for the next save, since finishing a batch twice does no harm.
 pub fn Journal.retire(edit self, batch: Batch) {
+  claim every other in old @contents.unfinished {
+    if is_other_piece(other, batch) { @contents.unfinished.has(other) }
+  }
+
   @contents.unfinished.retain(other => not other.is_same_batch(batch))
 }
 

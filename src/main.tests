@@ -321,6 +321,51 @@ test "a number that's journaled for both a log and its copy is resumed once" wit
   })
 }
 
+test "a half-masked piece isn't finished if any other byte differs" with scenarios {
+  with_log("", () => {
+    half_mask()
+    var rewritten = copy "pan=*****11111111111\n".bytes
+    rewritten[each(0, 3, 16, 19, 20)] = '7'
+    write_file("log", rewritten)
+    expect scrub_logs("log").stderr == still_unfinished
+    expect read_file_bytes("log") == rewritten
+  })
+}
+
+test "a new batch at the same place doesn't retire the one for the rotated log" with scenarios {
+  with_log("", () => {
+    half_mask()
+    rotate(:copied_and_truncated, "pan=5555555555554444\n")
+    expect scrub_logs("log").stderr == still_unfinished
+    expect scrub_logs("log log.1").exit_code == 0
+    expect read_file("log") == "pan=************4444\n"
+    expect read_file("log.1") == "pan=************1111\n"
+  })
+}
+
+test "a batch further down doesn't make a pass skip the lines above it" with scenarios {
+  with_log("", () => {
+    write_file("log", "4222222222222\npan=4111111111111111\n")
+    record_batch(14)
+    write_file("log", "4222222222222\npan=*****11111111111\n")
+    expect scrub_logs("log").stdout.starts_with("log: 1 masked, 1 resumed, ")
+    expect read_file("log") == "*********2222\npan=************1111\n"
+  })
+}
+
+test "a rewritten log is spared, though only its number differs" with scenarios {
+  with_log("", () => {
+    half_mask()
+
+    // Any one wrong digit fails the Luhn test.
+    var rewritten = copy "pan=4111111111111111\n".bytes
+    rewritten[each(4..20)] = each(u8('7'), 'x')
+    write_file("log", rewritten)
+    expect scrub_logs("log").stderr == still_unfinished
+    expect read_file_bytes("log") == rewritten
+  })
+}
+
 test "finishing a backup doesn't excuse the log itself" with scenarios {
   with_log("", () => {
     half_mask()

@@ -81,6 +81,19 @@ fn Pass.inherit(edit self) {
 
 // Finishes what earlier passes began in this log, and returns how many numbers that was.
 fn Pass.resume(edit self, log: logs.Log, edit cursor: Cursor) -> Size {
+  // Only a piece that a batch has just recognized is written, and at that batch's place.
+  claim before write_masks(_, target, at, written) {
+    last Batch.find_in(batch, searched) returned some(piece)
+      and searched.id == target.id
+      and at == batch.start
+      and written == piece
+  }
+
+  // The cursor skips nothing, and so counts nothing twice.
+  claim before Cursor.advance(moved, piece) {
+    last write_masks(_, _, at, written) returned _ and at == moved.offset and written == piece
+  }
+
   var resumed = 0
   for edit inherited in @inherited {
     piece = inherited.batch.find_in(log) else continue
