@@ -110,6 +110,15 @@ pub fn Log.overwrite(self, at: Size, piece: cards.Masked) {
       }
   }
 
+  // The bytes that were seen include the one on each side, which show where the number ends.
+  claim before io.File.write_at(_, offset, _) {
+    last io.File.read_exact(_, seen_at, _) returned some(seen) and any number in piece.numbers {
+      offset == at + number.start
+        and seen_at <= at + max(number.start - 1, 0)
+        and seen_at + seen.size >= at + min(number.end + 1, piece.bytes.size)
+    }
+  }
+
   for number in piece.numbers {
     // The log may have been truncated since it was read. A write would then make it grow again, or
     // damage its new lines.

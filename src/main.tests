@@ -429,6 +429,40 @@ test "a truncation is noticed unless it comes between a check and its write" wit
   expect regrown == 1
 }
 
+// Rewrites the log at each of a pass's file operations in turn, and counts the passes that went on
+// to change the new text.
+fn damaging_passes(before: Str, after: Str) -> Int {
+  var damaging = 0
+  for operation in 1..=most_operations {
+    with_log(before, 1000, () => {
+      (_, rewritten) = sim.pause_at_file_operation(
+        operation,
+        1m,
+        () => scrub_logs("log"),
+        _ => write_file("log", after),
+      )
+
+      if operation == most_operations { expect rewritten is none }  // So none was left out.
+      if rewritten is not none and read_file("log") != after { damaging += 1 }
+    })
+  }
+
+  damaging
+}
+
+test "a rewrite is noticed, though the new log has the same digits at the same place"
+    with scenarios {
+  // Only the text on one side shows that they're now part of something longer.
+  after = each("id 94111111111111111 ok\n", "pan=41111111111111119ok\n")
+
+  // The one is between the check and the write, as with a truncation.
+  expect damaging_passes("pan=4111111111111111 ok\n", after) == 1
+}
+
+test "a rewrite can't pass off an unfinished line as the last finished one" with scenarios {
+  expect damaging_passes("no numbers here\n", each("4111111111111111", "a 4222222222222 b")) == 0
+}
+
 test "a log that grows by any steps ends up as if it were scrubbed once" (
   steps: List<List<model.Piece>>,
 ) with scenarios {
