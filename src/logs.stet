@@ -42,11 +42,30 @@ pub fn Log.read_if_there(self, at: Size, size: Size) -> List<u8>? {
 // Finds where the last finished line ends. `from` is in a line that's known to be finished, or just
 // after one.
 pub fn Log.extent(self, from: Size, read_size: Size) -> Extent {
+  claim never uses files except [files.read]
+  claim if succeeds { from <= result.lines_end <= result.size }
+
+  // `contents` is the log when its size is taken, so it doesn't matter what's appended after that.
+  claim every contents: List<u8> {
+    if succeeds and io.holds(@file.name, contents) {
+      result.size == contents.size
+        and (result.lines_end == from or contents[result.lines_end - 1] == '\n')
+        and every at in result.lines_end..contents.size { contents[at] != '\n' }
+    }
+  }
+
   size = @file.size()
   if size < from { fail @file.error(:changed) }
 
   var end = size
   while end > from {
+    invariant from <= end <= size
+    invariant every contents: List<u8> {
+      if io.holds(@file.name, contents) {
+        size == contents.size and every at in end..size { contents[at] != '\n' }
+      }
+    }
+
     start = max(from, end - read_size)
     if @read(start, end - start).find_last('\n') is some(at) {
       return Extent { lines_end: start + at + 1, size }
@@ -62,6 +81,19 @@ pub fn Log.extent(self, from: Size, read_size: Size) -> Extent {
 // digits and separators is read whole.
 pub fn Log.read_piece(self, at: Size, lines_end: Size, read_size: Size) -> List<u8> {
   require at < lines_end, read_size > 0
+  claim never uses files except [files.read]
+  claim if succeeds {
+    last io.File.read_exact(_, seen_at, _) returned some(seen)
+      and seen_at == at
+      and seen.starts_with(result)
+  }
+
+  // It stays within the finished lines, and the last piece ends with their newline.
+  claim if succeeds {
+    0 < result.size <= lines_end - at
+      and cards.is_break(result[result.size - 1])
+      and (result.size < lines_end - at or result[result.size - 1] == '\n')
+  }
 
   var size = read_size
   while size < lines_end - at {
@@ -88,9 +120,21 @@ fn only_hides_digits(before: [u8], after: [u8]) -> Bool {
   true
 }
 
+// A write covered just these bytes, and left no digit among them.
+pub spec fn was_overwritten(start: Int, end: Int) -> Bool {
+  any io.File.write_at(_, offset, data) returned _ {
+    offset == start and offset + data.size == end and every byte in data { not byte.is_digit() }
+  }
+}
+
 // Writes the masks of the piece that was read at `at`.
 pub fn Log.overwrite(self, at: Size, piece: cards.Masked) {
   claim never uses files except [files.read, io.File.write_at]
+
+  // No number is passed over.
+  claim if succeeds {
+    every number in piece.numbers { was_overwritten(at + number.start, at + number.hidden_end) }
+  }
 
   // Each write is one number's leading digits.
   claim before io.File.write_at(_, offset, data) {
@@ -119,7 +163,11 @@ pub fn Log.overwrite(self, at: Size, piece: cards.Masked) {
     }
   }
 
-  for number in piece.numbers {
+  for index, number in piece.numbers {
+    invariant every done in piece.numbers[..index] {
+      was_overwritten(at + done.start, at + done.hidden_end)
+    }
+
     // The log may have been truncated since it was read. A write would then make it grow again, or
     // damage its new lines.
     from = max(number.start - margin, 0)
