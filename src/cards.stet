@@ -1,4 +1,5 @@
 // Finds likely card numbers in bytes, and masks them.
+part cuts
 
 // The ways that a card number is written. `*` is a digit to hide, `#` is one of the last four,
 // which stay, and a space stands for a space or a dash.

@@ -61,6 +61,12 @@ internal fn write_masks(edit journal: Journal, log: logs.Log, at: Size, piece: c
 
   claim if succeeds { logs.Log.overwrite returned _ }
   claim if succeeds {
+    every number in piece.numbers {
+      logs.was_overwritten(at + number.start, at + number.hidden_end)
+    }
+  }
+
+  claim if succeeds {
     after logs.Log.overwrite(_, _, _) returned _ { io.File.sync returned _ }
   }
 
@@ -126,8 +132,87 @@ fn Pass.retire_moved(edit self) {
   }
 }
 
+// Each piece was a part of `contents` when it was read. Each is read
+// before it's written, so that's true of any log that has only grown.
+spec fn pieces_are_from(contents: [u8]) -> Bool {
+  every logs.Log.read_piece(_, at, _, _) returned piece { cards.is_piece_of(contents, at, piece) }
+}
+
+spec fn is_scrubbed(contents: [u8], from: Int, to: Int) -> Bool {
+  every start in from..to {
+    every hidden_end: Int {
+      if cards.has_number(contents, start, hidden_end) { logs.was_overwritten(start, hidden_end) }
+    }
+  }
+}
+
+// Reads the piece at `at`, and masks it in memory. It has the numbers that the whole log has there.
+fn search_piece(log: logs.Log, at: Size, lines_end: Size, read_size: Size) -> cards.Masked {
+  claim every contents: List<u8> {
+    if succeeds and pieces_are_from(contents) {
+      cards.are_all_numbers(result.numbers, contents, at, at + result.bytes.size)
+    }
+  }
+
+  claim every contents: List<u8> {
+    if succeeds and pieces_are_from(contents) and cards.is_after_break(contents, at) {
+      cards.are_only_numbers(result.numbers, contents, at)
+    }
+  }
+
+  text = log.read_piece(at, lines_end, read_size)
+  spec read = text
+  piece = cards.find_and_mask(text)
+  prove every contents: List<u8> {
+    if cards.is_piece_of(contents, at, read) {
+      cards.are_all_numbers(piece.numbers, contents, at, at + read.size)
+        and (cards.are_only_numbers(piece.numbers, contents, at)
+          or not cards.is_after_break(contents, at))
+    }
+  } by {
+    cards.cuts_change_nothing(contents, at, read, piece.numbers)
+  }
+
+  piece
+}
+
 // Masks the numbers from the cursor up to `lines_end`, and returns how many there were.
 fn Pass.scan(edit self, log: logs.Log, edit cursor: Cursor, lines_end: Size) -> Size {
+  // No number is left readable, wherever the reads fall.
+  claim every contents: List<u8> {
+    if succeeds and pieces_are_from(contents) {
+      is_scrubbed(contents, old cursor.offset, lines_end)
+    }
+  }
+
+  // Nothing else is written.
+  claim before io.File.write_at(_, offset, data) {
+    every contents: List<u8> {
+      if pieces_are_from(contents) and cards.is_after_break(contents, old cursor.offset) {
+        cards.has_number(contents, offset, offset + data.size)
+      }
+    }
+  }
+
+  // Whatever the log holds, no write reaches the unfinished last line.
+  claim before io.File.write_at(_, offset, data) {
+    old cursor.offset <= offset and offset + data.size <= lines_end
+  }
+
+  // No piece has the scan's own stars in it, which would make `pieces_are_from` false.
+  claim before logs.Log.read_piece(_, at, _, _) {
+    every write_masks(_, _, start, written) returned _ { start + written.bytes.size <= at }
+  }
+
+  // The next pass goes on from the end, and the cursor only moves past numbers once they're masked.
+  claim if succeeds { cursor.offset == max(old cursor.offset, lines_end) }
+  claim before Cursor.advance(moved, piece) {
+    piece.numbers.is_empty()
+      or (last write_masks(_, _, at, written) returned _
+        and at == moved.offset
+        and written == piece)
+  }
+
   // A bookmark on lines that a blackout then took would no longer fit, and lose its total. It's
   // saved even if the scan fails, so the lines are synced before it moves.
   claim before Journal.set_bookmark(_, _) { io.File.sync returned _ }
@@ -136,7 +221,19 @@ fn Pass.scan(edit self, log: logs.Log, edit cursor: Cursor, lines_end: Size) -> 
 
   var masked = 0, pieces = 0
   while cursor.offset < lines_end {
-    piece = cards.find_and_mask(log.read_piece(cursor.offset, lines_end, @read_size))
+    invariant old cursor.offset <= cursor.offset <= max(old cursor.offset, lines_end)
+    invariant every write_masks(_, _, start, written) returned _ {
+      start + written.bytes.size <= cursor.offset
+    }
+
+    invariant every contents: List<u8> {
+      if pieces_are_from(contents) {
+        is_scrubbed(contents, old cursor.offset, cursor.offset)
+          and (cards.is_after_break(contents, cursor.offset) or cursor.offset == old cursor.offset)
+      }
+    }
+
+    piece = search_piece(log, cursor.offset, lines_end, @read_size)
     if not piece.numbers.is_empty() { write_masks(edit @journal, log, cursor.offset, piece) }
     masked += cards.count(piece.numbers)
     cursor.advance(piece)
@@ -150,6 +247,18 @@ fn Pass.scan(edit self, log: logs.Log, edit cursor: Cursor, lines_end: Size) -> 
 }
 
 fn Pass.scrub(edit self, path: Path, rescans: Bool) -> Counts {
+  // The scan gets all the finished lines after the cursor, once the half-masked numbers are done.
+  claim if succeeds { Pass.scan returned _ }
+  claim before Pass.scan(_, scanned, cursor, lines_end) {
+    Pass.resume returned _
+      and last logs.Log.extent(measured, from, _) returned extent
+      and measured.id == scanned.id
+      and from == cursor.offset
+      and lines_end == extent.lines_end
+  }
+
+  claim never uses write_masks except [Pass.resume, Pass.scan]
+
   log = logs.open(path)
   var cursor = Cursor(log, @journal.bookmark(log.id))
   resumed = @resume(log, edit cursor)
