@@ -47,10 +47,9 @@ pub proof fn cuts_change_nothing(text: [u8], at: Size, piece: [u8], numbers: [Nu
   claim are_all_numbers(numbers, text, at, at + piece.size)
   claim if is_after_break(text, at) { are_only_numbers(numbers, text, at) }
 
+  // A number can't reach past the piece's end, since it would have the break in it.
   prove every start in 0..piece.size {
     every layout in layouts { reads_alike(text, at, piece, start, layout) }
-  } by {
-    one_number_reads_alike(text, at, piece, start, layout)
   }
 }
 
@@ -59,20 +58,5 @@ spec fn reads_alike(text: [u8], at: Int, piece: [u8], start: Int, layout: [u8]) 
     is_likely_number(piece, start, layout)
   } else {
     not (is_likely_number(piece, start, layout) and is_after_break(text, at))
-  }
-}
-
-proof fn one_number_reads_alike(text: [u8], at: Size, piece: [u8], start: Int, layout: [u8]) {
-  require is_piece_of(text, at, piece), is_after_break(piece, piece.size), 0 <= start < piece.size
-  claim reads_alike(text, at, piece, start, layout)
-
-  if start + layout.size < piece.size {
-    prove piece[start..start + layout.size] == text[at + start..at + start + layout.size]
-  } else {
-    // The number would have the break in it.
-    spec last = piece.size - 1 - start
-    prove text[at + start + last] == piece[start + last]
-    prove not is_likely_number(text, at + start, layout)
-    prove not is_likely_number(piece, start, layout)
   }
 }

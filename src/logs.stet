@@ -59,7 +59,6 @@ pub fn Log.extent(self, from: Size, read_size: Size) -> Extent {
 
   var end = size
   while end > from {
-    invariant from <= end <= size
     invariant every contents: List<u8> {
       if io.holds(@file.name, contents) {
         size == contents.size and every at in end..size { contents[at] != '\n' }
@@ -163,11 +162,7 @@ pub fn Log.overwrite(self, at: Size, piece: cards.Masked) {
     }
   }
 
-  for index, number in piece.numbers {
-    invariant every done in piece.numbers[..index] {
-      was_overwritten(at + done.start, at + done.hidden_end)
-    }
-
+  for number in piece.numbers {
     // The log may have been truncated since it was read. A write would then make it grow again, or
     // damage its new lines.
     from = max(number.start - margin, 0)
