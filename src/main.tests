@@ -642,3 +642,70 @@ test "bytes that aren't text, and CR LF, are kept" with scenarios {
     expect read_file_bytes("log") == concat([junk, "*********2222", junk, "*********2222\r\n"])
   })
 }
+
+type Operation = Int where 1 <= it <= most_operations
+type Event = leak(model.Shape, seed: u32) | end_line | rotation | pass(Operation, Stop)
+type History = List<Event> where it.size <= 16
+
+// What the service wrote to one log, and how many cards that has.
+data Written { name: Text, text: Text = "", cards: Int = 0 }
+
+fn add_and_sync(edit log: Written, text: Str) {
+  log.text.add(text)
+  main_host().run_function(() => {
+    file = io.open_to_write("./{log.name}")
+    file.add(text)
+    file.sync()
+  })
+}
+
+// Each byte is as it was written or as it should end up, and the unfinished line is as it was.
+fn is_unharmed(log: Written) -> Bool {
+  now = read_file(log.name) else return false
+  masked = model.with_cards_masked(log.text)
+  (_, some(unfinished)) = log.text.cut_last('\n') else return now == log.text
+  now.size == log.text.size
+    and now.ends_with(unfinished)
+    and List
+      .filled_by(now.size, at => at)
+      .all(at => now[at] == log.text[at] or now[at] == masked[at])
+}
+
+test "after any history, each card is masked and counted once" (history: History, size: u8)
+    with scenarios {
+  with_log(leaky, 1 + Int(size), () => {
+    var live = Written { name: "log", text: leaky, cards: 4 }, rotated = List<Written>()
+    for event in history {
+      match event {
+        :leak(shape, seed) => {
+          card = "pan={model.card_text(shape, seed, seed % 2 == 0)};"
+          if model.with_cards_masked(card) != card { live.cards += 1 }
+          add_and_sync(edit live, card)
+        }
+        :end_line => add_and_sync(edit live, "\n")
+        :rotation => {
+          name = "log.{rotated.size}"
+          main_host().run_function(() => io.rename("log", "./{name}"))
+          rotated.push(Written { ..live, name })
+          live = Written { name: "log" }
+          add_and_sync(edit live, "")
+        }
+        :pass(operation, stop) => {
+          _ = scrub_until(operation, stop, ([live] + rotated).map(log => log.name).join(" "))
+        }
+      }
+
+      expect is_unharmed(live) and rotated.all(is_unharmed)
+    }
+
+    var all = [live] + rotated
+    for edit log in all { add_and_sync(edit log, "\n") }
+    result = scrub_logs(all.map(log => log.name).join(" "))
+    expect result.exit_code == 0
+    power_loss()
+    for at, log in all {
+      expect result.stdout.lines()[at].ends_with(" {log.cards} in all, 0 bytes waiting")
+      expect read_file(log.name) == model.with_cards_masked(log.text)
+    }
+  })
+}
