@@ -235,6 +235,23 @@ test "whatever cuts two passes short, a third finishes the work for good" with s
   })
 }
 
+test "a write that fails halfway is reported, and finished by the next pass" with scenarios {
+  var torn = 0
+  for operation in 1..=most_operations {
+    with_log(leaky, 1000, () => {
+      stopped = scrub_until(operation, :disk_failure, "log")
+      if read_file("log") is some(log) and log.contains("\n*****2246310005\n") {
+        torn += 1
+        expect stopped is some(result) and result.exit_code == 1
+        expect scrub_logs("log").stdout == "log: 0 masked, 4 resumed, 4 in all, 0 bytes waiting\n"
+        expect read_file("log") == scrubbed
+      }
+    })
+  }
+
+  expect torn == 1
+}
+
 test "a log that's named twice, and fails once, has each number counted once" with scenarios {
   operation = each(1..=most_operations)
   with_log(leaky, 1000, () => {
@@ -548,6 +565,16 @@ test "a log that was truncated and has grown back is read from its top" with sce
   with_log("{before}no number yet\n{after}", 1000, () => {
     expect scrub_logs("log").exit_code == 0
     rotate(:copied_and_truncated, "{before}4222222222222\n{after}")
+    expect scrub_logs("log").stdout == "log: 1 masked, 0 resumed, 1 in all, 0 bytes waiting\n"
+  })
+}
+
+test "a log that's now shorter than its bookmark is read from its top" with scenarios {
+  filler = "the same line\n".repeat(400)
+  kept = each("", filler)
+  with_log("{filler}{leaky}", 1000, () => {
+    expect scrub_logs("log").exit_code == 0
+    rotate(:copied_and_truncated, "{kept}4222222222222\n")
     expect scrub_logs("log").stdout == "log: 1 masked, 0 resumed, 1 in all, 0 bytes waiting\n"
   })
 }
