@@ -383,6 +383,31 @@ test "a rewritten log is spared, though only its number differs" with scenarios 
   })
 }
 
+test "a batch that's finished in a copy is retired if its own log is gone or empty" with scenarios {
+  with_log("", () => {
+    half_mask()
+    rotate(:copied_and_truncated, "")
+
+    // The old log is known by its inode in the first case, and only by its name in the second.
+    main_host().run_function(() => io.rename("log", "emptied"))
+    write_file("log", "")
+    expect scrub_logs(each("emptied log.1", "log log.1")).exit_code == 0
+    expect read_file("log.1") == "pan=************1111\n"
+  })
+}
+
+test "two batches in one log are each counted once, wherever a pass fails" with scenarios {
+  operation = each(1..=most_operations)
+  with_log("4222222222222\n", () => {
+    record_batch()
+    append("4111111111111111\n")
+    record_batch(14)
+    stopped = scrub_until(operation, :disk_failure, "log")
+    if operation == most_operations { expect stopped is none }  // So no operation was left out.
+    expect scrub_logs("log").stdout.ends_with(" 2 in all, 0 bytes waiting\n")
+  })
+}
+
 test "finishing a backup doesn't excuse the log itself" with scenarios {
   with_log("", () => {
     half_mask()
@@ -556,6 +581,23 @@ test "a renamed log keeps its total, and a new one starts again" with scenarios 
       log.1: 0 masked, 0 resumed, 4 in all, 0 bytes waiting
 
       """
+  })
+}
+
+test "a log keeps its total through passes that don't name it" with scenarios {
+  with_log(leaky, () => {
+    expect scrub_logs("log").exit_code == 0
+    rotate(:renamed, "")
+    for arguments in ["log log.1", "log"] { expect scrub_logs(arguments).exit_code == 0 }
+    expect scrub_logs("log.1").stdout == "log.1: 0 masked, 0 resumed, 4 in all, 0 bytes waiting\n"
+  })
+}
+
+test "numbers that overlap are reported as one, whether masked or resumed" with scenarios {
+  with_log("0006 4111 1111 1111 1111\n", () => {
+    record_batch()
+    append("0006 4111 1111 1111 1111\n")
+    expect scrub_logs("log").stdout == "log: 1 masked, 1 resumed, 2 in all, 0 bytes waiting\n"
   })
 }
 

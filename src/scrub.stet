@@ -54,6 +54,9 @@ internal fn write_masks(edit journal: Journal, log: logs.Log, at: Size, piece: c
       and recorded.numbers == written.numbers
   }
 
+  // The lines that they describe are on the disk before that.
+  claim before Journal.record(_, _) { io.File.sync returned _ }
+
   // They stay there until the masks are on the disk.
   claim if fails {
     every Journal.record(_, recorded) returned _ { journal.unfinished().has(recorded) }
@@ -83,6 +86,9 @@ fn Pass.inherit(edit self) {
   for batch in @journal.unfinished() {
     if not @inherited.any(known => known.batch == batch) { @inherited.push(Inherited { batch }) }
   }
+
+  // The cursor only counts a batch that starts where it is.
+  @inherited.sort_by(known => known.batch.start)
 }
 
 // Finishes what earlier passes began in this log, and returns how many numbers that was.

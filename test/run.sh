@@ -6,6 +6,9 @@ printf 'paid with 4111 1111 1111 1111\nunfinished 4222222222222' > app.log
 [ "$("$PROGRAM" -s state app.log)" = 'app.log: 1 masked, 0 resumed, 1 in all, 24 bytes waiting' ]
 printf 'paid with **** **** **** 1111\nunfinished 4222222222222' | cmp - app.log
 
+# Nobody else can read the journal.
+[ "$(stat -c %a state state/journal)" = "$(printf '700\n600')" ]
+
 # Only regular files are taken, so a pipe can't hang a pass.
 mkfifo pipe
 mkdir folder
