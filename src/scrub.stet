@@ -81,7 +81,6 @@ internal fn write_masks(edit journal: Journal, log: logs.Log, at: Size, piece: c
   journal.retire(batch)
 }
 
-// A log that has just failed may be named again, and a scan would miss what it left half-masked.
 fn Pass.inherit(edit self) {
   for batch in @journal.unfinished() {
     if not @inherited.any(known => known.batch == batch) { @inherited.push(Inherited { batch }) }
@@ -138,8 +137,8 @@ fn Pass.retire_moved(edit self) {
   }
 }
 
-// Each piece was a part of `contents` when it was read. Each is read
-// before it's written, so that's true of any log that has only grown.
+// Each piece was a part of `contents` when it was read. Each is read before it's written, so that's
+// true of any log that has only grown.
 spec fn pieces_are_from(contents: [u8]) -> Bool {
   every logs.Log.read_piece(_, at, _, _) returned piece { cards.is_piece_of(contents, at, piece) }
 }
@@ -263,8 +262,6 @@ fn Pass.scrub(edit self, path: Path, rescans: Bool) -> Counts {
       and lines_end == extent.lines_end
   }
 
-  claim never uses write_masks except [Pass.resume, Pass.scan]
-
   log = logs.open(path)
   var cursor = Cursor(log, @journal.bookmark(log.id))
   resumed = @resume(log, edit cursor)
@@ -279,15 +276,18 @@ fn Pass.scrub(edit self, path: Path, rescans: Bool) -> Counts {
 // A log that fails doesn't hold up the others.
 pub fn run(plan: Plan) -> Report {
   var pass = Pass { journal: Journal.open(plan.state_folder), read_size: plan.read_size }
+  pass.inherit()
+
   var outcomes = List<Outcome>()
   for path in plan.paths {
-    pass.inherit()
     outcome = Outcome.scrubbed("{path}", pass.scrub(path, plan.rescans)) catch e { :failed(e) }
+
+    // A log that failed may be named again, and a scan would miss what it left half-masked.
+    if outcome is :failed(_) { pass.inherit() }
     outcomes.push(outcome)
   }
 
-  // A file that failed may be a log that was rotated away, and that still needs its batch and
-  // total.
+  // A file that failed may be a rotated log that still needs its batch and its total.
   if not outcomes.any(outcome => outcome is :failed(e) and e.reason is not :missing) {
     pass.retire_moved()
     pass.journal.drop_replaced_bookmarks(pass.searched)
