@@ -263,5 +263,7 @@ pub proof fn hidden_digits_leave_no_trace(a: List<u8>, b: List<u8>) {
 
 // Masks the card numbers in a file's name or a message, before it's saved or shown.
 pub fn masked(text: Str) -> Text {
+  claim result.bytes == find_and_mask(text.bytes).bytes
+
   find_and_mask(text.bytes).bytes.into_text() else panic("masking only swaps ASCII for ASCII")
 }

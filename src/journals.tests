@@ -33,3 +33,16 @@ test "a record with no fields isn't taken for the first version's empty journal"
   expect bytes.try_decode<Contents>([0x80]) == Contents {}
   expect decode([0x80]) is none
 }
+
+test "a batch finishes its piece, whichever stars were written" {
+  original = "pan=4111111111111111\n"
+  batch = batch_of(original)
+  for stars in 0..1 << 12 {
+    var text = copy original.bytes
+    for digit in 0..12 {
+      if ((stars >> digit) & 1) == 1 { text[4 + digit] = '*' }
+    }
+
+    expect batch.finish(text) is some(piece) and piece.bytes == "pan=************1111\n".bytes
+  }
+}

@@ -9,6 +9,7 @@ import ./scrub
 
 // Only `write_masks` writes to a log, and nothing resizes, renames or removes one.
 claim never uses logs.Log.overwrite except [scrub.write_masks]
+claim never uses scrub.write_masks except [scrub.Pass.resume, scrub.Pass.scan]
 
 claim never uses files except [
   files.read,
