@@ -38,7 +38,8 @@
   byte apart from the hidden digits. A copy made while they were half-masked is only finished if
   it's named by the time that they're finished in the log itself.
 - A link on the command line is followed. Anything but a regular file is refused.
-- A card number in a log's name is masked in the report and the journal. The file isn't renamed.
+- A card number in a log's name or a wrong option is masked in the report, the errors and the
+  journal. The file isn't renamed.
 - A damaged journal stops every pass until someone restores or removes it. A journal from before
   there was a checksum is still read, with only its form checked, and is saved again with one.
 - A log's bookmark, of about 100 bytes, stays in the journal until another log takes its name. So

@@ -34,21 +34,44 @@ pass `--forget`.
 It exits with 0 if all went well, 1 if a log failed or numbers may still be half-masked, and 2 for
 wrong arguments, a journal that can't be used, or another pass that's running.
 
-A 1 GB log takes about 2 seconds and under 20 MB of memory, plus a second or two for each million
+A 1 GB log takes 2 to 4 seconds and under 20 MB of memory, plus a few seconds for each million
 numbers. Only an unbroken run of digits, spaces and dashes has to fit in memory.
 
 ## What's proved
-- In each piece that's read, every likely number has its leading digits masked, no other byte
-  changes, and the length stays the same. That the table of layouts is the one above is only tested.
-- A write only covers a number's leading digits. It only turns digits into stars, in bytes that were
-  just read back from the log. Those last two are checked before every write.
-- A piece's positions are saved in the journal before any of them is overwritten. They're kept if
-  the writing fails, and it only succeeds after a sync.
-- No other code writes to a file, apart from the journal's own saves.
+The proofs are about one pass, and they trust the disk's syncs and SHA-256. None says that a pass
+succeeds.
+
+- **A scan that succeeds leaves no number readable, wherever the reads fall.** From where it starts
+  to the last newline, it overwrites every likely number's leading digits, provided that the log
+  has only grown meanwhile. That the table of layouts is the one above is only tested, and so is
+  starting at the right place, by the log's bookmark.
+- **A scan writes nothing else,** on the same condition, and if its start isn't inside a run of
+  digits and separators.
+- **A scan never writes past the last newline** that the log had when the pass came to it. Resuming
+  isn't covered: it finishes a journaled number even if a truncation has since taken its newline.
+- **A write only turns digits into stars,** in bytes that were just read back from the log. The
+  proof rests on a check before every write. No other code writes to a file, apart from the
+  journal's own saves.
+- **Positions are saved in the journal before they're overwritten.** They're kept if the writing
+  fails, and it only succeeds after a sync. Recording or retiring one piece's positions loses no
+  other piece's. When a pass may retire those of a copied or lost log is only tested.
+- **Whichever of a piece's stars reached the disk, its journal entry recognizes it and supplies the
+  rest.** Resuming only writes a piece that matches the entry's digest. Reading that piece from the
+  log, and trying every entry, are only tested.
+- **A piece, once masked, keeps nothing of its hidden digits but where the numbers were.** That
+  nothing else of a log's contents reaches the journal or the report is only tested.
+- **A log's name is masked as it's opened,** and that's the name that the journal gets. Just two
+  functions print anything but the help. That they mask what they print is only tested.
+- **A journal reads back as it was saved.**
 
 ## What's only tested
-- Numbers that span two reads, and unfinished last lines, against a plain model.
-- Resuming, and counting each number once, after simulated kills, blackouts and disk failures, and
-  after real kills on a 135 MB log that's being appended to.
-- Rotation, truncation, and two passes at once. NOTES.md has the one race that's left.
-- That the journal and the report don't depend on the masked digits.
+- Resuming, and counting each number once, after simulated kills, blackouts and disk failures, in
+  generated histories of appends and rotations, and after real kills on a 135 MB log that's being
+  appended to.
+- The whole program against a plain model of the masking rule.
+- Rotation, truncation, rewrites during a pass, and two passes at once. NOTES.md has the one race
+  that's left.
+- That the state folder, the report and the errors are the same for two cards with the same last
+  four digits and positions, wherever a pass is killed or fails.
+- That a damaged journal stops a pass. Its checksum is checked on every run, and the tests flip each
+  bit and cut it at each byte.
