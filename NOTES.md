@@ -36,7 +36,8 @@
   Otherwise it's read from its top, and its total starts again, as a copy's does.
 - Journaled numbers are finished in any named file that has their piece at the same place, byte for
   byte apart from the hidden digits. A copy made while they were half-masked is only finished if
-  it's named by the time that they're finished in the log itself.
+  it's named by the time that they're finished in the log itself. They're finished even if a
+  truncation has since taken their line's newline.
 - A link on the command line is followed. Anything but a regular file is refused.
 - A card number in a log's name or a wrong option is masked in the report, the errors and the
   journal. The file isn't renamed.

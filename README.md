@@ -60,8 +60,8 @@ succeeds.
   log, and trying every entry, are only tested.
 - **A piece, once masked, keeps nothing of its hidden digits but where the numbers were.** That
   nothing else of a log's contents reaches the journal or the report is only tested.
-- **A log's name is masked as it's opened,** and that's the name that the journal gets. Just two
-  functions print anything but the help. That they mask what they print is only tested.
+- **A log's name is masked as it's opened,** and just two functions print anything but the help. That
+  they mask what they print, and that the journal gets no other name, is only tested.
 - **A journal reads back as it was saved.**
 
 ## What's only tested
