@@ -418,6 +418,18 @@ test "finishing a backup doesn't excuse the log itself" with scenarios {
   })
 }
 
+test "finishing a backup doesn't excuse a renamed log, though a new one has its name"
+    with scenarios {
+  with_log("", () => {
+    half_mask()
+    main_host().run_function(() => io.copy_file("log", "backup"))
+    rotate(:renamed, "")
+    expect scrub_logs("log backup").stderr == still_unfinished
+    expect scrub_logs("log log.1").exit_code == 0
+    expect read_file("log.1") == "pan=************1111\n"
+  })
+}
+
 test "a renamed log keeps its total until its half-masked number is finished" with scenarios {
   with_log("", () => {
     half_mask_after_a_pass()
