@@ -430,6 +430,40 @@ test "finishing a backup doesn't excuse a renamed log, though a new one has its 
   })
 }
 
+// Returns one of the ways to choose among these names, by the bits of `choice`.
+fn some_of(names: [Text], choice: Int) -> List<Text> {
+  List.filled_by(names.size, at => at).filter(at => ((choice >> at) & 1) == 1).map(at => names[at])
+}
+
+type Move = backup | rename
+
+test "wherever a half-masked log goes, a pass warns unless it's finished" with scenarios {
+  moves = [each(Move.all), each(Move.all)]
+  choices = [each(1..8), each(1..8)]
+  with_log("", () => {
+    half_mask()
+    var own = "log"
+    for at, move in moves {
+      name = "log.{at + 1}"
+      main_host().run_function(() => match move {
+        :backup => io.copy_file("./{own}", "./{name}")
+        :rename => io.rename("log", "./{name}")
+      })
+
+      if move == :rename { write_file("log", "") }
+      if move == :rename and own == "log" { own = name }
+    }
+
+    for choice in choices {
+      named = some_of(["log", "log.1", "log.2"], choice)
+      exit_code = scrub_logs(named.join(" ")).exit_code
+      is_finished = read_file(own) == "pan=************1111\n"
+      if named.has(own) { expect is_finished }
+      expect exit_code == if is_finished { 0 } else { 1 }
+    }
+  })
+}
+
 test "a renamed log keeps its total until its half-masked number is finished" with scenarios {
   with_log("", () => {
     half_mask_after_a_pass()
