@@ -38,6 +38,8 @@
   byte apart from the hidden digits. A copy made while they were half-masked is only finished if
   it's named by the time that they're finished in the log itself. They're finished even if a
   truncation has since taken their line's newline.
+- Finishing numbers in a copy only ends the warning once the log itself has been named too. If that
+  log is gone, or was moved to another disk, it takes `--forget`.
 - A link on the command line is followed. Anything but a regular file is refused.
 - A card number in a log's name or a wrong option is masked in the report, the errors and the
   journal. The file isn't renamed.

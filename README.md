@@ -28,7 +28,7 @@ long ids and millisecond timestamps passes too** (see NOTES.md).
 | bytes waiting | the unfinished last line, which is left for the next pass |
 
 `--rescan` reads each log from its top, for when one was edited in the middle. If the journal has
-numbers that none of the named logs holds, each pass says so until you name the log that does, or
+numbers that a log you didn't name may still hold, each pass says so until you name that log, or
 pass `--forget`.
 
 It exits with 0 if all went well, 1 if a log failed or numbers may still be half-masked, and 2 for

@@ -383,15 +383,17 @@ test "a rewritten log is spared, though only its number differs" with scenarios 
   })
 }
 
-test "a batch that's finished in a copy is retired if its own log is gone or empty" with scenarios {
+test "a batch that's finished in a copy is retired if its own log is seen to be empty"
+    with scenarios {
   with_log("", () => {
     half_mask()
     rotate(:copied_and_truncated, "")
-
-    // The old log is known by its inode in the first case, and only by its name in the second.
     main_host().run_function(() => io.rename("log", "emptied"))
     write_file("log", "")
-    expect scrub_logs(each("emptied log.1", "log log.1")).exit_code == 0
+
+    // The new log has the old one's name, which says nothing of what became of that.
+    expect scrub_logs("log log.1").stderr == still_unfinished
+    expect scrub_logs(each("emptied log.1", "--forget log log.1")).exit_code == 0
     expect read_file("log.1") == "pan=************1111\n"
   })
 }

@@ -127,11 +127,11 @@ fn Pass.resume(edit self, log: logs.Log, edit cursor: Cursor) -> Size {
 }
 
 // Retires the batches that were finished in a copy of their log. Finding one in a copy isn't
-// enough, since its own log may still have it too.
+// enough, since its own log may still have it too, even if another log now has its name.
 fn Pass.retire_moved(edit self) {
   for inherited in @inherited {
     own = inherited.batch.log
-    if inherited.is_finished and @searched.any(id => id.is_same_log(own) or id.name == own.name) {
+    if inherited.is_finished and @searched.any(id => id.is_same_log(own)) {
       @journal.retire(inherited.batch)
     }
   }
