@@ -432,6 +432,27 @@ test "finishing a backup doesn't excuse a renamed log, though a new one has its 
   })
 }
 
+test "a copy that can't be opened is finished later, though the log itself is done" with scenarios {
+  with_log("", () => {
+    half_mask()
+    main_host().run_function(() => io.copy_file("log", "backup"))
+    main_host().edit_disk(disk => { disk.denied = ["backup"] })
+    expect scrub_logs("log backup") == CommandResult {
+      exit_code: 1,
+      stdout: "log: 0 masked, 1 resumed, 1 in all, 0 bytes waiting\n",
+      stderr: "cardmask: backup: access is denied\n",
+    }
+
+    main_host().edit_disk(disk => { disk.denied = [] })
+    expect scrub_logs("log backup").stdout == """
+      log: 0 masked, 0 resumed, 1 in all, 0 bytes waiting
+      backup: 0 masked, 1 resumed, 1 in all, 0 bytes waiting
+
+      """
+    expect read_file("backup") == "pan=************1111\n"
+  })
+}
+
 // Returns one of the ways to choose among these names, by the bits of `choice`.
 fn some_of(names: [Text], choice: Int) -> List<Text> {
   List.filled_by(names.size, at => at).filter(at => ((choice >> at) & 1) == 1).map(at => names[at])
