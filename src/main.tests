@@ -453,6 +453,29 @@ test "a copy that can't be opened is finished later, though the log itself is do
   })
 }
 
+test "wherever a pass stops, the next finishes a log and its copy, and counts each number once"
+    with scenarios {
+  (operation, stop) = (each(1..=2 * most_operations), each(Stop.all))
+  arguments = each("log backup", "backup log", "--rescan log backup")
+  with_log("", () => {
+    half_mask()
+    append("4222222222222\n")  // This makes a pass save its journal between the two files.
+    main_host().run_function(() => {
+      io.sync("log")
+      io.copy_file("log", "backup")
+    })
+
+    stopped = scrub_until(operation, stop, arguments)
+    if operation == 2 * most_operations { expect stopped is none }  // So none was left out.
+
+    result = scrub_logs(arguments)
+    expect result.exit_code == 0 and result.stdout.count(" 2 in all") == 2
+    for name in ["log", "backup"] {
+      expect read_file(name) == "pan=************1111\n*********2222\n"
+    }
+  })
+}
+
 // Returns one of the ways to choose among these names, by the bits of `choice`.
 fn some_of(names: [Text], choice: Int) -> List<Text> {
   List.filled_by(names.size, at => at).filter(at => ((choice >> at) & 1) == 1).map(at => names[at])
