@@ -35,9 +35,10 @@
 - A log counts as only having grown if the first and last 4 KB that were scrubbed are as they were.
   Otherwise it's read from its top, and its total starts again, as a copy's does.
 - Journaled numbers are finished in any named file that has their piece at the same place, byte for
-  byte apart from the hidden digits. A copy made while they were half-masked is only finished if
-  it's named by the time that they're finished in the log itself. They're finished even if a
-  truncation has since taken their line's newline.
+  byte apart from the hidden digits. They're finished even if a truncation has since taken their
+  line's newline.
+- Once they're finished in the log itself, their positions are kept until a pass gets through every
+  named file that's there. A copy made while they were half-masked has to be named by then.
 - Finishing numbers in a copy only ends the warning once the log itself has been named too. If that
   log is gone, or was moved to another disk, it takes `--forget`.
 - A link on the command line is followed. Anything but a regular file is refused.

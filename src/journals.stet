@@ -21,6 +21,8 @@ pub fn Batch.new(log: LogId, start: Size, piece: cards.Masked) -> Batch {
   Batch { log, start, size: piece.bytes.size, numbers: piece.numbers, digest }
 }
 
+pub fn Batch.end(self) -> Int { @start + @size }
+
 pub fn Batch.count(self) -> Size { cards.count(@numbers) }
 
 // Returns the batch's piece with its masks finished, if this text is that piece. It goes by the
@@ -52,13 +54,21 @@ pub fn Batch.find_in(self, log: Log) -> cards.Masked? {
   @finish(try log.read_if_there(@start, @size))
 }
 
+fn Batch.is_same_piece(self, other: Batch) -> Bool {
+  @start == other.start and @digest == other.digest
+}
+
 fn Batch.is_same_batch(self, other: Batch) -> Bool {
-  @log.is_same_log(other.log) and @start == other.start and @digest == other.digest
+  @log.is_same_log(other.log) and @is_same_piece(other)
 }
 
 Batch is Bytes
 
-data Contents { unfinished: List<Batch> = [], bookmarks: List<Bookmark> = [] }
+data Contents {
+  unfinished: List<Batch> = [],
+  bookmarks: List<Bookmark> = [],
+  resumed: List<Batch> = [],  // finished in the log that each names, but a copy may still need them
+}
 
 Contents is Bytes { is_saved = true }
 
@@ -80,12 +90,16 @@ fn decode(saved: [u8]) -> Contents? {
   bytes.try_decode<Contents>(body)
 }
 
-// The first version saved just the contents, and its last journal may have unfinished batches.
-fn decode_without_checksum(saved: [u8]) -> Contents? {
-  contents = try bytes.try_decode<Contents>(saved)
+// The first version saved just this, and its last journal may have unfinished batches. It has no
+// defaults, so that a field that's missing isn't read as empty.
+data FirstContents { unfinished: List<Batch>, bookmarks: List<Bookmark> }
 
-  // A field that's missing would otherwise be read as empty.
-  if bytes.encode(contents) == saved { contents } else { none }
+FirstContents is Bytes { is_saved = true }
+
+fn decode_without_checksum(saved: [u8]) -> Contents? {
+  first = try bytes.try_decode<FirstContents>(saved)
+  if bytes.encode(first) != saved { return none }
+  Contents { unfinished: first.unfinished, bookmarks: first.bookmarks }
 }
 
 pub type Journal { path: Path, lock: io.Lock, contents: Contents }
@@ -140,6 +154,21 @@ pub fn Journal.retire(edit self, batch: Batch) {
   }
 
   @contents.unfinished.retain(other => not other.is_same_batch(batch))
+}
+
+pub fn Journal.resumed(self) -> List<Batch> { @contents.resumed }
+
+// Returns false if this piece of this log had been resumed already. Like retiring a batch, this
+// waits for the next save.
+pub fn Journal.add_resumed(edit self, batch: Batch) -> Bool {
+  if @contents.resumed.any(other => other.is_same_batch(batch)) { return false }
+  @contents.resumed.push(batch)
+  true
+}
+
+// A piece that's unfinished in another log will be resumed again, and mustn't then count as new.
+pub fn Journal.drop_resumed(edit self) {
+  @contents.resumed.retain(batch => @contents.unfinished.any(other => other.is_same_piece(batch)))
 }
 
 pub fn Journal.bookmark(self, log: LogId) -> Bookmark? {

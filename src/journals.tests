@@ -29,9 +29,14 @@ test "a journal that's cut short, zeroed or added to is damaged" {
 }
 
 test "a record with no fields isn't taken for the first version's empty journal" {
-  expect decode(bytes.encode(Contents {})) == Contents {}
+  expect decode(bytes.encode(FirstContents { unfinished: [], bookmarks: [] })) == Contents {}
   expect bytes.try_decode<Contents>([0x80]) == Contents {}
   expect decode([0x80]) is none
+}
+
+test "a journal from before resumed batches were kept is still read" {
+  body = bytes.encode(FirstContents { unfinished: sample().unfinished, bookmarks: [] })
+  expect decode(concat([header, sha256.sha256(body), body])) == sample()
 }
 
 test "a batch finishes its piece, whichever stars were written" {

@@ -476,6 +476,27 @@ test "wherever a pass stops, the next finishes a log and its copy, and counts ea
   })
 }
 
+// Returns how many writes and syncs a pass makes.
+fn changes_made_by(arguments: Str) -> Int {
+  before = main_host().edit_disk(disk => disk.changes_tried)
+  _ = scrub_logs(arguments)
+  main_host().edit_disk(disk => disk.changes_tried) - before
+}
+
+test "a batch that's kept for a copy makes no work, and goes once no file fails" with scenarios {
+  with_log("", () => {
+    half_mask()
+    main_host().run_function(() => io.make_folders("folder"))
+    expect scrub_logs("log folder").exit_code == 1
+    while_kept = changes_made_by("log folder")
+    journal = read_file_bytes("state/journal") else panic("the pass saved it")
+
+    expect scrub_logs("log").exit_code == 0
+    expect read_file_bytes("state/journal") is some(now) and now.size < journal.size
+    expect changes_made_by("log folder") == while_kept
+  })
+}
+
 // Returns one of the ways to choose among these names, by the bits of `choice`.
 fn some_of(names: [Text], choice: Int) -> List<Text> {
   List.filled_by(names.size, at => at).filter(at => ((choice >> at) & 1) == 1).map(at => names[at])

@@ -33,6 +33,7 @@ fn all_scrubbed(outcomes: [Outcome]) -> Bool { outcomes.all(outcome => outcome i
 pub fn Report.is_complete(self) -> Bool { @unfinished.is_empty() and all_scrubbed(@outcomes) }
 
 // A batch that was left unfinished, by an earlier pass or by a log that failed in this one.
+// `is_finished` means that it has since been finished in some log, which may not be its own.
 type Inherited { batch: Batch, is_finished: Bool = false }
 
 type Pass {
@@ -40,7 +41,6 @@ type Pass {
   read_size: Size,
   inherited: List<Inherited> = [],
   searched: List<logs.LogId> = [],  // the logs that have been searched for those
-  resumed_at: List<(logs.LogId, Size)> = [],
 }
 
 // The only place where a log is changed. An inherited batch is recorded again, since the pass that
@@ -107,14 +107,16 @@ fn Pass.resume(edit self, log: logs.Log, edit cursor: Cursor) -> Size {
 
   var resumed = 0
   for edit inherited in @inherited {
+    // Otherwise passes that keep being cut short would have ever more to do before they got on.
+    if inherited.is_finished and inherited.batch.end() <= cursor.offset { continue }
+
     piece = inherited.batch.find_in(log) else continue
     start = inherited.batch.start
     write_masks(edit @journal, log, start, piece)
     inherited.is_finished = true
 
     // A log may be named twice, or have a piece that was journaled for its copy too.
-    if @resumed_at.any(((id, at)) => id.is_same_log(log.id) and at == start) { continue }
-    @resumed_at.push((log.id, start))
+    if not @journal.add_resumed(Batch(log.id, start, piece)) { continue }
     resumed += inherited.batch.count()
     if start == cursor.offset {
       cursor.advance(piece)
@@ -275,7 +277,9 @@ fn Pass.scrub(edit self, path: Path, rescans: Bool) -> Counts {
 
 // A log that fails doesn't hold up the others.
 pub fn run(plan: Plan) -> Report {
-  var pass = Pass { journal: Journal.open(plan.state_folder), read_size: plan.read_size }
+  journal = Journal.open(plan.state_folder)
+  inherited = journal.resumed().map(batch => Inherited { batch, is_finished: true })
+  var pass = Pass { journal, read_size: plan.read_size, inherited }
   pass.inherit()
 
   var outcomes = List<Outcome>()
@@ -287,15 +291,16 @@ pub fn run(plan: Plan) -> Report {
     outcomes.push(outcome)
   }
 
-  // A file that failed may be a rotated log that still needs its batch and its total.
-  if not outcomes.any(outcome => outcome is :failed(e) and e.reason is not :missing) {
-    pass.retire_moved()
-    pass.journal.drop_replaced_bookmarks(pass.searched)
-  }
-
   // A batch isn't known to be lost while a log that might have it can't be scrubbed.
   if plan.forgets_lost and all_scrubbed(outcomes) {
     for lost in pass.inherited { pass.journal.retire(lost.batch) }
+  }
+
+  // A file that failed may be a copy or a rotated log that still needs its batch and its total.
+  if not outcomes.any(outcome => outcome is :failed(e) and e.reason is not :missing) {
+    pass.retire_moved()
+    pass.journal.drop_resumed()
+    pass.journal.drop_replaced_bookmarks(pass.searched)
   }
 
   pass.journal.save()
