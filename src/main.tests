@@ -370,6 +370,23 @@ test "a batch further down doesn't make a pass skip the lines above it" with sce
   })
 }
 
+test "a number that's resumed further down a copy is in the copy's total" with scenarios {
+  with_log("", () => {
+    half_mask_after_a_pass()
+    rotate(:copied_and_truncated, "")
+    expect scrub_logs("log.1 log").stdout.starts_with("log.1: 0 masked, 1 resumed, 1 in all")
+  })
+}
+
+test "nothing is resumed in a log that had the same lines, and is already done" with scenarios {
+  with_log("", () => {
+    write_file("twin", "pan=4111111111111111\n")
+    expect scrub_logs("twin").exit_code == 0
+    half_mask()
+    expect scrub_logs("twin log").stdout.starts_with("twin: 0 masked, 0 resumed, 1 in all")
+  })
+}
+
 test "a rewritten log is spared, though only its number differs" with scenarios {
   with_log("", () => {
     half_mask()
