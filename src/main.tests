@@ -365,7 +365,7 @@ test "a batch further down doesn't make a pass skip the lines above it" with sce
     write_file("log", "4222222222222\npan=4111111111111111\n")
     record_batch(14)
     write_file("log", "4222222222222\npan=*****11111111111\n")
-    expect scrub_logs("log").stdout.starts_with("log: 1 masked, 1 resumed, ")
+    expect scrub_logs("log").stdout.starts_with("log: 1 masked, 1 resumed, 2 in all")
     expect read_file("log") == "*********2222\npan=************1111\n"
   })
 }
@@ -384,6 +384,24 @@ test "nothing is resumed in a log that had the same lines, and is already done" 
     expect scrub_logs("twin").exit_code == 0
     half_mask()
     expect scrub_logs("twin log").stdout.starts_with("twin: 0 masked, 0 resumed, 1 in all")
+  })
+}
+
+test "a total is the sum of what was reported, wherever a batch lies from the bookmark"
+    with scenarios {
+  lines = ["a=4222222222222\n", "b=4111111111111111\n", "c=378282246310005\n"]
+  (batch_start, scrubbed_lines) = (each(0..3), each(0..=3))
+  batch_end = each(batch_start + 1..=3)
+  with_log(lines[..batch_end].join(""), () => {
+    write_file("twin", lines[..scrubbed_lines].join(""))
+    expect scrub_logs("twin").stdout.starts_with("twin: {scrubbed_lines} masked, 0 resumed")
+    record_batch(lines[..batch_start].join("").size)
+    main_host().run_function(() => io.open_to_write("twin").add(lines[scrubbed_lines..].join("")))
+
+    resumed = max(batch_end - max(batch_start, scrubbed_lines), 0)
+    masked = 3 - scrubbed_lines - resumed
+    expect scrub_logs("twin").stdout.starts_with("twin: {masked} masked, {resumed} resumed, 3 in")
+    expect scrub_logs(each("twin", "--rescan twin")).stdout.contains("0 masked, 0 resumed, 3 in")
   })
 }
 
@@ -474,8 +492,9 @@ test "wherever a pass stops, the next finishes a log and its copy, and counts ea
     with scenarios {
   (operation, stop) = (each(1..=2 * most_operations), each(Stop.all))
   arguments = each("log backup", "backup log", "--rescan log backup")
+  above = each("", scrubbed)
   with_log("", () => {
-    half_mask()
+    if above == "" { half_mask() } else { half_mask_after_a_pass() }
     append("4222222222222\n")  // This makes a pass save its journal between the two files.
     main_host().run_function(() => {
       io.sync("log")
@@ -486,9 +505,11 @@ test "wherever a pass stops, the next finishes a log and its copy, and counts ea
     if operation == 2 * most_operations { expect stopped is none }  // So none was left out.
 
     result = scrub_logs(arguments)
-    expect result.exit_code == 0 and result.stdout.count(" 2 in all") == 2
-    for name in ["log", "backup"] {
-      expect read_file(name) == "pan=************1111\n*********2222\n"
+    expect result.exit_code == 0
+    for (name, total) in [("log", if above == "" { 2 } else { 6 }), ("backup", 2)] {
+      line = result.stdout.lines().first_where(each_line => each_line.starts_with(name))
+      expect line is some(counts) and counts.contains(" {total} in all")
+      expect read_file(name) == "{above}pan=************1111\n*********2222\n"
     }
   })
 }

@@ -105,6 +105,9 @@ fn Pass.resume(edit self, log: logs.Log, edit cursor: Cursor) -> Size {
     last write_masks(_, _, at, written) returned _ and at == moved.offset and written == piece
   }
 
+  // What's reported as resumed is in the total.
+  claim if succeeds { cursor.total == old cursor.total + result }
+
   var resumed = 0
   for edit inherited in @inherited {
     // Otherwise passes that keep being cut short would have ever more to do before they got on.
@@ -219,6 +222,9 @@ fn Pass.scan(edit self, log: logs.Log, edit cursor: Cursor, lines_end: Size) -> 
         and at == moved.offset
         and written == piece)
   }
+
+  // What's reported as masked is in the total.
+  claim if succeeds { cursor.total == old cursor.total + result }
 
   // A bookmark on lines that a blackout then took would no longer fit, and lose its total. It's
   // saved even if the scan fails, so the lines are synced before it moves.
