@@ -52,4 +52,15 @@ pub fn Cursor.advance(edit self, piece: cards.Masked) {
   @last_bytes = copy @last_bytes.last_items(sample_size)
 }
 
+// Adds to the total the numbers of a piece that was masked out of turn, at `at`, and returns how
+// many that was. A scan will no longer find them. Those that the cursor has passed were counted
+// then.
+pub fn Cursor.count_ahead(edit self, at: Size, piece: cards.Masked) -> Size {
+  claim @total == old @total + result
+
+  count = cards.count(piece.numbers.filter(number => at + number.start >= @offset))
+  @total += count
+  count
+}
+
 pub fn Cursor.rewind(edit self) { self = Cursor { log: @log, total: @total } }

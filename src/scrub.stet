@@ -86,7 +86,7 @@ fn Pass.inherit(edit self) {
     if not @inherited.any(known => known.batch == batch) { @inherited.push(Inherited { batch }) }
   }
 
-  // The cursor only counts a batch that starts where it is.
+  // The cursor only moves past a batch that starts where it is.
   @inherited.sort_by(known => known.batch.start)
 }
 
@@ -120,11 +120,14 @@ fn Pass.resume(edit self, log: logs.Log, edit cursor: Cursor) -> Size {
 
     // A log may be named twice, or have a piece that was journaled for its copy too.
     if not @journal.add_resumed(Batch(log.id, start, piece)) { continue }
-    resumed += inherited.batch.count()
     if start == cursor.offset {
+      resumed += cards.count(piece.numbers)
       cursor.advance(piece)
-      @journal.set_bookmark(cursor.bookmark())
+    } else {
+      resumed += cursor.count_ahead(start, piece)
     }
+
+    @journal.set_bookmark(cursor.bookmark())
   }
 
   @searched.push(log.id)
