@@ -863,6 +863,21 @@ test "bytes that aren't text, and CR LF, are kept" with scenarios {
   })
 }
 
+// Each was made from the line "pan=4716928351047260".
+table Archive | hex: Str {
+  zstd        | "28b52ffd0458a9000070616e3d343731363932383335313034373236300abe27918e"
+}
+
+fn Archive.bytes(self) -> List<u8> { codec.from_hex(@hex) else panic("it's hex") }
+
+test "a compressed log isn't damaged" with scenarios {
+  with_log("", () => {
+    write_file("log.zst", Archive.zstd.bytes())
+    _ = scrub_logs("log.zst")
+    expect read_file_bytes("log.zst") == Archive.zstd.bytes()
+  })
+}
+
 type Operation = Int where 1 <= it <= most_operations
 type Event = leak(model.Shape, seed: u32) | end_line | rotation | pass(Operation, Stop)
 type History = List<Event> where it.size <= 16
