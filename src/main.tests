@@ -865,7 +865,13 @@ test "bytes that aren't text, and CR LF, are kept" with scenarios {
 
 // Each was made from the line "pan=4716928351047260".
 table Archive | hex: Str {
+  gzip        | "1f8b08000000000000032b48ccb335313734b334b2303635343031373233e00200436fca1915000000"
   zstd        | "28b52ffd0458a9000070616e3d343731363932383335313034373236300abe27918e"
+  lz4         | "04224d186440a71500008070616e3d343731363932383335313034373236300a000000005a9166a2"
+  old_lz4     | "02214c1817000000f00670616e3d343731363932383335313034373236300a"
+  xz          | "fd377a585a000004e6d6b4460200210116000000742fe5a301001470616e3d343731363932383335313034373236300a00000000f54ebab8944e13f300012d152f0b716d1fb6f37d010000000004595a"
+  bzip2       | "425a68393141592653591b3db7df00000a498000107fe2200140002000314c00011034f49e86a646c4313209896d1b497c5dc914e142406cf6df7c"
+  zip         | "504b030414000000000000002100436fca191500000015000000010000007070616e3d343731363932383335313034373236300a504b0102140314000000000000002100436fca19150000001500000001000000000000000000000080010000000070504b050600000000010001002f000000340000000000"
 }
 
 fn Archive.bytes(self) -> List<u8> { codec.from_hex(@hex) else panic("it's hex") }
@@ -875,6 +881,28 @@ test "a compressed log isn't damaged" with scenarios {
     write_file("log.zst", Archive.zstd.bytes())
     _ = scrub_logs("log.zst")
     expect read_file_bytes("log.zst") == Archive.zstd.bytes()
+  })
+}
+
+test "an archive of any kind is refused and left as it is, whatever its name" with scenarios {
+  archive = each(Archive.all).bytes()
+  with_log(leaky, () => {
+    write_file("log.1", archive)
+    expect scrub_logs("log.1 log") == CommandResult {
+      exit_code: 1,
+      stdout: "log: 4 masked, 0 resumed, 4 in all, 0 bytes waiting\n",
+      stderr: "cardmask: log.1: it's compressed, so it wasn't searched\n",
+    }
+
+    expect read_file_bytes("log.1") == archive
+  })
+}
+
+test "a log that only resembles an archive is scrubbed" with scenarios {
+  start = each("BZh", "BZh9 ", "PK", "(", "\n\u{1f}")
+  with_log("{start}4222222222222\n", () => {
+    expect scrub_logs("log").exit_code == 0
+    expect read_file("log") == "{start}*********2222\n"
   })
 }
 
