@@ -31,7 +31,9 @@
   real card's last four, and they count as one.
 - Scanning masked text again, as in a copy or with `--rescan`, can mask the four digits that were
   kept, if they and the groups after them happen to pass as a number.
-- Numbers are only found in ASCII digits. A compressed or UTF-16 log isn't understood.
+- Numbers are only found in ASCII digits. So a UTF-16 log is reported as having none.
+- A file that begins as gzip, zstd, lz4, xz, bzip2 or zip does is refused, and the pass exits with 1.
+  Any other file is taken for text.
 - A log counts as only having grown if the first and last 4 KB that were scrubbed are as they were.
   Otherwise it's read from its top, and its total starts again, as a copy's does.
 - Journaled numbers are finished in any named file that has their piece at the same place, byte for

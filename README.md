@@ -11,7 +11,8 @@ position before touching it, so the next pass finishes whatever a kill or a blac
     paid with **** **** **** 1111
 
 Each run is one pass over what has been added to the logs that it names, so run it from cron or a
-timer, always with the same `--state` folder. Name the rotated logs too, as in `app.log app.log.1`.
+timer, always with the same `--state` folder. Name the rotated logs too, as in `app.log app.log.1`,
+but not compressed ones, which are refused. So scrub a log's last lines before it's compressed.
 If logs are rotated by truncating them, do that under `flock state logrotate …`, which keeps passes
 out meanwhile.
 

@@ -18,6 +18,24 @@ pub type Log { file: io.File, pub readonly id: LogId }
 // How far a log had got when a pass came to it.
 pub data Extent { lines_end: Size, size: Size }
 
+// Masking would ruin an archive, and a search would pass over most of its numbers.
+pub data Compressed {}
+
+const signature_size = 10
+
+fn is_compressed(first_bytes: [u8]) -> Bool {
+  match first_bytes {
+    [0x1f, 0x8b, ..] => true                                      // gzip
+    [0x28, 0xb5, 0x2f, 0xfd, ..] => true                          // zstd
+    [0x04, 0x22, 0x4d, 0x18, ..] => true                          // lz4
+    [0x02, 0x21, 0x4c, 0x18, ..] => true                          // lz4's older format
+    [0xfd, '7', 'z', 'X', 'Z', 0, ..] => true                     // xz
+    ['B', 'Z', 'h', _, '1', 'A', 'Y', '&', 'S', 'Y', ..] => true  // bzip2
+    ['P', 'K', 3, 4, ..] => true                                  // zip
+    else => false
+  }
+}
+
 pub fn open(path: Path) -> Log {
   // This name is the one that goes in the journal.
   claim if succeeds { result.id.name == cards.masked(path.display()) }
@@ -25,6 +43,11 @@ pub fn open(path: Path) -> Log {
   file = io.open_to_write(path, create: false)
   stat = file.stat()
   if stat.kind is not :file { fail file.error(:not_file) }
+
+  var signature = [u8(0); signature_size]
+  size = file.read_at(0, edit signature)
+  if is_compressed(signature[..size]) { fail Compressed {} }
+
   Log { file, id: LogId { name: cards.masked(file.name), device: stat.device, inode: stat.inode } }
 }
 

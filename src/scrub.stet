@@ -23,7 +23,7 @@ pub data Counts {
   waiting_bytes: Size,  // in an unfinished last line
 }
 
-pub type Outcome = scrubbed(name: Text, Counts) | failed(io.Error)
+pub type Outcome = scrubbed(name: Text, Counts) | compressed(name: Text) | failed(io.Error)
 
 // The numbers in `unfinished` may be half-masked.
 pub data Report { outcomes: List<Outcome>, unfinished: List<Batch> }
@@ -293,7 +293,12 @@ pub fn run(plan: Plan) -> Report {
 
   var outcomes = List<Outcome>()
   for path in plan.paths {
-    outcome = Outcome.scrubbed("{path}", pass.scrub(path, plan.rescans)) catch e { :failed(e) }
+    outcome = Outcome.scrubbed("{path}", pass.scrub(path, plan.rescans)) catch e {
+      match e {
+        logs.Compressed(_) => :compressed("{path}")
+        io.Error(cause) => :failed(cause)
+      }
+    }
 
     // A log that failed may be named again, and a scan would miss what it left half-masked.
     if outcome is :failed(_) { pass.inherit() }
