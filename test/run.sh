@@ -22,3 +22,13 @@ code=0
 flock state "$PROGRAM" -s state app.log 2> err || code=$?
 [ "$code" = 2 ]
 grep -q 'another pass is running' err
+
+# Logs in two folders keep their own totals, though each pass calls its log by the same name.
+mkdir one two
+for folder in one two; do echo 4222222222222 > $folder/app.log; done
+for masked in 1 0; do
+  for folder in one two; do
+    report=$(cd $folder && "$PROGRAM" -s ../state app.log)
+    [ "$report" = "app.log: $masked masked, 0 resumed, 1 in all, 0 bytes waiting" ]
+  done
+done
