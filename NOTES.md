@@ -48,6 +48,6 @@
   journal. The file isn't renamed.
 - A damaged journal stops every pass until someone restores or removes it. A journal from before
   there was a checksum is still read, with only its form checked, and is saved again with one.
-- A log's bookmark, of about 100 bytes, stays in the journal until another log takes its name. So
+- A log's bookmark, of about 100 bytes, stays in the journal until another log takes its path. So
   a rotated log keeps its total only if it's named in the first pass after that. The bookmark stays
   longer if its log has unfinished numbers, or while a named file is there but fails.

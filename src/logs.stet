@@ -5,7 +5,8 @@ import ./cards
 // How much text on each side of a number is checked just before the number is overwritten.
 const margin = 32
 
-// The name is the one on the command line, with any card number in it masked.
+// The name is the log's full path, with any card number in it masked. The one on the command line
+// could mean another log in a pass that's run from another folder.
 pub data LogId { name: Text, device: Int, inode: Int }
 
 // A log keeps its device when it's renamed, and its name when a restart renumbers the devices.
@@ -38,8 +39,11 @@ fn is_compressed(first_bytes: [u8]) -> Bool {
 
 pub fn open(path: Path) -> Log {
   // This name is the one that goes in the journal.
-  claim if succeeds { result.id.name == cards.masked(path.display()) }
+  claim if succeeds {
+    last io.real_path(_) returned full_path and result.id.name == cards.masked(full_path)
+  }
 
+  name = cards.masked(io.real_path(path))
   file = io.open_to_write(path, create: false)
   stat = file.stat()
   if stat.kind is not :file { fail file.error(:not_file) }
@@ -48,7 +52,7 @@ pub fn open(path: Path) -> Log {
   size = file.read_at(0, edit signature)
   if is_compressed(signature[..size]) { fail Compressed {} }
 
-  Log { file, id: LogId { name: cards.masked(file.name), device: stat.device, inode: stat.inode } }
+  Log { file, id: LogId { name, device: stat.device, inode: stat.inode } }
 }
 
 // Reads bytes that the log is known to have had, so if they're gone, it has been cut short.

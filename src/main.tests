@@ -288,7 +288,7 @@ test "two passes at once act as if one ran after the other" with scenarios {
   })
 }
 
-const still_unfinished = "cardmask: log: 1 number may be half-masked. "
+const still_unfinished = "cardmask: /here/log: 1 number may be half-masked. "
   + "Run again with that log and its rotated copies, or with --forget if they're gone\n"
 
 type Rotation = renamed | copied_and_truncated
