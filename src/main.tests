@@ -138,6 +138,13 @@ test "a control character in a name doesn't hide a card number, or get shown" wi
   })
 }
 
+test "an error that cuts a long path short doesn't show part of a card number" with scenarios {
+  with_log("", () => {
+    result = scrub_logs("{"dirs/".repeat(177)}4111111111111111.log")
+    expect result.exit_code == 1 and not result.stderr.contains("41111")
+  })
+}
+
 test "usage" with scenarios {
   scenarios.run(main, autostart: false, () => {
     expect run_command("log")
