@@ -145,6 +145,21 @@ test "an error that cuts a long path short doesn't show part of a card number" w
   })
 }
 
+test "no error depends on a card number's hidden digits, however long its path" with scenarios {
+  template = each("-s state PATH", "-s log/PATH log", "--PATH")
+  with_log("", () => {
+    // A card has 12 hidden digits, so a cut at any length falls among them on one of these steps.
+    for size in 0..1200 by 7 {
+      folders = "dirs/".repeat(size / 5) + "x".repeat(size % 5)
+      results = ["4111111111111111", "5500000000081111"].map(card => {
+        run_command(template.replace("PATH", "{folders}{card}"))
+      })
+
+      expect results[0].exit_code != 0 and results[0] == results[1]
+    }
+  })
+}
+
 test "usage" with scenarios {
   scenarios.run(main, autostart: false, () => {
     expect run_command("log")
