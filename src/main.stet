@@ -51,6 +51,9 @@ fn print_counts(name: Str, counts: scrub.Counts) {
   )
 }
 
+// The library cuts a long path short, and a card number that it cut would no longer be recognized.
+fn file_message(e: io.Error) -> Text { io.Error { ..e, path: cards.masked(e.path) }.unquoted() }
+
 fn usage_message(e: cli.Error) -> Text {
   if e.reason is :unknown_option and e.position is some(at) {
     // The library shows a control character as, say, \x01. Those digits would run into a card
@@ -72,7 +75,7 @@ fn show(report: scrub.Report) -> u8 {
     match outcome {
       :scrubbed(name, counts) => print_counts(name, counts)
       :compressed(name) => complain("{name}: it's compressed, so it wasn't searched")
-      :failed(e) => complain(e.unquoted())
+      :failed(e) => complain(file_message(e))
     }
   }
 
@@ -97,7 +100,7 @@ fn run(read_size: Size) -> u8 {
 
   report = scrub.run(plan) catch e {
     complain(match e {
-      io.Error(cause) => cause.unquoted()
+      io.Error(cause) => file_message(cause)
       journals.Refusal(refusal) => "{options.state.text()}: {refusal.message}"
     })
 
