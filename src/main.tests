@@ -411,7 +411,7 @@ test "nothing is resumed in a log that had the same lines, and is already done" 
 
 test "a total is the sum of what was reported, wherever a batch lies from the bookmark"
     with scenarios {
-  lines = ["a=4222222222222\n", "b=4111111111111111\n", "c=378282246310005\n"]
+  lines = ["a=4222222222222\n", "4111111111111111\n", "c=378282246310005\n"]
   (batch_start, scrubbed_lines) = (each(0..3), each(0..=3))
   batch_end = each(batch_start + 1..=3)
   with_log(lines[..batch_end].join(""), () => {
@@ -422,7 +422,8 @@ test "a total is the sum of what was reported, wherever a batch lies from the bo
 
     resumed = max(batch_end - max(batch_start, scrubbed_lines), 0)
     masked = 3 - scrubbed_lines - resumed
-    expect scrub_logs("twin").stdout.starts_with("twin: {masked} masked, {resumed} resumed, 3 in")
+    report = scrub_logs(each("twin", "log twin")).stdout
+    expect report.contains("twin: {masked} masked, {resumed} resumed, 3 in")
     expect scrub_logs(each("twin", "--rescan twin")).stdout.contains("0 masked, 0 resumed, 3 in")
   })
 }
@@ -533,6 +534,43 @@ test "wherever a pass stops, the next finishes a log and its copy, and counts ea
       expect line is some(counts) and counts.contains(" {total} in all")
       expect read_file(name) == "{above}pan=************1111\n*********2222\n"
     }
+  })
+}
+
+type StoppedPass { operation: Operation, stop: Stop, names_log: Bool, rescans: Bool }
+type StoppedPasses = List<StoppedPass> where it.size <= 5
+
+test "after any run of stopped passes, a copy is finished and counted once" (passes: StoppedPasses)
+    with scenarios {
+  with_log("", () => {
+    half_mask_after_a_pass()
+    main_host().run_function(() => io.copy_file("log", "backup"))
+    for pass in passes {
+      options = if pass.rescans { "--rescan" } else { "" }
+      names = if pass.names_log { "log backup" } else { "backup" }
+      _ = scrub_until(pass.operation, pass.stop, "{options} {names}")
+    }
+
+    result = scrub_logs("log backup")
+    expect result.exit_code == 0
+    expect result.stdout.lines() is [log, backup]
+      and log.contains(" 5 in all")
+      and backup.contains(" 1 in all")
+    for name in ["log", "backup"] { expect read_file(name) == "{scrubbed}pan=************1111\n" }
+  })
+}
+
+test "a copy's number counts once, though the batch outlasts a stopped rescan" with scenarios {
+  operation = each(1..=most_operations)
+  with_log("", () => {
+    half_mask_after_a_pass()
+    main_host().run_function(() => io.copy_file("log", "backup"))
+    expect scrub_logs("backup").stderr == still_unfinished
+    stopped = scrub_until(operation, :disk_failure, "--rescan backup")
+    if operation == most_operations { expect stopped is none }  // So no operation was left out.
+    write_file("other", "")
+    expect scrub_logs("other").stderr.starts_with(still_unfinished)  // The copy may have one too.
+    expect scrub_logs("backup").stdout == "backup: 0 masked, 0 resumed, 1 in all, 0 bytes waiting\n"
   })
 }
 

@@ -33,7 +33,7 @@ fn all_scrubbed(outcomes: [Outcome]) -> Bool { outcomes.all(outcome => outcome i
 pub fn Report.is_complete(self) -> Bool { @unfinished.is_empty() and all_scrubbed(@outcomes) }
 
 // A batch that was left unfinished, by an earlier pass or by a log that failed in this one.
-// `is_finished` means that it has since been finished in some log, which may not be its own.
+// `is_finished` means that it has since been finished in some log, though others may still have it.
 type Inherited { batch: Batch, is_finished: Bool = false }
 
 type Pass {
@@ -110,7 +110,8 @@ fn Pass.resume(edit self, log: logs.Log, edit cursor: Cursor) -> Size {
 
   var resumed = 0
   for edit inherited in @inherited {
-    // Otherwise passes that keep being cut short would have ever more to do before they got on.
+    // Such a piece is masked already. If it were written again, a pass that keeps being cut short
+    // would have more to redo each time, and might never reach the new lines.
     if inherited.is_finished and inherited.batch.end() <= cursor.offset { continue }
 
     piece = inherited.batch.find_in(log) else continue
