@@ -19,7 +19,8 @@ out meanwhile.
 A likely number has 13 to 19 digits and passes the Luhn test. It's written solid, in fours with the
 last group perhaps shorter, or as 4-3-3-3, 4-4-5, 4-6-4, 4-6-5 or 4-5-6, with one space or dash
 between groups. All but its last four digits become `*`. **That can't be undone, and one in ten
-long ids and millisecond timestamps passes too** (see NOTES.md).
+long ids and millisecond timestamps passes too. A card that touches another digit, as after `%20`,
+isn't found** (see NOTES.md).
 
 | In the report | Meaning |
 |-|-|
@@ -36,13 +37,14 @@ It exits with 0 if all went well, 1 if a log failed or numbers may still be half
 wrong arguments, a journal that can't be used, or another pass that's running.
 
 A 1 GB log takes 2 to 4 seconds and under 20 MB of memory, plus a few seconds for each million
-numbers. Only an unbroken run of digits, spaces and dashes has to fit in memory.
+numbers. Only an unbroken run of digits, spaces and dashes has to fit in memory, and one that's all
+likely numbers, such as a dump of zeros, takes about 16 times its size.
 
 ## What's proved
 The proofs are about one pass, and they trust the disk's syncs and SHA-256. None says that a pass
 succeeds.
 
-- **A scan that succeeds leaves no number readable, wherever the reads fall.** From where it starts
+- **A scan that succeeds leaves no likely number readable, wherever the reads fall.** From where it starts
   to the last newline, it overwrites every likely number's leading digits, provided that the log
   has only grown meanwhile. That the table of layouts is the one above is only tested, and so is
   starting at the right place, by the log's bookmark.
@@ -61,14 +63,19 @@ succeeds.
   log, and trying every entry, are only tested.
 - **A piece, once masked, keeps nothing of its hidden digits but where the numbers were.** That
   nothing else of a log's contents reaches the journal or the report is only tested.
-- **A log's name is masked as it's opened,** and just two functions print anything but the help. That
-  they mask what they print, and that the journal gets no other name, is only tested.
+- **A log's path is masked as it's opened,** and just two of the program's functions print anything
+  but the help. That they mask what they print, and that the journal gets no other name, is only
+  tested.
+- **What resuming and scanning count is added to the log's total.** That they count each number
+  once, and that the total is saved and printed, is only tested.
 - **A journal reads back as it was saved.**
 
 ## What's only tested
 - Resuming, and counting each number once, after simulated kills, blackouts and disk failures, in
   generated histories of appends and rotations, and after real kills on a 135 MB log that's being
   appended to.
+- That a named copy is finished too, and that a pass warns until the log itself is.
+- That compressed logs are refused.
 - The whole program against a plain model of the masking rule.
 - Rotation, truncation, rewrites during a pass, and two passes at once. NOTES.md has the one race
   that's left.
