@@ -44,9 +44,9 @@ likely numbers, such as a dump of zeros, takes about 16 times its size.
 The proofs are about one pass, and they trust the disk's syncs and SHA-256. None says that a pass
 succeeds.
 
-- **A scan that succeeds leaves no likely number readable, wherever the reads fall.** From where it starts
-  to the last newline, it overwrites every likely number's leading digits, provided that the log
-  has only grown meanwhile. That the table of layouts is the one above is only tested, and so is
+- **A scan that succeeds leaves no likely number readable, wherever the reads fall.** From where it
+  starts to the last newline, it overwrites every likely number's leading digits, provided that the
+  log has only grown meanwhile. That the table of layouts is the one above is only tested, and so is
   starting at the right place, by the log's bookmark.
 - **A scan writes nothing else,** on the same condition, and if its start isn't inside a run of
   digits and separators.

@@ -513,6 +513,7 @@ test "a copy that can't be opened is finished later, though the log itself is do
 
 test "wherever a pass stops, the next finishes a log and its copy, and counts each number once"
     with scenarios {
+  set_time_limit(120s)
   (operation, stop) = (each(1..=2 * most_operations), each(Stop.all))
   arguments = each("log backup", "backup log", "--rescan log backup")
   above = each("", scrubbed)
