@@ -49,8 +49,8 @@
 - Where likely numbers overlap in a row of groups, all of them are masked, even if that takes the
   real card's last four, and they count as one.
 - Numbers are only found in ASCII digits. So a UTF-16 log is reported as having none.
-- A file that begins as gzip, zstd, lz4, xz, bzip2 or zip does is refused, and the pass exits with
-  1. Any other file is taken for text.
+- A gzip, zstd, lz4, xz, bzip2 or zip file is known by its first bytes, and is refused with exit
+  code 1. Any other file is taken for text.
 - A log counts as only having grown if the first and last 4 KB that were scrubbed are as they were.
   Otherwise it's read from its top, and its total starts again, as a copy's does.
 - Journaled numbers are finished in any named file that has their piece at the same place, byte for
