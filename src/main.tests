@@ -49,6 +49,32 @@ test "a number is masked wherever the reads fall" with scenarios {
   })
 }
 
+test "a card after an escape is masked, and a rescan doesn't count it again" with scenarios {
+  lines = [
+    (`j=%224111111111111111%22`, `j=%22************1111%22`),
+    (`\x224111111111111111\x22`, `\x22************1111\x22`),
+    (`\u00224111111111111111\u0022`, `\u0022************1111\u0022`),
+    (`q=card%205555 5555 5555 4444`, `q=card%20**** **** **** 4444`),
+    (`body=\\u00A3378282246310005 and `, `body=\\u00A3***********0005 and `),
+    (`%e24111111111111111`, `%e2************1111`),
+  ]
+  with_log(lines.map(line => "{line.0}\n").join(""), () => {
+    expect scrub_logs("log")
+      == CommandResult { stdout: "log: 6 masked, 0 resumed, 6 in all, 0 bytes waiting\n" }
+    expect scrub_logs("--rescan log")
+      == CommandResult { stdout: "log: 0 masked, 0 resumed, 6 in all, 0 bytes waiting\n" }
+    expect read_file("log") == lines.map(line => "{line.1}\n").join("")
+  })
+}
+
+test "a card whose first digits look like an escape is masked, and counts once" with scenarios {
+  with_log("WHERE pan LIKE '%4111111111111111%'\na=1%264111111111111111\n", () => {
+    expect scrub_logs("log")
+      == CommandResult { stdout: "log: 2 masked, 0 resumed, 2 in all, 0 bytes waiting\n" }
+    expect read_file("log") == "WHERE pan LIKE '%************1111%'\na=1%**************1111\n"
+  })
+}
+
 test "an unfinished last line waits for the next pass" with scenarios {
   with_log("ok\n4111111111111111 and", each(4, 32), () => {
     expect scrub_logs("log").stdout == "log: 0 masked, 0 resumed, 0 in all, 20 bytes waiting\n"
