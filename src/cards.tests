@@ -62,6 +62,23 @@ test "every shape is masked as the model does it" {
   expect masked(text) == model.with_cards_masked(text)
 }
 
+test "every shape is masked as the model does it, after every escape or look-alike" {
+  before = each("", "7") + each(model.Escape.all).text
+  for shape in model.Shape.all {
+    text = before + model.card_text(shape, 1, false)
+    expect masked(text) == model.with_cards_masked(text)
+  }
+}
+
+test "every byte is taken for a part of an escape just if the model takes it so" {
+  escape = each("%22", `\x22`, `\u0022`)
+  at = each(0..escape.size)
+  for byte in 0..128 {
+    text = "{escape[..at]}{Char(u8(byte))}{escape[at + 1..]}4111111111111111"
+    expect masked(text) == model.with_cards_masked(text)
+  }
+}
+
 test "any text is masked as the model does it" (pieces: List<model.Piece>) {
   text = model.log_text(pieces)
   expect masked(text) == model.with_cards_masked(text)

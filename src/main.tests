@@ -75,6 +75,33 @@ test "a card whose first digits look like an escape is masked, and counts once" 
   })
 }
 
+test "a card after any escape is masked as the model says, wherever the reads fall" with scenarios {
+  text = model.Escape.all.map(escape => "{escape.text.repeat(3)}4111111111111111").join(";") + "\n"
+  with_log(text, each(1..=64), () => {
+    expect scrub_logs("log").exit_code == 0
+    expect read_file("log") == model.with_cards_masked(text)
+  })
+}
+
+test "a card after an escape isn't shown or saved in a name, or shown in an error" with scenarios {
+  escape = each("%22", `\x22`, `\u0022`)
+  (name, shown) = ("q={escape}4111111111111111.log", "q={escape}************1111.log")
+  with_log("", () => {
+    write_file(name, "")
+    expect scrub_logs("'{name}' '{name}.1'") == CommandResult {
+      exit_code: 1,
+      stdout: "{shown}: 0 masked, 0 resumed, 0 in all, 0 bytes waiting\n",
+      stderr: "cardmask: {shown}.1: no such file or folder\n",
+    }
+
+    expect read_file_bytes("state/journal") is some(journal)
+      and journal.contains(shown)
+      and not journal.contains("11111")
+    expect scrub_logs("'--{escape}4111111111111111'").stderr
+      == "cardmask: unknown option --{escape}************1111 (see --help)\n"
+  })
+}
+
 test "an unfinished last line waits for the next pass" with scenarios {
   with_log("ok\n4111111111111111 and", each(4, 32), () => {
     expect scrub_logs("log").stdout == "log: 0 masked, 0 resumed, 0 in all, 20 bytes waiting\n"

@@ -27,10 +27,20 @@ fn is_card(written: [u8]) -> Bool {
     and luhn_sum(written.filter(byte => byte.is_digit())) % 10 == 0
 }
 
+fn ends_with_escape(text: [u8]) -> Bool {
+  [("%", 2), (`\x`, 2), (`\u`, 4)].any(((opening, digits)) => {
+    text.size >= digits
+      and text[..text.size - digits].ends_with(opening)
+      and text.last_items(digits).all(byte => "0123456789abcdefABCDEF".bytes.has(byte))
+  })
+}
+
 pub fn with_cards_masked(text: Str) -> Text {
   var result = copy text.bytes
   for start in 0..text.size {
-    if not text[start].is_digit() or (start > 0 and text[start - 1].is_digit()) { continue }
+    touches_digit = start > 0 and text[start - 1].is_digit()
+    if not text[start].is_digit() { continue }
+    if touches_digit and not ends_with_escape(text.bytes[..start]) { continue }
     for end in start + 13..=min(start + 23, text.size) {
       if (end < text.size and text[end].is_digit()) or not is_card(text.bytes[start..end]) {
         continue
@@ -55,6 +65,7 @@ pub type Piece =
   | group(u16)
   | digit(Digit)
   | filler(Filler)
+  | escape(Escape)
 
 // The sizes of a number's groups. The last four aren't shapes that a card has.
 pub table Shape | groups: Str {
@@ -91,6 +102,34 @@ pub table Filler | text: Str {
   star           | "*"
 }
 
+// From `bare_percent` on, these only resemble escapes.
+pub table Escape | text: Str {
+  quote          | "%22"
+  space          | "%20"
+  ampersand      | "%26"  // A card of 16 digits passes the Luhn test with these two as well.
+  lower_case     | "%e2"
+  upper_case     | "%C3"
+  comma          | "%2C"
+  after_percent  | "%%22"
+  byte           | `\x22`
+  high_byte      | `\xF0`
+  unit           | `\u0022`
+  high_unit      | `\uFf10`
+  after_slash    | `\\u00a3`
+  bare_percent   | "%"
+  short_percent  | "%2"
+  not_hex        | "%g2"
+  twice          | "%2522"
+  bare_slash     | `\`
+  no_slash       | "x22"
+  short_byte     | `\x2`
+  long_byte      | `\x0022`
+  capital_x      | `\X22`
+  short_unit     | `\u022`
+  not_hex_unit   | `\u0g22`
+  capital_u      | `\U0022`
+}
+
 // Writes a number that passes the Luhn test.
 pub fn card_text(shape: Shape, seed: u32, is_dashed: Bool) -> Text {
   var rng = random.new(seed), groups = List<Text>()
@@ -123,6 +162,7 @@ pub fn log_text(pieces: [Piece]) -> Text {
       :group(number) => "{(number % 10_000).zero_pad(4)} "
       :digit(digit) => "{digit}"
       :filler(filler) => copy filler.text
+      :escape(escape) => copy escape.text
     })
   }
 
