@@ -26,14 +26,15 @@ const layouts: List<Text> = [
 ]
 
 const shortest_layout = 13
+pub const longest_escape = 6
 
 // Where a card number lies. The digits to hide are those from `start` up to `hidden_end`.
 pub data Number { start: Size, hidden_end: Size, end: Size } where start < hidden_end <= end
 
 fn is_separator(byte: u8) -> Bool { byte == ' ' or byte == '-' }
 
-// A card number never has such a byte in it, so text can be cut after one and searched in pieces.
-pub fn is_break(byte: u8) -> Bool { not byte.is_digit() and not is_separator(byte) }
+// A card number never has such a byte in it.
+fn is_break(byte: u8) -> Bool { not byte.is_digit() and not is_separator(byte) }
 
 // Every second digit from the right is doubled, and the digits of the results are added up.
 spec fn luhn_sum(written: [u8]) -> Int {
@@ -44,11 +45,30 @@ spec fn luhn_sum(written: [u8]) -> Int {
   product / 10 + product % 10 + luhn_sum(rest)
 }
 
+// An escape is `%` and two hex digits, `\x` and two, or `\u` and four.
+spec fn is_escape(text: [u8], from: Int, end: Int) -> Bool {
+  if from < 0 or end > text.size or end < from + 3 { return false }
+  digits = if end == from + 6 { 4 } else { 2 }
+  has_opening = (end == from + 3 and text[from] == '%')
+    or (end == from + 4 and text[from] == '\\' and text[from + 1] == 'x')
+    or (end == from + 6 and text[from] == '\\' and text[from + 1] == 'u')
+  has_opening and every at in end - digits..end { text[at] is '0'..='9' | 'a'..='f' | 'A'..='F' }
+}
+
+spec fn may_start_at(text: [u8], start: Int) -> Bool {
+  not is_after_digit(text, start)
+    or any from in start - longest_escape..start { is_escape(text, from, start) }
+}
+
+pub spec fn is_after_digit(text: [u8], at: Int) -> Bool {
+  0 < at <= text.size and text[at - 1].is_digit()
+}
+
 spec fn is_likely_number(text: [u8], start: Int, layout: [u8]) -> Bool {
   end = start + layout.size
   0 <= start
     and end <= text.size
-    and (start == 0 or not text[start - 1].is_digit())
+    and may_start_at(text, start)
     and (end == text.size or not text[end].is_digit())
     and every i in 0..layout.size {
       if layout[i] == ' ' { text[start + i] is ' ' | '-' } else { text[start + i].is_digit() }
@@ -75,11 +95,40 @@ fn passes_luhn(written: [u8]) -> Bool {
 
 fn has_digit_at(text: [u8], at: Int) -> Bool { 0 <= at < text.size and text[at].is_digit() }
 
+// Returns where the escape that starts at `from` ends, if one does.
+fn escape_end(text: [u8], from: Size) -> Size? {
+  require from <= text.size
+  claim every end: Int { (result == end) == is_escape(text, from, end) }
+
+  (opening, size) = match text[from..] {
+    ['%', ..] => (1, 3)
+    ['\\', 'x', ..] => (2, 4)
+    ['\\', 'u', ..] => (2, 6)
+    else => return none
+  }
+
+  digits = try text.slice(from + opening, from + size)
+  if digits.all(byte => byte.to_digit(16) is not none) { from + size } else { none }
+}
+
+fn can_start_at(text: [u8], start: Size) -> Bool {
+  require start <= text.size
+  claim result == may_start_at(text, start)
+
+  if not has_digit_at(text, start - 1) { return true }
+  for from in max(start - longest_escape, 0)..start {
+    if escape_end(text, from) == start { return true }
+  }
+
+  false
+}
+
 fn is_number_at(text: [u8], start: Size, layout: [u8]) -> Bool {
+  proved require may_start_at(text, start)
   claim result == is_likely_number(text, start, layout)
 
   end = start + layout.size
-  if end > text.size or has_digit_at(text, start - 1) or has_digit_at(text, end) { return false }
+  if end > text.size or has_digit_at(text, end) { return false }
 
   for i, mark in layout {
     fits = if mark == ' ' { is_separator(text[start + i]) } else { text[start + i].is_digit() }
@@ -109,6 +158,7 @@ spec fn is_genuine(number: Number, text: [u8]) -> Bool {
 }
 
 fn numbers_at(text: [u8], start: Size) -> List<Number> {
+  proved require may_start_at(text, start)
   claim every number in result { is_genuine(number, text) }
   claim every layout in layouts { is_covered(result, text, start, layout) }
 
@@ -142,7 +192,7 @@ pub fn find(text: [u8]) -> List<Number> {
       continue
     }
 
-    if text[start].is_digit() and not has_digit_at(text, start - 1) {
+    if text[start].is_digit() and can_start_at(text, start) {
       numbers.extend(numbers_at(text, start))
     }
 

@@ -84,6 +84,11 @@ test "any text is masked as the model does it" (pieces: List<model.Piece>) {
   expect masked(text) == model.with_cards_masked(text)
 }
 
+test "a long line of escapes or of hex can be cut, so it needn't fit in memory" {
+  text = each("%41", "%20", `\x00`, `\u0410`, "deadbeef", "%", `\`, "x", "+").repeat(20)
+  expect any at in 1..=8 { can_cut_at(text, at) }
+}
+
 test "each layout has 13 to 19 digits, and keeps just the last four" {
   for layout in layouts {
     digits = layout.replace(" ", "")

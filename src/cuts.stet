@@ -1,5 +1,43 @@
-// Why a text that's cut after breaks can be searched a piece at a time.
+// Where a text can be cut, and why it can then be searched a piece at a time.
 part of cards
+
+// Says whether a cut before `at` leaves every card number whole, along with any escape that it
+// follows. That can depend on the next few bytes, so it's false near the end, unless a line ends.
+pub fn can_cut_at(text: [u8], at: Size) -> Bool {
+  require 0 < at <= text.size
+  claim result == is_cut(text, at)
+
+  last = text[at - 1]
+  if last == '\n' { return true }
+  if last.is_digit() or at + longest_escape > text.size { return false }
+  if is_separator(last) and text[at].is_digit() { return false }
+  for from in max(at - longest_escape, 0)..at {
+    if escape_end(text, from) is some(end) and end > at and text[end].is_digit() { return false }
+  }
+
+  true
+}
+
+pub spec fn is_cut(text: [u8], at: Int) -> Bool {
+  if not (0 < at <= text.size) { return false }
+  text[at - 1] == '\n'
+    or (at + longest_escape <= text.size
+      and not text[at - 1].is_digit()
+      and not (is_separator(text[at - 1]) and text[at].is_digit())
+      and every end in at..at + longest_escape { not splits_escape(text, at, end) })
+}
+
+// The digit at `start` comes right after an escape, and `at` is inside that escape.
+pub spec fn splits_escape(text: [u8], at: Int, start: Int) -> Bool {
+  at < start < text.size
+    and has_digit_at(text, start)
+    and any from in start - longest_escape..at { is_escape(text, from, start) }
+}
+
+// Only an escape lets a number start here, and a search from `at` doesn't see all of that escape.
+pub spec fn is_cut_off(text: [u8], at: Int, start: Int) -> Bool {
+  is_after_digit(text, start) and splits_escape(text, at, start)
+}
 
 // A likely number starts at `start`, and its hidden digits run up to `hidden_end`.
 pub spec fn has_number(text: [u8], start: Int, hidden_end: Int) -> Bool {
@@ -12,15 +50,11 @@ pub spec fn is_piece_of(text: [u8], at: Int, piece: [u8]) -> Bool {
   0 <= at and at + piece.size <= text.size and piece == text[at..at + piece.size]
 }
 
-pub spec fn is_after_break(text: [u8], at: Int) -> Bool {
-  at == 0 or (0 < at <= text.size and is_break(text[at - 1]))
-}
-
 // Each of the text's numbers that starts from `at` to `end` is among these, which count from `at`.
 pub spec fn are_all_numbers(numbers: [Number], text: [u8], at: Int, end: Int) -> Bool {
   every start in at..end {
     every hidden_end: Int {
-      if has_number(text, start, hidden_end) {
+      if has_number(text, start, hidden_end) and not is_cut_off(text, at, start) {
         any number in numbers {
           at + number.start == start and at + number.hidden_end == hidden_end
         }
@@ -40,23 +74,31 @@ pub spec fn are_numbers_of(numbers: [Number], piece: [u8]) -> Bool {
   }
 }
 
-// No number is lost, and none is made up, as it could be by a cut in a longer run of digits.
-pub proof fn cuts_change_nothing(text: [u8], at: Size, piece: [u8], numbers: [Number]) {
-  require is_piece_of(text, at, piece), is_after_break(piece, piece.size)
-  require are_numbers_of(numbers, piece)
-  claim are_all_numbers(numbers, text, at, at + piece.size)
-  claim if is_after_break(text, at) { are_only_numbers(numbers, text, at) }
+// A piece that ends here leaves the next one all that it needs to find its numbers.
+pub spec fn ends_well(text: [u8], at: Int, end: Int) -> Bool {
+  not is_after_digit(text, end) and every start in end..text.size {
+    if is_cut_off(text, end, start) { is_cut_off(text, at, start) }
+  }
+}
 
-  // A number can't reach past the piece's end, since it would have the break in it.
-  prove every start in 0..piece.size {
-    every layout in layouts { reads_alike(text, at, piece, start, layout) }
+// No number is lost, and none is made up, as it could be by a cut in a longer run of digits.
+pub proof fn cuts_change_nothing(text: [u8], at: Size, seen: [u8], size: Size, numbers: [Number]) {
+  require is_piece_of(text, at, seen), is_cut(seen, size)
+  require are_numbers_of(numbers, seen[..size])
+  claim are_all_numbers(numbers, text, at, at + size)
+  claim if not is_after_digit(text, at) { are_only_numbers(numbers, text, at) }
+  claim ends_well(text, at, at + size)
+
+  // A number can't reach past the piece's end, since it would have the cut in it.
+  prove every start in 0..size {
+    every layout in layouts { reads_alike(text, at, seen[..size], start, layout) }
   }
 }
 
 spec fn reads_alike(text: [u8], at: Int, piece: [u8], start: Int, layout: [u8]) -> Bool {
   if is_likely_number(text, at + start, layout) {
-    is_likely_number(piece, start, layout)
+    is_likely_number(piece, start, layout) or is_cut_off(text, at, at + start)
   } else {
-    not (is_likely_number(piece, start, layout) and is_after_break(text, at))
+    not is_likely_number(piece, start, layout) or is_after_digit(text, at)
   }
 }

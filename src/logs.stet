@@ -19,6 +19,9 @@ pub type Log { file: io.File, pub readonly id: LogId }
 // How far a log had got when a pass came to it.
 pub data Extent { lines_end: Size, size: Size }
 
+// A piece is the first `size` bytes of what was read. The rest show that it can end there.
+pub data Piece { seen: List<u8>, size: Size }
+
 // Masking would ruin an archive, and a search would pass over most of its numbers.
 pub data Compressed {}
 
@@ -103,30 +106,29 @@ pub fn Log.extent(self, from: Size, read_size: Size) -> Extent {
   Extent { lines_end: from, size }
 }
 
-// Reads about `read_size` bytes, and stops where no card number can be cut in two. A longer run of
-// digits and separators is read whole.
-pub fn Log.read_piece(self, at: Size, lines_end: Size, read_size: Size) -> List<u8> {
+// Reads about `read_size` bytes, and ends the piece where no card number can be cut in two, or cut
+// from its escape. A longer run with no such place is read whole.
+pub fn Log.read_piece(self, at: Size, lines_end: Size, read_size: Size) -> Piece {
   require at < lines_end, read_size > 0
   claim never uses files except [files.read]
   claim if succeeds {
     last io.File.read_exact(_, seen_at, _) returned some(seen)
       and seen_at == at
-      and seen.starts_with(result)
+      and seen == result.seen
   }
 
   // It stays within the finished lines, and the last piece ends with their newline.
   claim if succeeds {
     0 < result.size <= lines_end - at
-      and cards.is_break(result[result.size - 1])
-      and (result.size < lines_end - at or result[result.size - 1] == '\n')
+      and cards.is_cut(result.seen, result.size)
+      and (result.size < lines_end - at or result.seen[result.size - 1] == '\n')
   }
 
   var size = read_size
   while size < lines_end - at {
-    var piece = @read(at, size)
-    if piece.find_last_where(cards.is_break) is some(last) {
-      piece.truncate(last + 1)
-      return piece
+    seen = @read(at, size)
+    for end in reverse 1..size + 1 {
+      if cards.can_cut_at(seen, end) { return Piece { seen, size: end } }
     }
 
     size *= 2
@@ -134,7 +136,7 @@ pub fn Log.read_piece(self, at: Size, lines_end: Size, read_size: Size) -> List<
 
   rest = @read(at, lines_end - at)
   if not rest.ends_with("\n") { fail @file.error(:changed) }
-  rest
+  Piece { size: rest.size, seen: rest }
 }
 
 fn only_hides_digits(before: [u8], after: [u8]) -> Bool {
@@ -180,11 +182,11 @@ pub fn Log.overwrite(self, at: Size, piece: cards.Masked) {
       }
   }
 
-  // The bytes that were seen include the one on each side, which show where the number ends.
+  // The bytes that were seen include those on each side that show where the number ends.
   claim before io.File.write_at(_, offset, _) {
     last io.File.read_exact(_, seen_at, _) returned some(seen) and any number in piece.numbers {
       offset == at + number.start
-        and seen_at <= at + max(number.start - 1, 0)
+        and seen_at <= at + max(number.start - cards.longest_escape, 0)
         and seen_at + seen.size >= at + min(number.end + 1, piece.bytes.size)
     }
   }

@@ -56,8 +56,8 @@ fn file_message(e: io.Error) -> Text { io.Error { ..e, path: cards.masked(e.path
 
 fn usage_message(e: cli.Error) -> Text {
   if e.reason is :unknown_option and e.position is some(at) {
-    // The library shows a control character as, say, \x01. Those digits would run into a card
-    // number that came next, and it would no longer be recognized.
+    // The library shows a backslash as \x5c. That would spoil an escape, and a card number that
+    // came next would no longer be recognized.
     option = "{Env.args()[at]}"
     if cards.masked(option) != option { return "unknown option {option.cut('=').0}" }
   }

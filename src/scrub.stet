@@ -149,13 +149,18 @@ fn Pass.retire_moved(edit self) {
 // Each piece was a part of `contents` when it was read. Each is read before it's written, so that's
 // true of any log that has only grown.
 spec fn pieces_are_from(contents: [u8]) -> Bool {
-  every logs.Log.read_piece(_, at, _, _) returned piece { cards.is_piece_of(contents, at, piece) }
+  every logs.Log.read_piece(_, at, _, _) returned piece {
+    cards.is_piece_of(contents, at, piece.seen)
+  }
 }
 
+// A number that follows an escape counts as lying after `from` if its escape does.
 spec fn is_scrubbed(contents: [u8], from: Int, to: Int) -> Bool {
   every start in from..to {
     every hidden_end: Int {
-      if cards.has_number(contents, start, hidden_end) { logs.was_overwritten(start, hidden_end) }
+      if cards.has_number(contents, start, hidden_end) {
+        logs.was_overwritten(start, hidden_end) or cards.is_cut_off(contents, from, start)
+      }
     }
   }
 }
@@ -165,26 +170,30 @@ fn search_piece(log: logs.Log, at: Size, lines_end: Size, read_size: Size) -> ca
   claim every contents: List<u8> {
     if succeeds and pieces_are_from(contents) {
       cards.are_all_numbers(result.numbers, contents, at, at + result.bytes.size)
+        and cards.ends_well(contents, at, at + result.bytes.size)
     }
   }
 
   claim every contents: List<u8> {
-    if succeeds and pieces_are_from(contents) and cards.is_after_break(contents, at) {
+    if succeeds and pieces_are_from(contents) and not cards.is_after_digit(contents, at) {
       cards.are_only_numbers(result.numbers, contents, at)
     }
   }
 
-  text = log.read_piece(at, lines_end, read_size)
-  spec read = text
+  logs.Piece { seen, size } = log.read_piece(at, lines_end, read_size)
+  spec read = seen
+  var text = seen
+  text.truncate(size)
   piece = cards.find_and_mask(text)
   prove every contents: List<u8> {
     if cards.is_piece_of(contents, at, read) {
-      cards.are_all_numbers(piece.numbers, contents, at, at + read.size)
+      cards.are_all_numbers(piece.numbers, contents, at, at + size)
+        and cards.ends_well(contents, at, at + size)
         and (cards.are_only_numbers(piece.numbers, contents, at)
-          or not cards.is_after_break(contents, at))
+          or cards.is_after_digit(contents, at))
     }
   } by {
-    cards.cuts_change_nothing(contents, at, read, piece.numbers)
+    cards.cuts_change_nothing(contents, at, read, size, piece.numbers)
   }
 
   piece
@@ -202,7 +211,7 @@ fn Pass.scan(edit self, log: logs.Log, edit cursor: Cursor, lines_end: Size) -> 
   // Nothing else is written.
   claim before io.File.write_at(_, offset, data) {
     every contents: List<u8> {
-      if pieces_are_from(contents) and cards.is_after_break(contents, old cursor.offset) {
+      if pieces_are_from(contents) and not cards.is_after_digit(contents, old cursor.offset) {
         cards.has_number(contents, offset, offset + data.size)
       }
     }
@@ -246,7 +255,8 @@ fn Pass.scan(edit self, log: logs.Log, edit cursor: Cursor, lines_end: Size) -> 
     invariant every contents: List<u8> {
       if pieces_are_from(contents) {
         is_scrubbed(contents, old cursor.offset, cursor.offset)
-          and (cards.is_after_break(contents, cursor.offset) or cursor.offset == old cursor.offset)
+          and (cursor.offset == old cursor.offset
+            or cards.ends_well(contents, old cursor.offset, cursor.offset))
       }
     }
 
