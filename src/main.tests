@@ -102,6 +102,58 @@ test "a card after an escape isn't shown or saved in a name, or shown in an erro
   })
 }
 
+test "a card that was typed into a form with spaces is masked" with scenarios {
+  lines = [
+    ("pan=4111+1111+1111+1111&cvv=123", "pan=****+****+****+1111&cvv=123"),
+    ("pan=4111%201111%201111%201111", "pan=****%20****%20****%201111"),
+    ("amex=%223782%20822463%2010005%22", "amex=%22****%20******%20*0005%22"),
+    ("mix=5555-5555+5555%204444", "mix=****-****+****%204444"),
+    ("two=4111111111111111%205555555555554444", "two=************1111%20************4444"),
+  ]
+  with_log(lines.map(line => "{line.0}\n").join(""), () => {
+    expect scrub_logs("log")
+      == CommandResult { stdout: "log: 6 masked, 0 resumed, 6 in all, 0 bytes waiting\n" }
+    expect read_file("log") == lines.map(line => "{line.1}\n").join("")
+  })
+}
+
+test "what only resembles an encoded card is left alone" with scenarios {
+  text = [
+    "%224111111111111112",
+    "224111111111111111",
+    "%g24111111111111111",
+    `\u0224111111111111111`,
+    "%25224111111111111111",
+    "4111++1111+1111+1111",
+    "4111%20%201111%201111%201111",
+    "4111%211111%211111%211111",
+    "4111%201111%201111%201112",
+    "4111.1111.1111.1111",
+  ].join("\n") + "\n"
+  with_log(text, () => {
+    expect scrub_logs("log")
+      == CommandResult { stdout: "log: 0 masked, 0 resumed, 0 in all, 0 bytes waiting\n" }
+    expect read_file("log") == text
+  })
+}
+
+test "an encoded card on an unfinished last line waits too" with scenarios {
+  with_log("a=%224111111111111111%22\nb=4111%201111%201111%201111", () => {
+    expect scrub_logs("log")
+      == CommandResult { stdout: "log: 1 masked, 0 resumed, 1 in all, 27 bytes waiting\n" }
+    expect read_file("log") == "a=%22************1111%22\nb=4111%201111%201111%201111"
+  })
+}
+
+test "an encoded card is masked both in a log and in its name" with scenarios {
+  with_log("", () => {
+    write_file("q=%224111111111111111.log", "pan=4111+1111+1111+1111\n")
+    expect scrub_logs("q=%224111111111111111.log") == CommandResult {
+      stdout: "q=%22************1111.log: 1 masked, 0 resumed, 1 in all, 0 bytes waiting\n",
+    }
+  })
+}
+
 test "an unfinished last line waits for the next pass" with scenarios {
   with_log("ok\n4111111111111111 and", each(4, 32), () => {
     expect scrub_logs("log").stdout == "log: 0 masked, 0 resumed, 0 in all, 20 bytes waiting\n"
