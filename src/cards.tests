@@ -58,14 +58,21 @@ test "known positions finish a half-masked number that a search misses" {
 }
 
 test "every shape is masked as the model does it" {
-  text = model.card_text(each(model.Shape.all), each(u32(1), 2, 3), each(false, true))
+  text = model.card_text(each(model.Shape.all), each(u32(1), 2, 3), each(model.Separator.all))
+  expect masked(text) == model.with_cards_masked(text)
+}
+
+test "every shape is masked as the model does it, with every mix of separators" {
+  groups = model.card_text(each(model.Shape.all), 1, :space).words().map(group => "{group}")
+  var text = copy groups[0]
+  for group in groups[1..] { text.add(each(model.Separator.all).text + group) }
   expect masked(text) == model.with_cards_masked(text)
 }
 
 test "every shape is masked as the model does it, after every escape or look-alike" {
   before = each("", "7") + each(model.Escape.all).text
   for shape in model.Shape.all {
-    text = before + model.card_text(shape, 1, false)
+    text = before + model.card_text(shape, 1, none)
     expect masked(text) == model.with_cards_masked(text)
   }
 }

@@ -40,14 +40,19 @@ test "a journal from before resumed batches were kept is still read" {
 }
 
 test "a batch finishes its piece, whichever stars were written" {
-  original = "pan=4111111111111111\n"
+  (original, finished) = each(
+    ("pan=4111111111111111\n", "pan=************1111\n"),
+    ("pan=%224111%201111+1111%201111\n", "pan=%22****%20****+****%201111\n"),
+    ("pan=3782%20822463%2010005\n", "pan=****%20******%20*0005\n"),
+  )
   batch = batch_of(original)
-  for stars in 0..1 << 12 {
+  places = List.filled_by(finished.size, at => at).filter(at => finished[at] == '*')
+  for stars in 0..1 << places.size {
     var text = copy original.bytes
-    for digit in 0..12 {
-      if ((stars >> digit) & 1) == 1 { text[4 + digit] = '*' }
+    for digit, at in places {
+      if ((stars >> digit) & 1) == 1 { text[at] = '*' }
     }
 
-    expect batch.finish(text) is some(piece) and piece.bytes == "pan=************1111\n".bytes
+    expect batch.finish(text) is some(piece) and piece.bytes == finished.bytes
   }
 }

@@ -76,7 +76,8 @@ test "a card whose first digits look like an escape is masked, and counts once" 
 }
 
 test "a card after any escape is masked as the model says, wherever the reads fall" with scenarios {
-  text = model.Escape.all.map(escape => "{escape.text.repeat(3)}4111111111111111").join(";") + "\n"
+  card = each("4111111111111111", "4111%201111+1111%201111")
+  text = model.Escape.all.map(escape => escape.text.repeat(3) + card).join(";") + "\n"
   with_log(text, each(1..=64), () => {
     expect scrub_logs("log").exit_code == 0
     expect read_file("log") == model.with_cards_masked(text)
@@ -309,6 +310,30 @@ test "a half-masked number is finished" with scenarios {
     expect scrub_logs("log")
       == CommandResult { stdout: "log: 0 masked, 1 resumed, 1 in all, 0 bytes waiting\n" }
     expect read_file("log") == "pan=************1111\n"
+  })
+}
+
+test "whichever of an encoded card's stars were written, it's finished and counted once" (
+  escape: model.Escape?,
+  shape: model.Shape,
+  seed: u32,
+  separator: model.Separator?,
+  stars: u64,
+) with scenarios {
+  original = "pan={escape?.text else ""}{model.card_text(shape, seed, separator)}\n"
+  finished = model.with_cards_masked(original)
+  count = if finished == original { 0 } else { 1 }
+  with_log(original, () => {
+    record_batch()
+    write_file("log", List.filled_by(original.size, at => {
+      if ((stars >> at) & 1) == 1 { finished[at] } else { original[at] }
+    }))
+
+    expect scrub_logs("log") == CommandResult {
+      stdout: "log: 0 masked, {count} resumed, {count} in all, 0 bytes waiting\n",
+    }
+
+    expect read_file("log") == finished
   })
 }
 
@@ -996,9 +1021,10 @@ fn traces_after(card: Str, operation: Int, stop: Stop) -> List<(CommandResult?, 
 test "wherever a pass stops, nothing saved or shown depends on the masked digits" with scenarios {
   (operation, stop) = (each(1..=most_operations), each(Stop.kill, :disk_failure))
 
-  // Each operation gets another card, and that covers every shape.
+  // Each operation gets another card, and that covers every shape with every separator.
   shapes = model.Shape.all[..Int(model.Shape.too_short)]
-  card = model.card_text(shapes[operation % shapes.size], u32(operation), operation % 2 == 0)
+  separator = model.Separator.all[operation % model.Separator.all.size]
+  card = model.card_text(shapes[operation % shapes.size], u32(operation), separator)
   var rng = random.new(operation)
   traces = traces_after(card, operation, stop)
   expect traces == traces_after(twin_in_same_places(card, edit rng), operation, stop)
@@ -1073,7 +1099,13 @@ test "a log that only resembles an archive is scrubbed" with scenarios {
 }
 
 type Operation = Int where 1 <= it <= most_operations
-type Event = leak(model.Shape, seed: u32) | end_line | rotation | pass(Operation, Stop)
+
+type Event =
+  | leak(model.Escape?, model.Shape, seed: u32, model.Separator?)
+  | end_line
+  | rotation
+  | pass(Operation, Stop)
+
 type History = List<Event> where it.size <= 16
 
 // What the service wrote to one log, and how many cards that has.
@@ -1106,8 +1138,8 @@ test "after any history, each card is masked and counted once" (history: History
     var live = Written { name: "log", text: leaky, cards: 4 }, rotated = List<Written>()
     for event in history {
       match event {
-        :leak(shape, seed) => {
-          card = "pan={model.card_text(shape, seed, seed % 2 == 0)};"
+        :leak(escape, shape, seed, separator) => {
+          card = "pan={escape?.text else ""}{model.card_text(shape, seed, separator)};"
           if model.with_cards_masked(card) != card { live.cards += 1 }
           add_and_sync(edit live, card)
         }

@@ -19,12 +19,16 @@ fn luhn_sum(digits: [u8]) -> Int {
   sum
 }
 
+// Blots out each %20, so that the digits that are left are the number's own, in the same places.
+fn own_digits(written: [u8]) -> List<u8> { written.replace("%20", "___") }
+
 fn is_card(written: [u8]) -> Bool {
-  groups = written.replace("-", " ").split(' ').map(group => group.size)
-  written.all(byte => byte.is_digit() or byte is ' ' | '-')
+  plain = written.replace("%20", " ").replace("+", " ").replace("-", " ")
+  groups = plain.split(' ').map(group => group.size)
+  plain.all(byte => byte.is_digit() or byte == ' ')
     and has_card_shape(groups)
     and not groups.has(0)
-    and luhn_sum(written.filter(byte => byte.is_digit())) % 10 == 0
+    and luhn_sum(plain.filter(byte => byte.is_digit())) % 10 == 0
 }
 
 fn ends_with_escape(text: [u8]) -> Bool {
@@ -41,15 +45,15 @@ pub fn with_cards_masked(text: Str) -> Text {
     touches_digit = start > 0 and text[start - 1].is_digit()
     if not text[start].is_digit() { continue }
     if touches_digit and not ends_with_escape(text.bytes[..start]) { continue }
-    for end in start + 13..=min(start + 23, text.size) {
+    for end in start + 13..=min(start + 31, text.size) {
       if (end < text.size and text[end].is_digit()) or not is_card(text.bytes[start..end]) {
         continue
       }
 
       var digits_after = 0
-      for at in reverse start..end {
-        if not text[at].is_digit() { continue }
-        if digits_after >= 4 { result[at] = '*' }
+      for i, byte in reverse own_digits(text.bytes[start..end]) {
+        if not byte.is_digit() { continue }
+        if digits_after >= 4 { result[start + i] = '*' }
         digits_after += 1
       }
     }
@@ -61,8 +65,8 @@ pub fn with_cards_masked(text: Str) -> Text {
 pub type Digit = Int where 0 <= it <= 9
 
 pub type Piece =
-  | card(Shape, seed: u32, is_dashed: Bool)
-  | group(u16)
+  | card(Shape, seed: u32, between: Separator?, after: Separator)
+  | group(u16, after: Separator)
   | digit(Digit)
   | filler(Filler)
   | escape(Escape)
@@ -97,6 +101,7 @@ pub table Shape | groups: Str {
 pub table Filler | text: Str {
   space          | " "
   dash           | "-"
+  plus           | "+"
   newline        | "\n"
   word           | "payé="
   star           | "*"
@@ -130,27 +135,38 @@ pub table Escape | text: Str {
   capital_u      | `\U0022`
 }
 
-// Writes a number that passes the Luhn test.
-pub fn card_text(shape: Shape, seed: u32, is_dashed: Bool) -> Text {
-  var rng = random.new(seed), groups = List<Text>()
+pub table Separator | text: Str {
+  space             | " "
+  dash              | "-"
+  plus              | "+"
+  encoded           | "%20"
+}
+
+// Writes a number that passes the Luhn test. With no separator, it draws one for each gap.
+pub fn card_text(shape: Shape, seed: u32, separator: Separator?) -> Text {
+  var rng = random.new(seed), text = ""
   for size in shape.groups.words() {
     count = size.to_int() else panic("a shape holds numbers")
-    groups.push(List.filled_by(count, _ => "{rng.below(10)}").join(""))
+    if text != "" {
+      text.add((separator else Separator.all[rng.below(Separator.all.size)]).text)
+    }
+
+    text.add(List.filled_by(count, _ => "{rng.below(10)}").join(""))
   }
 
-  var text = groups.join(if is_dashed { "-" } else { " " })
   text.truncate(text.size - 1)
-  sum = luhn_sum("{text}0".bytes.filter(byte => byte.is_digit()))
+  sum = luhn_sum(own_digits("{text}0").filter(byte => byte.is_digit()))
   "{text}{(10 - sum % 10) % 10}"
 }
 
 // Draws another number with the same shape and last four digits, which passes the Luhn test too.
 pub fn twin_of(card: Str, edit rng: random.Rng) -> Text {
-  places = List.filled_by(card.size, at => at).filter(at => card[at].is_digit())
+  digits = own_digits(card)
+  places = List.filled_by(card.size, at => at).filter(at => digits[at].is_digit())
   var twin = copy card.bytes
   loop {
     for at in places[..places.size - 4] { twin[at] = '0' + u8(rng.below(10)) }
-    if luhn_sum(twin.filter(byte => byte.is_digit())) % 10 == 0 { return twin.utf8_lossy() }
+    if luhn_sum(places.map(at => twin[at])) % 10 == 0 { return twin.utf8_lossy() }
   }
 }
 
@@ -158,8 +174,8 @@ pub fn log_text(pieces: [Piece]) -> Text {
   var text = ""
   for piece in pieces {
     text.add(match piece {
-      :card(shape, seed, is_dashed) => "{card_text(shape, seed, is_dashed)} "
-      :group(number) => "{(number % 10_000).zero_pad(4)} "
+      :card(shape, seed, between, after) => card_text(shape, seed, between) + after.text
+      :group(number, after) => (number % 10_000).zero_pad(4) + after.text
       :digit(digit) => "{digit}"
       :filler(filler) => copy filler.text
       :escape(escape) => copy escape.text
