@@ -2,8 +2,8 @@
 part cuts
 
 // The ways that a card number is written. `*` is a digit to hide, `#` is one of the last four,
-// which stay, and a space stands for a space or a dash.
-const layouts: List<Text> = [
+// which stay, and a space stands for a space, a dash or a plus.
+const plain_layouts: List<Text> = [
   "*********####",
   "**********####",
   "***********####",
@@ -25,20 +25,34 @@ const layouts: List<Text> = [
   "**** ***** **####",
 ]
 
+// Any of those spaces may be written as %20 instead.
+const layouts: List<Text> = plain_layouts.flat_map(spellings)
+
+fn spellings(layout: Text) -> List<Text> {
+  (group, some(rest)) = layout.cut(' ') else return [layout]
+  spellings(rest).flat_map(tail => ["{group} {tail}", "{group}%20{tail}"])
+}
+
 const shortest_layout = 13
+const longest_layout = 31
+const shortest_first_group = 4
 pub const longest_escape = 6
 
-// Where a card number lies. The digits to hide are those from `start` up to `hidden_end`.
+// Where a card number lies. The digits to hide are its own from `start` up to `hidden_end`.
 pub data Number { start: Size, hidden_end: Size, end: Size } where start < hidden_end <= end
 
-fn is_separator(byte: u8) -> Bool { byte == ' ' or byte == '-' }
+fn is_separator(byte: u8) -> Bool { byte is ' ' | '-' | '+' }
 
 // A card number never has such a byte in it.
-fn is_break(byte: u8) -> Bool { not byte.is_digit() and not is_separator(byte) }
+fn is_break(byte: u8) -> Bool {
+  not byte.is_digit() and not is_separator(byte) and byte != '%'
+}
 
 // Every second digit from the right is doubled, and the digits of the results are added up.
+// A %20 adds nothing, and since it has two digits, it doesn't change which ones are doubled.
 spec fn luhn_sum(written: [u8]) -> Int {
   if written.is_empty() { return 0 }
+  if written.starts_with("%20") { return luhn_sum(written[3..]) }
   rest = written[1..]
   if not written[0].is_digit() { return luhn_sum(rest) }
   product = (Int(written[0]) - 48) * (1 + rest.count(byte => byte.is_digit()) % 2)
@@ -64,30 +78,44 @@ pub spec fn is_after_digit(text: [u8], at: Int) -> Bool {
   0 < at <= text.size and text[at - 1].is_digit()
 }
 
+spec fn stands_for(mark: u8, byte: u8) -> Bool {
+  match mark {
+    '*' | '#' => byte.is_digit()
+    ' ' => byte is ' ' | '-' | '+'
+    else => byte == mark
+  }
+}
+
 spec fn is_likely_number(text: [u8], start: Int, layout: [u8]) -> Bool {
   end = start + layout.size
   0 <= start
     and end <= text.size
     and may_start_at(text, start)
     and (end == text.size or not text[end].is_digit())
-    and every i in 0..layout.size {
-      if layout[i] == ' ' { text[start + i] is ' ' | '-' } else { text[start + i].is_digit() }
-    }
+    and every i in 0..layout.size { stands_for(layout[i], text[start + i]) }
     and luhn_sum(text[start..end]) % 10 == 0
 }
 
 fn passes_luhn(written: [u8]) -> Bool {
   claim result == (luhn_sum(written) % 10 == 0)
 
-  var sum = 0, is_doubled = false
-  for at, byte in reverse written {
-    invariant sum == luhn_sum(written[at..])
-    invariant is_doubled == (written[at..].count(each => each.is_digit()) % 2 == 1)
+  var sum = 0, at = 0, is_doubled = written.count(byte => byte.is_digit()) % 2 == 0
+  while at < written.size {
+    invariant at <= written.size and sum + luhn_sum(written[at..]) == luhn_sum(written)
+    invariant is_doubled == (written[at..].count(byte => byte.is_digit()) % 2 == 0)
 
-    if not byte.is_digit() { continue }
-    digit = Int(byte - '0')
-    sum += if not is_doubled { digit } else if digit < 5 { 2 * digit } else { 2 * digit - 9 }
-    is_doubled = not is_doubled
+    if written[at..].starts_with("%20") {
+      at += 3
+      continue
+    }
+
+    if written[at].is_digit() {
+      digit = Int(written[at] - '0')
+      sum += if not is_doubled { digit } else if digit < 5 { 2 * digit } else { 2 * digit - 9 }
+      is_doubled = not is_doubled
+    }
+
+    at += 1
   }
 
   sum % 10 == 0
@@ -115,12 +143,8 @@ fn can_start_at(text: [u8], start: Size) -> Bool {
   require start <= text.size
   claim result == may_start_at(text, start)
 
-  if not has_digit_at(text, start - 1) { return true }
-  for from in max(start - longest_escape, 0)..start {
-    if escape_end(text, from) == start { return true }
-  }
-
-  false
+  not has_digit_at(text, start - 1)
+    or [3, 4, 6].any(size => size <= start and escape_end(text, start - size) == start)
 }
 
 fn is_number_at(text: [u8], start: Size, layout: [u8]) -> Bool {
@@ -131,7 +155,13 @@ fn is_number_at(text: [u8], start: Size, layout: [u8]) -> Bool {
   if end > text.size or has_digit_at(text, end) { return false }
 
   for i, mark in layout {
-    fits = if mark == ' ' { is_separator(text[start + i]) } else { text[start + i].is_digit() }
+    byte = text[start + i]
+    fits = match mark {
+      '*' | '#' => byte.is_digit()
+      ' ' => is_separator(byte)
+      else => byte == mark
+    }
+
     if not fits { return false }
   }
 
@@ -162,8 +192,12 @@ fn numbers_at(text: [u8], start: Size) -> List<Number> {
   claim every number in result { is_genuine(number, text) }
   claim every layout in layouts { is_covered(result, text, start, layout) }
 
+  // Most layouts have a %20, and most text doesn't.
+  is_plain = not text[start..].first_items(longest_layout).contains("%20")
+  candidates: [Text] = if is_plain { plain_layouts } else { layouts }
+
   var numbers = List<Number>()
-  for layout in layouts {
+  for layout in candidates {
     if not is_number_at(text, start, layout) { continue }
     last_hidden = layout.find_last('*') else panic("every layout hides a digit")
     numbers.push(Number { start, hidden_end: start + last_hidden + 1, end: start + layout.size })
@@ -192,10 +226,13 @@ pub fn find(text: [u8]) -> List<Number> {
       continue
     }
 
-    if text[start].is_digit() and can_start_at(text, start) {
-      numbers.extend(numbers_at(text, start))
+    first_group = text[start..start + shortest_first_group]
+    if first_group.find_last_where(byte => not byte.is_digit()) is some(offset) {
+      start += offset + 1
+      continue
     }
 
+    if can_start_at(text, start) { numbers.extend(numbers_at(text, start)) }
     start += 1
   }
 
@@ -212,15 +249,23 @@ pub fn count(numbers: [Number]) -> Size {
   counted
 }
 
-spec fn is_hidden(numbers: [Number], at: Int) -> Bool {
-  any number in numbers { number.start <= at < number.hidden_end }
+// In the number that starts at `start`, this byte is one of the two digits of a %20. It goes by the
+// `%` alone, which masking never changes, so a journal needn't say where those are.
+pub spec fn is_in_separator(text: [u8], start: Int, at: Int) -> Bool {
+  (start <= at - 1 and text.get(at - 1) == '%') or (start <= at - 2 and text.get(at - 2) == '%')
+}
+
+spec fn is_hidden(numbers: [Number], text: [u8], at: Int) -> Bool {
+  any number in numbers {
+    number.start <= at < number.hidden_end and not is_in_separator(text, number.start, at)
+  }
 }
 
 // Bytes in which the numbers at known positions are masked.
 pub type Masked { pub readonly bytes: List<u8>, pub readonly numbers: List<Number> }
   claim every number in @numbers { number.end <= @bytes.size }
   claim every at, byte in @bytes {
-    if is_hidden(@numbers, at) { not byte.is_digit() }
+    if is_hidden(@numbers, @bytes, at) { not byte.is_digit() }
   }
 
 // Also finishes a number that's partly masked, and does nothing to one that's fully masked.
@@ -228,16 +273,33 @@ pub fn mask(take text: List<u8>, take numbers: List<Number>) -> Masked {
   require numbers.all(number => number.end <= text.size)
   claim result.numbers == old numbers and result.bytes.size == (old text).size
   claim every at, byte in old text {
-    result.bytes[at] == if byte.is_digit() and is_hidden(old numbers, at) { '*' } else { byte }
+    result.bytes[at]
+      == if byte.is_digit() and is_hidden(old numbers, old text, at) { '*' } else { byte }
   }
 
   for number in numbers {
     for at in number.start..number.hidden_end {
-      if text[at].is_digit() { text[at] = '*' }
+      is_own = not text[max(at - 2, number.start)..at].has('%')
+      if text[at].is_digit() and is_own { text[at] = '*' }
     }
   }
 
   Masked { bytes: text, numbers }
+}
+
+// These bytes are as the text has them at `offset`, but for the leading digits of likely numbers.
+pub spec fn hides_only_leading_digits(bytes: [u8], text: [u8], offset: Int) -> Bool {
+  every i, byte in bytes {
+    text.get(offset + i) == byte or is_leading_digit(text, offset + i)
+  }
+}
+
+spec fn is_leading_digit(text: [u8], at: Int) -> Bool {
+  any start in 0..=at {
+    any layout in layouts {
+      is_likely_number(text, start, layout) and layout.get(at - start) == '*'
+    }
+  }
 }
 
 pub fn find_and_mask(take text: List<u8>) -> Masked {
@@ -257,8 +319,10 @@ pub fn find_and_mask(take text: List<u8>) -> Masked {
   // Nothing is lost but their leading digits.
   claim every number in result.numbers { is_genuine(number, old text) }
   claim every at, byte in old text {
-    result.bytes[at] == byte or (byte.is_digit() and is_hidden(result.numbers, at))
+    result.bytes[at] == byte or (byte.is_digit() and is_hidden(result.numbers, old text, at))
   }
+
+  claim hides_only_leading_digits(result.bytes, old text, 0)
 
   numbers = find(text)
   mask(text, numbers)
@@ -300,7 +364,7 @@ pub proof fn any_part_is_finished(original: List<u8>, text: List<u8>) {
 pub spec fn differ_only_in_hidden_digits(a: [u8], b: [u8], numbers: [Number]) -> Bool {
   a.size == b.size and every at in 0..a.size {
     a[at] == b[at]
-      or (is_hidden(numbers, at) and a[at] is '0'..='9' | '*' and b[at] is '0'..='9' | '*')
+      or (is_hidden(numbers, a, at) and a[at] is '0'..='9' | '*' and b[at] is '0'..='9' | '*')
   }
 }
 

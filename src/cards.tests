@@ -98,7 +98,7 @@ test "a long line of escapes or of hex can be cut, so it needn't fit in memory" 
 
 test "each layout has 13 to 19 digits, and keeps just the last four" {
   for layout in layouts {
-    digits = layout.replace(" ", "")
+    digits = layout.replace(" ", "").replace("%20", "")
     expect 13 <= digits.size <= 19 and digits == "*".repeat(digits.size - 4) + "####"
   }
 }

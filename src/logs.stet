@@ -148,10 +148,12 @@ fn only_hides_digits(before: [u8], after: [u8]) -> Bool {
   true
 }
 
-// A write covered just these bytes, and left no digit among them.
+// A write covered just these bytes, and left no digit among them but those of a %20.
 pub spec fn was_overwritten(start: Int, end: Int) -> Bool {
   any io.File.write_at(_, offset, data) returned _ {
-    offset == start and offset + data.size == end and every byte in data { not byte.is_digit() }
+    offset == start
+      and offset + data.size == end
+      and every i, byte in data { not byte.is_digit() or cards.is_in_separator(data, 0, i) }
   }
 }
 

@@ -177,6 +177,7 @@ fn search_piece(log: logs.Log, at: Size, lines_end: Size, read_size: Size) -> ca
   claim every contents: List<u8> {
     if succeeds and pieces_are_from(contents) and not cards.is_after_digit(contents, at) {
       cards.are_only_numbers(result.numbers, contents, at)
+        and cards.hides_only_leading_digits(result.bytes, contents, at)
     }
   }
 
@@ -213,6 +214,7 @@ fn Pass.scan(edit self, log: logs.Log, edit cursor: Cursor, lines_end: Size) -> 
     every contents: List<u8> {
       if pieces_are_from(contents) and not cards.is_after_digit(contents, old cursor.offset) {
         cards.has_number(contents, offset, offset + data.size)
+          and cards.hides_only_leading_digits(data, contents, offset)
       }
     }
   }
