@@ -1098,6 +1098,25 @@ test "a log that only resembles an archive is scrubbed" with scenarios {
   })
 }
 
+test "a UTF-16 log isn't reported as clean" with scenarios {
+  with_log("", () => {
+    write_file("wide.log", utf16("\u{feff}pan=4111111111111111\r\n", false))
+    expect scrub_logs("wide.log") == CommandResult {
+      exit_code: 1,
+      stderr: "cardmask: wide.log: it's UTF-16, so it wasn't searched\n",
+    }
+  })
+}
+
+fn utf16(text: Str, is_big_endian: Bool) -> List<u8> {
+  var bytes = List<u8>()
+  for char in text.chars {
+    if is_big_endian { bytes.put_be16(u16(Int(char))) } else { bytes.put_le16(u16(Int(char))) }
+  }
+
+  bytes
+}
+
 type Operation = Int where 1 <= it <= most_operations
 
 type Event =
