@@ -1117,6 +1117,36 @@ fn utf16(text: Str, is_big_endian: Bool) -> List<u8> {
   bytes
 }
 
+test "any file with a UTF-16 mark is refused and left as it is, and the other logs are scrubbed" (
+  is_big_endian: Bool,
+  pieces: List<model.Piece>,
+  is_rest_ascii: Bool,
+) with scenarios {
+  text = model.log_text(pieces)
+  rest = if is_rest_ascii { copy text.bytes } else { utf16(text, is_big_endian) }
+  contents = utf16("\u{feff}", is_big_endian) + rest
+  with_log(leaky, () => {
+    write_file("4111111111111111.log", contents)
+    expect scrub_logs("4111111111111111.log log") == CommandResult {
+      exit_code: 1,
+      stdout: "log: 4 masked, 0 resumed, 4 in all, 0 bytes waiting\n",
+      stderr: "cardmask: ************1111.log: it's UTF-16, so it wasn't searched\n",
+    }
+
+    expect read_file_bytes("4111111111111111.log") == contents
+  })
+}
+
+test "a log that doesn't begin with a UTF-16 mark is taken for text" with scenarios {
+  hex = each("ff", "fe", "ffff", "fefe", "efbbbf", "0afffe", "70006100", "00700061")
+  start = codec.from_hex(hex) else panic("it's hex")
+  with_log("", () => {
+    write_file("log", concat([start, "4222222222222\n"]))
+    expect scrub_logs("log").exit_code == 0
+    expect read_file_bytes("log") == concat([start, "*********2222\n"])
+  })
+}
+
 type Operation = Int where 1 <= it <= most_operations
 
 type Event =
