@@ -22,8 +22,11 @@ pub data Extent { lines_end: Size, size: Size }
 // A piece is the first `size` bytes of what was read. The rest show that it can end there.
 pub data Piece { seen: List<u8>, size: Size }
 
-// Masking would ruin an archive, and a search would pass over most of its numbers.
-pub data Compressed {}
+// A search would pass over most of the numbers in these, and masking would ruin an archive.
+pub table Unsearchable | description: Str {
+  compressed           | "compressed"
+  utf16                | "UTF-16"
+}
 
 const signature_size = 10
 
@@ -53,7 +56,8 @@ pub fn open(path: Path) -> Log {
 
   var signature = [u8(0); signature_size]
   size = file.read_at(0, edit signature)
-  if is_compressed(signature[..size]) { fail Compressed {} }
+  if is_compressed(signature[..size]) { fail Unsearchable.compressed }
+  if signature[..size] is [0xff, 0xfe, ..] | [0xfe, 0xff, ..] { fail Unsearchable.utf16 }
 
   Log { file, id: LogId { name, device: stat.device, inode: stat.inode } }
 }

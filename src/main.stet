@@ -74,7 +74,7 @@ fn show(report: scrub.Report) -> u8 {
   for outcome in report.outcomes {
     match outcome {
       :scrubbed(name, counts) => print_counts(name, counts)
-      :compressed(name) => complain("{name}: it's compressed, so it wasn't searched")
+      :refused(name, kind) => complain("{name}: it's {kind.description}, so it wasn't searched")
       :failed(e) => complain(file_message(e))
     }
   }

@@ -23,7 +23,10 @@ pub data Counts {
   waiting_bytes: Size,  // in an unfinished last line
 }
 
-pub type Outcome = scrubbed(name: Text, Counts) | compressed(name: Text) | failed(io.Error)
+pub type Outcome =
+  | scrubbed(name: Text, Counts)
+  | refused(name: Text, logs.Unsearchable)
+  | failed(io.Error)
 
 // The numbers in `unfinished` may be half-masked.
 pub data Report { outcomes: List<Outcome>, unfinished: List<Batch> }
@@ -308,7 +311,7 @@ pub fn run(plan: Plan) -> Report {
   for path in plan.paths {
     outcome = Outcome.scrubbed("{path}", pass.scrub(path, plan.rescans)) catch e {
       match e {
-        logs.Compressed(_) => :compressed("{path}")
+        logs.Unsearchable(kind) => :refused("{path}", kind)
         io.Error(cause) => :failed(cause)
       }
     }
