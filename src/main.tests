@@ -352,6 +352,50 @@ test "a journal from before there was a checksum is still followed" with scenari
   })
 }
 
+// Before escapes were known, their marks were just like any other text.
+fn masked_without_escapes(text: Str) -> cards.Masked {
+  numbers = cards.find(text.replace("%", "_").replace(`\`, "_").replace("+", "_"))
+  cards.mask(text.bytes, numbers)
+}
+
+// Leaves "log" as that version would if it were killed, with two cards that it didn't find.
+fn half_mask_without_escapes() {
+  text = "a=4111111111111111 b=%224222222222222 c=3782%20822463+10005\n"
+  write_file("log", text.replace("a=41111", "a=*****"))
+  main_host().run_function(() => {
+    io.sync("log")
+    var journal = journals.Journal.open("state")
+    journal.record(journals.Batch(logs.open("log").id, 0, masked_without_escapes(text)))
+  })
+}
+
+const all_three_masked = "a=************1111 b=%22*********2222 c=****%20******+*0005\n"
+
+test "what was half-masked before escapes were known is finished, and --rescan adds the rest"
+    with scenarios {
+  with_log("", () => {
+    half_mask_without_escapes()
+    expect scrub_logs("log")
+      == CommandResult { stdout: "log: 0 masked, 1 resumed, 1 in all, 0 bytes waiting\n" }
+    expect scrub_logs("--rescan log")
+      == CommandResult { stdout: "log: 2 masked, 0 resumed, 3 in all, 0 bytes waiting\n" }
+    expect read_file("log") == all_three_masked
+  })
+}
+
+test "wherever that rescan stops, another masks each card and counts it once" with scenarios {
+  (operation, stop) = (each(1..=most_operations), each(Stop.all))
+  with_log("", () => {
+    half_mask_without_escapes()
+    stopped = scrub_until(operation, stop, "--rescan log")
+    if operation == most_operations { expect stopped is none }  // So no operation was left out.
+
+    result = scrub_logs("--rescan log")
+    expect result.exit_code == 0 and result.stdout.contains(" 3 in all")
+    expect read_file("log") == all_three_masked
+  })
+}
+
 test "a flipped bit in the journal stops even --forget, until it's restored" with scenarios {
   with_log("", () => {
     half_mask()
