@@ -396,6 +396,25 @@ test "wherever that rescan stops, another masks each card and counts it once" wi
   })
 }
 
+test "wherever that rescan stops in a log and its copy, another leaves no warning" with scenarios {
+  set_time_limit(120s)
+  (operation, stop) = (each(1..=2 * most_operations), each(Stop.kill, :disk_failure))
+  (is_truncated, arguments) = (each(true, false), each("log log.1", "log.1 log"))
+  with_log("", () => {
+    half_mask_without_escapes()
+    main_host().run_function(() => io.copy_file("log", "log.1"))
+    if is_truncated { write_file("log", "") }
+    stopped = scrub_until(operation, stop, "--rescan {arguments}")
+    if operation == 2 * most_operations { expect stopped is none }  // So none was left out.
+
+    result = scrub_logs("--rescan {arguments}")
+    expect result.exit_code == 0
+    expect result.stdout.count(" 3 in all") == if is_truncated { 1 } else { 2 }
+    expect read_file("log.1") == all_three_masked
+    expect read_file("log") == if is_truncated { "" } else { all_three_masked }
+  })
+}
+
 test "a flipped bit in the journal stops even --forget, until it's restored" with scenarios {
   with_log("", () => {
     half_mask()
