@@ -54,7 +54,7 @@ pub fn Batch.find_in(self, log: Log) -> cards.Masked? {
   @finish(try log.read_if_there(@start, @size))
 }
 
-fn Batch.is_same_piece(self, other: Batch) -> Bool {
+pub fn Batch.is_same_piece(self, other: Batch) -> Bool {
   @start == other.start and @digest == other.digest
 }
 

@@ -396,7 +396,8 @@ test "wherever that rescan stops, another masks each card and counts it once" wi
   })
 }
 
-test "wherever that rescan stops in a log and its copy, another leaves no warning" with scenarios {
+test "wherever that rescan stops in a log and its copy, another counts all and leaves no warning"
+    with scenarios {
   set_time_limit(120s)
   (operation, stop) = (each(1..=2 * most_operations), each(Stop.kill, :disk_failure))
   (is_truncated, arguments) = (each(true, false), each("log log.1", "log.1 log"))
@@ -412,6 +413,31 @@ test "wherever that rescan stops in a log and its copy, another leaves no warnin
     expect result.stdout.count(" 3 in all") == if is_truncated { 1 } else { 2 }
     expect read_file("log.1") == all_three_masked
     expect read_file("log") == if is_truncated { "" } else { all_three_masked }
+  })
+}
+
+test "a card that one log's rescan journaled is counted in a twin that had passed it"
+    with scenarios {
+  (operation, stop) = (each(1..=most_operations), each(Stop.all))
+  with_log("", () => {
+    half_mask_without_escapes()
+    main_host().run_function(() => io.copy_file("log", "twin"))
+    expect scrub_logs("log twin").stdout.count(" 1 in all") == 2
+
+    // Kills the rescan as soon as it has journaled its numbers.
+    write_file("empty", "")
+    var step = 0
+    while scrub_logs("empty").exit_code == 0 {
+      step += 1
+      expect scrub_until(step, :kill, "--rescan log") is not none
+    }
+
+    stopped = scrub_until(operation, stop, "twin")
+    if operation == most_operations { expect stopped is none }  // So no operation was left out.
+
+    result = scrub_logs("twin log")
+    expect result.exit_code == 0 and result.stdout.count(" 3 in all") == 2
+    for name in ["log", "twin"] { expect read_file(name) == all_three_masked }
   })
 }
 

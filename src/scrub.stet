@@ -119,6 +119,15 @@ fn Pass.resume(edit self, log: logs.Log, edit cursor: Cursor) -> Size {
 
     piece = inherited.batch.find_in(log) else continue
     start = inherited.batch.start
+
+    // Another log's rescan can find numbers that this cursor has passed without counting. Going
+    // back has them counted below, or by the next pass if this one is cut short.
+    passed = piece.bytes.first_items(max(cursor.offset - start, 0))
+    if not passed.is_empty() and log.read_if_there(start, passed.size) != passed {
+      cursor.rewind()
+      @journal.set_bookmark(cursor.bookmark())
+    }
+
     write_masks(edit @journal, log, start, piece)
     inherited.is_finished = true
 
@@ -138,14 +147,17 @@ fn Pass.resume(edit self, log: logs.Log, edit cursor: Cursor) -> Size {
   resumed
 }
 
+fn Pass.has_searched(self, log: logs.LogId) -> Bool { @searched.any(id => id.is_same_log(log)) }
+
 // Retires the batches that were finished in a copy of their log. Finding one in a copy isn't
 // enough, since its own log may still have it too, even if another log now has its name.
 fn Pass.retire_moved(edit self) {
+  // Once a rescan has masked more of a copy's piece, only the journal shows that it was finished.
+  resumed = @journal.resumed().filter(batch => @has_searched(batch.log))
   for inherited in @inherited {
-    own = inherited.batch.log
-    if inherited.is_finished and @searched.any(id => id.is_same_log(own)) {
-      @journal.retire(inherited.batch)
-    }
+    batch = inherited.batch
+    is_finished = inherited.is_finished or resumed.any(other => other.is_same_piece(batch))
+    if is_finished and @has_searched(batch.log) { @journal.retire(batch) }
   }
 }
 
