@@ -441,6 +441,27 @@ test "a card that one log's rescan journaled is counted in a twin that had passe
   })
 }
 
+// Saved before escapes were known. It has a bookmark after the first line of a log that was named
+// q=%224111111111111111.log, and a batch for the second line, both unfinished and resumed.
+const journal_with_escaped_name =
+  "636172646d61736b206a6f75726e616c0ac5d27eae41cfee92e8f484d624cc6c8f0f347a0d97c7415352a238b52f"
+    + "b4823883df49b17a04efa104006e2d96f9ac02c7830507df3083a608581f2f686572652f713d2532323431313131"
+    + "31313131313131313131312e6c6f67010158202640fb60591587a6da6b74eadd9d0a937e12001c2c10840f2b6be2"
+    + "d698ecac2a0ea105ba39f461006ef9acfcfaa103241ff46184af0d00090e830507df3083a608581f2f686572652f"
+    + "713d253232343131313131313131313131313131312e6c6f670158203f9def825f3277c843cd214629a6da627339"
+    + "be909fbdabecfca4e65e1134b86f0ea105ba39f461006ef9acfcfaa103241ff46184af0d00090e830507df3083a6"
+    + "08581f2f686572652f713d253232343131313131313131313131313131312e6c6f670158203f9def825f3277c843"
+    + "cd214629a6da627339be909fbdabecfca4e65e1134b86f0e"
+
+test "an encoded card that an older journal has in a name isn't saved again" with scenarios {
+  with_log("", () => {
+    write_file("state/journal", codec.from_hex(journal_with_escaped_name) else panic("it's hex"))
+    expect scrub_logs("log").stderr.starts_with("cardmask: /here/q=%22************1111.log: 1 ")
+    journal = read_file_bytes("state/journal") else panic("the pass saved it")
+    expect journal.contains("%22************1111.log") and not journal.contains("11111")
+  })
+}
+
 test "a flipped bit in the journal stops even --forget, until it's restored" with scenarios {
   with_log("", () => {
     half_mask()
