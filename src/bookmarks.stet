@@ -12,6 +12,8 @@ pub type Bookmark { pub readonly log: LogId, offset: Size, total: Size, digest: 
 
 pub Bookmark is Bytes
 
+pub fn Bookmark.mask_old_name(edit self) { @log.mask_old_name() }
+
 // A bookmark that's in use. The samples come from the pieces that were scrubbed, and aren't read
 // back later, when the log may have been rewritten.
 pub type Cursor {

@@ -118,7 +118,11 @@ pub fn Journal.open(folder: Path) -> Journal {
     return Journal { path, lock, contents: Contents {} }
   }
 
-  Journal { path, lock, contents: decode(saved) else fail Refusal.damaged }
+  var contents = decode(saved) else fail Refusal.damaged
+  for edit batch in contents.unfinished { batch.log.mask_old_name() }
+  for edit batch in contents.resumed { batch.log.mask_old_name() }
+  for edit bookmark in contents.bookmarks { bookmark.mask_old_name() }
+  Journal { path, lock, contents }
 }
 
 pub fn Journal.unfinished(self) -> List<Batch> { @contents.unfinished }

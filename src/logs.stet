@@ -14,6 +14,12 @@ pub fn LogId.is_same_log(self, other: LogId) -> Bool {
   @inode == other.inode and (@device == other.device or @name == other.name)
 }
 
+// A name that was saved before escapes and `+` were known may still have a card number in it. Any
+// other is left alone, since a second scan can mask more, and it would then no longer match.
+pub fn LogId.mask_old_name(edit self) {
+  if @name.bytes.any(byte => byte is '%' | '\\' | '+') { @name = cards.masked(@name) }
+}
+
 pub type Log { file: io.File, pub readonly id: LogId }
 
 // How far a log had got when a pass came to it.

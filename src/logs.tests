@@ -7,3 +7,15 @@ expect app_log.is_same_log(LogId { ..app_log, device: 2 })
 // A new log has its name, or a log on another disk has the same inode.
 expect not app_log.is_same_log(LogId { ..app_log, inode: 13 })
 expect not app_log.is_same_log(LogId { ..app_log, name: "other.log", device: 2 })
+
+test "an old name is masked as a new one is, and any other stays as it was saved" {
+  (saved, expected) = each(
+    ("%224111111111111111", "%22************1111"),
+    (`\x224111111111111111`, `\x22************1111`),
+    ("4111+1111+1111+1111", "****+****+****+1111"),
+    ("************1111-1227-90219", "************1111-1227-90219"),
+  )
+  var id = LogId { ..app_log, name: saved }
+  id.mask_old_name()
+  expect id.name == expected
+}
