@@ -1,5 +1,5 @@
 // Finds likely card numbers in bytes, and masks them.
-part cuts
+part cuts, layout_facts
 
 // The ways that a card number is written. `*` is a digit to hide, `#` is one of the last four,
 // which stay, and a space stands for a space, a dash or a plus.
@@ -196,8 +196,20 @@ fn numbers_at(text: [u8], start: Size) -> List<Number> {
   is_plain = not text[start..].first_items(longest_layout).contains("%20")
   candidates: [Text] = if is_plain { plain_layouts } else { layouts }
 
+  proof plain_layouts_are_those_without_escapes()
+  proof layouts_are_well_formed()
+  prove every layout in candidates { layouts.has(layout) }
+  prove every layout in layouts {
+    if is_likely_number(text, start, layout) { candidates.has(layout) }
+  } by {
+    if layout.has('%') { encoded_number_has_escape(text, start, layout) }
+  }
+
   var numbers = List<Number>()
-  for layout in candidates {
+  for done, layout in candidates {
+    invariant every number in numbers { is_genuine(number, text) }
+    invariant every tried in candidates[..done] { is_covered(numbers, text, start, tried) }
+
     if not is_number_at(text, start, layout) { continue }
     last_hidden = layout.find_last('*') else panic("every layout hides a digit")
     numbers.push(Number { start, hidden_end: start + last_hidden + 1, end: start + layout.size })
@@ -212,6 +224,19 @@ pub fn find(text: [u8]) -> List<Number> {
   claim every number in result { is_genuine(number, text) }
   claim every at in 0..text.size {
     every layout in layouts { is_covered(result, text, at, layout) }
+  }
+
+  proof layouts_are_well_formed()
+  prove every at in 0..text.size {
+    every layout in layouts {
+      if is_likely_number(text, at, layout) {
+        at + shortest_layout <= text.size
+          and (every i in at..at + shortest_first_group { text[i].is_digit() })
+          and every i in at..at + shortest_layout { not is_break(text[i]) }
+      }
+    }
+  } by {
+    shape_of_number(text, at, layout)
   }
 
   var numbers = List<Number>(), start = 0
@@ -294,7 +319,7 @@ pub spec fn hides_only_leading_digits(bytes: [u8], text: [u8], offset: Int) -> B
   }
 }
 
-spec fn is_leading_digit(text: [u8], at: Int) -> Bool {
+pub spec fn is_leading_digit(text: [u8], at: Int) -> Bool {
   any start in 0..=at {
     any layout in layouts {
       is_likely_number(text, start, layout) and layout.get(at - start) == '*'
@@ -325,6 +350,17 @@ pub fn find_and_mask(take text: List<u8>) -> Masked {
   claim hides_only_leading_digits(result.bytes, old text, 0)
 
   numbers = find(text)
+  proof layouts_are_well_formed()
+  prove every number in numbers {
+    every layout in layouts {
+      if is_likely_number(text, number.start, layout) and describes(number, number.start, layout) {
+        hides_the_stars(number, text, layout)
+      }
+    }
+  } by {
+    stars_are_hidden(number, text, layout)
+  }
+
   mask(text, numbers)
 }
 

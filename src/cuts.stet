@@ -88,10 +88,76 @@ pub proof fn cuts_change_nothing(text: [u8], at: Size, seen: [u8], size: Size, n
   claim are_all_numbers(numbers, text, at, at + size)
   claim if not is_after_digit(text, at) { are_only_numbers(numbers, text, at) }
   claim ends_well(text, at, at + size)
+  claim if not is_after_digit(text, at) {
+    every i in 0..size {
+      if is_leading_digit(seen[..size], i) { is_leading_digit(text, at + i) }
+    }
+  }
 
-  // A number can't reach past the piece's end, since it would have the cut in it.
+  layouts_are_well_formed()
   prove every start in 0..size {
     every layout in layouts { reads_alike(text, at, seen[..size], start, layout) }
+  } by {
+    number_reads_alike(text, at, seen, size, start, layout)
+  }
+}
+
+proof fn number_reads_alike(
+  text: [u8],
+  at: Size,
+  seen: [u8],
+  size: Size,
+  start: Size,
+  layout: [u8],
+) {
+  require is_piece_of(text, at, seen), is_cut(seen, size), start < size, is_well_formed(layout)
+  claim reads_alike(text, at, seen[..size], start, layout)
+
+  piece = seen[..size]
+  starts_alike(text, at, piece, start)
+  if is_likely_number(text, at + start, layout) {
+    number_has_no_cut(text, at, seen, size, start, layout)
+  }
+
+  if start + layout.size < size {
+    prove piece[start..start + layout.size] == text[at + start..at + start + layout.size]
+  }
+}
+
+proof fn starts_alike(text: [u8], at: Size, piece: [u8], start: Size) {
+  require is_piece_of(text, at, piece), start < piece.size
+  claim if may_start_at(piece, start) { may_start_at(text, at + start) or is_after_digit(text, at) }
+  claim if may_start_at(text, at + start) and piece[start].is_digit() {
+    may_start_at(piece, start) or is_cut_off(text, at, at + start)
+  }
+
+  prove every from in 0..start {
+    is_escape(piece, from, start) == is_escape(text, at + from, at + start)
+  }
+}
+
+// A number can't reach the piece's end, since it would have the cut in it.
+proof fn number_has_no_cut(
+  text: [u8],
+  at: Size,
+  seen: [u8],
+  size: Size,
+  start: Size,
+  layout: [u8],
+) {
+  require is_piece_of(text, at, seen), is_cut(seen, size), start < size, is_well_formed(layout)
+  require is_likely_number(text, at + start, layout)
+  claim start + layout.size < size
+
+  last = size - 1 - start
+  if last < layout.size {
+    prove stands_for(layout[last], seen[size - 1])
+    if layout[last] == '%' {
+      prove layout[last + 1] == '2' and layout[last + 2] == '0'
+      prove seen[size] == '2' and seen[size + 1] == '0' and seen[size + 2].is_digit()
+      prove is_escape(seen, size - 1, size + 2)
+      prove splits_escape(seen, size, size + 2)
+    }
   }
 }
 

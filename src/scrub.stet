@@ -205,8 +205,9 @@ fn search_piece(log: logs.Log, at: Size, lines_end: Size, read_size: Size) -> ca
     if cards.is_piece_of(contents, at, read) {
       cards.are_all_numbers(piece.numbers, contents, at, at + size)
         and cards.ends_well(contents, at, at + size)
-        and (cards.are_only_numbers(piece.numbers, contents, at)
-          or cards.is_after_digit(contents, at))
+        and (cards.is_after_digit(contents, at)
+          or (cards.are_only_numbers(piece.numbers, contents, at)
+            and cards.hides_only_leading_digits(piece.bytes, contents, at)))
     }
   } by {
     cards.cuts_change_nothing(contents, at, read, size, piece.numbers)
