@@ -44,9 +44,7 @@ pub data Number { start: Size, hidden_end: Size, end: Size } where start < hidde
 fn is_separator(byte: u8) -> Bool { byte is ' ' | '-' | '+' }
 
 // A card number never has such a byte in it.
-fn is_break(byte: u8) -> Bool {
-  not byte.is_digit() and not is_separator(byte) and byte != '%'
-}
+fn is_break(byte: u8) -> Bool { not (byte.is_digit() or is_separator(byte) or byte == '%') }
 
 // Every second digit from the right is doubled, and the digits of the results are added up.
 // A %20 adds nothing, and since it has two digits, it doesn't change which ones are doubled.
@@ -207,7 +205,6 @@ fn numbers_at(text: [u8], start: Size) -> List<Number> {
 
   var numbers = List<Number>()
   for done, layout in candidates {
-    invariant every number in numbers { is_genuine(number, text) }
     invariant every tried in candidates[..done] { is_covered(numbers, text, start, tried) }
 
     if not is_number_at(text, start, layout) { continue }
@@ -227,17 +224,6 @@ pub fn find(text: [u8]) -> List<Number> {
   }
 
   proof layouts_are_well_formed()
-  prove every at in 0..text.size {
-    every layout in layouts {
-      if is_likely_number(text, at, layout) {
-        at + shortest_layout <= text.size
-          and (every i in at..at + shortest_first_group { text[i].is_digit() })
-          and every i in at..at + shortest_layout { not is_break(text[i]) }
-      }
-    }
-  } by {
-    shape_of_number(text, at, layout)
-  }
 
   var numbers = List<Number>(), start = 0
   while start + shortest_layout <= text.size {

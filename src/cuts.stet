@@ -113,51 +113,14 @@ proof fn number_reads_alike(
   require is_piece_of(text, at, seen), is_cut(seen, size), start < size, is_well_formed(layout)
   claim reads_alike(text, at, seen[..size], start, layout)
 
-  piece = seen[..size]
-  starts_alike(text, at, piece, start)
+  // A number can't reach the piece's end, since it would have the cut in it. Even the `%` of a %20
+  // can't come last, since that's an escape with a digit after it.
   if is_likely_number(text, at + start, layout) {
-    number_has_no_cut(text, at, seen, size, start, layout)
-  }
-
-  if start + layout.size < size {
-    prove piece[start..start + layout.size] == text[at + start..at + start + layout.size]
-  }
-}
-
-proof fn starts_alike(text: [u8], at: Size, piece: [u8], start: Size) {
-  require is_piece_of(text, at, piece), start < piece.size
-  claim if may_start_at(piece, start) { may_start_at(text, at + start) or is_after_digit(text, at) }
-  claim if may_start_at(text, at + start) and piece[start].is_digit() {
-    may_start_at(piece, start) or is_cut_off(text, at, at + start)
-  }
-
-  prove every from in 0..start {
-    is_escape(piece, from, start) == is_escape(text, at + from, at + start)
-  }
-}
-
-// A number can't reach the piece's end, since it would have the cut in it.
-proof fn number_has_no_cut(
-  text: [u8],
-  at: Size,
-  seen: [u8],
-  size: Size,
-  start: Size,
-  layout: [u8],
-) {
-  require is_piece_of(text, at, seen), is_cut(seen, size), start < size, is_well_formed(layout)
-  require is_likely_number(text, at + start, layout)
-  claim start + layout.size < size
-
-  last = size - 1 - start
-  if last < layout.size {
-    prove stands_for(layout[last], seen[size - 1])
-    if layout[last] == '%' {
-      prove layout[last + 1] == '2' and layout[last + 2] == '0'
+    if layout.get(size - 1 - start) == '%' {
       prove seen[size] == '2' and seen[size + 1] == '0' and seen[size + 2].is_digit()
-      prove is_escape(seen, size - 1, size + 2)
-      prove splits_escape(seen, size, size + 2)
     }
+
+    prove start + layout.size < size
   }
 }
 

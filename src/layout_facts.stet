@@ -25,26 +25,9 @@ proof fn plain_layouts_are_those_without_escapes() {
   claim every layout in layouts { plain_layouts.has(layout) or layout.has('%') }
 }
 
-// What a search may take for granted about the bytes of a likely number.
-proof fn shape_of_number(text: [u8], start: Int, layout: [u8]) {
-  require is_well_formed(layout), is_likely_number(text, start, layout)
-  claim every at in start..start + shortest_first_group { text[at].is_digit() }
-  claim every at in start..start + layout.size { not is_break(text[at]) }
-  claim every at in start..start + layout.size {
-    is_in_separator(text, start, at) == is_in_separator(layout, 0, at - start)
-  }
-}
-
 proof fn encoded_number_has_escape(text: [u8], start: Int, layout: [u8]) {
   require is_well_formed(layout), is_likely_number(text, start, layout), layout.has('%')
   claim text[start..].first_items(longest_layout).contains("%20")
-
-  if layout.find('%') is some(i) {
-    prove layout[i..].starts_with("%20")
-    prove layout[i + 1] == '2' and layout[i + 2] == '0'
-    prove text[start + i] == '%' and text[start + i + 1] == '2' and text[start + i + 2] == '0'
-    prove text[start..].first_items(longest_layout)[i..i + 3] == "%20".bytes
-  }
 }
 
 // The digits that `mask` hides are the layout's stars.
@@ -61,6 +44,4 @@ proof fn stars_are_hidden(number: Number, text: [u8], layout: [u8]) {
   require is_well_formed(layout), is_likely_number(text, number.start, layout)
   require describes(number, number.start, layout)
   claim hides_the_stars(number, text, layout)
-
-  shape_of_number(text, number.start, layout)
 }
