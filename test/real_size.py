@@ -11,6 +11,9 @@ CARDS = [
     (b"4111111111111111", b"************1111"),
     (b"5555 5555 5555 4444", b"**** **** **** 4444"),
     (b"3782-822463-10005", b"****-******-*0005"),
+    (b"%224111111111111111%22", b"%22************1111%22"),
+    (rb"\u00225555+5555+5555+4444", rb"\u0022****+****+****+4444"),
+    (b"3782%20822463%2010005", b"****%20******%20*0005"),
 ]
 LINE = b"2027-01-07 10:14:00.123 INFO request=%d took 35 ms note=%s end\n"
 rng = random.Random(1)

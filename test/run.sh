@@ -32,3 +32,11 @@ for masked in 1 0; do
     [ "$report" = "app.log: $masked masked, 0 resumed, 1 in all, 0 bytes waiting" ]
   done
 done
+
+# The program reads 4 MB at a time. Here a read ends at each byte of an escape and of a card.
+for offset in $(seq 0 31); do
+  head -c $((4194304 - offset)) /dev/zero | tr '\0' x > wide.log
+  printf '%s\n' '\u00224111%201111+1111%201111' >> wide.log
+  "$PROGRAM" -s state wide.log | grep -q ': 1 masked, 0 resumed, 1 in all'
+  [ "$(tail -c 30 wide.log)" = '\u0022****%20****+****%201111' ]
+done
