@@ -12,15 +12,19 @@ position before touching it, so the next pass finishes whatever a kill or a blac
 
 Each run is one pass over what has been added to the logs that it names, so run it from cron or a
 timer, always with the same `--state` folder. Name the rotated logs too, as in `app.log app.log.1`,
-but not compressed ones, which are refused. So scrub a log's last lines before it's compressed.
-If logs are rotated by truncating them, do that under `flock state logrotate …`, which keeps passes
-out meanwhile.
+but not compressed ones, which are refused. So scrub a log's last lines before it's compressed. A
+file that begins with a UTF-16 mark is refused too.
+
+**If an earlier version has scrubbed your logs, run once with `--rescan`,** naming them all, and
+repeat that if it's cut short. That version left URL-encoded and escaped cards readable, even in the
+lines that it was working on when it stopped. The rescan masks them and adds them to the totals.
 
 A likely number has 13 to 19 digits and passes the Luhn test. It's written solid, in fours with the
-last group perhaps shorter, or as 4-3-3-3, 4-4-5, 4-6-4, 4-6-5 or 4-5-6, with one space or dash
-between groups. All but its last four digits become `*`. **That can't be undone, and one in ten
-long ids and millisecond timestamps passes too. A card that touches another digit, as after `%20`,
-isn't found** (see NOTES.md).
+last group perhaps shorter, or as 4-3-3-3, 4-4-5, 4-6-4, 4-6-5 or 4-5-6, with one space, dash, `+`
+or `%20` between groups. It can't touch another digit, except that it may start right after an
+escape, which is `%` and two hex digits, `\x` and two, or `\u` and four. All but its last four
+digits become `*`, and **that can't be undone.** So `%224111%201111+1111%201111` becomes
+`%22****%20****+****%201111`.
 
 | In the report | Meaning |
 |-|-|
@@ -29,16 +33,32 @@ isn't found** (see NOTES.md).
 | in all | numbers masked in this log by all passes |
 | bytes waiting | the unfinished last line, which is left for the next pass |
 
-`--rescan` reads each log from its top, for when one was edited in the middle. If the journal has
-numbers that a log you didn't name may still hold, each pass says so until you name that log, or
-pass `--forget`.
+`--rescan` reads each log from its top. If the journal has numbers that a log you didn't name may
+still hold, each pass says so until you name that log, or pass `--forget`.
 
 It exits with 0 if all went well, 1 if a log failed or numbers may still be half-masked, and 2 for
 wrong arguments, a journal that can't be used, or another pass that's running.
 
 A 1 GB log takes 2 to 4 seconds and under 20 MB of memory, plus a few seconds for each million
-numbers. Only an unbroken run of digits, spaces and dashes has to fit in memory, and one that's all
-likely numbers, such as a dump of zeros, takes about 16 times its size.
+numbers. Only a run of digits that's broken by nothing but single separators and escapes has to fit
+in memory. One that's all likely numbers, such as a dump of zeros, takes about 16 times its size.
+
+## Limits
+- **Some cards aren't found,** and the exit code is still 0: those with dots, in groups of 6 and 13,
+  encoded twice (`%2522`), touching any other digit, or in UTF-16 without its mark. Search for those
+  another way, and stop them at the service.
+- **The first digit doesn't count,** so one in ten long ids and millisecond timestamps is masked
+  too. If you need those, log them in another form.
+- **A last line that's never finished waits,** and shows as bytes waiting. Add a newline to it.
+- **Rotating by truncation needs a lock,** or a write could regrow the log, and the copy could be
+  half-masked. Rotate under `flock state logrotate …`, or by renaming.
+- **A log that's restored or edited in place may be taken for scrubbed.** Run `--rescan` on it.
+- **A copy that was made of a half-masked log can't be finished once the log is.** Name it along
+  with its log, in the first pass after the kill or the blackout.
+- **A second scan may mask more,** such as the last four and the next group in
+  `************1111 1227 90219`, and count it again. Only rescan, or scrub a copy, when you need to.
+- **Links are followed,** so a service could point the scrubber at another file. Run it with no more
+  rights than the logs' owner.
 
 ## What's proved
 The proofs are about one pass, and they trust the disk's syncs and SHA-256. None says that a pass
@@ -46,10 +66,12 @@ succeeds.
 
 - **A scan that succeeds leaves no likely number readable, wherever the reads fall.** From where it
   starts to the last newline, it overwrites every likely number's leading digits, provided that the
-  log has only grown meanwhile. That the table of layouts is the one above is only tested, and so is
-  starting at the right place, by the log's bookmark.
-- **A scan writes nothing else,** on the same condition, and if its start isn't inside a run of
-  digits and separators.
+  log has only grown meanwhile. That includes one with `+` or `%20`, and one after an escape, unless
+  the scan starts inside that escape, as it may where an earlier version stopped. That the table of
+  layouts is the one above is only tested, and so is starting at the right place, by the log's
+  bookmark.
+- **A scan changes nothing else,** on the same condition, and if its start isn't right after a
+  digit. A number's leading digits don't include those of a `%20` between its groups.
 - **A scan never writes past the last newline** that the log had when the pass came to it. Resuming
   isn't covered: it finishes a journaled number even if a truncation has since taken its newline.
 - **A write only turns digits into stars,** in bytes that were just read back from the log. The
@@ -75,10 +97,12 @@ succeeds.
   generated histories of appends and rotations, and after real kills on a 135 MB log that's being
   appended to.
 - That a named copy is finished too, and that a pass warns until the log itself is.
-- That compressed logs are refused.
+- That compressed and UTF-16 logs are refused.
+- That an earlier version's half-masked numbers are finished, that its journal's names are masked,
+  and that `--rescan` then counts each card once.
 - The whole program against a plain model of the masking rule.
-- Rotation, truncation, rewrites during a pass, and two passes at once. NOTES.md has the one race
-  that's left.
+- Rotation, truncation, rewrites during a pass, and two passes at once. The one race that's left is
+  the truncation that needs a lock.
 - That the state folder, the report and the errors are the same for two cards with the same last
   four digits and positions, wherever a pass is killed or fails.
 - That a damaged journal stops a pass. Its checksum is checked on every run, and the tests flip each
