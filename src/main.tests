@@ -418,6 +418,7 @@ test "wherever that rescan stops in a log and its copy, another counts all and l
 
 test "a card that one log's rescan journaled is counted in a twin that had passed it"
     with scenarios {
+  set_time_limit(120s)
   (operation, stop) = (each(1..=most_operations), each(Stop.all))
   with_log("", () => {
     half_mask_without_escapes()
