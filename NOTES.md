@@ -1,19 +1,30 @@
 # Notes
 
 ## Open questions
-None.
+- Is a digest of spared text acceptable in the journal? Digests cover text as a pass left it, with
+  its spared numbers readable. If later rules mask one, someone who can read the journal could find
+  its digits by trying them all against an older digest. A log's own bookmark is replaced before
+  that mask is written. But the digest of a resumed piece stays until a pass gets through every
+  named file, and a deleted copy's bookmark stays until another log takes its path. For now that's
+  accepted, since leaving spared digits out would let a rewritten log pass for a scrubbed one.
 
 ## Rules that must always hold
-1. No card number on a finished line is left readable after a pass, escaped or not, wherever the
-   reads fall, even inside an escape or a `%20`.
-2. Only the leading digits of card numbers change. A log keeps its length and every other byte,
-   including what a service appends meanwhile.
+1. No likely number on a finished line is left readable after a successful pass, escaped or not,
+   unless that pass's rules spare it. That holds whatever rules came before, and wherever the reads
+   fall, even inside an escape, a `%20` or a field's name.
+2. Only the leading digits of likely numbers that aren't spared change, so a spared one changes only
+   where it overlaps one of those. A log keeps its length and every other byte, including what a
+   service appends meanwhile.
 3. No digit is overwritten until its position is safely in the journal, so the next pass finishes
-   whatever a kill or a blackout left half-masked, and keeps its `%20`s.
+   whatever a kill or a blackout left half-masked, and keeps its `%20`s, even if the rules now spare it.
 4. An old journal never damages a log that has since been rotated or rewritten.
-5. The journal and the report never give away a masked digit.
+5. The journal and the report never give away a masked digit. Names and errors are masked whatever
+   the policy spares.
 6. An unfinished last line is left alone until it's finished.
 7. Each number is counted once in its file's total, however often a pass is cut short.
+8. A pass touches nothing if its policy is bad, or if its rules aren't those in force and it has no
+   `--rescan`.
+9. A dry run changes no file, and otherwise prints and exits as the real pass would.
 
 ## Other rules
 - Only digits bound a number, so one that touches letters, as in `%B4111111111111111^`, is masked.
@@ -50,3 +61,17 @@ None.
 - A log's bookmark, of about 100 bytes, stays in the journal until another log takes its path. So
   a rotated log keeps its total only if it's named in the first pass after that. The bookmark stays
   longer if its log has unfinished numbers, or while a named file is there but fails.
+- A policy's comment may be indented, but can't follow a rule on its line. The file may have CR LF
+  and a UTF-8 mark. A length is written as just its two digits.
+- It's no change of rules to repeat one, to reorder an issuer's lengths or spread them over several
+  lines, or to write the same range another way, as `4`, `4-4` and `40-49` do.
+- The journal keeps only a digest of the rules, since a prefix is part of a card.
+- A state folder is new until it has a journal. Rules come into force before any log is opened, so
+  they do even if every log fails.
+- A log that was scrubbed under other rules is read from its top in each pass, until one gets to its
+  end. If the old rules come back before the log is named, it goes on from its bookmark.
+- Spared numbers that overlap are counted as masked ones are. A piece that's resumed isn't searched
+  again under the same rules, so what it spared isn't reported.
+- A number is judged by the text before it, as that was when the scan began. So a field's name that
+  overlaps a likely number may stop or start matching once that number is masked.
+- A dry run takes the state folder's lock, if there is a folder, so it keeps other passes out.
