@@ -1,6 +1,8 @@
 // Finds likely card numbers in bytes, and masks them.
 part cuts, layout_facts
 
+import ./policies { Policy }
+
 // The ways that a card number is written. `*` is a digit to hide, `#` is one of the last four,
 // which stay, and a space stands for a space, a dash or a plus.
 const plain_layouts: List<Text> = [
@@ -260,6 +262,17 @@ pub fn count(numbers: [Number]) -> Size {
   counted
 }
 
+// Counts the spared numbers that overlap no masked one. Both are in order of where they start.
+fn count_apart(take spared: List<Number>, masked: [Number]) -> Size {
+  var next = 0
+  spared.retain(number => {
+    while next < masked.size and masked[next].end <= number.start { next += 1 }
+    next == masked.size or masked[next].start >= number.end
+  })
+
+  count(spared)
+}
+
 // In the number that starts at `start`, this byte is one of the two digits of a %20. It goes by the
 // `%` alone, which masking never changes, so a journal needn't say where those are.
 pub spec fn is_in_separator(text: [u8], start: Int, at: Int) -> Bool {
@@ -311,6 +324,23 @@ pub spec fn is_leading_digit(text: [u8], at: Int) -> Bool {
       is_likely_number(text, start, layout) and layout.get(at - start) == '*'
     }
   }
+}
+
+pub data Search { piece: Masked, spared: Size }
+
+// Masks each likely number that the policy doesn't spare. `before` is what leads up to the text.
+pub fn search(take text: List<u8>, policy: Policy, before: [u8]) -> Search {
+  var numbers = List<Number>(), spared = List<Number>()
+  for number in find(text) {
+    context = policies.context(before, text[..number.start])
+    if policy.spares(context, text[number.start..number.end]) {
+      spared.push(number)
+    } else {
+      numbers.push(number)
+    }
+  }
+
+  Search { spared: count_apart(spared, numbers), piece: mask(text, numbers) }
 }
 
 pub fn find_and_mask(take text: List<u8>) -> Masked {

@@ -102,3 +102,26 @@ test "each layout has 13 to 19 digits, and keeps just the last four" {
     expect 13 <= digits.size <= 19 and digits == "*".repeat(digits.size - 4) + "####"
   }
 }
+
+fn searched(text: Str, rules: Str) -> (Text, Size) {
+  found = search(text.bytes, policies.parse(rules), [])
+  (found.piece.bytes.utf8_lossy(), found.spared)
+}
+
+test "numbers that overlap are judged one by one, and only count as spared if all are" {
+  expect searched("%264111111111111111", "issuer 4") == ("%26************1111", 0)
+  expect searched("%264111111111111111", "issuer 5") == ("%264111111111111111", 1)
+  expect searched("id=0006 4111 1111 1111 1111", "field id") == ("id=0006 **** **** **** 1111", 0)
+  expect searched("0006 4111 1111 1111 1111", "issuer 0") == ("**** **** **** 1111 1111", 0)
+  expect searched("4222222222222 378282246310005 4222222222222", "issuer 3")
+    == ("4222222222222 ***********0005 4222222222222", 2)
+}
+
+test "any text is searched as the model does it, under any rules" (
+  pieces: List<model.Piece>,
+  seed: u32,
+) {
+  (text, rules) = (model.log_text(pieces), model.some_rules(seed))
+  expect searched(text, model.policy_text(rules))
+    == (model.with_cards_masked(text, rules), model.count_spared(text, rules))
+}

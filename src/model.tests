@@ -39,8 +39,53 @@ fn ends_with_escape(text: [u8]) -> Bool {
   })
 }
 
-pub fn with_cards_masked(text: Str) -> Text {
-  var result = copy text.bytes
+// A rule, as a line of a policy has it.
+pub type Rule = issuer(first: Text, last: Text, lengths: List<Int>) | field(Text) | fractions
+
+pub fn policy_text(rules: [Rule]) -> Text {
+  lines = rules.map(rule => match rule {
+    :issuer(first, last, lengths) => {
+      range = if first == last { first } else { "{first}-{last}" }
+      "issuer {range} {lengths.map(length => "{length}").join(" ")}\n"
+    }
+    :field(name) => "field {name}\n"
+    :fractions => "fractions\n"
+  })
+
+  lines.join("")
+}
+
+fn is_spared(rules: [Rule], before: [u8], written: [u8]) -> Bool {
+  digits = own_digits(written).filter(byte => byte.is_digit()).utf8_lossy()
+  var has_issuers = false, fits_one = false
+  for rule in rules {
+    match rule {
+      :issuer(first, last, lengths) => {
+        has_issuers = true
+        has_length = lengths.is_empty() or lengths.has(digits.size)
+        if has_length and first <= digits[..first.size] <= last { fits_one = true }
+      }
+      :field(name) => for joiner in Joiner.all[..Int(Joiner.colon)] {
+        label = name + joiner.text
+        if not before.ends_with(label) { continue }
+        touching = before[..before.size - label.size].last() else return true
+        if not (touching.is_letter() or touching.is_digit() or "_-.".bytes.has(touching)) {
+          return true
+        }
+      }
+      :fractions => if digits.size == written.size and before.ends_with(".") {
+        if before.size >= 2 and before[before.size - 2].is_digit() { return true }
+      }
+    }
+  }
+
+  has_issuers and not fits_one
+}
+
+data Found { start: Int, end: Int, is_spared: Bool }
+
+fn cards_in(text: Str, rules: [Rule]) -> List<Found> {
+  var found = List<Found>()
   for start in 0..text.size {
     touches_digit = start > 0 and text[start - 1].is_digit()
     if not text[start].is_digit() { continue }
@@ -50,16 +95,54 @@ pub fn with_cards_masked(text: Str) -> Text {
         continue
       }
 
-      var digits_after = 0
-      for i, byte in reverse own_digits(text.bytes[start..end]) {
-        if not byte.is_digit() { continue }
-        if digits_after >= 4 { result[start + i] = '*' }
-        digits_after += 1
-      }
+      spared = is_spared(rules, text.bytes[..start], text.bytes[start..end])
+      found.push(Found { start, end, is_spared: spared })
+    }
+  }
+
+  found
+}
+
+pub fn with_cards_masked(text: Str, rules: [Rule] = []) -> Text {
+  var result = copy text.bytes
+  for card in cards_in(text, rules) {
+    if card.is_spared { continue }
+    var digits_after = 0
+    for i, byte in reverse own_digits(text.bytes[card.start..card.end]) {
+      if not byte.is_digit() { continue }
+      if digits_after >= 4 { result[card.start + i] = '*' }
+      digits_after += 1
     }
   }
 
   result.utf8_lossy()
+}
+
+fn overlap(a: Found, b: Found) -> Bool { a.start < b.end and b.start < a.end }
+
+pub fn count_spared(text: Str, rules: [Rule]) -> Int {
+  cards = cards_in(text, rules)
+  var counted = List<Found>()
+  for card in cards {
+    if cards.any(other => not other.is_spared and overlap(card, other)) { continue }
+    if not counted.any(other => overlap(card, other)) { counted.push(card) }
+  }
+
+  counted.size
+}
+
+// Draws a few rules, of any kind, that the pieces below can meet.
+pub fn some_rules(seed: u32) -> List<Rule> {
+  var rng = random.new(seed)
+  rules: List<Rule> = [
+    :issuer("0", "4", []),
+    :issuer("37", "37", [15]),
+    :issuer("2221", "7720", [13, 16, 19]),
+    :issuer("50000000", "89999999", [14, 16, 17, 18]),
+    :fractions,
+  ]
+
+  (rules + Name.all.map(name => Rule.field(name.text))).filter(_ => rng.below(3) == 0)
 }
 
 pub type Digit = Int where 0 <= it <= 9
@@ -70,6 +153,30 @@ pub type Piece =
   | digit(Digit)
   | filler(Filler)
   | escape(Escape)
+  | value(Name, Joiner, Shape, seed: u32)
+  | decimal(Digit?, Shape, seed: u32)
+
+pub table Name | text: Str {
+  id           | "id"
+  card_id      | "card_id"
+  capital      | "Id"
+  last_four    | "1111"
+  longest      | "a-name.that_has-all.32-its_bytes"
+}
+
+// From `colon` on, these don't join a field to its value.
+pub table Joiner | text: Str {
+  equals         | "="
+  attribute      | `="`
+  yaml           | ": "
+  json           | `":`
+  spaced_json    | `": `
+  string         | `":"`
+  spaced_string  | `": "`
+  colon          | ":"
+  spaced_equals  | "= "
+  dot            | "."
+}
 
 // The sizes of a number's groups. The last four aren't shapes that a card has.
 pub table Shape | groups: Str {
@@ -179,6 +286,10 @@ pub fn log_text(pieces: [Piece]) -> Text {
       :digit(digit) => "{digit}"
       :filler(filler) => copy filler.text
       :escape(escape) => copy escape.text
+      :value(name, joiner, shape, seed) => name.text + joiner.text + card_text(shape, seed, none)
+      :decimal(whole, shape, seed) => {
+        "{whole.map(digit => "{digit}") else ""}.{card_text(shape, seed, none)} "
+      }
     })
   }
 

@@ -94,6 +94,12 @@ fn is_fraction(before: [u8], written: [u8]) -> Bool {
   before is [.., '0'..='9', '.'] and written.all(u8.is_digit)
 }
 
+// Returns all that a rule can need of two texts, one of which follows the other.
+pub fn context(earlier: [u8], later: [u8]) -> List<u8> {
+  near = later.last_items(context_size)
+  concat([earlier.last_items(context_size - near.size), near])
+}
+
 // `before` is the text up to the number, of which the last `context_size` bytes are enough.
 pub fn Policy.spares(self, before: [u8], written: [u8]) -> Bool {
   @ends_with_field(before)
