@@ -1,6 +1,7 @@
 // A log that a service may still be appending to.
 import io
 import ./cards
+import ./policies
 
 // How much text on each side of a number is checked just before the number is overwritten.
 const margin = 32
@@ -77,6 +78,12 @@ fn Log.read(self, at: Size, size: Size) -> List<u8> {
 pub fn Log.read_if_there(self, at: Size, size: Size) -> List<u8>? {
   if at + size > @file.size() { return none }
   @file.read_exact(at, size)
+}
+
+// Reads as much of what leads up to `at` as a policy's rules can need.
+pub fn Log.read_context(self, at: Size) -> List<u8> {
+  size = min(at, policies.context_size)
+  @read(at - size, size)
 }
 
 // Finds where the last finished line ends. `from` is in a line that's known to be finished, or just

@@ -5,6 +5,7 @@ import printf
 import ./cards
 import ./journals
 import ./logs
+import ./policies
 import ./scrub
 
 // Only `write_masks` writes to a log, and nothing resizes, renames or removes one.
@@ -29,25 +30,29 @@ const usual_read_size = 4 << 20
 
 // Masks all but the last four digits of the card numbers in each log, in place.
 data Options {
-  state: cli.File,  // the folder for the journal, which has to be the same in every pass
-  rescan: Bool,     // read each log from its top, and not just what has been added
-  forget: Bool,     // give up on half-masked numbers that none of these logs has
+  state: cli.File,    // the folder for the journal, which has to be the same in every pass
+  policy: cli.File?,  // the rules for which likely numbers to spare
+  rescan: Bool,       // read each log from its top, and not just what has been added
+  forget: Bool,       // give up on half-masked numbers that none of these logs has
   logs: Logs,
 }
 
 type Logs = List<cli.File> where it.size > 0
 
-Options is cli.Cli { state as "-s --state DIR", logs as "LOG" }
+Options is cli.Cli {
+  state as "-s --state DIR", policy as "--policy FILE", logs as "LOG"
+}
 
 // A file's name or an option can hold a card number too, so all that's shown goes through here.
 fn safe_to_show(line: Str) -> Text { printf.replace_control_chars(cards.masked(line)) }
 
 fn complain(message: Str) { io.print_error(safe_to_show("cardmask: {message}")) }
 
-fn print_counts(name: Str, counts: scrub.Counts) {
+fn print_counts(name: Str, counts: scrub.Counts, options: Options) {
+  spared = if options.policy is none { "" } else { ", {counts.spared} spared" }
   Console.print(
     "{safe_to_show(name)}: {counts.masked} masked, {counts.resumed} resumed, "
-      + "{counts.total} in all, {counts.waiting_bytes} bytes waiting"
+      + "{counts.total} in all, {counts.waiting_bytes} bytes waiting{spared}"
   )
 }
 
@@ -70,10 +75,10 @@ fn unfinished_message(batch: journals.Batch) -> Text {
     + "Run again with that log and its rotated copies, or with --forget if they're gone"
 }
 
-fn show(report: scrub.Report) -> u8 {
+fn show(report: scrub.Report, options: Options) -> u8 {
   for outcome in report.outcomes {
     match outcome {
-      :scrubbed(name, counts) => print_counts(name, counts)
+      :scrubbed(name, counts) => print_counts(name, counts, options)
       :refused(name, kind) => complain("{name}: it's {kind.description}, so it wasn't searched")
       :failed(e) => complain(file_message(e))
     }
@@ -82,6 +87,19 @@ fn show(report: scrub.Report) -> u8 {
   for batch in report.unfinished { complain(unfinished_message(batch)) }
 
   if report.is_complete() { 0 } else { 1 }
+}
+
+// Says why, if it returns none.
+fn read_policy(given: cli.File?) -> policies.Policy? {
+  file = given else return policies.no_rules()
+  policies.parse(io.read(file.path())) catch e {
+    complain(match e {
+      io.Error(cause) => file_message(cause)
+      policies.BadLine(line) => "{file.text()}: line {line.number} isn't a valid rule"
+    })
+
+    return none
+  }
 }
 
 fn run(read_size: Size) -> u8 {
@@ -93,6 +111,7 @@ fn run(read_size: Size) -> u8 {
   plan = scrub.Plan {
     state_folder: options.state.path(),
     paths: options.logs.map(log => log.path()),
+    policy: read_policy(options.policy) else return 2,
     read_size,
     rescans: options.rescan,
     forgets_lost: options.forget,
@@ -107,7 +126,7 @@ fn run(read_size: Size) -> u8 {
     return 2
   }
 
-  show(report)
+  show(report, options)
 }
 
 fn main() -> u8 { run(usual_read_size) }

@@ -1330,3 +1330,105 @@ test "after any history, each card is masked and counted once" (history: History
     }
   })
 }
+
+// Passes that have a policy
+
+// Writes the rules to the file "rules", and runs a pass with that as its policy.
+fn scrub_under(rules: Str, arguments: Str) -> CommandResult {
+  write_file("rules", rules)
+  scrub_logs("--policy rules {arguments}")
+}
+
+test "each kind of rule spares just what it says, but not in a name" with scenarios {
+  lines = [
+    (`ref=4111111111111111`, none),
+    (`a ref="4111111111111111"`, none),
+    (`ref: 4111111111111111`, none),
+    (`{"ref":4111111111111111}`, none),
+    (`{"ref": 4111111111111111}`, none),
+    (`{"ref":"4111111111111111"}`, none),
+    (`{"ref": "4111 1111 1111 1111"}`, none),
+    (`ref:4111111111111111`, some(`ref:************1111`)),
+    (`Ref=4111111111111111`, some(`Ref=************1111`)),
+    (`pre.ref=4111111111111111`, some(`pre.ref=************1111`)),
+    (`ref= 4111111111111111`, some(`ref= ************1111`)),
+    (`x=0.4111111111111111`, none),
+    (`end.4111111111111111`, some(`end.************1111`)),
+    (`x=0.4111 1111 1111 1111`, some(`x=0.**** **** **** 1111`)),
+    (`pan=4111%201111%201111%201111`, some(`pan=****%20****%20****%201111`)),
+    (`a=1%264111111111111111`, some(`a=1%26************1111`)),
+    (`visa=4012888888881881`, none),
+    (`a=2221000000000009`, some(`a=************0009`)),
+    (`b=2720999999999996`, some(`b=************9996`)),
+    (`c=2721000000000004`, none),
+    (`d=222100000000000`, none),
+  ]
+  name = "ref=4111111111111111.log"
+  with_log("", each(1..=64), () => {
+    write_file(name, lines.map(line => "{line.0}\n").join(""))
+    rules = "issuer 41111111\nissuer 2221-2720 16\nfield ref\nfractions\n"
+    expect scrub_under(rules, "{name} {name}.1") == CommandResult {
+      exit_code: 1,
+      stdout: "ref=************1111.log: 10 masked, 0 resumed, 10 in all, 0 bytes waiting, "
+        + "11 spared\n",
+      stderr: "cardmask: ref=************1111.log.1: no such file or folder\n",
+    }
+
+    expect read_file(name) == lines.map(line => "{line.1 else line.0}\n").join("")
+    expect read_file_bytes("state/journal") is some(journal) and not journal.contains("11111")
+  })
+}
+
+test "a field is known by the same text wherever the reads fall" with scenarios {
+  longest = model.Name.longest.text
+  rules: List<model.Rule> = [:field(longest), :field("1111"), :field("id")]
+  labels = [
+    `"` + longest + `": "`,
+    "x" + longest + `": "`,
+    "card_id=",
+    "id=",
+    "4111111111111111=",
+    "*1111=",
+  ]
+  text = labels.map(label => "{label}4222222222222").join(",") + "\n"
+  with_log(text, each(1..=100), () => {
+    expect scrub_under(model.policy_text(rules), "log").stdout
+      == "log: 4 masked, 0 resumed, 4 in all, 0 bytes waiting, 3 spared\n"
+    expect read_file("log") == model.with_cards_masked(text, rules)
+  })
+}
+
+test "any log ends up as the model says, under any rules" (
+  pieces: List<model.Piece>,
+  seed: u32,
+  size: u8,
+) with scenarios {
+  (text, rules) = (model.log_text(pieces) + "\n", model.some_rules(seed))
+  with_log(text, 1 + Int(size), () => {
+    result = scrub_under(model.policy_text(rules), "log")
+    expect result.exit_code == 0
+    expect result.stdout.ends_with(" waiting, {model.count_spared(text, rules)} spared\n")
+    expect read_file("log") == model.with_cards_masked(text, rules)
+  })
+}
+
+// Returns the names of the machine's folders, and its files with their contents.
+fn whole_disk() -> (Map<Text, Bool>, Map<Text, List<u8>>) {
+  main_host().edit_disk(disk => (disk.folders, disk.files))
+}
+
+test "a policy that's bad or can't be read stops the pass before it touches anything"
+    with scenarios {
+  (name, message) = each(
+    ("bad.policy", "bad.policy: line 3 isn't a valid rule"),
+    ("4111111111111111", "************1111: no such file or folder"),
+    (".", ".: it's a folder"),
+  )
+  with_log("pan=4111111111111111\n", () => {
+    write_file("bad.policy", "# ours\n\nissuer 55-51 16\nissuer 4 20\n")
+    before = whole_disk()
+    expect scrub_logs("--policy {name} log")
+      == CommandResult { exit_code: 2, stderr: "cardmask: {message}\n" }
+    expect whole_disk() == before
+  })
+}

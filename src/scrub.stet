@@ -4,6 +4,7 @@ import ./bookmarks { Cursor }
 import ./cards
 import ./journals { Batch, Journal }
 import ./logs
+import ./policies { Policy }
 
 // A long stretch with no numbers in it is bookmarked this often, so that a kill loses little work.
 const pieces_per_save = 64
@@ -11,6 +12,7 @@ const pieces_per_save = 64
 pub data Plan {
   state_folder: Path,
   paths: List<Path>,
+  policy: Policy,
   read_size: Size,
   rescans: Bool,
   forgets_lost: Bool,
@@ -21,6 +23,7 @@ pub data Counts {
   resumed: Size,        // begun by a pass that was cut short
   total: Size,          // in this pass and all the earlier ones
   waiting_bytes: Size,  // in an unfinished last line
+  spared: Size,
 }
 
 pub type Outcome =
@@ -41,6 +44,7 @@ type Inherited { batch: Batch, is_finished: Bool = false }
 
 type Pass {
   journal: Journal,
+  policy: Policy,
   read_size: Size,
   inherited: List<Inherited> = [],
   searched: List<logs.LogId> = [],  // the logs that have been searched for those
@@ -181,26 +185,36 @@ spec fn is_scrubbed(contents: [u8], from: Int, to: Int) -> Bool {
 }
 
 // Reads the piece at `at`, and masks it in memory. It has the numbers that the whole log has there.
-fn search_piece(log: logs.Log, at: Size, lines_end: Size, read_size: Size) -> cards.Masked {
+// `context` is what leads up to the piece, and is moved on past it. It's kept unmasked, since a
+// star in it could change what's spared, depending on where the reads fall.
+fn Pass.search_piece(
+  self,
+  log: logs.Log,
+  at: Size,
+  lines_end: Size,
+  edit context: List<u8>,
+) -> cards.Search {
   claim every contents: List<u8> {
     if succeeds and pieces_are_from(contents) {
-      cards.are_all_numbers(result.numbers, contents, at, at + result.bytes.size)
-        and cards.ends_well(contents, at, at + result.bytes.size)
+      cards.are_all_numbers(result.piece.numbers, contents, at, at + result.piece.bytes.size)
+        and cards.ends_well(contents, at, at + result.piece.bytes.size)
     }
   }
 
   claim every contents: List<u8> {
     if succeeds and pieces_are_from(contents) and not cards.is_after_digit(contents, at) {
-      cards.are_only_numbers(result.numbers, contents, at)
-        and cards.hides_only_leading_digits(result.bytes, contents, at)
+      cards.are_only_numbers(result.piece.numbers, contents, at)
+        and cards.hides_only_leading_digits(result.piece.bytes, contents, at)
     }
   }
 
-  logs.Piece { seen, size } = log.read_piece(at, lines_end, read_size)
+  logs.Piece { seen, size } = log.read_piece(at, lines_end, @read_size)
   spec read = seen
   var text = seen
   text.truncate(size)
-  piece = cards.find_and_mask(text)
+  before = replace(edit context, policies.context(context, text))
+  found = cards.search(text, @policy, before)
+  spec piece = found.piece
   prove every contents: List<u8> {
     if cards.is_piece_of(contents, at, read) {
       cards.are_all_numbers(piece.numbers, contents, at, at + size)
@@ -213,11 +227,13 @@ fn search_piece(log: logs.Log, at: Size, lines_end: Size, read_size: Size) -> ca
     cards.cuts_change_nothing(contents, at, read, size, piece.numbers)
   }
 
-  piece
+  found
 }
 
-// Masks the numbers from the cursor up to `lines_end`, and returns how many there were.
-fn Pass.scan(edit self, log: logs.Log, edit cursor: Cursor, lines_end: Size) -> Size {
+data Scanned { masked: Size = 0, spared: Size = 0 }
+
+// Masks the numbers from the cursor up to `lines_end`, unless the policy spares them.
+fn Pass.scan(edit self, log: logs.Log, edit cursor: Cursor, lines_end: Size) -> Scanned {
   // No number is left readable, wherever the reads fall.
   claim every contents: List<u8> {
     if succeeds and pieces_are_from(contents) {
@@ -255,15 +271,16 @@ fn Pass.scan(edit self, log: logs.Log, edit cursor: Cursor, lines_end: Size) -> 
   }
 
   // What's reported as masked is in the total.
-  claim if succeeds { cursor.total == old cursor.total + result }
+  claim if succeeds { cursor.total == old cursor.total + result.masked }
 
   // A bookmark on lines that a blackout then took would no longer fit, and lose its total. It's
   // saved even if the scan fails, so the lines are synced before it moves.
   claim before Journal.set_bookmark(_, _) { io.File.sync returned _ }
 
-  if cursor.offset < lines_end { log.sync() }
+  if cursor.offset >= lines_end { return Scanned {} }
+  log.sync()
 
-  var masked = 0, pieces = 0
+  var scanned = Scanned {}, pieces = 0, context = log.read_context(cursor.offset)
   while cursor.offset < lines_end {
     invariant old cursor.offset <= cursor.offset <= max(old cursor.offset, lines_end)
     invariant every write_masks(_, _, start, written) returned _ {
@@ -278,9 +295,10 @@ fn Pass.scan(edit self, log: logs.Log, edit cursor: Cursor, lines_end: Size) -> 
       }
     }
 
-    piece = search_piece(log, cursor.offset, lines_end, @read_size)
+    cards.Search { piece, spared } = @search_piece(log, cursor.offset, lines_end, edit context)
     if not piece.numbers.is_empty() { write_masks(edit @journal, log, cursor.offset, piece) }
-    masked += cards.count(piece.numbers)
+    scanned.masked += cards.count(piece.numbers)
+    scanned.spared += spared
     cursor.advance(piece)
     @journal.set_bookmark(cursor.bookmark())
 
@@ -288,7 +306,7 @@ fn Pass.scan(edit self, log: logs.Log, edit cursor: Cursor, lines_end: Size) -> 
     if pieces % pieces_per_save == 0 { @journal.save() }
   }
 
-  masked
+  scanned
 }
 
 fn Pass.scrub(edit self, path: Path, rescans: Bool) -> Counts {
@@ -309,15 +327,16 @@ fn Pass.scrub(edit self, path: Path, rescans: Bool) -> Counts {
   @journal.set_bookmark(cursor.bookmark())
 
   extent = log.extent(cursor.offset, @read_size)
-  masked = @scan(log, edit cursor, extent.lines_end)
-  Counts { masked, resumed, total: cursor.total, waiting_bytes: extent.size - extent.lines_end }
+  Scanned { masked, spared } = @scan(log, edit cursor, extent.lines_end)
+  waiting_bytes = extent.size - extent.lines_end
+  Counts { masked, resumed, total: cursor.total, waiting_bytes, spared }
 }
 
 // A log that fails doesn't hold up the others.
 pub fn run(plan: Plan) -> Report {
   journal = Journal.open(plan.state_folder)
   inherited = journal.resumed().map(batch => Inherited { batch, is_finished: true })
-  var pass = Pass { journal, read_size: plan.read_size, inherited }
+  var pass = Pass { journal, policy: plan.policy, read_size: plan.read_size, inherited }
   pass.inherit()
 
   var outcomes = List<Outcome>()
