@@ -5,6 +5,7 @@ import sha256
 import ./bookmarks { Bookmark }
 import ./cards
 import ./logs { Log, LogId }
+import ./policies { Fingerprint }
 
 // The numbers in one piece of a log. The digest is of the piece once it's masked, because a digest
 // of the digits would give them away to anyone who tried them all.
@@ -68,6 +69,7 @@ data Contents {
   unfinished: List<Batch> = [],
   bookmarks: List<Bookmark> = [],
   resumed: List<Batch> = [],  // finished in the log that each names, but a copy may still need them
+  rules: Fingerprint? = none,  // those in force
 }
 
 Contents is Bytes { is_saved = true }
@@ -102,11 +104,12 @@ fn decode_without_checksum(saved: [u8]) -> Contents? {
   Contents { unfinished: first.unfinished, bookmarks: first.bookmarks }
 }
 
-pub type Journal { path: Path, lock: io.Lock, contents: Contents }
+pub type Journal { path: Path, lock: io.Lock, contents: Contents, is_new: Bool = false }
 
 pub table Refusal | message: Str {
   in_use          | "another pass is running"
   damaged         | "the journal is damaged"
+  other_rules     | "the policy has changed, so run with --rescan"
 }
 
 // Keeps other passes out until the Journal is dropped.
@@ -115,7 +118,7 @@ pub fn Journal.open(folder: Path) -> Journal {
   lock = io.lock("{folder}/", 0s) catch io.Error { reason: :busy, .. } { fail Refusal.in_use }
   path: Path = "{folder}/journal"
   saved = io.read(path) catch io.Error { reason: :missing, .. } {
-    return Journal { path, lock, contents: Contents {} }
+    return Journal { path, lock, contents: Contents {}, is_new: true }
   }
 
   var contents = decode(saved) else fail Refusal.damaged
@@ -128,6 +131,15 @@ pub fn Journal.open(folder: Path) -> Journal {
 pub fn Journal.unfinished(self) -> List<Batch> { @contents.unfinished }
 
 pub fn Journal.save(self) { io.save_private(@path, encode(@contents)) }
+
+// Brings these rules into force. That's saved at once, so that a pass that lacks them is refused
+// even if this one is cut short.
+pub fn Journal.adopt(edit self, rules: Fingerprint?, rescans: Bool) {
+  if rules == @contents.rules { return }
+  if not (rescans or @is_new) { fail Refusal.other_rules }
+  @contents.rules = rules
+  @save()
+}
 
 spec fn is_other_piece(a: Batch, b: Batch) -> Bool {
   a.log.inode != b.log.inode or a.start != b.start or a.digest != b.digest

@@ -1432,3 +1432,52 @@ test "a policy that's bad or can't be read stops the pass before it touches anyt
     expect whole_disk() == before
   })
 }
+
+const policy_changed = CommandResult {
+  exit_code: 2,
+  stderr: "cardmask: state: the policy has changed, so run with --rescan\n",
+}
+
+test "a pass with other rules touches nothing, until --rescan brings them into force"
+    with scenarios {
+  options = ["", "--policy visa", "--policy ids"]
+  (first, second) = (each(options), each(options))
+  with_log("id=4111111111111111 378282246310005\n", () => {
+    write_file("visa", "issuer 4")
+    write_file("ids", "field id")
+    expect scrub_logs("{first} log").exit_code == 0
+    append("4222222222222\n")
+    if first != second {
+      before = whole_disk()
+      expect scrub_logs("{second} {each("log", "--forget log")}") == policy_changed
+      expect whole_disk() == before
+      expect scrub_logs("{second} --rescan gone").exit_code == 1
+      expect scrub_logs("{first} log") == policy_changed
+    }
+
+    expect scrub_logs("{second} log").exit_code == 0
+  })
+}
+
+test "an empty policy, no policy and an earlier version's journal all have no rules"
+    with scenarios {
+  with_log("*********2222\npan=*****11111111111\n", () => {
+    write_file("state/journal", codec.from_hex(first_version_journal) else panic("it's hex"))
+    expect scrub_under("fractions", "log") == policy_changed
+    expect scrub_under("# none yet\n", "log").stdout
+      == "log: 0 masked, 1 resumed, 2 in all, 0 bytes waiting, 0 spared\n"
+    expect scrub_logs("log").stdout == "log: 0 masked, 0 resumed, 2 in all, 0 bytes waiting\n"
+  })
+}
+
+test "once a pass with new rules has changed a log, a forgotten --policy is refused"
+    with scenarios {
+  (operation, stop) = (each(1..=most_operations), each(Stop.all))
+  text = "4222222222222 id=4111111111111111\n"
+  with_log(text, () => {
+    write_file("rules", "field id")
+    stopped = scrub_until(operation, stop, "--policy rules log")
+    if operation == most_operations { expect stopped is none }  // So no operation was left out.
+    if read_file("log") != text { expect scrub_logs("log") == policy_changed }
+  })
+}

@@ -1,4 +1,5 @@
 // The owner's rules for which likely numbers aren't cards.
+import sha256
 
 const longest_prefix = 8
 const longest_name = 32
@@ -68,6 +69,23 @@ pub fn parse(file: [u8]) -> Policy {
   }
 
   policy
+}
+
+// What the journal keeps of a policy. The rules themselves can have a card's first digits in them.
+pub type Fingerprint = [u8; 32]
+
+// It doesn't depend on how the rules were written, and is none if there aren't any.
+pub fn Policy.fingerprint(self) -> Fingerprint? {
+  var rules = @fields.map(name => "field {name.utf8_lossy()}")
+  for issuer in @issuers {
+    for length in issuer.lengths { rules.push("issuer {issuer.low}-{issuer.high} {length}") }
+  }
+
+  if @fractions { rules.push("fractions") }
+  if rules.is_empty() { return none }
+  rules.sort()
+  rules.dedup()
+  sha256.sha256(rules.join("\n"))
 }
 
 // A number's digits, without its separators.

@@ -80,3 +80,26 @@ test "a fraction is solid, and comes right after a digit and a dot" {
   expect not spares("fractions", "0.", each("4111 1111 1111 1111", "4111%201111%201111%201111"))
   expect not spares("field id", "0.")
 }
+
+test "two policies have the same fingerprint just if they have the same rules" {
+  groups: List<List<Text>> = [
+    ["", "# none\n\n"],
+    ["issuer 4", "issuer 4-4", "issuer 40-49 13 14 15 16 17 18 19"],
+    ["issuer 4 16 19", "issuer 4 19 16 16", "issuer 4 19\nissuer 4 16"],
+    ["issuer 4 16"],
+    ["issuer 04 16"],
+    ["issuer 4-5 16"],
+    ["issuer 3-4 16"],
+    ["issuer 4 16\nissuer 5 19"],
+    ["issuer 4 19\nissuer 5 16"],
+    ["field id", "field id\nfield id"],
+    ["field Id"],
+    ["field fractions"],
+    ["fractions"],
+    ["field id\nfield ts\nfractions", "fractions\r\n# tidied\n field \t ts \nfield id\n"],
+  ]
+  (a, b) = (each(0..groups.size), each(0..groups.size))
+  expect (parse(each(groups[a])).fingerprint() == parse(each(groups[b])).fingerprint()) == (a == b)
+}
+
+expect no_rules().fingerprint() is none

@@ -334,7 +334,8 @@ fn Pass.scrub(edit self, path: Path, rescans: Bool) -> Counts {
 
 // A log that fails doesn't hold up the others.
 pub fn run(plan: Plan) -> Report {
-  journal = Journal.open(plan.state_folder)
+  var journal = Journal.open(plan.state_folder)
+  journal.adopt(plan.policy.fingerprint(), plan.rescans)
   inherited = journal.resumed().map(batch => Inherited { batch, is_finished: true })
   var pass = Pass { journal, policy: plan.policy, read_size: plan.read_size, inherited }
   pass.inherit()
