@@ -3,16 +3,33 @@ import bytes { Bytes }
 import sha256
 import ./cards
 import ./logs { Log, LogId }
+import ./policies { Fingerprint }
 
 // A log is taken to have only grown if it still has this many of the first and last bytes that were
 // scrubbed. Its size wouldn't show that it was truncated and has grown back.
 const sample_size = 4096
 
-pub type Bookmark { pub readonly log: LogId, offset: Size, total: Size, digest: [u8; 32] }
+pub type Bookmark {
+  pub readonly log: LogId,
+  offset: Size,
+  total: Size,
+  digest: [u8; 32],
+  rules: Fingerprint? = none,  // those of the last pass that came to this log
+  is_stale: Bool = false,      // No pass has read it from top to end since the rules were others.
+}
 
 pub Bookmark is Bytes
 
 pub fn Bookmark.mask_old_name(edit self) { @log.mask_old_name() }
+
+// A bookmark as the first version saved it.
+pub data FirstBookmark { log: LogId, offset: Size, total: Size, digest: [u8; 32] }
+
+pub FirstBookmark is Bytes
+
+pub fn FirstBookmark.upgraded(self) -> Bookmark {
+  Bookmark { log: @log, offset: @offset, total: @total, digest: @digest }
+}
 
 // A bookmark that's in use. The samples come from the pieces that were scrubbed, and aren't read
 // back later, when the log may have been rewritten.
@@ -20,19 +37,23 @@ pub type Cursor {
   log: LogId,
   pub readonly offset: Size = 0,
   pub readonly total: Size = 0,  // how many numbers have been masked in this log
+  rules: Fingerprint?,
+  pub readonly is_stale: Bool = false,
   first_bytes: List<u8> = [],
   last_bytes: List<u8> = [],
 }
 
 // Starts from the bookmark if that still fits the log, and otherwise from the top.
-pub fn Cursor.new(log: Log, saved: Bookmark?) -> Cursor {
-  top = Cursor { log: log.id }
+pub fn Cursor.new(log: Log, saved: Bookmark?, rules: Fingerprint?) -> Cursor {
+  top = Cursor { log: log.id, rules }
   bookmark = saved else return top
   size = min(bookmark.offset, sample_size)
   cursor = Cursor {
     log: log.id,
     offset: bookmark.offset,
     total: bookmark.total,
+    rules,
+    is_stale: bookmark.is_stale or bookmark.rules != rules,
     first_bytes: log.read_if_there(0, size) else return top,
     last_bytes: log.read_if_there(bookmark.offset - size, size) else return top,
   }
@@ -43,7 +64,14 @@ pub fn Cursor.new(log: Log, saved: Bookmark?) -> Cursor {
 fn Cursor.digest(self) -> [u8; 32] { sha256.sha256(@first_bytes + @last_bytes) }
 
 pub fn Cursor.bookmark(self) -> Bookmark {
-  Bookmark { log: @log, offset: @offset, total: @total, digest: @digest() }
+  Bookmark {
+    log: @log,
+    offset: @offset,
+    total: @total,
+    digest: @digest(),
+    rules: @rules,
+    is_stale: @is_stale,
+  }
 }
 
 pub fn Cursor.advance(edit self, piece: cards.Masked) {
@@ -65,4 +93,9 @@ pub fn Cursor.count_ahead(edit self, at: Size, piece: cards.Masked) -> Size {
   count
 }
 
-pub fn Cursor.rewind(edit self) { self = Cursor { log: @log, total: @total } }
+pub fn Cursor.rewind(edit self) {
+  self = Cursor { ..self, offset: 0, first_bytes: [], last_bytes: [] }
+}
+
+// Call this once the log has been scanned to its last newline.
+pub fn Cursor.mark_fresh(edit self) { @is_stale = false }

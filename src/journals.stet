@@ -2,7 +2,7 @@
 import bytes { Bytes }
 import io
 import sha256
-import ./bookmarks { Bookmark }
+import ./bookmarks { Bookmark, FirstBookmark }
 import ./cards
 import ./logs { Log, LogId }
 import ./policies { Fingerprint }
@@ -94,14 +94,14 @@ fn decode(saved: [u8]) -> Contents? {
 
 // The first version saved just this, and its last journal may have unfinished batches. It has no
 // defaults, so that a field that's missing isn't read as empty.
-data FirstContents { unfinished: List<Batch>, bookmarks: List<Bookmark> }
+data FirstContents { unfinished: List<Batch>, bookmarks: List<FirstBookmark> }
 
 FirstContents is Bytes { is_saved = true }
 
 fn decode_without_checksum(saved: [u8]) -> Contents? {
   first = try bytes.try_decode<FirstContents>(saved)
   if bytes.encode(first) != saved { return none }
-  Contents { unfinished: first.unfinished, bookmarks: first.bookmarks }
+  Contents { unfinished: first.unfinished, bookmarks: first.bookmarks.map(FirstBookmark.upgraded) }
 }
 
 pub type Journal { path: Path, lock: io.Lock, contents: Contents, is_new: Bool = false }
@@ -131,6 +131,8 @@ pub fn Journal.open(folder: Path) -> Journal {
 pub fn Journal.unfinished(self) -> List<Batch> { @contents.unfinished }
 
 pub fn Journal.save(self) { io.save_private(@path, encode(@contents)) }
+
+pub fn Journal.rules(self) -> Fingerprint? { @contents.rules }
 
 // Brings these rules into force. That's saved at once, so that a pass that lacks them is refused
 // even if this one is cut short.

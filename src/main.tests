@@ -1481,3 +1481,72 @@ test "once a pass with new rules has changed a log, a forgotten --policy is refu
     if read_file("log") != text { expect scrub_logs("log") == policy_changed }
   })
 }
+
+const bank_policy = "# our issuers\nissuer 4 16 19\nissuer 51-55 16\n\nfield id\nfractions\n"
+
+fn with_bank_logs(scene: fn()) {
+  with_log("", () => {
+    write_file(
+      "app.log",
+      [
+        `{"ts":1799300000128,"id":4123456789012345677,"score":0.4512345678901234}`,
+        "pan=4111 1111 1111 1111\ncard_id=5555555555554444\namex=378282246310005\nold=4222222222222\n",
+      ].join("\n"),
+    )
+    write_file("old.log", "amex=3782 822463 10005\npan=4111111111111111\nretry 41")
+    scene()
+  })
+}
+
+test "a new issuer's old leaks are masked, even in a log that the rescan didn't name"
+    with scenarios {
+  with_bank_logs(() => {
+    expect scrub_under(bank_policy, "app.log old.log") == CommandResult {
+      stdout: "app.log: 2 masked, 0 resumed, 2 in all, 0 bytes waiting, 5 spared\n"
+        + "old.log: 1 masked, 0 resumed, 1 in all, 8 bytes waiting, 1 spared\n",
+    }
+
+    expect scrub_logs("app.log") == policy_changed
+    tidied = "fractions\n# tidied\nfield   id\nissuer 51-55 16\nissuer 4 16 19\n"
+    expect scrub_under(tidied, "app.log") == CommandResult {
+      stdout: "app.log: 0 masked, 0 resumed, 2 in all, 0 bytes waiting, 0 spared\n",
+    }
+
+    wider = "{bank_policy}issuer 37 15\n"
+    expect scrub_under(wider, "--rescan app.log") == CommandResult {
+      stdout: "app.log: 1 masked, 0 resumed, 3 in all, 0 bytes waiting, 4 spared\n",
+    }
+
+    expect scrub_under(wider, "app.log old.log") == CommandResult {
+      stdout: "app.log: 0 masked, 0 resumed, 3 in all, 0 bytes waiting, 0 spared\n"
+        + "old.log: 1 masked, 0 resumed, 2 in all, 8 bytes waiting, 0 spared\n",
+    }
+
+    expect read_file("old.log") == "amex=**** ****** *0005\npan=************1111\nretry 41"
+  })
+}
+
+test "a log isn't read again if its own rules come back before it's named" with scenarios {
+  with_log(leaky, () => {
+    expect scrub_under("issuer 4", "log").stdout.ends_with(" 2 in all, 0 bytes waiting, 2 spared\n")
+    expect scrub_under("issuer 5", "--rescan gone").exit_code == 1
+    expect scrub_under("issuer 4", "--rescan gone").exit_code == 1
+    expect scrub_under("issuer 4", "log").stdout.ends_with(" 2 in all, 0 bytes waiting, 0 spared\n")
+  })
+}
+
+test "a log whose rescan under new rules was cut short is read from its top" with scenarios {
+  set_time_limit(120s)
+  (operation, stop) = (each(1..=2 * most_operations), each(Stop.all))
+  with_log("id=4222222222222\n{leaky}id=4222222222222\n", () => {
+    expect scrub_under("field id\nissuer 4", "log").stdout.starts_with("log: 2 masked")
+    expect scrub_under("field id", "--rescan gone").exit_code == 1
+    stopped = scrub_until(operation, stop, "--policy rules --rescan log")
+    if operation == 2 * most_operations { expect stopped is none }  // So none was left out.
+
+    // Both are read, unless the rescan got to the end.
+    result = scrub_under("field id", "log")
+    expect [0, 2].any(n => result.stdout.ends_with(" 4 in all, 0 bytes waiting, {n} spared\n"))
+    expect read_file("log") == "id=4222222222222\n{scrubbed}id=4222222222222\n"
+  })
+}

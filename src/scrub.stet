@@ -321,13 +321,16 @@ fn Pass.scrub(edit self, path: Path, rescans: Bool) -> Counts {
   }
 
   log = logs.open(path)
-  var cursor = Cursor(log, @journal.bookmark(log.id))
+  var cursor = Cursor(log, @journal.bookmark(log.id), @journal.rules())
   resumed = @resume(log, edit cursor)
-  if rescans { cursor.rewind() }
+  if rescans or cursor.is_stale { cursor.rewind() }
   @journal.set_bookmark(cursor.bookmark())
 
   extent = log.extent(cursor.offset, @read_size)
   Scanned { masked, spared } = @scan(log, edit cursor, extent.lines_end)
+  cursor.mark_fresh()
+  @journal.set_bookmark(cursor.bookmark())
+
   waiting_bytes = extent.size - extent.lines_end
   Counts { masked, resumed, total: cursor.total, waiting_bytes, spared }
 }
