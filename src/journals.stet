@@ -7,6 +7,9 @@ import ./cards
 import ./logs { Log, LogId }
 import ./policies { Fingerprint }
 
+// How many times the rules had changed.
+pub type Era = Size
+
 // The numbers in one piece of a log. The digest is of the piece once it's masked, because a digest
 // of the digits would give them away to anyone who tried them all.
 pub type Batch {
@@ -15,11 +18,12 @@ pub type Batch {
   size: Size,
   pub readonly numbers: List<cards.Number>,
   digest: [u8; 32],
+  pub readonly era: Era = 0,  // when the piece was searched
 } where numbers.all(number => number.end <= size)
 
-pub fn Batch.new(log: LogId, start: Size, piece: cards.Masked) -> Batch {
+pub fn Batch.new(log: LogId, start: Size, piece: cards.Masked, era: Era) -> Batch {
   digest = sha256.sha256(piece.bytes)
-  Batch { log, start, size: piece.bytes.size, numbers: piece.numbers, digest }
+  Batch { log, start, size: piece.bytes.size, numbers: piece.numbers, digest, era }
 }
 
 pub fn Batch.end(self) -> Int { @start + @size }
@@ -41,7 +45,7 @@ fn Batch.finish(self, take text: List<u8>) -> cards.Masked? {
 // Whichever of a piece's stars reached the disk, its batch recognizes it and supplies the rest.
 pub proof fn half_masked_is_finished(log: LogId, start: Size, original: List<u8>, text: List<u8>) {
   require cards.is_partly_masked(text, original, cards.find_and_mask(original))
-  claim Batch(log, start, cards.find_and_mask(original)).finish(text)
+  claim Batch(log, start, cards.find_and_mask(original), 0).finish(text)
     == cards.find_and_mask(original)
 
   cards.any_part_is_finished(original, text)
@@ -70,6 +74,7 @@ data Contents {
   bookmarks: List<Bookmark> = [],
   resumed: List<Batch> = [],  // finished in the log that each names, but a copy may still need them
   rules: Fingerprint? = none,  // those in force
+  era: Era = 0,
 }
 
 Contents is Bytes { is_saved = true }
@@ -94,14 +99,30 @@ fn decode(saved: [u8]) -> Contents? {
 
 // The first version saved just this, and its last journal may have unfinished batches. It has no
 // defaults, so that a field that's missing isn't read as empty.
-data FirstContents { unfinished: List<Batch>, bookmarks: List<FirstBookmark> }
+data FirstContents { unfinished: List<FirstBatch>, bookmarks: List<FirstBookmark> }
+
+data FirstBatch {
+  log: LogId,
+  start: Size,
+  size: Size,
+  numbers: List<cards.Number>,
+  digest: [u8; 32],
+} where numbers.all(number => number.end <= size)
 
 FirstContents is Bytes { is_saved = true }
+FirstBatch is Bytes
+
+fn FirstBatch.upgraded(self) -> Batch {
+  Batch { log: @log, start: @start, size: @size, numbers: @numbers, digest: @digest }
+}
 
 fn decode_without_checksum(saved: [u8]) -> Contents? {
   first = try bytes.try_decode<FirstContents>(saved)
   if bytes.encode(first) != saved { return none }
-  Contents { unfinished: first.unfinished, bookmarks: first.bookmarks.map(FirstBookmark.upgraded) }
+  Contents {
+    unfinished: first.unfinished.map(FirstBatch.upgraded),
+    bookmarks: first.bookmarks.map(FirstBookmark.upgraded),
+  }
 }
 
 pub type Journal { path: Path, lock: io.Lock, contents: Contents, is_new: Bool = false }
@@ -134,12 +155,15 @@ pub fn Journal.save(self) { io.save_private(@path, encode(@contents)) }
 
 pub fn Journal.rules(self) -> Fingerprint? { @contents.rules }
 
+pub fn Journal.era(self) -> Era { @contents.era }
+
 // Brings these rules into force. That's saved at once, so that a pass that lacks them is refused
 // even if this one is cut short.
 pub fn Journal.adopt(edit self, rules: Fingerprint?, rescans: Bool) {
   if rules == @contents.rules { return }
   if not (rescans or @is_new) { fail Refusal.other_rules }
   @contents.rules = rules
+  @contents.era += 1
   @save()
 }
 

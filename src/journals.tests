@@ -1,6 +1,6 @@
 const app_log = LogId { name: "app.log", device: 1, inode: 12 }
 
-fn batch_of(text: Str) -> Batch { Batch(app_log, 100, cards.find_and_mask(text.bytes)) }
+fn batch_of(text: Str) -> Batch { Batch(app_log, 100, cards.find_and_mask(text.bytes), 0) }
 
 fn sample() -> Contents {
   Contents { unfinished: [batch_of("pan=4111111111111111\n")] }
@@ -35,7 +35,9 @@ test "a record with no fields isn't taken for the first version's empty journal"
 }
 
 test "a journal from before resumed batches were kept is still read" {
-  body = bytes.encode(FirstContents { unfinished: sample().unfinished, bookmarks: [] })
+  Batch { log, start, size, numbers, digest, .. } = sample().unfinished[0]
+  unfinished: List<FirstBatch> = [FirstBatch { log, start, size, numbers, digest }]
+  body = bytes.encode(FirstContents { unfinished, bookmarks: [] })
   expect decode(concat([header, sha256.sha256(body), body])) == sample()
 }
 

@@ -282,7 +282,7 @@ const scrubbed = "a **** **** **** 1111 b\n***********0005\nok\n*********2222 **
 fn record_batch(start: Size = 0) {
   main_host().run_function(() => {
     piece = cards.find_and_mask(io.read("log")[start..])
-    batch = journals.Batch(logs.open("log").id, start, piece)
+    batch = journals.Batch(logs.open("log").id, start, piece, 0)
     var journal = journals.Journal.open("state")
     journal.record(batch)
   })
@@ -365,7 +365,7 @@ fn half_mask_without_escapes() {
   main_host().run_function(() => {
     io.sync("log")
     var journal = journals.Journal.open("state")
-    journal.record(journals.Batch(logs.open("log").id, 0, masked_without_escapes(text)))
+    journal.record(journals.Batch(logs.open("log").id, 0, masked_without_escapes(text), 0))
   })
 }
 
@@ -1548,5 +1548,65 @@ test "a log whose rescan under new rules was cut short is read from its top" wit
     result = scrub_under("field id", "log")
     expect [0, 2].any(n => result.stdout.ends_with(" 4 in all, 0 bytes waiting, {n} spared\n"))
     expect read_file("log") == "id=4222222222222\n{scrubbed}id=4222222222222\n"
+  })
+}
+
+// Kills passes later and later, until one has journaled some numbers.
+fn kill_once_journaled(rules: Str, arguments: Str) {
+  write_file("rules", rules)
+  for operation in 1..=most_operations {
+    expect scrub_until(operation, :kill, "--policy rules {arguments}") is not none
+    var count = 0
+    main_host().run_function(() => { count = journals.Journal.open("state").unfinished().size })
+    if count > 0 { return }
+  }
+
+  panic("no pass journaled anything")
+}
+
+// Leaves "log" and "backup" with the Visa card half-masked, and the other one spared.
+fn half_mask_visa_only(above: Str = "") {
+  write_file("log", above)
+  expect scrub_under("issuer 4", "log").exit_code == 0
+  append("4111111111111111 378282246310005\n")
+  kill_once_journaled("issuer 4", "log")
+  write_file("log", "{above}*****11111111111 378282246310005\n")
+  main_host().run_function(() => {
+    io.sync("log")
+    io.copy_file("log", "backup")
+  })
+}
+
+test "a journaled number is finished though the rules now spare it, and its piece is searched again"
+    with scenarios {
+  with_log("", 1000, () => {
+    half_mask_visa_only()
+    arguments = each("log backup", "backup log", "--rescan log backup")
+    expect scrub_under("issuer 37", "--rescan gone").exit_code == 1
+    result = scrub_under("issuer 37", arguments)
+    expect result.exit_code == 0
+    for name in ["log", "backup"] {
+      expect result.stdout.contains("{name}: 1 masked, 1 resumed, 2 in all, 0 bytes waiting, 0 s")
+      expect read_file(name) == "************1111 ***********0005\n"
+    }
+  })
+}
+
+test "wherever a pass with new rules stops, the next finishes a log and its copy, and counts once"
+    with scenarios {
+  set_time_limit(120s)
+  (operation, stop) = (each(1..=2 * most_operations), each(Stop.kill, :blackout))
+  (above, names) = (each("", "an earlier line\n"), each("log backup", "backup log"))
+  with_log("", 1000, () => {
+    half_mask_visa_only(above)
+    expect scrub_under("issuer 37", "--rescan gone").exit_code == 1
+    stopped = scrub_until(operation, stop, "--policy rules {names}")
+    if operation == 2 * most_operations { expect stopped is none }  // So none was left out.
+
+    result = scrub_under("issuer 37", names)
+    expect result.exit_code == 0 and result.stdout.count(" 2 in all") == 2
+    for name in ["log", "backup"] {
+      expect read_file(name) == "{above}************1111 ***********0005\n"
+    }
   })
 }

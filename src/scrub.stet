@@ -2,7 +2,7 @@
 import io
 import ./bookmarks { Cursor }
 import ./cards
-import ./journals { Batch, Journal }
+import ./journals { Batch, Era, Journal }
 import ./logs
 import ./policies { Policy }
 
@@ -52,7 +52,13 @@ type Pass {
 
 // The only place where a log is changed. An inherited batch is recorded again, since the pass that
 // saved it may have been killed before the save reached the disk.
-internal fn write_masks(edit journal: Journal, log: logs.Log, at: Size, piece: cards.Masked) {
+internal fn write_masks(
+  edit journal: Journal,
+  log: logs.Log,
+  at: Size,
+  piece: cards.Masked,
+  era: Era,
+) {
   // The positions are in the journal before a digit is overwritten.
   claim before logs.Log.overwrite(target, offset, written) {
     last Journal.record(_, recorded) returned _
@@ -80,7 +86,7 @@ internal fn write_masks(edit journal: Journal, log: logs.Log, at: Size, piece: c
     after logs.Log.overwrite(_, _, _) returned _ { io.File.sync returned _ }
   }
 
-  batch = Batch(log.id, at, piece)
+  batch = Batch(log.id, at, piece, era)
   log.sync()  // The service may not have, and the journal mustn't describe lines that can be lost.
   journal.record(batch)
   log.overwrite(at, piece)
@@ -93,14 +99,15 @@ fn Pass.inherit(edit self) {
     if not @inherited.any(known => known.batch == batch) { @inherited.push(Inherited { batch }) }
   }
 
-  // The cursor only moves past a batch that starts where it is.
-  @inherited.sort_by(known => known.batch.start)
+  // A piece is no longer recognized once later rules have masked more of it. And the cursor only
+  // moves past a batch that starts where it is.
+  @inherited.sort_by(known => (known.batch.era, known.batch.start))
 }
 
 // Finishes what earlier passes began in this log, and returns how many numbers that was.
 fn Pass.resume(edit self, log: logs.Log, edit cursor: Cursor) -> Size {
   // Only a piece that a batch has just recognized is written, and at that batch's place.
-  claim before write_masks(_, target, at, written) {
+  claim before write_masks(_, target, at, written, _) {
     last Batch.find_in(batch, searched) returned some(piece)
       and searched.id == target.id
       and at == batch.start
@@ -109,7 +116,7 @@ fn Pass.resume(edit self, log: logs.Log, edit cursor: Cursor) -> Size {
 
   // The cursor skips nothing, and so counts nothing twice.
   claim before Cursor.advance(moved, piece) {
-    last write_masks(_, _, at, written) returned _ and at == moved.offset and written == piece
+    last write_masks(_, _, at, written, _) returned _ and at == moved.offset and written == piece
   }
 
   // What's reported as resumed is in the total.
@@ -122,7 +129,7 @@ fn Pass.resume(edit self, log: logs.Log, edit cursor: Cursor) -> Size {
     if inherited.is_finished and inherited.batch.end() <= cursor.offset { continue }
 
     piece = inherited.batch.find_in(log) else continue
-    start = inherited.batch.start
+    (start, era) = (inherited.batch.start, inherited.batch.era)
 
     // Another log's rescan can find numbers that this cursor has passed without counting. Going
     // back has them counted below, or by the next pass if this one is cut short.
@@ -132,12 +139,14 @@ fn Pass.resume(edit self, log: logs.Log, edit cursor: Cursor) -> Size {
       @journal.set_bookmark(cursor.bookmark())
     }
 
-    write_masks(edit @journal, log, start, piece)
+    write_masks(edit @journal, log, start, piece, era)
     inherited.is_finished = true
 
     // A log may be named twice, or have a piece that was journaled for its copy too.
-    if not @journal.add_resumed(Batch(log.id, start, piece)) { continue }
-    if start == cursor.offset {
+    if not @journal.add_resumed(Batch(log.id, start, piece, era)) { continue }
+
+    // What earlier rules spared in the piece is left for the scan to judge.
+    if start == cursor.offset and era == @journal.era() {
       resumed += cards.count(piece.numbers)
       cursor.advance(piece)
     } else {
@@ -258,14 +267,14 @@ fn Pass.scan(edit self, log: logs.Log, edit cursor: Cursor, lines_end: Size) -> 
 
   // No piece has the scan's own stars in it, which would make `pieces_are_from` false.
   claim before logs.Log.read_piece(_, at, _, _) {
-    every write_masks(_, _, start, written) returned _ { start + written.bytes.size <= at }
+    every write_masks(_, _, start, written, _) returned _ { start + written.bytes.size <= at }
   }
 
   // The next pass goes on from the end, and the cursor only moves past numbers once they're masked.
   claim if succeeds { cursor.offset == max(old cursor.offset, lines_end) }
   claim before Cursor.advance(moved, piece) {
     piece.numbers.is_empty()
-      or (last write_masks(_, _, at, written) returned _
+      or (last write_masks(_, _, at, written, _) returned _
         and at == moved.offset
         and written == piece)
   }
@@ -283,7 +292,7 @@ fn Pass.scan(edit self, log: logs.Log, edit cursor: Cursor, lines_end: Size) -> 
   var scanned = Scanned {}, pieces = 0, context = log.read_context(cursor.offset)
   while cursor.offset < lines_end {
     invariant old cursor.offset <= cursor.offset <= max(old cursor.offset, lines_end)
-    invariant every write_masks(_, _, start, written) returned _ {
+    invariant every write_masks(_, _, start, written, _) returned _ {
       start + written.bytes.size <= cursor.offset
     }
 
@@ -296,7 +305,10 @@ fn Pass.scan(edit self, log: logs.Log, edit cursor: Cursor, lines_end: Size) -> 
     }
 
     cards.Search { piece, spared } = @search_piece(log, cursor.offset, lines_end, edit context)
-    if not piece.numbers.is_empty() { write_masks(edit @journal, log, cursor.offset, piece) }
+    if not piece.numbers.is_empty() {
+      write_masks(edit @journal, log, cursor.offset, piece, @journal.era())
+    }
+
     scanned.masked += cards.count(piece.numbers)
     scanned.spared += spared
     cursor.advance(piece)
