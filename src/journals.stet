@@ -125,7 +125,13 @@ fn decode_without_checksum(saved: [u8]) -> Contents? {
   }
 }
 
-pub type Journal { path: Path, lock: io.Lock, contents: Contents, is_new: Bool = false }
+pub type Journal {
+  path: Path,
+  lock: io.Lock?,  // none if a dry run found no folder
+  contents: Contents = Contents {},
+  is_new: Bool = false,
+  pub readonly is_dry_run: Bool,  // It then only changes in memory.
+}
 
 pub table Refusal | message: Str {
   in_use          | "another pass is running"
@@ -134,24 +140,33 @@ pub table Refusal | message: Str {
 }
 
 // Keeps other passes out until the Journal is dropped.
-pub fn Journal.open(folder: Path) -> Journal {
-  io.make_private_folders(folder)
-  lock = io.lock("{folder}/", 0s) catch io.Error { reason: :busy, .. } { fail Refusal.in_use }
+pub fn Journal.open(folder: Path, is_dry_run: Bool = false) -> Journal {
   path: Path = "{folder}/journal"
+  if is_dry_run {
+    _ = io.real_path(folder) catch io.Error { reason: :missing, .. } {
+      return Journal { path, lock: none, is_new: true, is_dry_run }
+    }
+  }
+
+  // If the folder is there, this only checks that it's private and can be trusted.
+  io.make_private_folders(folder, durable: not is_dry_run)
+  lock = io.lock("{folder}/", 0s) catch io.Error { reason: :busy, .. } { fail Refusal.in_use }
   saved = io.read(path) catch io.Error { reason: :missing, .. } {
-    return Journal { path, lock, contents: Contents {}, is_new: true }
+    return Journal { path, lock, is_new: true, is_dry_run }
   }
 
   var contents = decode(saved) else fail Refusal.damaged
   for edit batch in contents.unfinished { batch.log.mask_old_name() }
   for edit batch in contents.resumed { batch.log.mask_old_name() }
   for edit bookmark in contents.bookmarks { bookmark.mask_old_name() }
-  Journal { path, lock, contents }
+  Journal { path, lock, contents, is_dry_run }
 }
 
 pub fn Journal.unfinished(self) -> List<Batch> { @contents.unfinished }
 
-pub fn Journal.save(self) { io.save_private(@path, encode(@contents)) }
+pub fn Journal.save(self) {
+  if not @is_dry_run { io.save_private(@path, encode(@contents)) }
+}
 
 pub fn Journal.rules(self) -> Fingerprint? { @contents.rules }
 
@@ -173,6 +188,7 @@ spec fn is_other_piece(a: Batch, b: Batch) -> Bool {
 
 // When this returns, the batch is on the disk.
 pub fn Journal.record(edit self, batch: Batch) {
+  require not @is_dry_run
   claim if succeeds {
     @contents.unfinished.has(batch)
       and last io.save_private(_, saved) returned _

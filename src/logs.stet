@@ -21,7 +21,10 @@ pub fn LogId.mask_old_name(edit self) {
   if @name.bytes.any(byte => byte is '%' | '\\' | '+') { @name = cards.masked(@name) }
 }
 
-pub type Log { file: io.File, pub readonly id: LogId }
+pub type Log { file: io.File, pub readonly id: LogId, pub readonly pretended: List<Pretended> = [] }
+
+// A piece that a dry run would have finished. It's read back as if that had been done.
+pub data Pretended { at: Size, bytes: List<u8> }
 
 // How far a log had got when a pass came to it.
 pub data Extent { lines_end: Size, size: Size }
@@ -50,15 +53,16 @@ fn is_compressed(first_bytes: [u8]) -> Bool {
   }
 }
 
-pub fn open(path: Path) -> Log {
+pub fn open(path: Path, is_dry_run: Bool = false) -> Log {
   // This name is the one that goes in the journal.
   claim if succeeds {
     last io.real_path(_) returned full_path and result.id.name == cards.masked(full_path)
   }
 
   name = cards.masked(io.real_path(path))
-  file = io.open_to_write(path, create: false)
+  file = if is_dry_run { io.open(path) } else { io.open_to_write(path, create: false) }
   stat = file.stat()
+  if stat.kind is :folder { fail file.error(:is_folder) }  // Only opening it to write says so.
   if stat.kind is not :file { fail file.error(:not_file) }
 
   var signature = [u8(0); signature_size]
@@ -69,6 +73,21 @@ pub fn open(path: Path) -> Log {
   Log { file, id: LogId { name, device: stat.device, inode: stat.inode } }
 }
 
+pub fn Log.pretend(edit self, at: Size, piece: cards.Masked) {
+  @pretended.push(Pretended { at, bytes: piece.bytes })
+}
+
+// Adds the pretended masks to bytes that were read at `at`.
+fn Log.as_pretended(self, at: Size, take bytes: List<u8>) -> List<u8> {
+  for piece in @pretended {
+    for offset in max(at, piece.at)..min(at + bytes.size, piece.at + piece.bytes.size) {
+      bytes[offset - at] = piece.bytes[offset - piece.at]
+    }
+  }
+
+  bytes
+}
+
 // Reads bytes that the log is known to have had, so if they're gone, it has been cut short.
 fn Log.read(self, at: Size, size: Size) -> List<u8> {
   @file.read_exact(at, size) else fail @file.error(:changed)
@@ -77,13 +96,13 @@ fn Log.read(self, at: Size, size: Size) -> List<u8> {
 // Returns none if the log ends first.
 pub fn Log.read_if_there(self, at: Size, size: Size) -> List<u8>? {
   if at + size > @file.size() { return none }
-  @file.read_exact(at, size)
+  @as_pretended(at, try @file.read_exact(at, size))
 }
 
 // Reads as much of what leads up to `at` as a policy's rules can need.
 pub fn Log.read_context(self, at: Size) -> List<u8> {
   size = min(at, policies.context_size)
-  @read(at - size, size)
+  @as_pretended(at - size, @read(at - size, size))
 }
 
 // Finds where the last finished line ends. `from` is in a line that's known to be finished, or just
@@ -131,7 +150,7 @@ pub fn Log.read_piece(self, at: Size, lines_end: Size, read_size: Size) -> Piece
   claim if succeeds {
     last io.File.read_exact(_, seen_at, _) returned some(seen)
       and seen_at == at
-      and seen == result.seen
+      and (seen == result.seen or not @pretended.is_empty())
   }
 
   // It stays within the finished lines, and the last piece ends with their newline.
@@ -143,7 +162,7 @@ pub fn Log.read_piece(self, at: Size, lines_end: Size, read_size: Size) -> Piece
 
   var size = read_size
   while size < lines_end - at {
-    seen = @read(at, size)
+    seen = @as_pretended(at, @read(at, size))
     for end in reverse 1..size + 1 {
       if cards.can_cut_at(seen, end) { return Piece { seen, size: end } }
     }
@@ -151,7 +170,7 @@ pub fn Log.read_piece(self, at: Size, lines_end: Size, read_size: Size) -> Piece
     size *= 2
   }
 
-  rest = @read(at, lines_end - at)
+  rest = @as_pretended(at, @read(at, lines_end - at))
   if not rest.ends_with("\n") { fail @file.error(:changed) }
   Piece { size: rest.size, seen: rest }
 }

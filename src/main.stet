@@ -34,6 +34,7 @@ data Options {
   policy: cli.File?,  // the rules for which likely numbers to spare
   rescan: Bool,       // read each log from its top, and not just what has been added
   forget: Bool,       // give up on half-masked numbers that none of these logs has
+  dry_run: Bool,      // report what the pass would do, and change nothing
   logs: Logs,
 }
 
@@ -50,9 +51,10 @@ fn complain(message: Str) { io.print_error(safe_to_show("cardmask: {message}")) 
 
 fn print_counts(name: Str, counts: scrub.Counts, options: Options) {
   spared = if options.policy is none { "" } else { ", {counts.spared} spared" }
+  ending = if options.dry_run { " (dry run)" } else { "" }
   Console.print(
     "{safe_to_show(name)}: {counts.masked} masked, {counts.resumed} resumed, "
-      + "{counts.total} in all, {counts.waiting_bytes} bytes waiting{spared}"
+      + "{counts.total} in all, {counts.waiting_bytes} bytes waiting{spared}{ending}"
   )
 }
 
@@ -115,6 +117,7 @@ fn run(read_size: Size) -> u8 {
     read_size,
     rescans: options.rescan,
     forgets_lost: options.forget,
+    is_dry_run: options.dry_run,
   }
 
   report = scrub.run(plan) catch e {

@@ -4,6 +4,7 @@ import server/scenarios {
   set_disk_fault, write_file,
 }
 import codec
+import file_details
 import random
 import sim
 import ./model
@@ -1608,5 +1609,87 @@ test "wherever a pass with new rules stops, the next finishes a log and its copy
     for name in ["log", "backup"] {
       expect read_file(name) == "{above}************1111 ***********0005\n"
     }
+  })
+}
+
+// Dry runs
+
+// Runs a pass after its dry run, which has to change nothing and to say the same.
+fn try_then_scrub(arguments: Str) -> CommandResult {
+  (before, changes) = (whole_disk(), main_host().edit_disk(disk => disk.changes_tried))
+  tried = scrub_logs("--dry-run {arguments}")
+  expect whole_disk() == before
+  expect main_host().edit_disk(disk => disk.changes_tried) == changes
+
+  result = scrub_logs(arguments)
+  expect tried == CommandResult { ..result, stdout: result.stdout.replace("\n", " (dry run)\n") }
+  result
+}
+
+test "a dry run reports what a policy would do, and needs only to read the logs" with scenarios {
+  with_bank_logs(() => {
+    write_file("rules", bank_policy)
+    main_host()
+      .run_function(() => file_details.set_metadata(io.open_to_write("app.log"), mode: 0o444))
+    before = whole_disk()
+    expect scrub_logs("--policy rules --dry-run app.log old.log") == CommandResult {
+      stdout: "app.log: 2 masked, 0 resumed, 2 in all, 0 bytes waiting, 5 spared (dry run)\n"
+        + "old.log: 1 masked, 0 resumed, 1 in all, 8 bytes waiting, 1 spared (dry run)\n",
+    }
+
+    expect whole_disk() == before
+    expect scrub_logs("app.log").stderr == "cardmask: app.log: access is denied\n"
+  })
+}
+
+test "a dry run fails as the pass does" with scenarios {
+  (arguments, exit_code) = each(
+    ("gone folder log.gz log/x log", 1),
+    ("--policy rules log", 2),
+    ("--policy rules --rescan log", 0),
+    ("--policy log log", 2),
+  )
+  with_log(leaky, () => {
+    write_file("rules", "issuer 4")
+    write_file("log.gz", Archive.gzip.bytes())
+    main_host().run_function(() => io.make_folders("folder"))
+    expect try_then_scrub("gone").exit_code == 1
+    expect try_then_scrub(arguments).exit_code == exit_code
+    write_file("state/journal", "junk")
+    expect try_then_scrub("log").exit_code == 2
+    for state in ["log", "log/state"] {
+      expect run_command("-s {state} --dry-run log") == run_command("-s {state} log")
+    }
+  })
+}
+
+test "a dry run neither finishes nor forgets a half-masked number" with scenarios {
+  with_log("", () => {
+    half_mask_after_a_pass()
+    rotate(each(Rotation.all), "")
+    expect try_then_scrub("log").stderr == still_unfinished
+    expect try_then_scrub(each("--forget log", "log log.1", "--rescan log.1 log")).exit_code == 0
+  })
+}
+
+test "wherever a pass stopped, a dry run says what the next will, under any rules" with scenarios {
+  set_time_limit(120s)
+  operation = each(1..=2 * most_operations)
+  (rules, options) = each(("issuer 37", ""), ("issuer 37", "--rescan"), ("issuer 4", "--rescan"))
+  with_log("", 1000, () => {
+    half_mask_visa_only(each("", "4222222222222\n"))
+    expect scrub_under("issuer 37", "--rescan gone").exit_code == 1
+    stopped = scrub_until(operation, :kill, "--policy rules log backup")
+    if operation == 2 * most_operations { expect stopped is none }  // So none was left out.
+
+    write_file("rules", rules)
+    expect try_then_scrub("--policy rules {options} backup log").exit_code == 0
+  })
+}
+
+test "a dry run and a pass at once act as if one ran after the other" with scenarios {
+  with_log(leaky, () => {
+    expect scrub_logs("gone").exit_code == 1
+    check_concurrent("-s state --dry-run log", "-s state log", busy: ["another pass is running"])
   })
 }

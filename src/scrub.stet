@@ -16,6 +16,7 @@ pub data Plan {
   read_size: Size,
   rescans: Bool,
   forgets_lost: Bool,
+  is_dry_run: Bool,
 }
 
 pub data Counts {
@@ -75,8 +76,8 @@ internal fn write_masks(
     every Journal.record(_, recorded) returned _ { journal.unfinished().has(recorded) }
   }
 
-  claim if succeeds { logs.Log.overwrite returned _ }
-  claim if succeeds {
+  claim if succeeds and not journal.is_dry_run { logs.Log.overwrite returned _ }
+  claim if succeeds and not journal.is_dry_run {
     every number in piece.numbers {
       logs.was_overwritten(at + number.start, at + number.hidden_end)
     }
@@ -87,10 +88,14 @@ internal fn write_masks(
   }
 
   batch = Batch(log.id, at, piece, era)
-  log.sync()  // The service may not have, and the journal mustn't describe lines that can be lost.
-  journal.record(batch)
-  log.overwrite(at, piece)
-  log.sync()
+  if not journal.is_dry_run {
+    // The service may not have, and the journal mustn't describe lines that can be lost.
+    log.sync()
+    journal.record(batch)
+    log.overwrite(at, piece)
+    log.sync()
+  }
+
   journal.retire(batch)
 }
 
@@ -105,7 +110,7 @@ fn Pass.inherit(edit self) {
 }
 
 // Finishes what earlier passes began in this log, and returns how many numbers that was.
-fn Pass.resume(edit self, log: logs.Log, edit cursor: Cursor) -> Size {
+fn Pass.resume(edit self, edit log: logs.Log, edit cursor: Cursor) -> Size {
   // Only a piece that a batch has just recognized is written, and at that batch's place.
   claim before write_masks(_, target, at, written, _) {
     last Batch.find_in(batch, searched) returned some(piece)
@@ -140,6 +145,7 @@ fn Pass.resume(edit self, log: logs.Log, edit cursor: Cursor) -> Size {
     }
 
     write_masks(edit @journal, log, start, piece, era)
+    if @journal.is_dry_run { log.pretend(start, piece) }
     inherited.is_finished = true
 
     // A log may be named twice, or have a piece that was journaled for its copy too.
@@ -245,7 +251,7 @@ data Scanned { masked: Size = 0, spared: Size = 0 }
 fn Pass.scan(edit self, log: logs.Log, edit cursor: Cursor, lines_end: Size) -> Scanned {
   // No number is left readable, wherever the reads fall.
   claim every contents: List<u8> {
-    if succeeds and pieces_are_from(contents) {
+    if succeeds and pieces_are_from(contents) and not @journal.is_dry_run {
       is_scrubbed(contents, old cursor.offset, lines_end)
     }
   }
@@ -284,10 +290,10 @@ fn Pass.scan(edit self, log: logs.Log, edit cursor: Cursor, lines_end: Size) -> 
 
   // A bookmark on lines that a blackout then took would no longer fit, and lose its total. It's
   // saved even if the scan fails, so the lines are synced before it moves.
-  claim before Journal.set_bookmark(_, _) { io.File.sync returned _ }
+  claim before Journal.set_bookmark(_, _) { old @journal.is_dry_run or io.File.sync returned _ }
 
   if cursor.offset >= lines_end { return Scanned {} }
-  log.sync()
+  if not @journal.is_dry_run { log.sync() }
 
   var scanned = Scanned {}, pieces = 0, context = log.read_context(cursor.offset)
   while cursor.offset < lines_end {
@@ -332,9 +338,9 @@ fn Pass.scrub(edit self, path: Path, rescans: Bool) -> Counts {
       and lines_end == extent.lines_end
   }
 
-  log = logs.open(path)
+  var log = logs.open(path, @journal.is_dry_run)
   var cursor = Cursor(log, @journal.bookmark(log.id), @journal.rules())
-  resumed = @resume(log, edit cursor)
+  resumed = @resume(edit log, edit cursor)
   if rescans or cursor.is_stale { cursor.rewind() }
   @journal.set_bookmark(cursor.bookmark())
 
@@ -349,7 +355,7 @@ fn Pass.scrub(edit self, path: Path, rescans: Bool) -> Counts {
 
 // A log that fails doesn't hold up the others.
 pub fn run(plan: Plan) -> Report {
-  var journal = Journal.open(plan.state_folder)
+  var journal = Journal.open(plan.state_folder, plan.is_dry_run)
   journal.adopt(plan.policy.fingerprint(), plan.rescans)
   inherited = journal.resumed().map(batch => Inherited { batch, is_finished: true })
   var pass = Pass { journal, policy: plan.policy, read_size: plan.read_size, inherited }
