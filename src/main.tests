@@ -1693,3 +1693,83 @@ test "a dry run and a pass at once act as if one ran after the other" with scena
     check_concurrent("-s state --dry-run log", "-s state log", busy: ["another pass is running"])
   })
 }
+
+table Rules | text: Str {
+  empty     | ""
+  visa      | "issuer 4"
+  amex      | "issuer 37 15"
+  labels    | "field id\nfractions"
+}
+
+table Leak | text: Str                       | spared_by: List<Rules> {
+  visa     | "pan=4111%201111%201111%201111" | [:amex]
+  amex     | "pan=378282246310005"           | [:visa]
+  id       | `"id": "4222222222222"`         | [:amex, :labels]
+  fraction | "0.5555555555554444"            | [:visa, :amex, :labels]
+}
+
+type PolicyEvent =
+  | leak(Leak, in_first: Bool, ends_line: Bool)
+  | change(Rules)
+  | pass(Operation, Stop, names_both: Bool, rescans: Bool)
+  | tried_pass(names_both: Bool)
+
+type PolicyHistory = List<PolicyEvent> where it.size <= 16
+
+// A leak, and whether any rules that have been in force since it was written would mask it.
+data Leaked { log: Size, at: Size, leak: Leak, may_be_masked: Bool }
+
+test "whatever rules came before, each leak ends up masked and counted once, or spared whole" (
+  first: Rules,
+  history: PolicyHistory,
+  size: u8,
+) with scenarios {
+  with_log("", 1 + Int(size), () => {
+    var files = [Written { name: "log" }, Written { name: "other" }]
+    var rules = first, leaks = List<Leaked>()
+    for edit file in files { add_and_sync(edit file, "") }
+    expect scrub_under(rules.text, "log").exit_code == 0
+    for event in Leak.all.map(leak => PolicyEvent.leak(leak, true, true)) + history {
+      match event {
+        :leak(leak, in_first, ends_line) => {
+          log = if in_first { 0 } else { 1 }
+          may_be_masked = not leak.spared_by.has(rules)
+          leaks.push(Leaked { log, at: files[log].text.size, leak, may_be_masked })
+          add_and_sync(edit files[log], leak.text + if ends_line { "\n" } else { ";" })
+        }
+        :change(next) => {
+          rules = next
+          expect scrub_under(rules.text, "--rescan gone").exit_code == 1
+          for edit leaked in leaks {
+            if not leaked.leak.spared_by.has(rules) { leaked.may_be_masked = true }
+          }
+        }
+        :pass(operation, stop, names_both, rescans) => {
+          options = if rescans { "--policy rules --rescan" } else { "--policy rules" }
+          _ = scrub_until(operation, stop, "{options} log {if names_both { "other" } else { "" }}")
+        }
+        :tried_pass(names_both) => {
+          _ = try_then_scrub("--policy rules other {if names_both { "log" } else { "" }}")
+        }
+      }
+    }
+
+    for edit file in files { add_and_sync(edit file, "\n") }
+    result = try_then_scrub("--policy rules log other")
+    expect result.exit_code == 0
+
+    var totals = [0, 0]
+    for leaked in leaks {
+      text = read_file(files[leaked.log].name) else panic("the log is gone")
+      now = text[leaked.at..leaked.at + leaked.leak.text.size]
+      if now == leaked.leak.text {
+        expect leaked.leak.spared_by.has(rules)
+      } else {
+        expect leaked.may_be_masked and now == model.with_cards_masked(leaked.leak.text)
+        totals[leaked.log] += 1
+      }
+    }
+
+    for at, total in totals { expect result.stdout.lines()[at].contains(" {total} in all") }
+  })
+}
