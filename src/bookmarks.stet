@@ -45,6 +45,10 @@ pub type Cursor {
 
 // Starts from the bookmark if that still fits the log, and otherwise from the top.
 pub fn Cursor.new(log: Log, saved: Bookmark?, rules: Fingerprint?) -> Cursor {
+  claim if succeeds and result.offset > 0 and not result.is_stale {
+    saved is some(bookmark) and bookmark.rules == rules and not bookmark.is_stale
+  }
+
   top = Cursor { log: log.id, rules }
   bookmark = saved else return top
   size = min(bookmark.offset, sample_size)

@@ -311,18 +311,41 @@ pub fn mask(take text: List<u8>, take numbers: List<Number>) -> Masked {
   Masked { bytes: text, numbers }
 }
 
-// These bytes are as the text has them at `offset`, but for the leading digits of likely numbers.
-pub spec fn hides_only_leading_digits(bytes: [u8], text: [u8], offset: Int) -> Bool {
-  every i, byte in bytes {
-    text.get(offset + i) == byte or is_leading_digit(text, offset + i)
+// `before` is what leads up to the text.
+spec fn is_spared(policy: Policy, before: [u8], text: [u8], start: Int, end: Int) -> Bool {
+  0 <= start <= end <= text.size
+    and policies.is_spared(policy, before + text[..start], text[start..end])
+}
+
+// In the claims, a card is a likely number that isn't spared.
+spec fn is_card(policy: Policy, before: [u8], text: [u8], start: Int, layout: [u8]) -> Bool {
+  is_likely_number(text, start, layout)
+    and not is_spared(policy, before, text, start, start + layout.size)
+}
+
+spec fn is_leading_digit(policy: Policy, before: [u8], text: [u8], at: Int) -> Bool {
+  any start in 0..=at {
+    any layout in layouts {
+      is_card(policy, before, text, start, layout) and layout.get(at - start) == '*'
+    }
   }
 }
 
-pub spec fn is_leading_digit(text: [u8], at: Int) -> Bool {
-  any start in 0..=at {
-    any layout in layouts {
-      is_likely_number(text, start, layout) and layout.get(at - start) == '*'
+// These are all of the text's cards, and nothing else.
+pub spec fn are_cards_of(numbers: [Number], policy: Policy, before: [u8], text: [u8]) -> Bool {
+  (every number in numbers {
+    is_genuine(number, text) and not is_spared(policy, before, text, number.start, number.end)
+  })
+    and every at in 0..text.size {
+      every layout in layouts {
+        is_covered(numbers, text, at, layout) or not is_card(policy, before, text, at, layout)
+      }
     }
+}
+
+pub spec fn hides_only_cards(bytes: [u8], policy: Policy, before: [u8], text: [u8]) -> Bool {
+  bytes.size == text.size and every at, byte in bytes {
+    byte == text[at] or is_leading_digit(policy, before, text, at)
   }
 }
 
@@ -330,19 +353,61 @@ pub data Search { piece: Masked, spared: Size }
 
 // Masks each likely number that the policy doesn't spare. `before` is what leads up to the text.
 pub fn search(take text: List<u8>, policy: Policy, before: [u8]) -> Search {
-  var numbers = List<Number>(), spared = List<Number>()
-  for number in find(text) {
-    context = policies.context(before, text[..number.start])
-    if policy.spares(context, text[number.start..number.end]) {
-      spared.push(number)
-    } else {
-      numbers.push(number)
+  claim are_cards_of(result.piece.numbers, policy, before, old text)
+  claim result.piece.numbers == find(old text)
+    .filter(number => not is_spared(policy, before, old text, number.start, number.end))
+  claim result.piece == mask(old text, result.piece.numbers)
+
+  // No card is left readable.
+  claim every start in 0..(old text).size {
+    every layout in layouts {
+      if is_card(policy, before, old text, start, layout) {
+        every i in 0..layout.size {
+          if layout[i] == '*' { result.piece.bytes[start + i] == '*' }
+        }
+      }
     }
+  }
+
+  // Nothing is lost but their leading digits, so a spared number only changes where it overlaps
+  // one.
+  claim hides_only_cards(result.piece.bytes, policy, before, old text)
+
+  found = find(text)
+  var numbers = List<Number>(), spared = List<Number>()
+  for done, number in found {
+    invariant numbers == found[..done].filter(
+      each_number => not is_spared(policy, before, text, each_number.start, each_number.end)
+    )
+    invariant every kept in numbers {
+      found.has(kept) and not is_spared(policy, before, text, kept.start, kept.end)
+    }
+
+    invariant every judged in found[..done] {
+      numbers.has(judged) or is_spared(policy, before, text, judged.start, judged.end)
+    }
+
+    context = policies.context(before, text[..number.start])
+    written = text[number.start..number.end]
+    proof policies.context_is_enough(policy, before + text[..number.start], context, written)
+    if policy.spares(context, written) { spared.push(number) } else { numbers.push(number) }
+  }
+
+  proof layouts_are_well_formed()
+  prove every number in numbers {
+    every layout in layouts {
+      if is_likely_number(text, number.start, layout) and describes(number, number.start, layout) {
+        hides_the_stars(number, text, layout)
+      }
+    }
+  } by {
+    stars_are_hidden(number, text, layout)
   }
 
   Search { spared: count_apart(spared, numbers), piece: mask(text, numbers) }
 }
 
+// Masks every likely number, whatever a pass's policy is.
 pub fn find_and_mask(take text: List<u8>) -> Masked {
   claim result.bytes.size == (old text).size and result.numbers == find(old text)
 
@@ -363,21 +428,9 @@ pub fn find_and_mask(take text: List<u8>) -> Masked {
     result.bytes[at] == byte or (byte.is_digit() and is_hidden(result.numbers, old text, at))
   }
 
-  claim hides_only_leading_digits(result.bytes, old text, 0)
+  claim hides_only_cards(result.bytes, policies.no_rules(), [], old text)
 
-  numbers = find(text)
-  proof layouts_are_well_formed()
-  prove every number in numbers {
-    every layout in layouts {
-      if is_likely_number(text, number.start, layout) and describes(number, number.start, layout) {
-        hides_the_stars(number, text, layout)
-      }
-    }
-  } by {
-    stars_are_hidden(number, text, layout)
-  }
-
-  mask(text, numbers)
+  search(text, policies.no_rules(), []).piece
 }
 
 // Masks numbers that were found earlier. Returns none if one has no star yet and fails the Luhn
@@ -407,9 +460,15 @@ pub spec fn is_partly_masked(text: [u8], original: [u8], piece: Masked) -> Bool 
     and every at in 0..text.size { text[at] == original[at] or text[at] == piece.bytes[at] }
 }
 
-pub proof fn any_part_is_finished(original: List<u8>, text: List<u8>) {
-  require is_partly_masked(text, original, find_and_mask(original))
-  claim mask_again(text, find(original)) == find_and_mask(original)
+pub proof fn any_part_is_finished(
+  original: List<u8>,
+  policy: Policy,
+  before: List<u8>,
+  piece: Masked,
+  text: List<u8>,
+) {
+  require piece == search(original, policy, before).piece, is_partly_masked(text, original, piece)
+  claim mask_again(text, piece.numbers) == piece
 }
 
 // Where these numbers are hidden, each text may have any digit, or a star.
@@ -422,9 +481,15 @@ pub spec fn differ_only_in_hidden_digits(a: [u8], b: [u8], numbers: [Number]) ->
 
 // A batch and a bookmark only learn of a piece from its Masked, which says where the numbers were
 // and nothing else about their hidden digits.
-pub proof fn hidden_digits_leave_no_trace(a: List<u8>, b: List<u8>) {
-  require find(a) == find(b), differ_only_in_hidden_digits(a, b, find(a))
-  claim find_and_mask(a) == find_and_mask(b)
+pub proof fn hidden_digits_leave_no_trace(
+  a: List<u8>,
+  b: List<u8>,
+  policy: Policy,
+  before: List<u8>,
+) {
+  require search(a, policy, before).piece.numbers == search(b, policy, before).piece.numbers
+  require differ_only_in_hidden_digits(a, b, search(a, policy, before).piece.numbers)
+  claim search(a, policy, before).piece == search(b, policy, before).piece
 }
 
 // Masks the card numbers in a file's name or a message, before it's saved or shown.

@@ -39,10 +39,10 @@ pub spec fn is_cut_off(text: [u8], at: Int, start: Int) -> Bool {
   is_after_digit(text, start) and splits_escape(text, at, start)
 }
 
-// A likely number starts at `start`, and its hidden digits run up to `hidden_end`.
-pub spec fn has_number(text: [u8], start: Int, hidden_end: Int) -> Bool {
+// A card starts at `start`, and its hidden digits run up to `hidden_end`.
+pub spec fn has_number(policy: Policy, text: [u8], start: Int, hidden_end: Int) -> Bool {
   any layout in layouts {
-    is_likely_number(text, start, layout) and layout.find_last('*') == hidden_end - start - 1
+    is_card(policy, [], text, start, layout) and layout.find_last('*') == hidden_end - start - 1
   }
 }
 
@@ -50,11 +50,17 @@ pub spec fn is_piece_of(text: [u8], at: Int, piece: [u8]) -> Bool {
   0 <= at and at + piece.size <= text.size and piece == text[at..at + piece.size]
 }
 
-// Each of the text's numbers that starts from `at` to `end` is among these, which count from `at`.
-pub spec fn are_all_numbers(numbers: [Number], text: [u8], at: Int, end: Int) -> Bool {
+// Each of the text's cards that starts from `at` to `end` is among these, which count from `at`.
+pub spec fn are_all_numbers(
+  numbers: [Number],
+  policy: Policy,
+  text: [u8],
+  at: Int,
+  end: Int,
+) -> Bool {
   every start in at..end {
     every hidden_end: Int {
-      if has_number(text, start, hidden_end) and not is_cut_off(text, at, start) {
+      if has_number(policy, text, start, hidden_end) and not is_cut_off(text, at, start) {
         any number in numbers {
           at + number.start == start and at + number.hidden_end == hidden_end
         }
@@ -63,14 +69,21 @@ pub spec fn are_all_numbers(numbers: [Number], text: [u8], at: Int, end: Int) ->
   }
 }
 
-pub spec fn are_only_numbers(numbers: [Number], text: [u8], at: Int) -> Bool {
-  every number in numbers { has_number(text, at + number.start, at + number.hidden_end) }
+pub spec fn are_only_numbers(numbers: [Number], policy: Policy, text: [u8], at: Int) -> Bool {
+  every number in numbers {
+    has_number(policy, text, at + number.start, at + number.hidden_end)
+  }
 }
 
-// What `find` returns for a piece.
-pub spec fn are_numbers_of(numbers: [Number], piece: [u8]) -> Bool {
-  (every number in numbers { is_genuine(number, piece) }) and every at in 0..piece.size {
-    every layout in layouts { is_covered(numbers, piece, at, layout) }
+// These bytes are as the text has them at `offset`, but for the leading digits of its cards.
+pub spec fn hides_only_leading_digits(
+  bytes: [u8],
+  policy: Policy,
+  text: [u8],
+  offset: Int,
+) -> Bool {
+  every i, byte in bytes {
+    text.get(offset + i) == byte or is_leading_digit(policy, [], text, offset + i)
   }
 }
 
@@ -82,24 +95,97 @@ pub spec fn ends_well(text: [u8], at: Int, end: Int) -> Bool {
 }
 
 // No number is lost, and none is made up, as it could be by a cut in a longer run of digits.
-pub proof fn cuts_change_nothing(text: [u8], at: Size, seen: [u8], size: Size, numbers: [Number]) {
-  require is_piece_of(text, at, seen), is_cut(seen, size)
-  require are_numbers_of(numbers, seen[..size])
-  claim are_all_numbers(numbers, text, at, at + size)
-  claim if not is_after_digit(text, at) { are_only_numbers(numbers, text, at) }
+pub proof fn cuts_change_nothing(
+  policy: Policy,
+  text: [u8],
+  at: Size,
+  before: [u8],
+  seen: [u8],
+  size: Size,
+  piece: Masked,
+) {
+  require is_piece_of(text, at, seen),
+    is_cut(seen, size),
+    policies.is_context_of(text[..at], before)
+  require are_cards_of(piece.numbers, policy, before, seen[..size])
+  require hides_only_cards(piece.bytes, policy, before, seen[..size])
+  claim are_all_numbers(piece.numbers, policy, text, at, at + size)
+  claim if not is_after_digit(text, at) { are_only_numbers(piece.numbers, policy, text, at) }
   claim ends_well(text, at, at + size)
-  claim if not is_after_digit(text, at) {
-    every i in 0..size {
-      if is_leading_digit(seen[..size], i) { is_leading_digit(text, at + i) }
-    }
-  }
+  claim if not is_after_digit(text, at) { hides_only_leading_digits(piece.bytes, policy, text, at) }
 
   layouts_are_well_formed()
   prove every start in 0..size {
-    every layout in layouts { reads_alike(text, at, seen[..size], start, layout) }
+    every layout in layouts {
+      is_same_card(policy, text, at, before, seen[..size], start, layout)
+    }
   } by {
-    number_reads_alike(text, at, seen, size, start, layout)
+    card_reads_alike(policy, text, at, before, seen, size, start, layout)
   }
+
+  if not is_after_digit(text, at) {
+    prove every i in 0..size {
+      if is_leading_digit(policy, before, seen[..size], i) {
+        is_leading_digit(policy, [], text, at + i)
+      }
+    }
+  }
+}
+
+spec fn is_same_card(
+  policy: Policy,
+  text: [u8],
+  at: Int,
+  before: [u8],
+  piece: [u8],
+  start: Int,
+  layout: [u8],
+) -> Bool {
+  reads_alike(text, at, piece, start, layout)
+    and (start + layout.size > piece.size
+      or is_spared(policy, before, piece, start, start + layout.size)
+        == is_spared(policy, [], text, at + start, at + start + layout.size))
+}
+
+proof fn card_reads_alike(
+  policy: Policy,
+  text: [u8],
+  at: Size,
+  before: [u8],
+  seen: [u8],
+  size: Size,
+  start: Size,
+  layout: [u8],
+) {
+  require is_piece_of(text, at, seen), is_cut(seen, size), start < size, is_well_formed(layout)
+  require policies.is_context_of(text[..at], before)
+  claim is_same_card(policy, text, at, before, seen[..size], start, layout)
+
+  number_reads_alike(text, at, seen, size, start, layout)
+  if start + layout.size <= size {
+    number_is_judged_alike(policy, text, at, before, seen[..size], start, start + layout.size)
+  }
+}
+
+proof fn number_is_judged_alike(
+  policy: Policy,
+  text: [u8],
+  at: Size,
+  before: [u8],
+  piece: [u8],
+  start: Size,
+  end: Size,
+) {
+  require is_piece_of(text, at, piece),
+    policies.is_context_of(text[..at], before),
+    start <= end <= piece.size
+  claim is_spared(policy, before, piece, start, end)
+    == is_spared(policy, [], text, at + start, at + end)
+
+  spec context = text[max(at + start - policies.context_size, 0)..at + start]
+  prove piece[start..end] == text[at + start..at + end]
+  policies.context_is_enough(policy, before + piece[..start], context, piece[start..end])
+  policies.context_is_enough(policy, [] + text[..at + start], context, piece[start..end])
 }
 
 proof fn number_reads_alike(

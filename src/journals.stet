@@ -43,12 +43,22 @@ fn Batch.finish(self, take text: List<u8>) -> cards.Masked? {
 }
 
 // Whichever of a piece's stars reached the disk, its batch recognizes it and supplies the rest.
-pub proof fn half_masked_is_finished(log: LogId, start: Size, original: List<u8>, text: List<u8>) {
-  require cards.is_partly_masked(text, original, cards.find_and_mask(original))
-  claim Batch(log, start, cards.find_and_mask(original), 0).finish(text)
-    == cards.find_and_mask(original)
+// That takes no policy, so it's the same under any later rules.
+pub proof fn half_masked_is_finished(
+  log: LogId,
+  start: Size,
+  era: Era,
+  original: List<u8>,
+  policy: policies.Policy,
+  before: List<u8>,
+  piece: cards.Masked,
+  text: List<u8>,
+) {
+  require piece == cards.search(original, policy, before).piece
+  require cards.is_partly_masked(text, original, piece)
+  claim Batch(log, start, piece, era).finish(text) == piece
 
-  cards.any_part_is_finished(original, text)
+  cards.any_part_is_finished(original, policy, before, piece, text)
 }
 
 pub fn Batch.find_in(self, log: Log) -> cards.Masked? {
@@ -175,6 +185,11 @@ pub fn Journal.era(self) -> Era { @contents.era }
 // Brings these rules into force. That's saved at once, so that a pass that lacks them is refused
 // even if this one is cut short.
 pub fn Journal.adopt(edit self, rules: Fingerprint?, rescans: Bool) {
+  claim if succeeds { @contents.rules == rules }
+  claim if rules != old @contents.rules and not rescans and not old @is_new {
+    fails and io.save_private never called
+  }
+
   if rules == @contents.rules { return }
   if not (rescans or @is_new) { fail Refusal.other_rules }
   @contents.rules = rules

@@ -101,6 +101,13 @@ pub fn Log.read_if_there(self, at: Size, size: Size) -> List<u8>? {
 
 // Reads as much of what leads up to `at` as a policy's rules can need.
 pub fn Log.read_context(self, at: Size) -> List<u8> {
+  claim never uses files except [files.read]
+  claim every contents: List<u8> {
+    if succeeds and @pretended.is_empty() and io.holds(@file.name, contents) {
+      at <= contents.size and policies.is_context_of(contents[..at], result)
+    }
+  }
+
   size = min(at, policies.context_size)
   @as_pretended(at - size, @read(at - size, size))
 }

@@ -105,6 +105,17 @@ fn read_policy(given: cli.File?) -> policies.Policy? {
 }
 
 fn run(read_size: Size) -> u8 {
+  // A pass goes by the options that were given, and only starts once its policy has been read.
+  claim before scrub.run(plan) {
+    any cli.read<Options>(_, _, _, _, _) returned options {
+      plan.is_dry_run == options.dry_run and plan.rescans == options.rescan
+    }
+  }
+
+  claim before scrub.run(plan) {
+    last read_policy(_) returned some(policy) and policy == plan.policy
+  }
+
   options = cli.read<Options>("cardmask") catch e {
     complain("{usage_message(e)} (see --help)")
     return 2

@@ -18,7 +18,13 @@ type Name = List<u8> where 1 <= it.size <= longest_name
 
 pub type Policy { issuers: List<Issuer> = [], fields: List<Name> = [], fractions: Bool = false }
 
-pub fn no_rules() -> Policy { Policy {} }
+pub fn no_rules() -> Policy {
+  claim every before: List<u8> {
+    every written: List<u8> { not is_spared(result, before, written) }
+  }
+
+  Policy {}
+}
 
 fn is_name_byte(byte: u8) -> Bool { byte is 'a'..='z' | 'A'..='Z' | '0'..='9' | '_' | '-' | '.' }
 
@@ -103,6 +109,8 @@ fn ends_with_name(text: [u8], name: [u8]) -> Bool {
 }
 
 fn Policy.ends_with_field(self, text: [u8]) -> Bool {
+  claim result == follows_field(self, text)
+
   joiners.any(joiner => {
     text.strip_suffix(joiner) is some(rest) and @fields.any(name => ends_with_name(rest, name))
   })
@@ -112,14 +120,60 @@ fn is_fraction(before: [u8], written: [u8]) -> Bool {
   before is [.., '0'..='9', '.'] and written.all(u8.is_digit)
 }
 
+// The text ends with this name and joiner, and no byte of a name comes right before them.
+spec fn has_label(text: [u8], name: [u8], joiner: [u8]) -> Bool {
+  start = text.size - joiner.size - name.size
+  start >= 0
+    and text[start..start + name.size] == name
+    and text[start + name.size..] == joiner
+    and (start == 0 or not is_name_byte(text[start - 1]))
+}
+
+spec fn follows_field(policy: Policy, before: [u8]) -> Bool {
+  any joiner in joiners {
+    any name in policy.fields { has_label(before, name, joiner) }
+  }
+}
+
+// `before` is all the text up to the number.
+pub spec fn is_spared(policy: Policy, before: [u8], written: [u8]) -> Bool {
+  follows_field(policy, before)
+    or (policy.fractions
+      and before.size >= 2
+      and before[before.size - 2].is_digit()
+      and before[before.size - 1] == '.'
+      and every byte in written { byte.is_digit() })
+    or (not policy.issuers.is_empty() and not policy.has_issuer_of(written))
+}
+
+pub spec fn is_context_of(text: [u8], context: [u8]) -> Bool {
+  context == text[max(text.size - context_size, 0)..]
+}
+
+pub proof fn context_is_enough(policy: Policy, text: [u8], context: [u8], written: [u8]) {
+  require is_context_of(text, context)
+  claim is_spared(policy, context, written) == is_spared(policy, text, written)
+
+  prove every joiner in joiners { joiner.size <= 4 }
+  prove every joiner in joiners {
+    every name in policy.fields {
+      has_label(context, name, joiner) == has_label(text, name, joiner)
+    }
+  }
+}
+
 // Returns all that a rule can need of two texts, one of which follows the other.
 pub fn context(earlier: [u8], later: [u8]) -> List<u8> {
+  claim is_context_of(earlier + later, result)
+
   near = later.last_items(context_size)
   concat([earlier.last_items(context_size - near.size), near])
 }
 
 // `before` is the text up to the number, of which the last `context_size` bytes are enough.
 pub fn Policy.spares(self, before: [u8], written: [u8]) -> Bool {
+  claim result == is_spared(self, before, written)
+
   @ends_with_field(before)
     or (@fractions and is_fraction(before, written))
     or (not @issuers.is_empty() and not @has_issuer_of(written))

@@ -124,6 +124,14 @@ fn Pass.resume(edit self, edit log: logs.Log, edit cursor: Cursor) -> Size {
     last write_masks(_, _, at, written, _) returned _ and at == moved.offset and written == piece
   }
 
+  // Nor does it skip what earlier rules spared.
+  claim before Cursor.advance(_, _) {
+    last write_masks(journal, _, _, _, era) returned _ and era == journal.era()
+  }
+
+  // Only a dry run reads anything but what the log holds.
+  claim @journal.is_dry_run or log.pretended == old log.pretended
+
   // What's reported as resumed is in the total.
   claim if succeeds { cursor.total == old cursor.total + result }
 
@@ -180,19 +188,23 @@ fn Pass.retire_moved(edit self) {
   }
 }
 
-// Each piece was a part of `contents` when it was read. Each is read before it's written, so that's
-// true of any log that has only grown.
+spec fn leads_up_to(contents: [u8], at: Int, context: [u8]) -> Bool {
+  0 <= at <= contents.size and policies.is_context_of(contents[..at], context)
+}
+
+// Each piece was a part of `contents` when it was read, and so was the text above the first. Each
+// is read before it's written, so that's true of any log that has only grown.
 spec fn pieces_are_from(contents: [u8]) -> Bool {
-  every logs.Log.read_piece(_, at, _, _) returned piece {
+  (every logs.Log.read_piece(_, at, _, _) returned piece {
     cards.is_piece_of(contents, at, piece.seen)
-  }
+  }) and every logs.Log.read_context(_, at) returned context { leads_up_to(contents, at, context) }
 }
 
 // A number that follows an escape counts as lying after `from` if its escape does.
-spec fn is_scrubbed(contents: [u8], from: Int, to: Int) -> Bool {
+spec fn is_scrubbed(policy: Policy, contents: [u8], from: Int, to: Int) -> Bool {
   every start in from..to {
     every hidden_end: Int {
-      if cards.has_number(contents, start, hidden_end) {
+      if cards.has_number(policy, contents, start, hidden_end) {
         logs.was_overwritten(start, hidden_end) or cards.is_cut_off(contents, from, start)
       }
     }
@@ -210,16 +222,14 @@ fn Pass.search_piece(
   edit context: List<u8>,
 ) -> cards.Search {
   claim every contents: List<u8> {
-    if succeeds and pieces_are_from(contents) {
-      cards.are_all_numbers(result.piece.numbers, contents, at, at + result.piece.bytes.size)
-        and cards.ends_well(contents, at, at + result.piece.bytes.size)
-    }
-  }
-
-  claim every contents: List<u8> {
-    if succeeds and pieces_are_from(contents) and not cards.is_after_digit(contents, at) {
-      cards.are_only_numbers(result.piece.numbers, contents, at)
-        and cards.hides_only_leading_digits(result.piece.bytes, contents, at)
+    if succeeds and pieces_are_from(contents) and leads_up_to(contents, at, old context) {
+      end = at + result.piece.bytes.size
+      cards.are_all_numbers(result.piece.numbers, @policy, contents, at, end)
+        and cards.ends_well(contents, at, end)
+        and leads_up_to(contents, end, context)
+        and (cards.is_after_digit(contents, at)
+          or (cards.are_only_numbers(result.piece.numbers, @policy, contents, at)
+            and cards.hides_only_leading_digits(result.piece.bytes, @policy, contents, at)))
     }
   }
 
@@ -229,17 +239,16 @@ fn Pass.search_piece(
   text.truncate(size)
   before = replace(edit context, policies.context(context, text))
   found = cards.search(text, @policy, before)
-  spec piece = found.piece
   prove every contents: List<u8> {
-    if cards.is_piece_of(contents, at, read) {
-      cards.are_all_numbers(piece.numbers, contents, at, at + size)
+    if cards.is_piece_of(contents, at, read) and leads_up_to(contents, at, before) {
+      cards.are_all_numbers(found.piece.numbers, @policy, contents, at, at + size)
         and cards.ends_well(contents, at, at + size)
         and (cards.is_after_digit(contents, at)
-          or (cards.are_only_numbers(piece.numbers, contents, at)
-            and cards.hides_only_leading_digits(piece.bytes, contents, at)))
+          or (cards.are_only_numbers(found.piece.numbers, @policy, contents, at)
+            and cards.hides_only_leading_digits(found.piece.bytes, @policy, contents, at)))
     }
   } by {
-    cards.cuts_change_nothing(contents, at, read, size, piece.numbers)
+    cards.cuts_change_nothing(@policy, contents, at, before, read, size, found.piece)
   }
 
   found
@@ -249,10 +258,10 @@ data Scanned { masked: Size = 0, spared: Size = 0 }
 
 // Masks the numbers from the cursor up to `lines_end`, unless the policy spares them.
 fn Pass.scan(edit self, log: logs.Log, edit cursor: Cursor, lines_end: Size) -> Scanned {
-  // No number is left readable, wherever the reads fall.
+  // No number is left readable unless it's spared, wherever the reads fall.
   claim every contents: List<u8> {
     if succeeds and pieces_are_from(contents) and not @journal.is_dry_run {
-      is_scrubbed(contents, old cursor.offset, lines_end)
+      is_scrubbed(@policy, contents, old cursor.offset, lines_end)
     }
   }
 
@@ -260,8 +269,8 @@ fn Pass.scan(edit self, log: logs.Log, edit cursor: Cursor, lines_end: Size) -> 
   claim before io.File.write_at(_, offset, data) {
     every contents: List<u8> {
       if pieces_are_from(contents) and not cards.is_after_digit(contents, old cursor.offset) {
-        cards.has_number(contents, offset, offset + data.size)
-          and cards.hides_only_leading_digits(data, contents, offset)
+        cards.has_number(old @policy, contents, offset, offset + data.size)
+          and cards.hides_only_leading_digits(data, old @policy, contents, offset)
       }
     }
   }
@@ -275,6 +284,8 @@ fn Pass.scan(edit self, log: logs.Log, edit cursor: Cursor, lines_end: Size) -> 
   claim before logs.Log.read_piece(_, at, _, _) {
     every write_masks(_, _, start, written, _) returned _ { start + written.bytes.size <= at }
   }
+
+  claim before logs.Log.read_context(_, _) { write_masks never called }
 
   // The next pass goes on from the end, and the cursor only moves past numbers once they're masked.
   claim if succeeds { cursor.offset == max(old cursor.offset, lines_end) }
@@ -304,7 +315,8 @@ fn Pass.scan(edit self, log: logs.Log, edit cursor: Cursor, lines_end: Size) -> 
 
     invariant every contents: List<u8> {
       if pieces_are_from(contents) {
-        is_scrubbed(contents, old cursor.offset, cursor.offset)
+        (@journal.is_dry_run or is_scrubbed(@policy, contents, old cursor.offset, cursor.offset))
+          and leads_up_to(contents, cursor.offset, context)
           and (cursor.offset == old cursor.offset
             or cards.ends_well(contents, old cursor.offset, cursor.offset))
       }
@@ -338,6 +350,14 @@ fn Pass.scrub(edit self, path: Path, rescans: Bool) -> Counts {
       and lines_end == extent.lines_end
   }
 
+  // It starts from the top, unless the log has been read under these rules.
+  claim before Pass.scan(_, _, cursor, _) { cursor.offset == 0 or not (rescans or cursor.is_stale) }
+
+  claim before Cursor.mark_fresh(_) { Pass.scan returned _ }
+  claim before Pass.scan(pass, scanned, _, _) {
+    pass.journal.is_dry_run or scanned.pretended.is_empty()
+  }
+
   var log = logs.open(path, @journal.is_dry_run)
   var cursor = Cursor(log, @journal.bookmark(log.id), @journal.rules())
   resumed = @resume(edit log, edit cursor)
@@ -355,6 +375,22 @@ fn Pass.scrub(edit self, path: Path, rescans: Bool) -> Counts {
 
 // A log that fails doesn't hold up the others.
 pub fn run(plan: Plan) -> Report {
+  // A dry run changes no file, and doesn't open a log to write.
+  claim if plan.is_dry_run {
+    io.open_to_write never called and io.File.write_at never called and io.save_private never called
+  }
+
+  claim before io.make_private_folders(folder, _) {
+    not plan.is_dry_run or last io.real_path(found) returned _ and found == folder
+  }
+
+  // No log is opened until the policy's rules are in force.
+  claim before logs.open(_, _) {
+    last Journal.adopt(_, rules, rescans) returned _
+      and rules == plan.policy.fingerprint()
+      and rescans == plan.rescans
+  }
+
   var journal = Journal.open(plan.state_folder, plan.is_dry_run)
   journal.adopt(plan.policy.fingerprint(), plan.rescans)
   inherited = journal.resumed().map(batch => Inherited { batch, is_finished: true })
