@@ -33,10 +33,10 @@ def journal_version():
         return None
 
 
-def kill_a_pass():
+def kill_a_pass(command=COMMAND):
     """Kills a pass soon after it saves its journal, which is when it's writing masks."""
     before = journal_version()
-    process = subprocess.Popen(COMMAND, stdout=subprocess.DEVNULL)
+    process = subprocess.Popen(command, stdout=subprocess.DEVNULL)
     while process.poll() is None and journal_version() == before:
         time.sleep(0.001)
     time.sleep(rng.uniform(0, 0.03))
@@ -67,3 +67,29 @@ report = subprocess.run(COMMAND, check=True, capture_output=True, text=True).std
 assert report.endswith(" 200100 in all, 0 bytes waiting\n"), report
 with open("app.log", "rb") as log:
     assert log.read() == masked_block * 20 + masked_added
+
+
+def run(command):
+    return subprocess.run(command, check=True, capture_output=True, text=True).stdout
+
+
+# A policy spares all but the Visa cards, and then a wider one's rescan is killed again and again.
+with open("app.log", "wb") as log:
+    log.write(block * 20)
+with open("visa.policy", "w") as policy:
+    policy.write("issuer 4 16\n")
+with open("wider.policy", "w") as policy:
+    policy.write("issuer 4 16\nissuer 37 15\nissuer 51-55\n")
+
+visas = 20 * block.count(b"4111111111111111")
+report = run(COMMAND + ["--policy", "visa.policy", "--rescan"])
+assert report.endswith(f" {visas} in all, 0 bytes waiting, {200000 - visas} spared\n"), report
+
+wider = COMMAND + ["--policy", "wider.policy"]
+assert sum(kill_a_pass(wider + ["--rescan"]) for _ in range(6)) > 0
+tried = run(wider + ["--dry-run"])
+report = run(wider)
+assert tried == report.replace("\n", " (dry run)\n"), (tried, report)
+assert report.endswith(" 200000 in all, 0 bytes waiting, 0 spared\n"), report
+with open("app.log", "rb") as log:
+    assert log.read() == masked_block * 20

@@ -40,3 +40,21 @@ for offset in $(seq 0 31); do
   "$PROGRAM" -s state wide.log | grep -q ': 1 masked, 0 resumed, 1 in all'
   [ "$(tail -c 30 wide.log)" = '\u0022****%20****+****%201111' ]
 done
+
+# The same for a field's name, which is spared just if it's whole.
+echo 'field id' > ids.policy
+for offset in $(seq 0 37); do
+  head -c $((4194304 - offset)) /dev/zero | tr '\0' , > wide.log
+  printf '%s\n' '"id": "4222222222222",x_id=4222222222222' >> wide.log
+  "$PROGRAM" -s ids --policy ids.policy wide.log | grep -q ': 1 masked, .* 1 spared$'
+  [ "$(tail -c 41 wide.log)" = '"id": "4222222222222",x_id=*********2222' ]
+done
+
+# A dry run makes no state folder, and says the same of what isn't a log.
+printf 'id=4222222222222 4222222222222\n' > try.log
+cp try.log before.log
+report=$("$PROGRAM" -s untried --policy ids.policy --dry-run try.log pipe folder 2> tried) || true
+[ "$report" = 'try.log: 1 masked, 0 resumed, 1 in all, 0 bytes waiting, 1 spared (dry run)' ]
+[ ! -e untried ]
+cmp try.log before.log
+"$PROGRAM" -s state pipe folder 2>&1 | cmp - tried
