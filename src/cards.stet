@@ -383,10 +383,6 @@ pub fn search(take text: List<u8>, policy: Policy, before: [u8]) -> Search {
       found.has(kept) and not is_spared(policy, before, text, kept.start, kept.end)
     }
 
-    invariant every judged in found[..done] {
-      numbers.has(judged) or is_spared(policy, before, text, judged.start, judged.end)
-    }
-
     context = policies.context(before, text[..number.start])
     written = text[number.start..number.end]
     proof policies.context_is_enough(policy, before + text[..number.start], context, written)

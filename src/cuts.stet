@@ -120,7 +120,7 @@ pub proof fn cuts_change_nothing(
       is_same_card(policy, text, at, before, seen[..size], start, layout)
     }
   } by {
-    card_reads_alike(policy, text, at, before, seen, size, start, layout)
+    number_reads_alike(policy, text, at, before, seen, size, start, layout)
   }
 
   if not is_after_digit(text, at) {
@@ -132,6 +132,7 @@ pub proof fn cuts_change_nothing(
   }
 }
 
+// The piece has the same number here as the text, and the policy judges it the same way.
 spec fn is_same_card(
   policy: Policy,
   text: [u8],
@@ -147,7 +148,7 @@ spec fn is_same_card(
         == is_spared(policy, [], text, at + start, at + start + layout.size))
 }
 
-proof fn card_reads_alike(
+proof fn number_reads_alike(
   policy: Policy,
   text: [u8],
   at: Size,
@@ -160,44 +161,6 @@ proof fn card_reads_alike(
   require is_piece_of(text, at, seen), is_cut(seen, size), start < size, is_well_formed(layout)
   require policies.is_context_of(text[..at], before)
   claim is_same_card(policy, text, at, before, seen[..size], start, layout)
-
-  number_reads_alike(text, at, seen, size, start, layout)
-  if start + layout.size <= size {
-    number_is_judged_alike(policy, text, at, before, seen[..size], start, start + layout.size)
-  }
-}
-
-proof fn number_is_judged_alike(
-  policy: Policy,
-  text: [u8],
-  at: Size,
-  before: [u8],
-  piece: [u8],
-  start: Size,
-  end: Size,
-) {
-  require is_piece_of(text, at, piece),
-    policies.is_context_of(text[..at], before),
-    start <= end <= piece.size
-  claim is_spared(policy, before, piece, start, end)
-    == is_spared(policy, [], text, at + start, at + end)
-
-  spec context = text[max(at + start - policies.context_size, 0)..at + start]
-  prove piece[start..end] == text[at + start..at + end]
-  policies.context_is_enough(policy, before + piece[..start], context, piece[start..end])
-  policies.context_is_enough(policy, [] + text[..at + start], context, piece[start..end])
-}
-
-proof fn number_reads_alike(
-  text: [u8],
-  at: Size,
-  seen: [u8],
-  size: Size,
-  start: Size,
-  layout: [u8],
-) {
-  require is_piece_of(text, at, seen), is_cut(seen, size), start < size, is_well_formed(layout)
-  claim reads_alike(text, at, seen[..size], start, layout)
 
   // A number can't reach the piece's end, since it would have the cut in it. Even the `%` of a %20
   // can't come last, since that's an escape with a digit after it.

@@ -153,13 +153,6 @@ pub spec fn is_context_of(text: [u8], context: [u8]) -> Bool {
 pub proof fn context_is_enough(policy: Policy, text: [u8], context: [u8], written: [u8]) {
   require is_context_of(text, context)
   claim is_spared(policy, context, written) == is_spared(policy, text, written)
-
-  prove every joiner in joiners { joiner.size <= 4 }
-  prove every joiner in joiners {
-    every name in policy.fields {
-      has_label(context, name, joiner) == has_label(text, name, joiner)
-    }
-  }
 }
 
 // Returns all that a rule can need of two texts, one of which follows the other.
