@@ -32,23 +32,64 @@ digits become `*`, and **that can't be undone.** So `%224111%201111+1111%201111`
 | resumed | numbers that an earlier pass had journaled, and this one finished |
 | in all | numbers masked in this log by all passes |
 | bytes waiting | the unfinished last line, which is left for the next pass |
+| spared | with `--policy`, numbers that this pass's search spared, unless they overlap a masked one |
 
 `--rescan` reads each log from its top. If the journal has numbers that a log you didn't name may
 still hold, each pass says so until you name that log, or pass `--forget`.
 
 It exits with 0 if all went well, 1 if a log failed or numbers may still be half-masked, and 2 for
-wrong arguments, a journal that can't be used, or another pass that's running.
+wrong arguments, a policy that's bad or has changed, a journal that can't be used, or another pass
+that's running.
 
 A 1 GB log takes 2 to 4 seconds and under 20 MB of memory, plus a few seconds for each million
 numbers. Only a run of digits that's broken by nothing but single separators and escapes has to fit
 in memory. One that's all likely numbers, such as a dump of zeros, takes about 16 times its size.
 
+## Sparing what isn't a card
+One in ten timestamps, long ids and decimals is a likely number. `--policy FILE` says which to
+spare, with one rule on each line. Blank lines, and those that begin with `#`, are ignored.
+
+    $ cat bank.policy
+    # our issuers
+    issuer 4 16 19
+    issuer 51-55 16
+
+    field id
+    fractions
+
+| Rule | What it spares |
+|-|-|
+| `issuer PREFIX LENGTH...` | every number that fits no issuer rule in both prefix and length. PREFIX is 1 to 8 digits, or a range of two equally long ones. A LENGTH is 13 to 19, and giving none means any |
+| `field NAME` | a number right after NAME and one of `=`, `="`, `: `, `":`, `": `, `":"` or `": "`. NAME is 1 to 32 ASCII letters, digits, `_`, `-` or `.`, and case matters. No such character may come right before it, so `field id` doesn't spare `card_id=` |
+| `fractions` | a solid number right after a digit and a dot |
+
+**A real card stays readable wherever a rule spares it,** and the exit code is still 0. Under this
+policy, that's every American Express card, and any card that's logged as `id=` or after `0.`, since
+the last two rules spare a number even if it fits an issuer. Numbers that overlap are judged one by
+one, and any that isn't spared is masked. Names and errors are masked whatever the policy says.
+
+Try a policy first with `--dry-run`, which prints and exits as the same command would without it,
+provided that no log is named twice and no write would fail. It changes no file, and only needs to
+read the logs.
+
+    $ printf 'ts=1799300000128 id=4123456789012345677 pan=4111111111111111\n' > pay.log
+    $ ./cardmask --state state --policy bank.policy --rescan --dry-run pay.log
+    pay.log: 1 masked, 0 resumed, 1 in all, 0 bytes waiting, 2 spared (dry run)
+
+The state folder remembers the rules in force, and a new folder takes any. A pass with other rules
+touches nothing and exits with 2, unless it has `--rescan`, which brings them into force. Each log
+that was scrubbed under other rules is then read from its top when it's next named, and keeps its
+total. Comments, spacing and the order of lines are no change. No `--policy` means no rules, so
+**`--rescan` without `--policy` masks all that was spared.**
+
 ## Limits
 - **Some cards aren't found,** and the exit code is still 0: those with dots, in groups of 6 and 13,
   encoded twice (`%2522`), touching any other digit, or in UTF-16 without its mark. Search for those
   another way, and stop them at the service.
-- **The first digit doesn't count,** so one in ten long ids and millisecond timestamps is masked
-  too. If you need those, log them in another form.
+- **Without a policy, the first digit doesn't count,** so one in ten long ids and millisecond
+  timestamps is masked too.
+- **A narrow issuer rule hints at the masked digits,** since whatever was masked fits one.
+- **An earlier version can't read this one's journal,** and calls it damaged.
 - **A last line that's never finished waits,** and shows as bytes waiting. Add a newline to it.
 - **Rotating by truncation needs a lock,** or a write could regrow the log, and the copy could be
   half-masked. Rotate under `flock state logrotate …`, or by renaming.
@@ -57,6 +98,8 @@ in memory. One that's all likely numbers, such as a dump of zeros, takes about 1
   with its log, in the first pass after the kill or the blackout.
 - **A second scan may mask more,** such as the last four and the next group in
   `************1111 1227 90219`, and count it again. Only rescan, or scrub a copy, when you need to.
+- **A copy's total can be too high** if a pass is cut short in a log whose lines the copy has too,
+  and some of their numbers were already masked in the copy alone.
 - **Links are followed,** so a service could point the scrubber at another file. Run it with no more
   rights than the logs' owner.
 
@@ -64,14 +107,25 @@ in memory. One that's all likely numbers, such as a dump of zeros, takes about 1
 The proofs are about one pass, and they trust the disk's syncs and SHA-256. None says that a pass
 succeeds.
 
-- **A scan that succeeds leaves no likely number readable, wherever the reads fall.** From where it
-  starts to the last newline, it overwrites every likely number's leading digits, provided that the
-  log has only grown meanwhile. That includes one with `+` or `%20`, and one after an escape, unless
-  the scan starts inside that escape, as it may where an earlier version stopped. That the table of
-  layouts is the one above is only tested, and so is starting at the right place, by the log's
-  bookmark.
+- **A scan that succeeds leaves no likely number readable unless the rules spare it, wherever the
+  reads fall.** From where it starts to the last newline, it overwrites every other likely number's
+  leading digits, provided that it's no dry run and the log has only grown meanwhile. That includes
+  one with `+` or `%20`, and one after an escape, unless the scan starts inside that escape, as it
+  may where an earlier version stopped. With no rules, nothing is spared. That the tables of layouts
+  and of what follows a field's name are those above is only tested. So are reading a policy, which
+  characters a name has, whether a number fits an issuer, and starting at the right place, by the
+  log's bookmark.
 - **A scan changes nothing else,** on the same condition, and if its start isn't right after a
-  digit. A number's leading digits don't include those of a `%20` between its groups.
+  digit. So it only changes a spared number where that overlaps a masked one. A number's leading
+  digits don't include those of a `%20` between its groups.
+- **No log is opened under other rules than those in force,** unless the pass has `--rescan` or a
+  new state folder. Telling rules apart, and saving them, are only tested.
+- **A scan starts from the top if its log's bookmark has other rules,** or says that a rescan under
+  new ones was cut short. Resuming never skips a piece that was searched before the last change.
+  That bookmarks and pieces are saved with the right rules is only tested.
+- **A dry run writes to no log and saves no journal.** It doesn't open a log to write, and only
+  touches a state folder that it has just found to be there. That it reports what the real pass
+  would is only tested.
 - **A scan never writes past the last newline** that the log had when the pass came to it. Resuming
   isn't covered: it finishes a journaled number even if a truncation has since taken its newline.
 - **A write only turns digits into stars,** in bytes that were just read back from the log. The
@@ -81,10 +135,10 @@ succeeds.
   fails, and it only succeeds after a sync. Recording or retiring one piece's positions loses no
   other piece's. When a pass may retire those of a copied or lost log is only tested.
 - **Whichever of a piece's stars reached the disk, its journal entry recognizes it and supplies the
-  rest.** Resuming only writes a piece that matches the entry's digest. Reading that piece from the
-  log, and trying every entry, are only tested.
-- **A piece, once masked, keeps nothing of its hidden digits but where the numbers were.** That
-  nothing else of a log's contents reaches the journal or the report is only tested.
+  rest,** whatever the rules are by then. Resuming only writes a piece that matches the entry's
+  digest. Reading that piece from the log, and trying every entry, are only tested.
+- **A piece, once masked, keeps nothing of its hidden digits but where the masked numbers were.**
+  That nothing else of a log's contents reaches the journal or the report is only tested.
 - **A log's path is masked as it's opened,** and just two of the program's functions print anything
   but the help. That they mask what they print, and that the journal gets no other name, is only
   tested.
@@ -100,7 +154,10 @@ succeeds.
 - That compressed and UTF-16 logs are refused.
 - That an earlier version's half-masked numbers are finished, that its journal's names are masked,
   and that `--rescan` then counts each card once.
-- The whole program against a plain model of the masking rule.
+- The whole program against a plain model of the masking rule, the policy's rules and the count of
+  what's spared.
+- That each number ends up masked and counted once, or spared whole, in generated histories of rule
+  changes, stopped passes and dry runs, and after real kills of a rescan under new rules.
 - Rotation, truncation, rewrites during a pass, and two passes at once. The one race that's left is
   the truncation that needs a lock.
 - That the state folder, the report and the errors are the same for two cards with the same last
