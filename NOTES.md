@@ -1,12 +1,9 @@
 # Notes
 
 ## Open questions
-- Is a digest of spared text acceptable in the journal? Digests cover text as a pass left it, with
-  its spared numbers readable. If later rules mask one, someone who can read the journal could find
-  its digits by trying them all against an older digest. A log's own bookmark is replaced before
-  that mask is written. But the digest of a resumed piece stays until a pass gets through every
-  named file, and a deleted copy's bookmark stays until another log takes its path. For now that's
-  accepted, since leaving spared digits out would let a rewritten log pass for a scrubbed one.
+- Should `--show` also hide a spared number that's in the 40 bytes before another? For now it's
+  shown as the log has it, since the ticket asks for those bytes and rule 5 only covers masked
+  digits. But if a policy spares a real card, even in a dry run, that card can be printed.
 
 ## Rules that must always hold
 1. No likely number on a finished line is left readable after a successful pass, escaped or not,
@@ -19,12 +16,16 @@
    whatever a kill or a blackout left half-masked, and keeps its `%20`s, even if the rules now spare it.
 4. An old journal never damages a log that has since been rotated or rewritten.
 5. The journal and the report never give away a masked digit. Names and errors are masked whatever
-   the policy spares.
+   the policy spares. So where `--show` prints what leads up to a number, it has stars for the digits
+   that are masked there, or that would be but for `--dry-run`.
 6. An unfinished last line is left alone until it's finished.
 7. Each number is counted once in its file's total, however often a pass is cut short.
 8. A pass touches nothing if its policy is bad, or if its rules aren't those in force and it has no
    `--rescan`.
 9. A dry run changes no file, and otherwise prints and exits as the real pass would.
+10. `--show` only adds its lines. The logs, the state folder, the counts and the exit code are as
+    they'd be without it.
+11. Those lines are the same wherever the reads fall.
 
 ## Other rules
 - Only digits bound a number, so one that touches letters, as in `%B4111111111111111^`, is masked.
@@ -75,3 +76,7 @@
 - A number is judged by the text before it, as that was when the scan began. So a field's name that
   overlaps a likely number may stop or start matching once that number is masked.
 - A dry run takes the state folder's lock, if there is a folder, so it keeps other passes out.
+- A spared number that overlaps a masked one isn't counted, so `--show` gives its line to the masked
+  one, even if the spared one starts first.
+- For `--show`, only LF ends a line, and printable ASCII runs from the space to `~`. A log that's
+  named twice gets up to N lines of each kind both times.

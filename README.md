@@ -89,6 +89,9 @@ total. Comments, spacing and the order of lines are no change. No `--policy` mea
 - **Without a policy, the first digit doesn't count,** so one in ten long ids and millisecond
   timestamps is masked too.
 - **A narrow issuer rule hints at the masked digits,** since whatever was masked fits one.
+- **An older digest of once-spared text may stay in the journal** after later rules have masked that
+  text. Someone who can read it could find the digits by trying them all, so keep the state folder
+  as private as the logs.
 - **An earlier version can't read this one's journal,** and calls it damaged.
 - **A last line that's never finished waits,** and shows as bytes waiting. Add a newline to it.
 - **Rotating by truncation needs a lock,** or a write could regrow the log, and the copy could be
