@@ -45,6 +45,12 @@ test "numbers that overlap are all found, and count as one" {
   expect count(find(text)) == 1
 }
 
+test "of numbers that overlap, the one that starts first is counted" {
+  text = "0006 4111 1111 1111 1111,4222222222222"
+  expect counted(find(text)).map(number => number.start) == [0, 25]
+  expect search(text.bytes, policies.parse("issuer 5"), []).spared == counted(find(text))
+}
+
 expect count(find("4111 1111 1111 1111 5555 5555 5555 4444,4222222222222")) == 3
 
 expect masked("pan=4111111111111111;") == "pan=************1111;"
@@ -105,7 +111,7 @@ test "each layout has 13 to 19 digits, and keeps just the last four" {
 
 fn searched(text: Str, rules: Str) -> (Text, Size) {
   found = search(text.bytes, policies.parse(rules), [])
-  (found.piece.bytes.utf8_lossy(), found.spared)
+  (found.piece.bytes.utf8_lossy(), found.spared.size)
 }
 
 test "numbers that overlap are judged one by one, and only count as spared if all are" {

@@ -328,7 +328,7 @@ fn Pass.scan(edit self, log: logs.Log, edit cursor: Cursor, lines_end: Size) -> 
     }
 
     scanned.masked += cards.count(piece.numbers)
-    scanned.spared += spared
+    scanned.spared += spared.size
     cursor.advance(piece)
     @journal.set_bookmark(cursor.bookmark())
 
