@@ -120,15 +120,42 @@ pub fn with_cards_masked(text: Str, rules: [Rule] = []) -> Text {
 
 fn overlap(a: Found, b: Found) -> Bool { a.start < b.end and b.start < a.end }
 
-pub fn count_spared(text: Str, rules: [Rule]) -> Int {
+// Returns the numbers that count, whether as masked or as spared.
+fn counted_cards(text: Str, rules: [Rule]) -> List<Found> {
   cards = cards_in(text, rules)
   var counted = List<Found>()
   for card in cards {
-    if cards.any(other => not other.is_spared and overlap(card, other)) { continue }
+    if card.is_spared and cards.any(other => not other.is_spared and overlap(card, other)) {
+      continue
+    }
+
     if not counted.any(other => overlap(card, other)) { counted.push(card) }
   }
 
-  counted.size
+  counted
+}
+
+pub fn count_spared(text: Str, rules: [Rule]) -> Int {
+  counted_cards(text, rules).count(card => card.is_spared)
+}
+
+// What `--show` prints for a file that's named "log".
+pub fn shown_lines(text: Str, rules: [Rule], limit: Int) -> List<Text> {
+  (cards, masked) = (counted_cards(text, rules), with_cards_masked(text, rules))
+  var lines = List<Text>()
+  for at, card in cards {
+    if cards[..at].count(other => other.is_spared == card.is_spared) >= limit { continue }
+    var lead_up = ""
+    for byte in masked.bytes[max(card.start - 40, 0)..card.start] {
+      lead_up.push(if 32 <= byte <= 126 { byte } else { '?' })
+      if byte == '\n' { lead_up.clear() }
+    }
+
+    verdict = if card.is_spared { "spared" } else { "masked" }
+    lines.push("log:{card.start}: {verdict}: {lead_up}<number>")
+  }
+
+  lines
 }
 
 // Draws a few rules, of any kind, that the pieces below can meet.
