@@ -99,7 +99,7 @@ pub fn Log.read_if_there(self, at: Size, size: Size) -> List<u8>? {
   @as_pretended(at, try @file.read_exact(at, size))
 }
 
-// Reads as much of what leads up to `at` as a policy's rules can need.
+// Reads as much of what leads up to `at` as a policy's rules or an excerpt can need.
 pub fn Log.read_context(self, at: Size) -> List<u8> {
   claim never uses files except [files.read]
   claim every contents: List<u8> {

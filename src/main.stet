@@ -35,25 +35,31 @@ data Options {
   rescan: Bool,       // read each log from its top, and not just what has been added
   forget: Bool,       // give up on half-masked numbers that none of these logs has
   dry_run: Bool,      // report what the pass would do, and change nothing
+  show: ShowLimit?,   // print where the first N masked and N spared numbers of each log are
   logs: Logs,
 }
 
 type Logs = List<cli.File> where it.size > 0
+type ShowLimit = Int where 1 <= it <= 1000
 
 Options is cli.Cli {
-  state as "-s --state DIR", policy as "--policy FILE", logs as "LOG"
+  state as "-s --state DIR", policy as "--policy FILE", show as "--show N", logs as "LOG"
 }
 
-// A file's name or an option can hold a card number too, so all that's shown goes through here.
+// A file's name or an option can hold a card number too, so each one that's shown goes through
+// here.
 fn safe_to_show(line: Str) -> Text { printf.replace_control_chars(cards.masked(line)) }
 
 fn complain(message: Str) { io.print_error(safe_to_show("cardmask: {message}")) }
 
 fn print_counts(name: Str, counts: scrub.Counts, options: Options) {
+  shown_name = safe_to_show(name)
+  for excerpt in counts.excerpts { Console.print(excerpt.line(shown_name)) }
+
   spared = if options.policy is none { "" } else { ", {counts.spared} spared" }
   ending = if options.dry_run { " (dry run)" } else { "" }
   Console.print(
-    "{safe_to_show(name)}: {counts.masked} masked, {counts.resumed} resumed, "
+    "{shown_name}: {counts.masked} masked, {counts.resumed} resumed, "
       + "{counts.total} in all, {counts.waiting_bytes} bytes waiting{spared}{ending}"
   )
 }
@@ -129,6 +135,7 @@ fn run(read_size: Size) -> u8 {
     rescans: options.rescan,
     forgets_lost: options.forget,
     is_dry_run: options.dry_run,
+    excerpt_limit: options.show else 0,
   }
 
   report = scrub.run(plan) catch e {

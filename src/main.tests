@@ -1622,7 +1622,8 @@ fn try_then_scrub(arguments: Str) -> CommandResult {
   expect main_host().edit_disk(disk => disk.changes_tried) == changes
 
   result = scrub_logs(arguments)
-  expect tried == CommandResult { ..result, stdout: result.stdout.replace("\n", " (dry run)\n") }
+  stdout = result.stdout.replace("\n", " (dry run)\n").replace("<number> (dry run)", "<number>")
+  expect tried == CommandResult { ..result, stdout }
   result
 }
 
@@ -1771,5 +1772,130 @@ test "whatever rules came before, each leak ends up masked and counted once, or 
     }
 
     for at, total in totals { expect result.stdout.lines()[at].contains(" {total} in all") }
+  })
+}
+
+// Showing where the numbers are
+
+const show_policy = "issuer 4 16\nissuer 51-55 16\nfield id\nfractions\n"
+
+// The result of a pass that went well, and printed these lines.
+fn printed(lines: [Str]) -> CommandResult { CommandResult { stdout: lines.join("\n") + "\n" } }
+
+test "--show prints a log's numbers right before its report line" with scenarios {
+  with_log("", each(1..=80), () => {
+    write_file(
+      "app.log",
+      "checkout ts=1799300000128 status=ok id7\norder 7 paid, pan=4111111111111111\n",
+    )
+    expect scrub_under(show_policy, "--show 5 app.log") == printed([
+      "app.log:12: spared: checkout ts=<number>",
+      "app.log:58: masked: order 7 paid, pan=<number>",
+      "app.log: 1 masked, 0 resumed, 1 in all, 0 bytes waiting, 1 spared",
+    ])
+  })
+}
+
+test "--show has a limit for each log and kind, in a dry run, a pass and a rescan" with scenarios {
+  with_log("", each(1, 32, 1000), () => {
+    write_file(
+      "a.log",
+      "ts=1799300000128\nts=1799300000136\npan=4111 1111 1111 1111\nid=4012888888881881\n"
+        + "pan=5555-5555-5555-4444\ncard 4012888888881881\n",
+    )
+    write_file("quiet.log", "nothing here\n")
+    write_file("b.log", "score=0.4512345678901234\nretry pan=4111111111111111")
+    expect scrub_under(show_policy, "--dry-run --show 2 a.log quiet.log b.log") == printed([
+      "a.log:3: spared: ts=<number>",
+      "a.log:20: spared: ts=<number>",
+      "a.log:38: masked: pan=<number>",
+      "a.log:82: masked: pan=<number>",
+      "a.log: 3 masked, 0 resumed, 3 in all, 0 bytes waiting, 3 spared (dry run)",
+      "quiet.log: 0 masked, 0 resumed, 0 in all, 0 bytes waiting, 0 spared (dry run)",
+      "b.log:8: spared: score=0.<number>",
+      "b.log: 0 masked, 0 resumed, 0 in all, 26 bytes waiting, 1 spared (dry run)",
+    ])
+
+    expect scrub_under(show_policy, "--show 1 a.log b.log") == printed([
+      "a.log:3: spared: ts=<number>",
+      "a.log:38: masked: pan=<number>",
+      "a.log: 3 masked, 0 resumed, 3 in all, 0 bytes waiting, 3 spared",
+      "b.log:8: spared: score=0.<number>",
+      "b.log: 0 masked, 0 resumed, 0 in all, 26 bytes waiting, 1 spared",
+    ])
+
+    expect scrub_under(show_policy, "--rescan --show 1000 a.log") == printed([
+      "a.log:3: spared: ts=<number>",
+      "a.log:20: spared: ts=<number>",
+      "a.log:61: spared: id=<number>",
+      "a.log: 0 masked, 0 resumed, 3 in all, 0 bytes waiting, 3 spared",
+    ])
+
+    expect scrub_under(show_policy.replace("fractions\n", ""), "--show 3 a.log") == policy_changed
+  })
+}
+
+test "a lead-up is at most 40 bytes of its line, in printable ASCII" with scenarios {
+  (letters, zs) = ("abcdefghijabcdefghijabcdefghijklmnopqrs", "z".repeat(38))
+  with_log("", each(1..=64), () => {
+    write_file(
+      "edge.log",
+      "4111111111111111\n{letters}=4111111111111111\nX{letters}=378282246310005\n"
+        + "café\t\u{1b}[0m pan=5555555555554444\r\né{zs}=4222222222222\n",
+    )
+    expect scrub_logs("--show 9 edge.log") == printed([
+      "edge.log:0: masked: <number>",
+      "edge.log:57: masked: {letters}=<number>",
+      "edge.log:115: masked: {letters}=<number>",
+      "edge.log:146: masked: caf????[0m pan=<number>",
+      "edge.log:205: masked: ?{zs}=<number>",
+      "edge.log: 5 masked, 0 resumed, 5 in all, 0 bytes waiting",
+    ])
+  })
+}
+
+test "--show masks a log's name, and finds where an encoded card starts" with scenarios {
+  with_log("", () => {
+    write_file("4111111111111111.log", "q=%224111%201111+1111%201111%22\na=1%264111111111111111\n")
+    expect scrub_logs("--show 9 4111111111111111.log") == printed([
+      "************1111.log:5: masked: q=%22<number>",
+      "************1111.log:36: masked: a=1%<number>",
+      "************1111.log: 2 masked, 0 resumed, 2 in all, 0 bytes waiting",
+    ])
+  })
+}
+
+test "a wrong N touches nothing, and isn't shown" with scenarios {
+  n = each(
+    "1001",
+    "0",
+    "-1",
+    "1.5",
+    "ten",
+    "",
+    "4111111111111111",
+    `\x224111111111111111`,
+    "9".repeat(30),
+  )
+  with_log("pan=4111111111111111\n", () => {
+    before = whole_disk()
+    result = scrub_logs(each("--show '{n}' log", "'--show={n}' log"))
+    expect result.exit_code == 2 and result.stdout == "" and whole_disk() == before
+    expect result.stderr.starts_with("cardmask: --show") and not result.stderr.contains("11")
+  })
+}
+
+test "any log is shown as the model says, under any rules and wherever the reads fall" (
+  pieces: List<model.Piece>,
+  seed: u32,
+  size: u8,
+  extra: model.Digit,
+) with scenarios {
+  (text, rules) = (model.log_text(pieces) + "\n", model.some_rules(seed))
+  with_log(text, 1 + Int(size), () => {
+    write_file("rules", model.policy_text(rules))
+    lines =
+      try_then_scrub("--policy rules --show {1 + extra} log").stdout.lines().map(line => "{line}")
+    expect lines[..lines.size - 1] == model.shown_lines(text, rules, 1 + extra)
   })
 }

@@ -2,6 +2,7 @@
 import io
 import ./bookmarks { Cursor }
 import ./cards
+import ./excerpts { Collector, Excerpt }
 import ./journals { Batch, Era, Journal }
 import ./logs
 import ./policies { Policy }
@@ -17,6 +18,7 @@ pub data Plan {
   rescans: Bool,
   forgets_lost: Bool,
   is_dry_run: Bool,
+  excerpt_limit: Size,  // for each log and verdict
 }
 
 pub data Counts {
@@ -25,6 +27,7 @@ pub data Counts {
   total: Size,          // in this pass and all the earlier ones
   waiting_bytes: Size,  // in an unfinished last line
   spared: Size,
+  excerpts: List<Excerpt>,  // of the first that were masked or spared
 }
 
 pub type Outcome =
@@ -47,6 +50,7 @@ type Pass {
   journal: Journal,
   policy: Policy,
   read_size: Size,
+  excerpt_limit: Size,
   inherited: List<Inherited> = [],
   searched: List<logs.LogId> = [],  // the logs that have been searched for those
 }
@@ -254,7 +258,7 @@ fn Pass.search_piece(
   found
 }
 
-data Scanned { masked: Size = 0, spared: Size = 0 }
+data Scanned { masked: Size = 0, spared: Size = 0, excerpts: List<Excerpt> = [] }
 
 // Masks the numbers from the cursor up to `lines_end`, unless the policy spares them.
 fn Pass.scan(edit self, log: logs.Log, edit cursor: Cursor, lines_end: Size) -> Scanned {
@@ -307,6 +311,7 @@ fn Pass.scan(edit self, log: logs.Log, edit cursor: Cursor, lines_end: Size) -> 
   if not @journal.is_dry_run { log.sync() }
 
   var scanned = Scanned {}, pieces = 0, context = log.read_context(cursor.offset)
+  var collector = Collector(@excerpt_limit, context)
   while cursor.offset < lines_end {
     invariant old cursor.offset <= cursor.offset <= max(old cursor.offset, lines_end)
     invariant every write_masks(_, _, start, written, _) returned _ {
@@ -329,6 +334,7 @@ fn Pass.scan(edit self, log: logs.Log, edit cursor: Cursor, lines_end: Size) -> 
 
     scanned.masked += cards.count(piece.numbers)
     scanned.spared += spared.size
+    collector.add(cursor.offset, piece, spared)
     cursor.advance(piece)
     @journal.set_bookmark(cursor.bookmark())
 
@@ -336,7 +342,7 @@ fn Pass.scan(edit self, log: logs.Log, edit cursor: Cursor, lines_end: Size) -> 
     if pieces % pieces_per_save == 0 { @journal.save() }
   }
 
-  scanned
+  Scanned { ..scanned, excerpts: collector.in_order() }
 }
 
 fn Pass.scrub(edit self, path: Path, rescans: Bool) -> Counts {
@@ -365,12 +371,12 @@ fn Pass.scrub(edit self, path: Path, rescans: Bool) -> Counts {
   @journal.set_bookmark(cursor.bookmark())
 
   extent = log.extent(cursor.offset, @read_size)
-  Scanned { masked, spared } = @scan(log, edit cursor, extent.lines_end)
+  Scanned { masked, spared, excerpts } = @scan(log, edit cursor, extent.lines_end)
   cursor.mark_fresh()
   @journal.set_bookmark(cursor.bookmark())
 
   waiting_bytes = extent.size - extent.lines_end
-  Counts { masked, resumed, total: cursor.total, waiting_bytes, spared }
+  Counts { masked, resumed, total: cursor.total, waiting_bytes, spared, excerpts }
 }
 
 // A log that fails doesn't hold up the others.
@@ -394,7 +400,14 @@ pub fn run(plan: Plan) -> Report {
   var journal = Journal.open(plan.state_folder, plan.is_dry_run)
   journal.adopt(plan.policy.fingerprint(), plan.rescans)
   inherited = journal.resumed().map(batch => Inherited { batch, is_finished: true })
-  var pass = Pass { journal, policy: plan.policy, read_size: plan.read_size, inherited }
+  var pass = Pass {
+    journal,
+    policy: plan.policy,
+    read_size: plan.read_size,
+    excerpt_limit: plan.excerpt_limit,
+    inherited,
+  }
+
   pass.inherit()
 
   var outcomes = List<Outcome>()
