@@ -1899,3 +1899,116 @@ test "any log is shown as the model says, under any rules and wherever the reads
     expect lines[..lines.size - 1] == model.shown_lines(text, rules, 1 + extra)
   })
 }
+
+fn without_excerpts(result: CommandResult) -> CommandResult {
+  kept = result.stdout.lines().filter(line => not line.ends_with("<number>"))
+  CommandResult { ..result, stdout: kept.map(line => "{line}\n").join("") }
+}
+
+// What a pass printed, unless it was killed, and what it left.
+data Trace { result: CommandResult?, log: Text?, state: List<List<u8>> }
+
+// Stops a pass over one line that has this card three times, and then tries and runs another.
+fn traces_of_line(card: Str, options: Str, operation: Int, stop: Stop) -> List<Trace> {
+  var traces = List<Trace>()
+  with_log("a={card},b={card},id=4222222222222,c={card}\n", () => {
+    write_file("rules", "field id")
+    arguments = "--policy rules {options} log"
+    for is_first in [true, false] {
+      result = if is_first {
+        scrub_until(operation, stop, arguments)
+      } else {
+        some(try_then_scrub(arguments))
+      }
+
+      traces.push(Trace { result, log: read_file("log"), state: saved_state() })
+    }
+  })
+
+  if operation == 2 * most_operations { expect traces[0].result is none }  // So none was left out.
+  traces
+}
+
+test "wherever a pass stops, --show only adds its lines" with scenarios {
+  set_time_limit(120s)
+  (operation, stop) = (each(1..=2 * most_operations), each(Stop.all))
+  shown = traces_of_line("4111111111111111", "--show 9", operation, stop)
+  expect shown.map(trace => Trace { ..trace, result: trace.result.map(without_excerpts) })
+    == traces_of_line("4111111111111111", "", operation, stop)
+}
+
+test "wherever a pass stops, no line depends on the masked digits" with scenarios {
+  set_time_limit(120s)
+  (operation, stop) = (each(1..=2 * most_operations), each(Stop.all))
+  (card, twin) = each(
+    ("4111111111111111", "5500000000081111"),
+    ("4111%201111+1111-1111", "5500%200000+0008-1111"),
+  )
+  expect traces_of_line(card, "--show 9", operation, stop).map(trace => trace.result)
+    == traces_of_line(twin, "--show 9", operation, stop).map(trace => trace.result)
+}
+
+test "wherever a pass stops, each number that's reported has its line, and no other"
+    with scenarios {
+  set_time_limit(120s)
+  (operation, stop) = (each(1..=2 * most_operations), each(Stop.all))
+  all_lines = [
+    "log:2: masked: a=<number>",
+    "log:21: masked: a=************1111,b=<number>",
+    "log:41: spared: =************1111,b=************1111,id=<number>",
+    "log:57: masked: 1,b=************1111,id=4222222222222,c=<number>",
+  ]
+  for trace in traces_of_line("4111111111111111", "--show 9", operation, stop) {
+    lines = (trace.result else continue).stdout.lines()
+    report = lines.last() else continue
+    shown = lines[..lines.size - 1]
+    expect shown == all_lines.last_items(shown.size)
+    expect report.starts_with("log: {shown.count(line => line.contains(": masked: "))} masked, ")
+    expect report.ends_with(" {shown.count(line => line.contains(": spared: "))} spared")
+  }
+}
+
+test "a resumed number gets no line, and is finished where it leads up to another" with scenarios {
+  with_log("", each(1..=40), () => {
+    // The batch's piece ends in the middle of a line, which is where the scan starts.
+    above = each("", "4222222222222;")
+    write_file("log", "{above}pan=4111111111111111,")
+    record_batch(above.size)
+    write_file("log", "{above}pan=*****11111111111,378282246310005\n")
+    lead_up = "{model.with_cards_masked(above)}pan=************1111,"
+    expect try_then_scrub("--show 9 log")
+      == if above == "" {
+        printed([
+          "log:21: masked: {lead_up}<number>",
+          "log: 1 masked, 1 resumed, 2 in all, 0 bytes waiting",
+        ])
+      } else {
+        printed([
+          "log:0: masked: <number>",
+          "log:35: masked: {lead_up}<number>",
+          "log: 2 masked, 1 resumed, 3 in all, 0 bytes waiting",
+        ])
+      }
+  })
+}
+
+test "a scan that starts in the middle of a line shows all 40 bytes" with scenarios {
+  with_log("abcdefghijklmnopqrstuvwxyz;4111111111111111,", () => {
+    record_batch()
+    append("4222222222222\n")
+    expect try_then_scrub("--show 1 log").stdout
+      .starts_with("log:44: masked: efghijklmnopqrstuvwxyz;************1111,<number>\n")
+  })
+}
+
+test "offsets count from the log's top, in a pass that reads only what's new" with scenarios {
+  with_log(leaky, () => {
+    expect scrub_logs("log").exit_code == 0
+    append("pan=4111111111111111\n")
+    expect scrub_logs("--show 1 log log") == printed([
+      "log:{leaky.size + 4}: masked: pan=<number>",
+      "log: 1 masked, 0 resumed, 5 in all, 0 bytes waiting",
+      "log: 0 masked, 0 resumed, 5 in all, 0 bytes waiting",
+    ])
+  })
+}
