@@ -2,6 +2,7 @@
 """Kills the built program again and again on a large log that's being appended to."""
 import os
 import random
+import re
 import subprocess
 import threading
 import time
@@ -82,8 +83,20 @@ with open("wider.policy", "w") as policy:
     policy.write("issuer 4 16\nissuer 37 15\nissuer 51-55\n")
 
 visas = 20 * block.count(b"4111111111111111")
-report = run(COMMAND + ["--policy", "visa.policy", "--rescan"])
+visa = COMMAND + ["--policy", "visa.policy", "--rescan"]
+*shown, tried = run(visa + ["--dry-run", "--show", "1000"]).splitlines()
+report = run(visa)
+assert tried == report.replace("\n", " (dry run)"), (tried, report)
 assert report.endswith(f" {visas} in all, 0 bytes waiting, {200000 - visas} spared\n"), report
+
+# That dry run showed the first thousand of each kind.
+expected, left = [], {"masked": 1000, "spared": 1000}
+for match in re.finditer(rb"note=(?:%22|\\u0022)?([0-9])", block):
+    at, verdict = match.start(1), "masked" if match[1] == b"4" else "spared"
+    left[verdict] -= 1
+    if left[verdict] >= 0:
+        expected.append(f"app.log:{at}: {verdict}: {block[at - 40 : at].decode()}<number>")
+assert len(shown) == 2000 and shown == expected
 
 wider = COMMAND + ["--policy", "wider.policy"]
 assert sum(kill_a_pass(wider + ["--rescan"]) for _ in range(6)) > 0
