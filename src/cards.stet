@@ -252,29 +252,38 @@ pub fn find(text: [u8]) -> List<Number> {
   numbers
 }
 
-// Takes what `find` returned, and leaves out each number that overlaps one already counted.
-pub fn counted(numbers: [Number]) -> List<Number> {
-  var kept = List<Number>(), end = 0
+// Counts what `find` returned, leaving out each number that overlaps one already counted.
+pub fn count(numbers: [Number]) -> Size {
+  var counted = 0, end = 0
   for number in numbers {
+    if number.start >= end { (counted, end) = (counted + 1, number.end) }
+  }
+
+  counted
+}
+
+// Returns the first of the numbers that `count` counts.
+pub fn first_counted(numbers: [Number], limit: Size) -> List<Number> {
+  var counted = List<Number>(), end = 0
+  for number in numbers {
+    if counted.size == limit { break }
     if number.start < end { continue }
-    kept.push(number)
+    counted.push(number)
     end = number.end
   }
 
-  kept
+  counted
 }
 
-pub fn count(numbers: [Number]) -> Size { counted(numbers).size }
-
-// The same for spared numbers that overlap no masked one. Both are in order of where they start.
-fn counted_apart(take spared: List<Number>, masked: [Number]) -> List<Number> {
+// Keeps the spared numbers that overlap no masked one. Both are in order of where they start.
+fn apart_from(take spared: List<Number>, masked: [Number]) -> List<Number> {
   var next = 0
   spared.retain(number => {
     while next < masked.size and masked[next].end <= number.start { next += 1 }
     next == masked.size or masked[next].start >= number.end
   })
 
-  counted(spared)
+  spared
 }
 
 // In the number that starts at `start`, this byte is one of the two digits of a %20. It goes by the
@@ -353,7 +362,7 @@ pub spec fn hides_only_cards(bytes: [u8], policy: Policy, before: [u8], text: [u
   }
 }
 
-// `spared` has just the numbers that count as spared.
+// `spared` leaves out the numbers that overlap a masked one.
 pub data Search { piece: Masked, spared: List<Number> }
 
 // Masks each likely number that the policy doesn't spare. `before` is what leads up to the text.
@@ -405,7 +414,7 @@ pub fn search(take text: List<u8>, policy: Policy, before: [u8]) -> Search {
     stars_are_hidden(number, text, layout)
   }
 
-  Search { spared: counted_apart(spared, numbers), piece: mask(text, numbers) }
+  Search { spared: apart_from(spared, numbers), piece: mask(text, numbers) }
 }
 
 // Masks every likely number, whatever a pass's policy is.

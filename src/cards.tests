@@ -47,8 +47,9 @@ test "numbers that overlap are all found, and count as one" {
 
 test "of numbers that overlap, the one that starts first is counted" {
   text = "0006 4111 1111 1111 1111,4222222222222"
-  expect counted(find(text)).map(number => number.start) == [0, 25]
-  expect search(text.bytes, policies.parse("issuer 5"), []).spared == counted(find(text))
+  numbers = each(find(text), search(text.bytes, policies.parse("issuer 5"), []).spared)
+  limit = each(0..=3)
+  expect first_counted(numbers, limit).map(number => number.start) == [0, 25].first_items(limit)
 }
 
 expect count(find("4111 1111 1111 1111 5555 5555 5555 4444,4222222222222")) == 3
@@ -111,7 +112,7 @@ test "each layout has 13 to 19 digits, and keeps just the last four" {
 
 fn searched(text: Str, rules: Str) -> (Text, Size) {
   found = search(text.bytes, policies.parse(rules), [])
-  (found.piece.bytes.utf8_lossy(), found.spared.size)
+  (found.piece.bytes.utf8_lossy(), count(found.spared))
 }
 
 test "numbers that overlap are judged one by one, and only count as spared if all are" {

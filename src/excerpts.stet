@@ -38,11 +38,11 @@ pub fn Collector.new(limit: Size, scrubbed: [u8]) -> Collector {
 }
 
 pub fn Collector.add(edit self, at: Size, piece: cards.Masked, spared: [cards.Number]) {
-  for number in cards.counted(piece.numbers).first_items(@limit - @masked.size) {
+  for number in cards.first_counted(piece.numbers, @limit - @masked.size) {
     @masked.push(@excerpt(at, piece, number, :masked))
   }
 
-  for number in spared.first_items(@limit - @spared.size) {
+  for number in cards.first_counted(spared, @limit - @spared.size) {
     @spared.push(@excerpt(at, piece, number, :spared))
   }
 

@@ -333,7 +333,7 @@ fn Pass.scan(edit self, log: logs.Log, edit cursor: Cursor, lines_end: Size) -> 
     }
 
     scanned.masked += cards.count(piece.numbers)
-    scanned.spared += spared.size
+    scanned.spared += cards.count(spared)
     collector.add(cursor.offset, piece, spared)
     cursor.advance(piece)
     @journal.set_bookmark(cursor.bookmark())
