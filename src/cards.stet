@@ -252,10 +252,26 @@ pub fn find(text: [u8]) -> List<Number> {
   numbers
 }
 
+// How many of these count, after a counted number that ends at `end`.
+spec fn count_after(end: Int, numbers: [Number]) -> Int {
+  claim result >= 0
+
+  first = numbers.first() else return 0
+  if first.start < end {
+    count_after(end, numbers[1..])
+  } else {
+    1 + count_after(first.end, numbers[1..])
+  }
+}
+
 // Counts what `find` returned, leaving out each number that overlaps one already counted.
 pub fn count(numbers: [Number]) -> Size {
+  claim result == count_after(0, numbers)
+
   var counted = 0, end = 0
-  for number in numbers {
+  for done, number in numbers {
+    invariant counted + count_after(end, numbers[done..]) == count_after(0, numbers)
+
     if number.start >= end { (counted, end) = (counted + 1, number.end) }
   }
 
@@ -264,8 +280,14 @@ pub fn count(numbers: [Number]) -> Size {
 
 // Returns the first of the numbers that `count` counts.
 pub fn first_counted(numbers: [Number], limit: Size) -> List<Number> {
+  claim result.size == min(limit, count(numbers))
+  claim every number in result { numbers.has(number) }
+
   var counted = List<Number>(), end = 0
-  for number in numbers {
+  for done, number in numbers {
+    invariant counted.size <= limit
+    invariant counted.size + count_after(end, numbers[done..]) == count_after(0, numbers)
+
     if counted.size == limit { break }
     if number.start < end { continue }
     counted.push(number)

@@ -258,6 +258,13 @@ fn Pass.search_piece(
   found
 }
 
+// Each piece is a part of `scrubbed` once it's masked, and so is the text above the first.
+spec fn masks_add_up_to(scrubbed: [u8]) -> Bool {
+  (every Pass.search_piece(_, _, at, _, _) returned found {
+    cards.is_piece_of(scrubbed, at, found.piece.bytes)
+  }) and every logs.Log.read_context(_, at) returned context { leads_up_to(scrubbed, at, context) }
+}
+
 data Scanned { masked: Size = 0, spared: Size = 0, excerpts: List<Excerpt> = [] }
 
 // Masks the numbers from the cursor up to `lines_end`, unless the policy spares them.
@@ -303,6 +310,19 @@ fn Pass.scan(edit self, log: logs.Log, edit cursor: Cursor, lines_end: Size) -> 
   // What's reported as masked is in the total.
   claim if succeeds { cursor.total == old cursor.total + result.masked }
 
+  // An excerpt quotes the log as it is once it's masked, wherever the reads fall.
+  claim every scrubbed: List<u8> {
+    if succeeds and masks_add_up_to(scrubbed) { excerpts.are_from(scrubbed, result.excerpts) }
+  }
+
+  // Up to the limit, there's one for each number that's reported.
+  claim if succeeds {
+    result.excerpts.count(excerpt => excerpt.verdict == :masked)
+        == min(@excerpt_limit, result.masked)
+      and result.excerpts.count(excerpt => excerpt.verdict == :spared)
+        == min(@excerpt_limit, result.spared)
+  }
+
   // A bookmark on lines that a blackout then took would no longer fit, and lose its total. It's
   // saved even if the scan fails, so the lines are synced before it moves.
   claim before Journal.set_bookmark(_, _) { old @journal.is_dry_run or io.File.sync returned _ }
@@ -325,6 +345,13 @@ fn Pass.scan(edit self, log: logs.Log, edit cursor: Cursor, lines_end: Size) -> 
           and (cursor.offset == old cursor.offset
             or cards.ends_well(contents, old cursor.offset, cursor.offset))
       }
+    }
+
+    invariant collector.limit == @excerpt_limit
+      and collector.masked.size == min(@excerpt_limit, scanned.masked)
+      and collector.spared.size == min(@excerpt_limit, scanned.spared)
+    invariant every scrubbed: List<u8> {
+      if masks_add_up_to(scrubbed) { collector.has_reached(scrubbed, cursor.offset) }
     }
 
     cards.Search { piece, spared } = @search_piece(log, cursor.offset, lines_end, edit context)
