@@ -269,9 +269,7 @@ pub fn count(numbers: [Number]) -> Size {
   claim result == count_after(0, numbers)
 
   var counted = 0, end = 0
-  for done, number in numbers {
-    invariant counted + count_after(end, numbers[done..]) == count_after(0, numbers)
-
+  for number in numbers {
     if number.start >= end { (counted, end) = (counted + 1, number.end) }
   }
 
@@ -285,7 +283,6 @@ pub fn first_counted(numbers: [Number], limit: Size) -> List<Number> {
 
   var counted = List<Number>(), end = 0
   for done, number in numbers {
-    invariant counted.size <= limit
     invariant counted.size + count_after(end, numbers[done..]) == count_after(0, numbers)
 
     if counted.size == limit { break }

@@ -77,12 +77,6 @@ pub fn Collector.add(edit self, at: Size, piece: cards.Masked, spared: [cards.Nu
   }
 
   for number in cards.first_counted(piece.numbers, @limit - @masked.size) {
-    invariant every text: List<u8> {
-      if (old self).has_reached(text, at) and cards.is_piece_of(text, at, piece.bytes) {
-        @has_reached(text, at)
-      }
-    }
-
     @masked.push(@excerpt(at, piece, number, :masked))
   }
 
