@@ -16,8 +16,8 @@
    whatever a kill or a blackout left half-masked, and keeps its `%20`s, even if the rules now spare it.
 4. An old journal never damages a log that has since been rotated or rewritten.
 5. The journal and the report never give away a masked digit. Names and errors are masked whatever
-   the policy spares. So where `--show` prints what leads up to a number, it has stars for the digits
-   that are masked there, or that would be but for `--dry-run`.
+   the policy spares. So where `--show` prints what leads up to a number, it has stars for the
+   digits that are masked there, or that would be but for `--dry-run`.
 6. An unfinished last line is left alone until it's finished.
 7. Each number is counted once in its file's total, however often a pass is cut short.
 8. A pass touches nothing if its policy is bad, or if its rules aren't those in force and it has no
@@ -80,3 +80,5 @@
   one, even if the spared one starts first.
 - For `--show`, only LF ends a line, and printable ASCII runs from the space to `~`. A log that's
   named twice gets up to N lines of each kind both times.
+- Nothing is printed until the pass is over and saved. So a reader that stops early, such as `head`,
+  can't cut a pass short, though the program may then exit with 141 before it prints its warnings.

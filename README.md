@@ -82,6 +82,29 @@ that was scrubbed under other rules is then read from its top when it's next nam
 total. Comments, spacing and the order of lines are no change. No `--policy` means no rules, so
 **`--rescan` without `--policy` masks all that was spared.**
 
+## Showing where the numbers are
+`--show N`, where N is 1 to 1000, prints a line for each of the first N numbers that the pass counts
+as masked in a log, and for each of the first N that it counts as spared. Use it to find the service
+that leaks, or the fields to spare. It changes nothing else, and needs no policy or dry run.
+
+    $ printf 'checkout ts=1799300000128 status=ok id7\n' > shop.log
+    $ printf 'order 7 paid, pan=4111111111111111 old=5555555555554444\n' >> shop.log
+    $ ./cardmask --state state --policy bank.policy --rescan --dry-run --show 5 shop.log
+    shop.log:12: spared: checkout ts=<number>
+    shop.log:58: masked: order 7 paid, pan=<number>
+    shop.log:79: masked: order 7 paid, pan=************1111 old=<number>
+    shop.log: 2 masked, 0 resumed, 2 in all, 0 bytes waiting, 1 spared (dry run)
+
+A line has the offset of the number's first digit, in bytes from 0, and what leads up to it. That's
+the 40 bytes before it, or all from the start of its line if that's less, with `?` for each byte
+that isn't printable ASCII. The lines come in order of offset, right before their log's report line,
+and a log that fails gets none. Overlapping numbers that count as one get one line, for the one that
+starts first, and resumed numbers get none.
+
+What leads up to a number is shown as the pass leaves it, so a masked card has its stars there, even
+in a dry run. But **whatever stays readable in the log can be printed,** including a real card
+that's spared or isn't found. So keep these lines as private as the logs.
+
 ## Limits
 - **Some cards aren't found,** and the exit code is still 0: those with dots, in groups of 6 and 13,
   encoded twice (`%2522`), touching any other digit, or in UTF-16 without its mark. Search for those
@@ -141,10 +164,16 @@ succeeds.
   rest,** whatever the rules are by then. Resuming only writes a piece that matches the entry's
   digest. Reading that piece from the log, and trying every entry, are only tested.
 - **A piece, once masked, keeps nothing of its hidden digits but where the masked numbers were.**
-  That nothing else of a log's contents reaches the journal or the report is only tested.
-- **A log's path is masked as it's opened,** and just two of the program's functions print anything
-  but the help. That they mask what they print, and that the journal gets no other name, is only
+  That nothing else of a log's contents reaches the journal, or the report without `--show`, is only
   tested.
+- **What a scan keeps for `--show` is from the log as it's masked, wherever the reads fall.** Each
+  lead-up is the 40 bytes before its offset, or all from the start of the line, once the scan's
+  masks are in place. Up to N, there are as many of each kind as it counts. That the offsets are
+  those of the first numbers, and how the lines are printed, are only tested. So is that the text
+  above the scan's start is already masked.
+- **A log's path is masked as it's opened,** and just two of the program's functions print anything
+  but the help. That they mask the names and errors that they print, and that the journal gets no
+  other name, is only tested.
 - **What resuming and scanning count is added to the log's total.** That they count each number
   once, and that the total is saved and printed, is only tested.
 - **A journal reads back as it was saved.**
@@ -157,8 +186,10 @@ succeeds.
 - That compressed and UTF-16 logs are refused.
 - That an earlier version's half-masked numbers are finished, that its journal's names are masked,
   and that `--rescan` then counts each card once.
-- The whole program against a plain model of the masking rule, the policy's rules and the count of
-  what's spared.
+- The whole program against a plain model of the masking rule, the policy's rules, the count of
+  what's spared and the lines of `--show`.
+- That `--show` only adds its lines, and that they don't depend on the masked digits, wherever a
+  pass is killed or fails.
 - That each number ends up masked and counted once, or spared whole, in generated histories of rule
   changes, stopped passes and dry runs, and after real kills of a rescan under new rules.
 - Rotation, truncation, rewrites during a pass, and two passes at once. The one race that's left is
