@@ -130,53 +130,54 @@ that's spared or isn't found. So keep these lines as private as the logs.
   rights than the logs' owner.
 
 ## What's proved
-The proofs are about one pass, and they trust the disk's syncs and SHA-256. None says that a pass
-succeeds.
+A pass takes each log in turn. It first *resumes*, which finishes the numbers that an earlier pass
+journaled. Then it *scans* from the log's *bookmark*, which is where the last pass got to, a *piece*
+of about 4 MB at a time.
 
-- **A scan that succeeds leaves no likely number readable unless the rules spare it, wherever the
-  reads fall.** From where it starts to the last newline, it overwrites every other likely number's
-  leading digits, provided that it's no dry run and the log has only grown meanwhile. That includes
-  one with `+` or `%20`, and one after an escape, unless the scan starts inside that escape, as it
-  may where an earlier version stopped. With no rules, nothing is spared. That the tables of layouts
-  and of what follows a field's name are those above is only tested. So are reading a policy, which
-  characters a name has, whether a number fits an issuer, and starting at the right place, by the
-  log's bookmark.
-- **A scan changes nothing else,** on the same condition, and if its start isn't right after a
-  digit. So it only changes a spared number where that overlaps a masked one. A number's leading
-  digits don't include those of a `%20` between its groups.
-- **No log is opened under other rules than those in force,** unless the pass has `--rescan` or a
-  new state folder. Telling rules apart, and saving them, are only tested.
-- **A scan starts from the top if its log's bookmark has other rules,** or says that a rescan under
-  new ones was cut short. Resuming never skips a piece that was searched before the last change.
-  That bookmarks and pieces are saved with the right rules is only tested.
-- **A dry run writes to no log and saves no journal.** It doesn't open a log to write, and only
-  touches a state folder that it has just found to be there. That it reports what the real pass
-  would is only tested.
-- **A scan never writes past the last newline** that the log had when the pass came to it. Resuming
-  isn't covered: it finishes a journaled number even if a truncation has since taken its newline.
-- **A write only turns digits into stars,** in bytes that were just read back from the log. The
-  proof rests on a check before every write. No other code writes to a file, apart from the
-  journal's own saves.
-- **Positions are saved in the journal before they're overwritten.** They're kept if the writing
-  fails, and it only succeeds after a sync. Recording or retiring one piece's positions loses no
-  other piece's. When a pass may retire those of a copied or lost log is only tested.
-- **Whichever of a piece's stars reached the disk, its journal entry recognizes it and supplies the
-  rest,** whatever the rules are by then. Resuming only writes a piece that matches the entry's
-  digest. Reading that piece from the log, and trying every entry, are only tested.
-- **A piece, once masked, keeps nothing of its hidden digits but where the masked numbers were.**
-  That nothing else of a log's contents reaches the journal, or the report without `--show`, is only
-  tested.
-- **What a scan keeps for `--show` is from the log as it's masked, wherever the reads fall.** Each
-  lead-up is the 40 bytes before its offset, or all from the start of the line, once the scan's
-  masks are in place. Up to N, there are as many of each kind as it counts. That the offsets are
-  those of the first numbers, and how the lines are printed, are only tested. So is that the text
-  above the scan's start is already masked.
-- **A log's path is masked as it's opened,** and just two of the program's functions print anything
-  but the help. That they mask the names and errors that they print, and that the journal gets no
-  other name, is only tested.
+The proofs are about those steps, and they trust the disk's syncs and SHA-256. None says that a pass
+succeeds. **What joins the steps is only tested:** that every named log is scanned, under the policy
+that was given, that the journal is loaded as it was saved, and that each log gets its own bookmark,
+with the right place, rules and total.
+
+- **A scan that succeeds masks every likely number that the rules don't spare,** from where it
+  starts to the last newline, wherever the reads fall. With no rules, nothing is spared. This
+  assumes that it's no dry run, and that the log has only grown meanwhile. A scan that starts inside
+  an escape, as it may where an earlier version stopped, can miss the number after it. Some of the
+  definitions are only tested: how digits may be grouped, how a policy is read, what counts as a
+  field's name and what may follow it, and whether a number fits an issuer.
+- **A scan changes nothing but those numbers' leading digits,** if the log has only grown and the
+  scan doesn't start right after a digit. So a `%20` between groups stays, and so does a spared
+  number, except where they overlap another number that's masked.
+- **A scan never writes to an unfinished last line.** Resuming may, if a truncation has taken the
+  newline after a journaled number.
+- **A write to a log only turns digits into stars.** That's checked before every write, by reading
+  those bytes again. Nothing else writes to a file, apart from the code that opens and saves the
+  journal.
+- **A dry run writes to no log and saves no journal.** It doesn't open a log to write, or make a
+  state folder that it found missing. That it reports what the real pass would is only tested.
+- **A pass with changed rules opens no log,** unless it has `--rescan` or a new state folder.
+  Telling whether the rules have changed, and whether the folder is new, is only tested.
+- **A scan starts from the top if its bookmark has other rules,** or says that a rescan under new
+  ones was cut short. A resumed piece isn't skipped if it was searched before the last change of
+  rules. Recording that change is only tested.
+- **Positions are saved in the journal before their digits are overwritten.** They're kept if the
+  writing fails, and it only succeeds once the log is synced. Adding or dropping one piece's
+  positions loses no other's. When those of a copied or lost log may be dropped is only tested.
+- **A half-masked piece can be finished from the journal,** whichever of its stars reached the disk,
+  and whatever the rules are by then. Resuming only writes to a piece that matches the journal's
+  digest of it. That a pass looks for every journaled piece is only tested.
+- **The journal's format loses nothing.** What's encoded decodes to the same contents.
+- **A masked piece keeps nothing of its hidden digits but where they were.** That the journal learns
+  nothing else of a log's text, and nor does the report without `--show`, is only tested.
+- **`--show` takes what leads up to a number from the masked text,** wherever the reads fall. It
+  takes the 40 bytes before, or all from the start of the line, and does so for as many numbers of
+  each kind as the scan counts, up to N. That those are the first numbers, how they're printed, and
+  that the text above the scan's start is already masked, are only tested.
+- **A log's path is masked before it's used as the log's name in the journal.** That the journal
+  gets no other name, and that printed names and errors are masked, is only tested. Stet's own
+  warnings aren't masked, such as the one that names a state folder that others can read.
 - **What resuming and scanning count is added to the log's total.** That they count each number
-  once, and that the total is saved and printed, is only tested.
-- **A journal reads back as it was saved.**
+  once, and that the total is printed and kept from pass to pass, is only tested.
 
 ## What's only tested
 - Resuming, and counting each number once, after simulated kills, blackouts and disk failures, in
