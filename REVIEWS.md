@@ -97,3 +97,116 @@ all but the last.
 - **A truncation without the lock can damage the new log.** One that I timed between a check and its
   write turned `brand new line of text` into `bran************f text`. The pass then failed, but
   didn't say that it had done that.
+
+## 2027-01-07, a second review, of 25fa4ae
+The code is as the review above found it, so its bugs stand, and I looked elsewhere. I ran about
+21,000 generated histories of appends, rotations, rule changes, copies and logs with the same lines
+through the built program. Passes were killed or given disk errors, and some stars that weren't yet
+synced were taken back, as a blackout may. After each full pass, no card was readable unless spared,
+no other byte had changed, and the dry run had agreed. But about 110 histories had a wrong total,
+most of them after a truncation, as in the first review's bug 3. I followed up a dozen. Some fell
+under README.md's limit on a copy's total, and others gave bugs 5 and 6 below.
+
+By hand I tried other compressors, a deleted log's successor, a full disk, signals, a sync that
+takes 70 s, closed and full outputs, names that aren't UTF-8, a card 5 GB into a log, and logs that
+are heavy in digits or escapes. I didn't try a real blackout, or disks that are renumbered.
+
+### Bugs, worst first
+Each starts with no state folder, and writes are counted and killed as above.
+
+1. **A zstd file that `pzstd` made isn't refused. It's reported as clean, or it's ruined.**
+
+       printf 'pan=378282246310005\nok\n' > app.log
+       pzstd --rm app.log
+       cardmask -s state app.log.zst
+       zstd -d app.log.zst
+
+   NOTES.md says that a zstd file is left untouched and refused with exit code 1, as one from `zstd`
+   is. The pass says `1 masked` and exits with 0. `zstd -d` then fails with
+   `Restored data doesn't match checksum`, and leaves no log. More often the cards are just missed:
+   a 57 MB log with 10,000 of them, packed by `pzstd`, gave `0 masked` and exit code 0.
+
+2. **A new file under a new name is skipped, with its card readable, if a deleted log had the same
+   first and last lines.** It happened in 10 tries of 10 on ext4, where the new file gets the
+   deleted one's inode number.
+
+       { seq 2000; echo pan=4111111111111111; seq 2000; } > raw
+       cp raw audit.log
+       cardmask -s state audit.log
+       rm audit.log
+       cp raw vendor.log
+       cardmask -s state vendor.log
+
+   No pass has seen vendor.log, so its card should be masked (rule 1). The pass says
+   `0 masked, 0 resumed, 1 in all`, exits with 0 and leaves the card whole. README.md only warns of
+   a log that's restored or edited in place. The two needn't be copies. After I scrubbed and deleted
+   a mon.log of 1,000 lines of `GET /health 200`, a longer tue.log of such lines kept the card on a
+   48-byte line in its middle.
+
+3. **A half-masked copy stays so for good, though it was named in time, if it was compressed then.**
+
+       echo pan=4111111111111111 > app.log
+       cardmask -s state app.log    # killed at write 2
+       printf '******' | dd of=app.log bs=1 seek=4 conv=notrunc    # as a blackout may leave it
+       gzip < app.log > app.log.1.gz
+       cardmask -s state app.log app.log.1.gz    # refuses the copy, and exits with 1
+       gunzip app.log.1.gz
+       cardmask -s state app.log app.log.1
+
+   The last pass should finish the copy. NOTES.md keeps the positions until a pass gets through
+   every named file that's there, and none had. It says `0 masked, 0 resumed`, exits with 0, and
+   leaves `pan=******1111111111` in app.log.1. Where the named file failed, and wasn't refused, the
+   copy was finished.
+
+4. **A full disk makes a pass of seconds take minutes, and the next one too.** There are 400 logs of
+   4 MB, each with its own first line, `host N pan=4111111111111111`, and no other number. A pass
+   usually takes 4 s. With every write to a log failing, by
+   `strace --seccomp-bpf -f -e trace=pwrite64 -e inject=pwrite64:error=ENOSPC:when=2+2`, it took
+   255 s. The next pass, with no errors and no strace, took 600 s to mask the 400 cards. With the
+   journal's writes failing, a pass took 247 s to say that the disk is full, and 21 s on 100 logs.
+
+5. **A number is counted twice in a live log, after passes stop in both it and an earlier copy.**
+
+       echo start > app.log
+       cardmask -s state app.log
+       echo a=4111111111111111 >> app.log
+       cp app.log app.log.1
+       echo b=5555555555554444 >> app.log
+       cardmask -s state app.log app.log.1    # killed at write 2
+       cardmask -s state app.log.1 app.log    # killed at write 2
+       cardmask -s state app.log app.log.1
+
+   app.log has two cards, so it should have `2 resumed, 2 in all` (rule 7). It has
+   `3 resumed, 3 in all`, and keeps that total. One pass with bug 4's full disk does the same as the
+   two kills. README.md's limit on a copy's total doesn't apply, since nothing had been masked in
+   either file.
+
+6. **A card is masked and never counted, if another log has the same lines with it already masked.**
+
+       printf 'a=4111111111111111\nb=5555555555554444\n' > app.log
+       printf 'a=************1111\nb=5555555555554444\n' > mirror.log
+       cardmask -s state mirror.log app.log    # killed at write 2
+       cardmask -s state app.log mirror.log    # killed at write 3
+       cardmask -s state app.log mirror.log
+
+   Both of app.log's cards are masked, so it should have `2 in all` (rule 7). It has `1 in all`.
+   README.md only allows for a copy's total that's too high.
+
+### More gaps, for the owner to decide
+I tried each of these. The exit code is 0 in all but the last.
+
+- **A card after an octal escape isn't found,** as in `body:#0124111111111111111`, which is how
+  rsyslog writes a newline. Nor is one after `\011`, or after a mail's `=20`. README.md only covers
+  these by "touching any other digit".
+- **A card at the end of a line that a blackout cut off is never found,** if the service's next line
+  begins with a date: `pan=41111111111111112027-01-07 10:00:00 starting`.
+- **Other archives pass for clean logs.** An `.lzma` file, the first part of a split zip and a tar
+  of gzipped logs each had cards, and gave `0 masked`. README.md says that compressed logs are
+  refused, with no list.
+- **Of two `--policy` options, the first is ignored without a word.** In a new state folder,
+  `--policy a --policy b` masked for good what `a` spares.
+- **Some logs with no cards are 5 to 12 times as slow as plain text.** 100 MB of plain lines took
+  0.4 s, of URLs with `2027-01-07%2010%3A00` 2 s, and of short ids joined by `%20` 5 s. README.md
+  gives 2 to 4 s for 1 GB.
+- **`--forget` does nothing if any named log is missing or compressed,** and the warning just says
+  again to use `--forget`. A test asks for that, but README.md and NOTES.md don't mention it.
