@@ -33,6 +33,20 @@ for masked in 1 0; do
   done
 done
 
+# On ext4, a new file gets a deleted one's inode. It's read from its top under any name, and keeps
+# its place when it's renamed. That takes a disk that says when a file was created.
+{ seq 2000; echo pan=4111111111111111; seq 2000; } > raw
+if [ "$(stat -c %W raw)" != 0 ]; then
+  for name in audit.log vendor.log vendor.log; do
+    cp raw $name
+    [ "$("$PROGRAM" -s reused $name)" = "$name: 1 masked, 0 resumed, 1 in all, 0 bytes waiting" ]
+    mv $name moved
+    [ "$("$PROGRAM" -s reused moved)" = 'moved: 0 masked, 0 resumed, 1 in all, 0 bytes waiting' ]
+    sed 's/411111111111/************/' raw | cmp - moved
+    rm moved
+  done
+fi
+
 # The program reads 4 MB at a time. Here a read ends at each byte of an escape and of a card.
 for offset in $(seq 0 31); do
   head -c $((4194304 - offset)) /dev/zero | tr '\0' x > wide.log
