@@ -7,6 +7,7 @@ import codec
 import file_details
 import random
 import sim
+import unix
 import ./model
 
 // Small reads let a short log cross many of their boundaries.
@@ -1082,6 +1083,49 @@ test "only --rescan goes back for an edit in the middle of a log" with scenarios
     write_file("log", "{scrubbed}{filler}4222222222222\n{filler}")
     expect scrub_logs("log").stdout.starts_with("log: 0 masked, 0 resumed, 4 in all")
     expect scrub_logs("--rescan log").stdout.starts_with("log: 1 masked, 0 resumed, 5 in all")
+  })
+}
+
+// The simulated disk never uses an inode again, and doesn't say when a file was created. So a new
+// file in an old inode is played by rewriting the old file, and giving the pass another time.
+fn scrub_file_created_at(created: Int?, name: Str) -> CommandResult {
+  FileInfo.id_of.answer_next(:ok(unix.FileIdentity { mount: 1, created }))
+  scrub_logs(name)
+}
+
+type InodeEvent = replaced | renamed | leak | pass
+type InodeHistory = List<InodeEvent> where it.size <= 12
+
+test "whatever files had its inode before, a log is reported by its own history" (
+  history: InodeHistory,
+) with scenarios {
+  filler = "the same line\n".repeat(300)
+  with_log("", 4000, () => {
+    var name = "log", created = 0, text = "", cards = 0, unseen = 0
+    for step, event in [InodeEvent.leak, :pass] + history + [InodeEvent.pass] {
+      match event {
+        :replaced => {
+          write_file(name, text)
+          (created, unseen) = (created + 1, cards)
+        }
+        :renamed => {
+          main_host().run_function(() => io.rename("./{name}", "./log.{step}"))
+          name = "log.{step}"
+        }
+        :leak => {
+          added = "{filler}pan=4111111111111111\n{filler}"
+          main_host().run_function(() => io.open_to_write("./{name}").add(added))
+          text.add(added)
+          (cards, unseen) = (cards + 1, unseen + 1)
+        }
+        :pass => {
+          expect scrub_file_created_at(created, name)
+            == printed(["{name}: {unseen} masked, 0 resumed, {cards} in all, 0 bytes waiting"])
+          expect read_file(name) == text.replace("411111111111", "************")
+          unseen = 0
+        }
+      }
+    }
   })
 }
 
