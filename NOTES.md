@@ -26,6 +26,8 @@
 10. `--show` only adds its lines. The logs, the state folder, the counts and the exit code are as
     they'd be without it.
 11. Those lines are the same wherever the reads fall.
+12. A log is never taken for scrubbed because of what a pass did in another file, unless the two
+    had one inode and no time of creation tells them apart.
 
 ## Other rules
 - Only digits bound a number, so one that touches letters, as in `%B4111111111111111^`, is masked.
@@ -44,6 +46,8 @@
   it. Any other file is taken for text.
 - A log counts as only having grown if the first and last 4 KB that were scrubbed are as they were.
   Otherwise it's read from its top, and its total starts again, as a copy's does.
+- A pass waits for a log to be 20 ms old, so that no later file can get both its inode and its time
+  of creation.
 - Journaled numbers are finished in any named file that has their piece at the same place, byte for
   byte apart from the hidden digits. They're finished even if a truncation has since taken their
   line's newline.
@@ -59,9 +63,10 @@
   journal, even in a name that an earlier version saved there. The file isn't renamed.
 - A damaged journal stops every pass until someone restores or removes it. A journal from before
   there was a checksum is still read, with only its form checked, and is saved again with one.
-- A log's bookmark, of about 100 bytes, stays in the journal until another log takes its path. So
-  a rotated log keeps its total only if it's named in the first pass after that. The bookmark stays
-  longer if its log has unfinished numbers, or while a named file is there but fails.
+- A log's bookmark, of about 100 bytes, stays in the journal until another log takes its inode or
+  its path. So a rotated log keeps its total only if it's named in the first pass after that. A
+  taken path doesn't end the bookmark while its log has unfinished numbers, or while a named file is
+  there but fails.
 - A policy's comment may be indented, but can't follow a rule on its line. The file may have CR LF
   and a UTF-8 mark. A length is written as just its two digits.
 - It's no change of rules to repeat one, to reorder an issuer's lengths or spread them over several

@@ -120,6 +120,11 @@ that's spared or isn't found. So keep these lines as private as the logs.
 - **Rotating by truncation needs a lock,** or a write could regrow the log, and the copy could be
   half-masked. Rotate under `flock state logrotate …`, or by renaming.
 - **A log that's restored or edited in place may be taken for scrubbed.** Run `--rescan` on it.
+- **So may a new file that gets a deleted log's inode, if a time of creation is missing.** A log is
+  known by its inode and that time, and by the inode alone where there's no time to compare. That's
+  so before Linux 5.8, on a disk where `stat -c %W` prints 0, and for a log that only an earlier
+  version has seen. A new file that also has the first and last 4 KB that were scrubbed then passes
+  for the old log, renamed. Run `--rescan` on it.
 - **A copy that was made of a half-masked log can't be finished once the log is.** Name it along
   with its log, in the first pass after the kill or the blackout.
 - **A second scan may mask more,** such as the last four and the next group in

@@ -4,7 +4,7 @@ import io
 import sha256
 import ./bookmarks { Bookmark, FirstBookmark }
 import ./cards
-import ./logs { Log, LogId }
+import ./logs { FirstLogId, Log, LogId }
 import ./policies { Fingerprint }
 
 // How many times the rules had changed.
@@ -112,7 +112,7 @@ fn decode(saved: [u8]) -> Contents? {
 data FirstContents { unfinished: List<FirstBatch>, bookmarks: List<FirstBookmark> }
 
 data FirstBatch {
-  log: LogId,
+  log: FirstLogId,
   start: Size,
   size: Size,
   numbers: List<cards.Number>,
@@ -123,7 +123,7 @@ FirstContents is Bytes { is_saved = true }
 FirstBatch is Bytes
 
 fn FirstBatch.upgraded(self) -> Batch {
-  Batch { log: @log, start: @start, size: @size, numbers: @numbers, digest: @digest }
+  Batch { log: @log.upgraded(), start: @start, size: @size, numbers: @numbers, digest: @digest }
 }
 
 fn decode_without_checksum(saved: [u8]) -> Contents? {
@@ -250,7 +250,7 @@ pub fn Journal.bookmark(self, log: LogId) -> Bookmark? {
 
 // This waits for the next save too, so a batch is retired and counted in the same one.
 pub fn Journal.set_bookmark(edit self, take bookmark: Bookmark) {
-  @contents.bookmarks.retain(other => not other.log.is_same_log(bookmark.log))
+  @contents.bookmarks.retain(other => not bookmark.log.supersedes(other.log))
   @contents.bookmarks.push(bookmark)
 }
 

@@ -35,7 +35,8 @@ test "a record with no fields isn't taken for the first version's empty journal"
 }
 
 test "a journal from before resumed batches were kept is still read" {
-  Batch { log, start, size, numbers, digest, .. } = sample().unfinished[0]
+  Batch { start, size, numbers, digest, .. } = sample().unfinished[0]
+  log = FirstLogId { name: app_log.name, device: app_log.device, inode: app_log.inode }
   unfinished: List<FirstBatch> = [FirstBatch { log, start, size, numbers, digest }]
   body = bytes.encode(FirstContents { unfinished, bookmarks: [] })
   expect decode(concat([header, sha256.sha256(body), body])) == sample()

@@ -883,13 +883,13 @@ test "a renamed log keeps its total until its half-masked number is finished" wi
 }
 
 test "a renamed log that fails loses neither its batch nor its total" with scenarios {
-  operation = each(1..=most_operations)
+  operation = each(1..=2 * most_operations)
   with_log("", () => {
     half_mask_after_a_pass()
     main_host().run_function(() => io.copy_file("log", "backup"))
     rotate(:renamed, "")
     stopped = scrub_until(operation, :disk_failure, "log backup log.1")
-    if operation == most_operations { expect stopped is none }  // So no operation was left out.
+    if operation == 2 * most_operations { expect stopped is none }  // So none was left out.
 
     expect scrub_logs("log log.1").stdout.ends_with(" 5 in all, 0 bytes waiting\n")
     expect read_file("log.1") == "{scrubbed}pan=************1111\n"
@@ -1126,6 +1126,65 @@ test "whatever files had its inode before, a log is reported by its own history"
         }
       }
     }
+  })
+}
+
+// What `half_mask_after_a_pass` left, before the journal had times of creation.
+const journal_without_times =
+  "636172646d61736b206a6f75726e616c0ab0558aba5049eb9f6646c86c6c0d9b2fb62e021ddb0e6669a5e3809f60"
+    + "2e55d7852f27df49b17a82ee04efe0a1062f27006e2d96f9ac02c7eeeee0830507df3083a607492f686572652f6c"
+    + "6f670104582097643d590f8db54eea69b0ac5771f7890e94cd829e7c50f4294e8589d76249cf184a006000a106ba"
+    + "39f461006ef9ac82eefcfaa103241ff46184af140410184a830507df3083a607492f686572652f6c6f67015820d6"
+    + "10d31c6c7bc03dd6a5006c962923a42a1a2a865306306f38b152e6b353a4080015"
+
+test "a journal without times of creation goes by the inode, until the log is named"
+    with scenarios {
+  with_log("{scrubbed}pan=*****11111111111\n", () => {
+    write_file("state/journal", codec.from_hex(journal_without_times) else panic("it's hex"))
+    name = each("log", "log.1")
+    if name != "log" { rotate(:renamed, "") }
+    expect scrub_file_created_at(1, name)
+      == printed(["{name}: 0 masked, 1 resumed, 5 in all, 0 bytes waiting"])
+    expect read_file(name) == "{scrubbed}pan=************1111\n"
+    expect scrub_file_created_at(2, name).stdout.contains(" 0 in all")
+  })
+}
+
+test "a log that's unpacked into its old inode is finished, and leaves nothing of the old file"
+    with scenarios {
+  with_log("", () => {
+    var sizes = Set<Int?>()
+    for created in [1, 3, 5] {
+      FileInfo.id_of.answer_next(:ok(unix.FileIdentity { mount: 1, created }))
+      half_mask()
+      main_host().run_function(() => io.rename("log", "./log.{created}"))
+      expect scrub_file_created_at(created + 1, "log.{created}")
+        == printed(["log.{created}: 0 masked, 1 resumed, 1 in all, 0 bytes waiting"])
+      sizes.add(read_file_bytes("state/journal")?.size)
+      main_host().run_function(() => io.rename("./log.{created}", "log"))
+    }
+
+    expect sizes.size == 1
+  })
+}
+
+test "a log is held open until no new file could get its time of creation" with scenarios {
+  sim.set_max_delay(0ms)
+  (age, wait) = each((0ms, 20ms), (9ms, 11ms), (20ms, 0ms), (24h, 0ms), (-24h, 0ms))
+  with_log("", () => main_host().run_function(() => {
+    start = Clock.now()
+    created = (start - age).micros() * 1000
+    FileInfo.id_of.answer_next(:ok(unix.FileIdentity { mount: 1, created }))
+    _ = logs.open("log")
+    expect (Clock.now() - start).ms() == wait.ms()  // A sleep only keeps to the millisecond.
+  }))
+}
+
+test "a log fails if asking for its time of creation does" with scenarios {
+  with_log(leaky, () => {
+    FileInfo.id_of.answer_next(:failed(:denied))
+    expect scrub_logs("log")
+      == CommandResult { exit_code: 1, stderr: "cardmask: log: access is denied\n" }
   })
 }
 

@@ -178,7 +178,8 @@ fn Pass.resume(edit self, edit log: logs.Log, edit cursor: Cursor) -> Size {
   resumed
 }
 
-fn Pass.has_searched(self, log: logs.LogId) -> Bool { @searched.any(id => id.is_same_log(log)) }
+// A log whose inode another has taken is gone, so there's nothing left of it to search.
+fn Pass.has_searched(self, log: logs.LogId) -> Bool { @searched.any(id => id.supersedes(log)) }
 
 // Retires the batches that were finished in a copy of their log. Finding one in a copy isn't
 // enough, since its own log may still have it too, even if another log now has its name.
