@@ -1274,6 +1274,7 @@ test "bytes that aren't text, and CR LF, are kept" with scenarios {
 table Archive | hex: Str {
   gzip        | "1f8b08000000000000032b48ccb335313734b334b2303635343031373233e00200436fca1915000000"
   zstd        | "28b52ffd0458a9000070616e3d343731363932383335313034373236300abe27918e"
+  pzstd       | "502a4d18040000002200000028b52ffd0458a9000070616e3d343731363932383335313034373236300abe27918e"
   lz4         | "04224d186440a71500008070616e3d343731363932383335313034373236300a000000005a9166a2"
   old_lz4     | "02214c1817000000f00670616e3d343731363932383335313034373236300a"
   xz          | "fd377a585a000004e6d6b4460200210116000000742fe5a301001470616e3d343731363932383335313034373236300a00000000f54ebab8944e13f300012d152f0b716d1fb6f37d010000000004595a"
