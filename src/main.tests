@@ -1306,8 +1306,24 @@ test "an archive of any kind is refused and left as it is, whatever its name" wi
   })
 }
 
+// zstd and lz4 both let a file begin with a frame that's skipped, and give it these numbers.
+test "a file is refused just if it begins with a skippable frame's number, whatever follows"
+    with scenarios {
+  number = u32(0x184d2a50 + each(-1..=16)) ^ each(u32(0), 1 << 8, 1 << 16, 1 << 24)
+  is_frame = 0x184d2a50 <= number <= 0x184d2a5f
+  rest = each("", "\u{4}\0\0\0$\0\0\0pan=378282246310005\nok\n")
+  with_log("", () => {
+    write_file("log", concat([number.le_bytes(), rest]))
+    result = scrub_logs("log")
+    expect result.exit_code == if is_frame { 1 } else { 0 }
+    expect result.stderr.contains("log: it's compressed") == is_frame
+    left = if is_frame { rest } else { model.with_cards_masked(rest) }
+    expect read_file_bytes("log") == concat([number.le_bytes(), left])
+  })
+}
+
 test "a log that only resembles an archive is scrubbed" with scenarios {
-  start = each("BZh", "BZh9 ", "PK", "(", "\n\u{1f}")
+  start = each("BZh", "BZh9 ", "PK", "P*M pan=", "(", "\n\u{1f}")
   with_log("{start}4222222222222\n", () => {
     expect scrub_logs("log").exit_code == 0
     expect read_file("log") == "{start}*********2222\n"
