@@ -41,9 +41,8 @@
 - Where likely numbers overlap in a row of groups, all of them are masked, even if that takes the
   real card's last four, and they count as one.
 - Numbers are only found in ASCII digits.
-- A gzip, zstd, lz4, xz, bzip2 or zip file is known by its first bytes, and so is UTF-16, by FF FE
-  or FE FF. Each is left untouched and refused with exit code 1, even if the journal has numbers for
-  it. Any other file is taken for text.
+- A compressed or UTF-16 file is left untouched and refused with exit code 1, even if the journal
+  has numbers for it.
 - A log counts as only having grown if the first and last 4 KB that were scrubbed are as they were.
   Otherwise it's read from its top, and its total starts again, as a copy's does.
 - A pass waits for a log to be 20 ms old, so that no later file can get both its inode and its time

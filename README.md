@@ -12,8 +12,22 @@ position before touching it, so the next pass finishes whatever a kill or a blac
 
 Each run is one pass over what has been added to the logs that it names, so run it from cron or a
 timer, always with the same `--state` folder. Name the rotated logs too, as in `app.log app.log.1`,
-but not compressed ones, which are refused. So scrub a log's last lines before it's compressed. A
-file that begins with a UTF-16 mark is refused too.
+but not compressed ones. So scrub a log's last lines before it's compressed.
+
+A file that begins with one of these is left untouched and refused. **Any other file is taken for
+text,** so an archive such as a `.lzma`, a `.7z`, a split zip or a tar of gzipped logs may be
+reported as clean, or be ruined.
+
+| Format | First bytes, in hex |
+|-|-|
+| gzip | 1F 8B |
+| zstd | 28 B5 2F FD |
+| lz4 | 04 22 4D 18, or 02 21 4C 18 |
+| zstd or lz4 with a skippable frame first, as from `pzstd` | 50 to 5F, and then 2A 4D 18 |
+| xz | FD 37 7A 58 5A 00 |
+| bzip2 | 42 5A 68, any byte, and then 31 41 59 26 53 59 |
+| zip | 50 4B 03 04 |
+| UTF-16 | FF FE, or FE FF |
 
 **If an earlier version has scrubbed your logs, run once with `--rescan`,** naming them all, and
 repeat that if it's cut short. That version left URL-encoded and escaped cards readable, even in the

@@ -67,6 +67,7 @@ fn is_compressed(first_bytes: [u8]) -> Bool {
     [0x28, 0xb5, 0x2f, 0xfd, ..] => true                          // zstd
     [0x04, 0x22, 0x4d, 0x18, ..] => true                          // lz4
     [0x02, 0x21, 0x4c, 0x18, ..] => true                          // lz4's older format
+    [0x50..=0x5f, 0x2a, 0x4d, 0x18, ..] => true                   // zstd or lz4, skippable frame
     [0xfd, '7', 'z', 'X', 'Z', 0, ..] => true                     // xz
     ['B', 'Z', 'h', _, '1', 'A', 'Y', '&', 'S', 'Y', ..] => true  // bzip2
     ['P', 'K', 3, 4, ..] => true                                  // zip
