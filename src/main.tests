@@ -2132,3 +2132,59 @@ test "offsets count from the log's top, in a pass that reads only what's new" wi
     ])
   })
 }
+
+const wide_policy = "issuer 4 16 19\nissuer 51-55 16\nfield id\nfractions\n"
+
+test "a spared number has its stars where it leads up to another, in a dry run too" with scenarios {
+  with_log("", each(1, 32, 1000), () => {
+    write_file("rules", wide_policy)
+    write_file(
+      "pay.log",
+      "pay card=378282246310005 cvv=1234 ts=1799300000128\n"
+        + "id=4111111111111111 pan=4111111111111111\n",
+    )
+    expect try_then_scrub("--policy rules --show 5 pay.log") == printed([
+      "pay.log:9: spared: pay card=<number>",
+      "pay.log:37: spared: pay card=***********0005 cvv=1234 ts=<number>",
+      "pay.log:54: spared: id=<number>",
+      "pay.log:75: masked: id=************1111 pan=<number>",
+      "pay.log: 1 masked, 0 resumed, 1 in all, 0 bytes waiting, 3 spared",
+    ])
+  })
+}
+
+test "so does one that's cut by the 40 bytes or gets no line, and it stays spared in the log"
+    with scenarios {
+  with_log("", each(1, 32, 1000), () => {
+    above = "ts=1799300000128\nid=4012888888881881"
+    write_file("a.log", "{above} id=4111%201111%201111%201111 pan=5555555555554444\n")
+    write_file("b.log", "{above} status=declined try=2 pan=5555555555554444\n")
+    expect scrub_under(wide_policy, "--show 1 a.log b.log") == printed([
+      "a.log:3: spared: ts=<number>",
+      "a.log:70: masked: **1881 id=****%20****%20****%201111 pan=<number>",
+      "a.log: 1 masked, 0 resumed, 1 in all, 0 bytes waiting, 3 spared",
+      "b.log:3: spared: ts=<number>",
+      "b.log:63: masked: *********1881 status=declined try=2 pan=<number>",
+      "b.log: 1 masked, 0 resumed, 1 in all, 0 bytes waiting, 2 spared",
+    ])
+
+    expect scrub_logs("--rescan a.log b.log") == printed([
+      "a.log: 3 masked, 0 resumed, 4 in all, 0 bytes waiting",
+      "b.log: 2 masked, 0 resumed, 3 in all, 0 bytes waiting",
+    ])
+  })
+}
+
+test "so does one that overlaps a masked number, but not what fails the Luhn test" with scenarios {
+  with_log("", each(1, 32, 1000), () => {
+    write_file(
+      "row.log",
+      "5555 5555 5555 4444 1227 9021 0007\nid=4111111111111112 pan=4111111111111111\n",
+    )
+    expect scrub_under("issuer 4 16\n", "--show 9 row.log") == printed([
+      "row.log:15: masked: **** **** **** <number>",
+      "row.log:59: masked: id=4111111111111112 pan=<number>",
+      "row.log: 2 masked, 0 resumed, 2 in all, 0 bytes waiting, 0 spared",
+    ])
+  })
+}
