@@ -87,6 +87,25 @@ pub spec fn hides_only_leading_digits(
   }
 }
 
+// This is one of a likely number's leading digits, whatever a policy says of that number.
+spec fn is_private(text: [u8], at: Int) -> Bool {
+  any start in 0..=at {
+    any layout in layouts {
+      is_likely_number(text, start, layout) and layout.get(at - start) == '*'
+    }
+  }
+}
+
+// `shown` is the text with a star for each of those digits, and no other change.
+pub spec fn is_all_masked(shown: [u8], text: [u8]) -> Bool {
+  shown.size == text.size and every at, byte in shown {
+    byte == if is_private(text, at) { '*' } else { text[at] }
+  }
+}
+
+// The text starts here, or can be cut here.
+pub spec fn is_boundary(text: [u8], at: Int) -> Bool { at == 0 or is_cut(text, at) }
+
 // A piece that ends here leaves the next one all that it needs to find its numbers.
 pub spec fn ends_well(text: [u8], at: Int, end: Int) -> Bool {
   not is_after_digit(text, end) and every start in end..text.size {

@@ -22,7 +22,7 @@ test "the first numbers of each kind are shown, in order of offset" {
     "log:3: spared: id=<number>",
     "log:17: masked: <number>",
     "log:34: spared: id=<number>",
-    "log:65: masked: id=4222222222222,<number>",
+    "log:65: masked: id=*********2222,<number>",
   ]
 }
 
@@ -38,7 +38,7 @@ test "numbers that overlap get one line, for the first that counts" {
   text = "0006 4111 1111 1111 1111\n"
   expect lines_of([text], 9) == ["log:0: masked: <number>"]
   expect lines_of([text], 9, "issuer 5") == ["log:0: spared: <number>"]
-  expect lines_of([text], 9, "issuer 4") == ["log:5: masked: 0006 <number>"]
+  expect lines_of([text], 9, "issuer 4") == ["log:5: masked: **** <number>"]
 }
 
 test "only printable ASCII is shown as it is" {

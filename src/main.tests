@@ -281,12 +281,11 @@ const leaky = "a 4111 1111 1111 1111 b\n378282246310005\nok\n4222222222222 55555
 const scrubbed = "a **** **** **** 1111 b\n***********0005\nok\n*********2222 ************4444\n"
 
 // Records one batch, for all of the log from `start` on.
-fn record_batch(start: Size = 0) {
+fn record_batch(start: Size = 0, rules: Str = "") {
   main_host().run_function(() => {
-    piece = cards.find_and_mask(io.read("log")[start..])
-    batch = journals.Batch(logs.open("log").id, start, piece, 0)
+    piece = cards.search(io.read("log")[start..], policies.parse(rules), []).piece
     var journal = journals.Journal.open("state")
-    journal.record(batch)
+    journal.record(journals.Batch(logs.open("log").id, start, piece, journal.era()))
   })
 }
 
@@ -2076,7 +2075,7 @@ test "wherever a pass stops, each number that's reported has its line, and no ot
     "log:2: masked: a=<number>",
     "log:21: masked: a=************1111,b=<number>",
     "log:41: spared: =************1111,b=************1111,id=<number>",
-    "log:57: masked: 1,b=************1111,id=4222222222222,c=<number>",
+    "log:57: masked: 1,b=************1111,id=*********2222,c=<number>",
   ]
   for trace in traces_of_line("4111111111111111", "--show 9", operation, stop) {
     lines = (trace.result else continue).stdout.lines()
@@ -2187,4 +2186,57 @@ test "so does one that overlaps a masked number, but not what fails the Luhn tes
       "row.log: 2 masked, 0 resumed, 2 in all, 0 bytes waiting, 0 spared",
     ])
   })
+}
+
+// How a pass comes to a piece that was journaled, and that ends in the middle of a line.
+type Takeover = resumes | resumes_and_rescans | finds_it_done
+
+// Each lead-up has the stars of every likely number, in the log as the pass finds it and as its
+// scan does. `above` is the piece.
+fn expect_all_stars(above: Str, below: Str, rules: [model.Rule], takeover: Takeover) {
+  policy = model.policy_text(rules)
+  with_log(above, () => {
+    expect scrub_under(policy, "gone").exit_code == 1
+    record_batch(rules: policy)
+    if takeover == :finds_it_done { expect scrub_under(policy, "log").exit_code == 0 }
+    append("{below};4222222222222\n")
+
+    found = model.with_cards_masked(read_file("log") else panic("the log is gone"))
+    scanned = model.with_cards_masked("{model.with_cards_masked(above, rules)}{below};")
+    shown = List.filled_by(scanned.size, at => if found[at] == '*' { '*' } else { scanned[at] })
+    options = if takeover == :resumes_and_rescans { "--rescan" } else { "" }
+    lines = try_then_scrub("--policy rules --show 1000 {options} log").stdout.lines()
+    expect lines.size > 1
+    for line in lines[..lines.size - 1] {
+      at = line.split(':').get(1)?.to_int() else panic("a line has an offset")
+      lead_up = model.lead_up(shown.utf8_lossy(), at)
+      expect ["masked", "spared"].any(verdict => line == "log:{at}: {verdict}: {lead_up}<number>")
+    }
+  })
+}
+
+test "no line has a likely number's leading digits, wherever an earlier pass stopped" (
+  above: List<model.Piece>,
+  below: List<model.Piece>,
+  seed: u32,
+  takeover: Takeover,
+) with scenarios {
+  (piece, rest) = (model.log_text(above.first_items(8)), model.log_text(below.first_items(8)))
+  expect_all_stars("{piece};", rest, model.some_rules(seed), takeover)
+}
+
+test "nor if a long spared number is cut by the 40 bytes, or resuming masks a part of one"
+    with scenarios {
+  number = each(
+    `\u00226205%205000%200000%200000%20004`,
+    "5555 5555 5555 4444 1227 9021 0007",
+    "%264111111111111111",
+  )
+  gap = ";".repeat(each(1..=40))
+  expect_all_stars(
+    "a line's start {number}{gap}",
+    "",
+    [:issuer("4", "4", [16])],
+    each(Takeover.all),
+  )
 }

@@ -139,20 +139,24 @@ pub fn count_spared(text: Str, rules: [Rule]) -> Int {
   counted_cards(text, rules).count(card => card.is_spared)
 }
 
+pub fn lead_up(text: Str, at: Int) -> Text {
+  var shown = ""
+  for byte in text.bytes[max(at - 40, 0)..at] {
+    shown.push(if 32 <= byte <= 126 { byte } else { '?' })
+    if byte == '\n' { shown.clear() }
+  }
+
+  shown
+}
+
 // What `--show` prints for a file that's named "log".
 pub fn shown_lines(text: Str, rules: [Rule], limit: Int) -> List<Text> {
-  (cards, masked) = (counted_cards(text, rules), with_cards_masked(text, rules))
+  (cards, masked) = (counted_cards(text, rules), with_cards_masked(text))
   var lines = List<Text>()
   for at, card in cards {
     if cards[..at].count(other => other.is_spared == card.is_spared) >= limit { continue }
-    var lead_up = ""
-    for byte in masked.bytes[max(card.start - 40, 0)..card.start] {
-      lead_up.push(if 32 <= byte <= 126 { byte } else { '?' })
-      if byte == '\n' { lead_up.clear() }
-    }
-
     verdict = if card.is_spared { "spared" } else { "masked" }
-    lines.push("log:{card.start}: {verdict}: {lead_up}<number>")
+    lines.push("log:{card.start}: {verdict}: {lead_up(masked, card.start)}<number>")
   }
 
   lines

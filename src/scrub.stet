@@ -259,11 +259,11 @@ fn Pass.search_piece(
   found
 }
 
-// Each piece is a part of `scrubbed` once it's masked, and so is the text above the first.
-spec fn masks_add_up_to(scrubbed: [u8]) -> Bool {
-  (every Pass.search_piece(_, _, at, _, _) returned found {
-    cards.is_piece_of(scrubbed, at, found.piece.bytes)
-  }) and every logs.Log.read_context(_, at) returned context { leads_up_to(scrubbed, at, context) }
+// `shown` is what no policy would leave of a log that's being scanned from `from`.
+spec fn may_quote(shown: [u8], contents: [u8], from: Int) -> Bool {
+  pieces_are_from(contents)
+    and cards.is_boundary(contents, from)
+    and cards.is_all_masked(shown, contents)
 }
 
 data Scanned { masked: Size = 0, spared: Size = 0, excerpts: List<Excerpt> = [] }
@@ -311,9 +311,14 @@ fn Pass.scan(edit self, log: logs.Log, edit cursor: Cursor, lines_end: Size) -> 
   // What's reported as masked is in the total.
   claim if succeeds { cursor.total == old cursor.total + result.masked }
 
-  // An excerpt quotes the log as it is once it's masked, wherever the reads fall.
-  claim every scrubbed: List<u8> {
-    if succeeds and masks_add_up_to(scrubbed) { excerpts.are_from(scrubbed, result.excerpts) }
+  // An excerpt quotes the log with every likely number masked, spared or not, wherever the reads
+  // fall.
+  claim every contents: List<u8> {
+    every shown: List<u8> {
+      if succeeds and may_quote(shown, contents, old cursor.offset) {
+        excerpts.are_from(shown, result.excerpts)
+      }
+    }
   }
 
   // Up to the limit, there's one for each number that's reported.
@@ -351,8 +356,12 @@ fn Pass.scan(edit self, log: logs.Log, edit cursor: Cursor, lines_end: Size) -> 
     invariant collector.limit == @excerpt_limit
       and collector.masked.size == min(@excerpt_limit, scanned.masked)
       and collector.spared.size == min(@excerpt_limit, scanned.spared)
-    invariant every scrubbed: List<u8> {
-      if masks_add_up_to(scrubbed) { collector.has_reached(scrubbed, cursor.offset) }
+    invariant every contents: List<u8> {
+      every shown: List<u8> {
+        if may_quote(shown, contents, old cursor.offset) {
+          cards.is_boundary(contents, cursor.offset) and collector.has_reached(shown, cursor.offset)
+        }
+      }
     }
 
     cards.Search { piece, spared } = @search_piece(log, cursor.offset, lines_end, edit context)
