@@ -1,9 +1,9 @@
 # Notes
 
 ## Open questions
-- Should `--show` also hide a spared number that's in the 40 bytes before another? For now it's
-  shown as the log has it, since the ticket asks for those bytes and rule 5 only covers masked
-  digits. But if a policy spares a real card, even in a dry run, that card can be printed.
+- Should `--show` hide what's left of a spared number once an earlier pass has masked a part of it,
+  as in `5555 5555 5555 **** **** **** 0007`? For now it doesn't, since that's no longer a likely
+  number, and hiding it would mean hiding any digits that stand next to a masked card.
 
 ## Rules that must always hold
 1. No likely number on a finished line is left readable after a successful pass, escaped or not,
@@ -16,8 +16,8 @@
    whatever a kill or a blackout left half-masked, and keeps its `%20`s, even if the rules now spare it.
 4. An old journal never damages a log that has since been rotated or rewritten.
 5. The journal and the report never give away a masked digit. Names and errors are masked whatever
-   the policy spares. So where `--show` prints what leads up to a number, it has stars for the
-   digits that are masked there, or that would be but for `--dry-run`.
+   the policy spares. No line of `--show` has a leading digit of any likely number, spared or not,
+   even in a dry run.
 6. An unfinished last line is left alone until it's finished.
 7. Each number is counted once in its file's total, however often a pass is cut short.
 8. A pass touches nothing if its policy is bad, or if its rules aren't those in force and it has no

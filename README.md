@@ -115,9 +115,10 @@ that isn't printable ASCII. The lines come in order of offset, right before thei
 and a log that fails gets none. Overlapping numbers that count as one get one line, for the one that
 starts first, and resumed numbers get none.
 
-What leads up to a number is shown as the pass leaves it, so a masked card has its stars there, even
-in a dry run. But **whatever stays readable in the log can be printed,** including a real card
-that's spared or isn't found. So keep these lines as private as the logs.
+In what leads up to a number, every likely number has the stars that it would get with no policy,
+even in a dry run. A spared one stays spared in the log. But **any other text can be printed,**
+including a real card that isn't found, and what's left of a spared one where an earlier pass masked
+a number that overlaps it. So keep these lines as private as the logs.
 
 ## Limits
 - **Some cards aren't found,** and the exit code is still 0: those with dots, in groups of 6 and 13,
@@ -188,10 +189,12 @@ with the right place, rules and total.
 - **The journal's format loses nothing.** What's encoded decodes to the same contents.
 - **A masked piece keeps nothing of its hidden digits but where they were.** That the journal learns
   nothing else of a log's text, and nor does the report without `--show`, is only tested.
-- **`--show` takes what leads up to a number from the masked text,** wherever the reads fall. It
-  takes the 40 bytes before, or all from the start of the line, and does so for as many numbers of
-  each kind as the scan counts, up to N. That those are the first numbers, how they're printed, and
-  that the text above the scan's start is already masked, are only tested.
+- **A scan takes what leads up to a number from the log with every likely number masked,** spared
+  or not, even one above the scan's start, and wherever the reads fall. This assumes that the log has
+  only grown, and that the scan starts at its top or where a piece can end. It takes the 40 bytes
+  before, or all from the start of the line, and does so for as many numbers of each kind as it
+  counts, up to N. That those are the first numbers, how `--show` prints them, and that it hides a
+  spared number that resuming has just masked a part of, are only tested.
 - **A log's path is masked before it's used as the log's name in the journal.** That the journal
   gets no other name, and that printed names and errors are masked, is only tested. Stet's own
   warnings aren't masked, such as the one that names a state folder that others can read.

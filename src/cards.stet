@@ -36,7 +36,7 @@ fn spellings(layout: Text) -> List<Text> {
 }
 
 const shortest_layout = 13
-const longest_layout = 31
+pub const longest_layout = 31
 const shortest_first_group = 4
 pub const longest_escape = 6
 
@@ -382,7 +382,26 @@ pub spec fn hides_only_cards(bytes: [u8], policy: Policy, before: [u8], text: [u
 }
 
 // `spared` leaves out the numbers that overlap a masked one.
-pub data Search { piece: Masked, spared: List<Number> }
+pub data Search { piece: Masked, spared: List<Number>, all_spared: List<Number> }
+
+spec fn Search.shown_at(self, at: Int) -> u8? {
+  byte = try @piece.bytes.get(at)
+  if byte.is_digit() and is_hidden(@all_spared, @piece.bytes, at) { '*' } else { byte }
+}
+
+// With its spared numbers masked too, the piece is the part of `shown` at `at`.
+pub spec fn Search.shows(self, shown: [u8], at: Int) -> Bool {
+  opaque
+  every i in 0..@piece.bytes.size { shown.get(at + i) == @shown_at(i) }
+}
+
+// Returns the piece as it would be with no policy.
+pub fn Search.all_masked(take self) -> List<u8> {
+  claim result.size == (old self).piece.bytes.size and (old self).shows(result, 0)
+
+  Search { piece, all_spared, .. } = take self
+  mask(take piece.bytes, all_spared).bytes
+}
 
 // Masks each likely number that the policy doesn't spare. `before` is what leads up to the text.
 pub fn search(take text: List<u8>, policy: Policy, before: [u8]) -> Search {
@@ -406,6 +425,9 @@ pub fn search(take text: List<u8>, policy: Policy, before: [u8]) -> Search {
   // one.
   claim hides_only_cards(result.piece.bytes, policy, before, old text)
 
+  // What may be shown doesn't depend on the policy.
+  claim every at in 0..(old text).size { result.shown_at(at) == public_byte(old text, at) }
+
   found = find(text)
   var numbers = List<Number>(), spared = List<Number>()
   for done, number in found {
@@ -416,6 +438,9 @@ pub fn search(take text: List<u8>, policy: Policy, before: [u8]) -> Search {
       found.has(kept) and not is_spared(policy, before, text, kept.start, kept.end)
     }
 
+    invariant every left in spared { found.has(left) }
+    invariant every judged in found[..done] { numbers.has(judged) or spared.has(judged) }
+
     context = policies.context(before, text[..number.start])
     written = text[number.start..number.end]
     proof policies.context_is_enough(policy, before + text[..number.start], context, written)
@@ -423,7 +448,7 @@ pub fn search(take text: List<u8>, policy: Policy, before: [u8]) -> Search {
   }
 
   proof layouts_are_well_formed()
-  prove every number in numbers {
+  prove every number in found {
     every layout in layouts {
       if is_likely_number(text, number.start, layout) and describes(number, number.start, layout) {
         hides_the_stars(number, text, layout)
@@ -433,7 +458,20 @@ pub fn search(take text: List<u8>, policy: Policy, before: [u8]) -> Search {
     stars_are_hidden(number, text, layout)
   }
 
-  Search { spared: apart_from(spared, numbers), piece: mask(text, numbers) }
+  prove every at in 0..text.size {
+    is_private(text, at)
+      == (text[at].is_digit() and (is_hidden(numbers, text, at) or is_hidden(spared, text, at)))
+  } by {
+    found_numbers_hide_what_is_private(found, text, at)
+  }
+
+  counted = apart_from(spared, numbers)
+  piece = mask(text, numbers)
+  prove every at in 0..piece.bytes.size {
+    is_hidden(spared, piece.bytes, at) == is_hidden(spared, old text, at)
+  }
+
+  Search { piece, spared: counted, all_spared: spared }
 }
 
 // Masks every likely number, whatever a pass's policy is.
@@ -458,6 +496,7 @@ pub fn find_and_mask(take text: List<u8>) -> Masked {
   }
 
   claim hides_only_cards(result.bytes, policies.no_rules(), [], old text)
+  claim is_all_masked(result.bytes, old text)
 
   search(text, policies.no_rules(), []).piece
 }

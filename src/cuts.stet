@@ -89,6 +89,7 @@ pub spec fn hides_only_leading_digits(
 
 // This is one of a likely number's leading digits, whatever a policy says of that number.
 spec fn is_private(text: [u8], at: Int) -> Bool {
+  opaque
   any start in 0..=at {
     any layout in layouts {
       is_likely_number(text, start, layout) and layout.get(at - start) == '*'
@@ -96,15 +97,21 @@ spec fn is_private(text: [u8], at: Int) -> Bool {
   }
 }
 
+spec fn public_byte(text: [u8], at: Int) -> u8? {
+  if is_private(text, at) { '*' } else { text.get(at) }
+}
+
 // `shown` is the text with a star for each of those digits, and no other change.
 pub spec fn is_all_masked(shown: [u8], text: [u8]) -> Bool {
-  shown.size == text.size and every at, byte in shown {
-    byte == if is_private(text, at) { '*' } else { text[at] }
-  }
+  opaque
+  shown.size == text.size and every at, byte in shown { byte == public_byte(text, at) }
 }
 
 // The text starts here, or can be cut here.
-pub spec fn is_boundary(text: [u8], at: Int) -> Bool { at == 0 or is_cut(text, at) }
+pub spec fn is_boundary(text: [u8], at: Int) -> Bool {
+  opaque
+  at == 0 or is_cut(text, at)
+}
 
 // A piece that ends here leaves the next one all that it needs to find its numbers.
 pub spec fn ends_well(text: [u8], at: Int, end: Int) -> Bool {
@@ -197,5 +204,76 @@ spec fn reads_alike(text: [u8], at: Int, piece: [u8], start: Int, layout: [u8]) 
     is_likely_number(piece, start, layout) or is_cut_off(text, at, at + start)
   } else {
     not is_likely_number(piece, start, layout) or is_after_digit(text, at)
+  }
+}
+
+pub proof fn cut_is_boundary(text: [u8], at: Size, seen: [u8], size: Size) {
+  require is_piece_of(text, at, seen), is_boundary(text, at), is_cut(seen, size)
+  claim is_boundary(text, at + size)
+}
+
+// From `from` on, the part of the text at `at` gets the same stars by itself as it does in the
+// text.
+pub spec fn is_shown_alike(text: [u8], at: Int, part: [u8], from: Int) -> Bool {
+  every i in from..part.size { public_byte(part, i) == public_byte(text, at + i) }
+}
+
+// A part that starts just anywhere may have the end of a number, or of an escape, at its start.
+pub proof fn part_is_shown_alike(text: [u8], at: Size, part: [u8]) {
+  require is_piece_of(text, at, part), is_boundary(text, at + part.size)
+  claim is_shown_alike(text, at, part, longest_escape + longest_layout)
+  claim if is_boundary(text, at) { is_shown_alike(text, at, part, 0) }
+
+  prove every i in 0..part.size {
+    if is_boundary(text, at) or i >= longest_escape + longest_layout {
+      is_private(part, i) == is_private(text, at + i)
+    }
+  } by {
+    byte_is_private_alike(text, at, part, i)
+  }
+}
+
+proof fn byte_is_private_alike(text: [u8], at: Size, part: [u8], i: Size) {
+  require is_piece_of(text, at, part), is_boundary(text, at + part.size), i < part.size
+  require is_boundary(text, at) or i >= longest_escape + longest_layout
+  claim is_private(part, i) == is_private(text, at + i)
+
+  layouts_are_well_formed()
+  prove every start in 0..=at + i {
+    every layout in layouts {
+      if layout.get(at + i - start) == '*' {
+        is_likely_number(text, start, layout) == is_likely_number(part, start - at, layout)
+      }
+    }
+  } by {
+    number_is_likely_alike(text, at, part, start, layout)
+  }
+}
+
+proof fn number_is_likely_alike(text: [u8], at: Size, part: [u8], start: Size, layout: [u8]) {
+  require is_piece_of(text, at, part), is_boundary(text, at + part.size), is_well_formed(layout)
+  require start < at + part.size, at < start + layout.size
+  require is_boundary(text, at) or start >= at + longest_escape
+  claim is_likely_number(text, start, layout) == is_likely_number(part, start - at, layout)
+
+  if is_likely_number(text, start, layout) {
+    no_number_has_a_cut(text, at + part.size, start, layout)
+    if start < at { no_number_has_a_cut(text, at, start, layout) }
+  }
+
+  if start >= at and has_digit_at(text, start) {
+    prove may_start_at(text, start) == may_start_at(part, start - at)
+  }
+}
+
+proof fn no_number_has_a_cut(text: [u8], at: Size, start: Size, layout: [u8]) {
+  require is_cut(text, at),
+    is_well_formed(layout),
+    is_likely_number(text, start, layout),
+    start < at
+  claim start + layout.size < at
+
+  if layout.get(at - 1 - start) == '%' {
+    prove text[at] == '2' and text[at + 1] == '0' and text[at + 2].is_digit()
   }
 }

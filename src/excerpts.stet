@@ -1,7 +1,10 @@
 // Where a scan's first numbers are, and what leads up to each.
 import ./cards
 
-pub const longest_lead_up = 40
+const longest_lead_up = 40
+
+// Any number that reaches into a lead-up is whole in this many bytes, and so is its escape.
+pub const context_size = cards.longest_escape + cards.longest_layout + longest_lead_up
 
 pub type Verdict = masked | spared
 
@@ -13,6 +16,22 @@ pub fn Excerpt.line(self, name: Str) -> Text {
 
 fn printable(text: [u8]) -> Text {
   text.map(byte => if byte is ' '..='~' { byte } else { u8('?') }).utf8_lossy()
+}
+
+// A piece that's about to be resumed, with every likely number in it masked. Resuming may mask a
+// part of a spared one, and a scan wouldn't recognize the rest.
+pub type Stencil { at: Size, bytes: List<u8> }
+
+pub fn Stencil.new(at: Size, piece: [u8]) -> Stencil {
+  Stencil { at, bytes: cards.find_and_mask(piece).bytes }
+}
+
+// Adds the stencil's stars to the lead-up.
+pub fn Excerpt.apply(edit self, stencil: Stencil) {
+  from = @offset - @lead_up.size
+  for at in max(from, stencil.at)..min(@offset, stencil.at + stencil.bytes.size) {
+    if stencil.bytes[at - stencil.at] == '*' { @lead_up[at - from] = '*' }
+  }
 }
 
 // These are the 40 bytes before `at`, or all from the start of its line if that's less.
@@ -45,8 +64,9 @@ fn lead_up(earlier: [u8], later: [u8]) -> List<u8> {
   copy text[newline + 1..]
 }
 
-// Takes a scan's pieces in order. It only sees them once they're masked, since one card may lead up
-// to another, and what's left of it in a lead-up may be too little to recognize.
+// Takes a scan's pieces in order. It masks every likely number in one before it quotes from it,
+// since one may lead up to another, and what's left of it in a lead-up may be too little to
+// recognize.
 pub type Collector {
   pub readonly limit: Size,  // for each verdict
   above: List<u8>,           // what leads up to the next piece
@@ -61,28 +81,62 @@ pub spec fn Collector.has_reached(self, text: [u8], at: Int) -> Bool {
   is_lead_up(text, at, @above) and are_from(text, @masked) and are_from(text, @spared)
 }
 
-// `scrubbed` is what leads up to the first piece.
-pub fn Collector.new(limit: Size, scrubbed: [u8]) -> Collector {
-  Collector { limit, above: lead_up(scrubbed, []) }
-}
-
-pub fn Collector.add(edit self, at: Size, piece: cards.Masked, spared: [cards.Number]) {
-  claim @limit == old @limit
-  claim @masked.size == min(@limit, old @masked.size + cards.count(piece.numbers))
-  claim @spared.size == min(@limit, old @spared.size + cards.count(spared))
+// `context` is what leads up to the first piece.
+pub fn Collector.new(limit: Size, context: [u8]) -> Collector {
+  claim result.limit == limit and result.masked.is_empty() and result.spared.is_empty()
   claim every text: List<u8> {
-    if (old self).has_reached(text, at) and cards.is_piece_of(text, at, piece.bytes) {
-      @has_reached(text, at + piece.bytes.size)
+    every shown: List<u8> {
+      every at in 0..=text.size {
+        if context == text[max(at - context_size, 0)..at]
+            and cards.is_boundary(text, at)
+            and cards.is_all_masked(shown, text) {
+          result.has_reached(shown, at)
+        }
+      }
     }
   }
 
-  for number in cards.first_counted(piece.numbers, @limit - @masked.size) {
-    @masked.push(@excerpt(at, piece, number, :masked))
+  masked = cards.find_and_mask(context).bytes
+  prove every text: List<u8> {
+    every shown: List<u8> {
+      every at in 0..=text.size {
+        if context == text[max(at - context_size, 0)..at]
+            and cards.is_boundary(text, at)
+            and cards.is_all_masked(shown, text) {
+          cards.is_piece_of(shown, max(at - 40, 0), masked.last_items(40))
+        }
+      }
+    }
+  } by {
+    cards.part_is_shown_alike(text, at - context.size, context)
   }
 
-  for number in cards.first_counted(spared, @limit - @spared.size) {
+  Collector { limit, above: lead_up(masked, []) }
+}
+
+pub fn Collector.add(edit self, at: Size, take found: cards.Search) {
+  claim @limit == old @limit
+  claim @masked.size == min(@limit, old @masked.size + cards.count((old found).piece.numbers))
+  claim @spared.size == min(@limit, old @spared.size + cards.count((old found).spared))
+  claim every text: List<u8> {
+    if (old self).has_reached(text, at) and (old found).shows(text, at) {
+      @has_reached(text, at + (old found).piece.bytes.size)
+    }
+  }
+
+  masked = cards.first_counted(found.piece.numbers, @limit - @masked.size)
+  spared = cards.first_counted(found.spared, @limit - @spared.size)
+  piece = found.all_masked()
+  prove every text: List<u8> {
+    if (old self).has_reached(text, at) and (old found).shows(text, at) {
+      cards.is_piece_of(text, at, piece)
+    }
+  }
+
+  for number in masked { @masked.push(@excerpt(at, piece, number, :masked)) }
+  for number in spared {
     invariant every text: List<u8> {
-      if (old self).has_reached(text, at) and cards.is_piece_of(text, at, piece.bytes) {
+      if (old self).has_reached(text, at) and cards.is_piece_of(text, at, piece) {
         @has_reached(text, at)
       }
     }
@@ -90,28 +144,24 @@ pub fn Collector.add(edit self, at: Size, piece: cards.Masked, spared: [cards.Nu
     @spared.push(@excerpt(at, piece, number, :spared))
   }
 
-  @above = lead_up(@above, piece.bytes)
+  @above = lead_up(@above, piece)
 }
 
 fn Collector.excerpt(
   self,
   at: Size,
-  piece: cards.Masked,
+  piece: [u8],
   number: cards.Number,
   verdict: Verdict,
 ) -> Excerpt {
   claim result.offset == at + number.start and result.verdict == verdict
   claim every text: List<u8> {
-    if is_lead_up(text, at, @above) and cards.is_piece_of(text, at, piece.bytes) {
+    if is_lead_up(text, at, @above) and cards.is_piece_of(text, at, piece) {
       is_lead_up(text, result.offset, result.lead_up)
     }
   }
 
-  Excerpt {
-    offset: at + number.start,
-    verdict,
-    lead_up: lead_up(@above, piece.bytes[..number.start]),
-  }
+  Excerpt { offset: at + number.start, verdict, lead_up: lead_up(@above, piece[..number.start]) }
 }
 
 pub fn Collector.in_order(self) -> List<Excerpt> {

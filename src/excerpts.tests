@@ -6,7 +6,7 @@ fn lines_of(pieces: [Text], limit: Size, rules: Str = "") -> List<Text> {
   var collector = Collector(limit, []), before = ""
   for piece in pieces {
     found = cards.search(piece.bytes, policies.parse(rules), before)
-    collector.add(before.size, found.piece, found.spared)
+    collector.add(before.size, found)
     before.add(piece)
   }
 

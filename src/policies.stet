@@ -11,7 +11,7 @@ const joiners: List<Text> = ["=", `="`, ": ", `":`, `": `, `":"`, `": "`]
 
 // No rule looks further back from a number than a joiner, a name and the byte before that. A scan
 // takes its first lead-up from the same read, so that `--show` needs none of its own.
-pub const context_size = max(4 + longest_name + 1, excerpts.longest_lead_up)
+pub const context_size = max(4 + longest_name + 1, excerpts.context_size)
 
 // The range is of a card's first eight digits, so a prefix of 4 is 40000000 to 49999999.
 data Issuer { low: Int, high: Int, lengths: List<Int> }

@@ -2,7 +2,7 @@
 import io
 import ./bookmarks { Cursor }
 import ./cards
-import ./excerpts { Collector, Excerpt }
+import ./excerpts { Collector, Excerpt, Stencil }
 import ./journals { Batch, Era, Journal }
 import ./logs
 import ./policies { Policy }
@@ -114,7 +114,12 @@ fn Pass.inherit(edit self) {
 }
 
 // Finishes what earlier passes began in this log, and returns how many numbers that was.
-fn Pass.resume(edit self, edit log: logs.Log, edit cursor: Cursor) -> Size {
+fn Pass.resume(
+  edit self,
+  edit log: logs.Log,
+  edit cursor: Cursor,
+  edit stencils: List<Stencil>,
+) -> Size {
   // Only a piece that a batch has just recognized is written, and at that batch's place.
   claim before write_masks(_, target, at, written, _) {
     last Batch.find_in(batch, searched) returned some(piece)
@@ -147,11 +152,13 @@ fn Pass.resume(edit self, edit log: logs.Log, edit cursor: Cursor) -> Size {
 
     piece = inherited.batch.find_in(log) else continue
     (start, era) = (inherited.batch.start, inherited.batch.era)
+    seen = log.read_if_there(start, piece.bytes.size) else continue
+    if @excerpt_limit > 0 { stencils.push(Stencil(start, seen)) }
 
     // Another log's rescan can find numbers that this cursor has passed without counting. Going
     // back has them counted below, or by the next pass if this one is cut short.
     passed = piece.bytes.first_items(max(cursor.offset - start, 0))
-    if not passed.is_empty() and log.read_if_there(start, passed.size) != passed {
+    if not seen.starts_with(passed) {
       cursor.rewind()
       @journal.set_bookmark(cursor.bookmark())
     }
@@ -238,6 +245,14 @@ fn Pass.search_piece(
     }
   }
 
+  claim every contents: List<u8> {
+    every shown: List<u8> {
+      if succeeds and may_quote(shown, contents, at) {
+        cards.is_boundary(contents, at + result.piece.bytes.size) and result.shows(shown, at)
+      }
+    }
+  }
+
   logs.Piece { seen, size } = log.read_piece(at, lines_end, @read_size)
   spec read = seen
   var text = seen
@@ -254,6 +269,15 @@ fn Pass.search_piece(
     }
   } by {
     cards.cuts_change_nothing(@policy, contents, at, before, read, size, found.piece)
+  }
+
+  prove every contents: List<u8> {
+    if cards.is_piece_of(contents, at, read) and cards.is_boundary(contents, at) {
+      cards.is_boundary(contents, at + size) and cards.is_shown_alike(contents, at, read[..size], 0)
+    }
+  } by {
+    cards.cut_is_boundary(contents, at, read, size)
+    cards.part_is_shown_alike(contents, at, read[..size])
   }
 
   found
@@ -364,19 +388,28 @@ fn Pass.scan(edit self, log: logs.Log, edit cursor: Cursor, lines_end: Size) -> 
       }
     }
 
-    cards.Search { piece, spared } = @search_piece(log, cursor.offset, lines_end, edit context)
-    if not piece.numbers.is_empty() {
-      write_masks(edit @journal, log, cursor.offset, piece, @journal.era())
+    at = cursor.offset
+    found = @search_piece(log, at, lines_end, edit context)
+    if not found.piece.numbers.is_empty() {
+      write_masks(edit @journal, log, at, found.piece, @journal.era())
     }
 
-    scanned.masked += cards.count(piece.numbers)
-    scanned.spared += cards.count(spared)
-    collector.add(cursor.offset, piece, spared)
-    cursor.advance(piece)
+    scanned.masked += cards.count(found.piece.numbers)
+    scanned.spared += cards.count(found.spared)
+    cursor.advance(found.piece)
+    collector.add(at, found)
     @journal.set_bookmark(cursor.bookmark())
 
     pieces += 1
     if pieces % pieces_per_save == 0 { @journal.save() }
+  }
+
+  prove every contents: List<u8> {
+    every shown: List<u8> {
+      if may_quote(shown, contents, old cursor.offset) {
+        excerpts.are_from(shown, collector.masked) and excerpts.are_from(shown, collector.spared)
+      }
+    }
   }
 
   Scanned { ..scanned, excerpts: collector.in_order() }
@@ -403,14 +436,20 @@ fn Pass.scrub(edit self, path: Path, rescans: Bool) -> Counts {
 
   var log = logs.open(path, @journal.is_dry_run)
   var cursor = Cursor(log, @journal.bookmark(log.id), @journal.rules())
-  resumed = @resume(edit log, edit cursor)
+  var stencils = List<Stencil>()
+  resumed = @resume(edit log, edit cursor, edit stencils)
   if rescans or cursor.is_stale { cursor.rewind() }
   @journal.set_bookmark(cursor.bookmark())
 
   extent = log.extent(cursor.offset, @read_size)
-  Scanned { masked, spared, excerpts } = @scan(log, edit cursor, extent.lines_end)
+  Scanned { masked, spared, excerpts: quoted } = @scan(log, edit cursor, extent.lines_end)
   cursor.mark_fresh()
   @journal.set_bookmark(cursor.bookmark())
+
+  var excerpts = quoted
+  for edit excerpt in excerpts {
+    for stencil in stencils { excerpt.apply(stencil) }
+  }
 
   waiting_bytes = extent.size - extent.lines_end
   Counts { masked, resumed, total: cursor.total, waiting_bytes, spared, excerpts }
