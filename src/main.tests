@@ -1047,6 +1047,24 @@ test "a log keeps its total through passes that don't name it" with scenarios {
   })
 }
 
+test "logs whose names are masked alike keep their own totals" with scenarios {
+  (first, second) = ("app-20270104000000.log", "app-20270112000000.log")
+  shown = "app-**********0000.log"
+  rest = each(" 1227 90219", "")
+  with_log("", () => {
+    write_file(first, "pan=4111111111111111{rest}\n")
+    write_file(second, "pan=5555555555554444\nold=378282246310005\n")
+    expect scrub_logs(first) == printed(["{shown}: 1 masked, 0 resumed, 1 in all, 0 bytes waiting"])
+    expect scrub_logs(second)
+      == printed(["{shown}: 2 masked, 0 resumed, 2 in all, 0 bytes waiting"])
+    expect scrub_logs("{first} {second}") == printed([
+      "{shown}: 0 masked, 0 resumed, 1 in all, 0 bytes waiting",
+      "{shown}: 0 masked, 0 resumed, 2 in all, 0 bytes waiting",
+    ])
+    expect read_file(first) == "pan=************1111{rest}\n"
+  })
+}
+
 test "numbers that overlap are reported as one, whether masked or resumed" with scenarios {
   with_log("0006 4111 1111 1111 1111\n", () => {
     record_batch()
