@@ -257,6 +257,11 @@ pub fn Journal.set_bookmark(edit self, take bookmark: Bookmark) {
 // Drops the bookmark of each log that has been rotated away, and whose name one of these now has.
 // A log that has an unfinished batch is expected back.
 pub fn Journal.drop_replaced_bookmarks(edit self, current: [LogId]) {
+  // A log keeps its bookmark unless one of these is sure to have its path.
+  claim every bookmark in old @contents.bookmarks {
+    @contents.bookmarks.has(bookmark) or any id in current { logs.is_one_path(id, bookmark.log) }
+  }
+
   @contents.bookmarks.retain(bookmark => {
     current.any(id => id.is_same_log(bookmark.log))
       or current.all(id => id.name != bookmark.log.name)

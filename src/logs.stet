@@ -31,6 +31,22 @@ pub fn LogId.supersedes(self, other: LogId) -> Bool {
   @is_same_log(other) or (@device == other.device and @inode == other.inode)
 }
 
+// The name is the path, but perhaps with stars for some of its digits.
+spec fn may_stand_for(name: Str, path: Str) -> Bool {
+  name.size == path.size and every at in 0..name.size {
+    name[at] == path[at] or (name[at] == '*' and path[at].is_digit())
+  }
+}
+
+// Whatever digits were masked in their names, both logs had the same path.
+pub spec fn is_one_path(a: LogId, b: LogId) -> Bool {
+  every path: Text {
+    every other: Text {
+      if may_stand_for(a.name, path) and may_stand_for(b.name, other) { path == other }
+    }
+  }
+}
+
 // A name that was saved before escapes and `+` were known may still have a card number in it. Any
 // other is left alone, since a second scan can mask more, and it would then no longer match.
 pub fn LogId.mask_old_name(edit self) {

@@ -1065,6 +1065,37 @@ test "logs whose names are masked alike keep their own totals" with scenarios {
   })
 }
 
+type NameChoices = List<u8> where it.size <= 6
+
+test "whichever logs the passes name, none loses its place to another with a like name" (
+  shape: model.Shape,
+  seed: u32,
+  separator: model.Separator?,
+  escape: model.Escape?,
+  is_folder: Bool,
+  choices: NameChoices,
+) with scenarios {
+  var rng = random.new(Int(seed) + 1)
+  card = model.card_text(shape, seed, separator)
+  (before, after) = (escape?.text else "", if is_folder { "/app.log" } else { ".log" })
+  first = "{before}{card}{after}"
+  names = [first, "{before}{model.twin_of(card, edit rng)}{after}", model.with_cards_masked(first)]
+  with_log("", () => {
+    var seen = Set<Text>()
+    for name in names { write_file(name, "pan=4111111111111111 1227 90219\n") }
+    for choice in choices.map(Int) + [7] {
+      named = some_of(names, 1 + (choice - 1).floor_mod(7))
+      lines = scrub_logs(named.map(name => "'{name}'").join(" ")).stdout.lines()
+      for at, name in named {
+        masked = if seen.has(name) { 0 } else { 1 }
+        expect lines[at].ends_with(": {masked} masked, 0 resumed, 1 in all, 0 bytes waiting")
+        expect read_file(name) == "pan=************1111 1227 90219\n"
+        seen.add(name)
+      }
+    }
+  })
+}
+
 test "numbers that overlap are reported as one, whether masked or resumed" with scenarios {
   with_log("0006 4111 1111 1111 1111\n", () => {
     record_batch()
