@@ -27,7 +27,8 @@
     they'd be without it.
 11. Those lines are the same wherever the reads fall.
 12. A log is never taken for scrubbed because of what a pass did in another file, unless the two
-    had one inode and no time of creation tells them apart.
+    had one inode number and no time of creation tells them apart.
+13. The state folder keeps nothing of the digits that are masked in a log's name, not even a digest.
 
 ## Other rules
 - Only digits bound a number, so one that touches letters, as in `%B4111111111111111^`, is masked.
@@ -65,7 +66,8 @@
 - A log's bookmark, of about 100 bytes, stays in the journal until another log takes its inode or
   its path. So a rotated log keeps its total only if it's named in the first pass after that. A
   taken path doesn't end the bookmark while its log has unfinished numbers, or while a named file is
-  there but fails.
+  there but fails. Nor does it ever if the path has a masked number or a `*` in it, since the journal
+  can't tell such paths apart.
 - A policy's comment may be indented, but can't follow a rule on its line. The file may have CR LF
   and a UTF-8 mark. A length is written as just its two digits.
 - It's no change of rules to repeat one, to reorder an issuer's lengths or spread them over several

@@ -139,7 +139,8 @@ a number that overlaps it. So keep these lines as private as the logs.
   known by its inode and that time, and by the inode alone where there's no time to compare. That's
   so before Linux 5.8, on a disk where `stat -c %W` prints 0, and for a log that only an earlier
   version has seen. A new file that also has the first and last 4 KB that were scrubbed then passes
-  for the old log, renamed. Run `--rescan` on it.
+  for the old log, renamed. Run `--rescan` on it. Since a restart may renumber the disks, a clone of
+  a log on another disk can pass for it too, if their paths are the same once they're masked.
 - **A copy that was made of a half-masked log can't be finished once the log is.** Name it along
   with its log, in the first pass after the kill or the blackout.
 - **A second scan may mask more,** such as the last four and the next group in
@@ -198,6 +199,8 @@ with the right place, rules and total.
 - **A log's path is masked before it's used as the log's name in the journal.** That the journal
   gets no other name, and that printed names and errors are masked, is only tested. Stet's own
   warnings aren't masked, such as the one that names a state folder that others can read.
+- **Names that are only alike once they're masked don't count as one path,** when a pass drops the
+  bookmarks of logs whose paths have been taken.
 - **What resuming and scanning count is added to the log's total.** That they count each number
   once, and that the total is printed and kept from pass to pass, is only tested.
 

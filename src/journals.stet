@@ -254,7 +254,7 @@ pub fn Journal.set_bookmark(edit self, take bookmark: Bookmark) {
   @contents.bookmarks.push(bookmark)
 }
 
-// Drops the bookmark of each log that has been rotated away, and whose name one of these now has.
+// Drops the bookmark of each log that has been rotated away, and whose path one of these now has.
 // A log that has an unfinished batch is expected back.
 pub fn Journal.drop_replaced_bookmarks(edit self, current: [LogId]) {
   // A log keeps its bookmark unless one of these is sure to have its path.
@@ -264,7 +264,7 @@ pub fn Journal.drop_replaced_bookmarks(edit self, current: [LogId]) {
 
   @contents.bookmarks.retain(bookmark => {
     current.any(id => id.is_same_log(bookmark.log))
-      or current.all(id => id.name != bookmark.log.name)
+      or not current.any(id => id.has_path_of(bookmark.log))
       or @contents.unfinished.any(batch => batch.log.is_same_log(bookmark.log))
   })
 }

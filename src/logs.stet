@@ -47,6 +47,9 @@ pub spec fn is_one_path(a: LogId, b: LogId) -> Bool {
   }
 }
 
+// Names that are masked alike may be different paths, and nothing that would tell can be saved.
+pub fn LogId.has_path_of(self, other: LogId) -> Bool { @name == other.name and not @name.has('*') }
+
 // A name that was saved before escapes and `+` were known may still have a card number in it. Any
 // other is left alone, since a second scan can mask more, and it would then no longer match.
 pub fn LogId.mask_old_name(edit self) {
