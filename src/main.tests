@@ -1427,6 +1427,25 @@ test "a log that doesn't begin with a UTF-16 mark is taken for text" with scenar
   })
 }
 
+test "a half-masked copy that was named while it was compressed is finished later" with scenarios {
+  with_log("", () => {
+    half_mask()
+    write_file("log.1.gz", Archive.gzip.bytes())
+    expect scrub_logs("log log.1.gz") == CommandResult {
+      exit_code: 1,
+      stdout: "log: 0 masked, 1 resumed, 1 in all, 0 bytes waiting\n",
+      stderr: "cardmask: log.1.gz: it's compressed, so it wasn't searched\n",
+    }
+
+    write_file("log.1", "pan=******1111111111\n")
+    expect scrub_logs("log log.1") == printed([
+      "log: 0 masked, 0 resumed, 1 in all, 0 bytes waiting",
+      "log.1: 0 masked, 1 resumed, 1 in all, 0 bytes waiting",
+    ])
+    expect read_file("log.1") == "pan=************1111\n"
+  })
+}
+
 type Operation = Int where 1 <= it <= most_operations
 
 type Event =
