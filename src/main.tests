@@ -1298,7 +1298,8 @@ test "wherever a pass stops, nothing saved or shown depends on the masked digits
 test "the journal doesn't grow as a log is rotated" with scenarios {
   with_log(leaky, () => {
     var sizes = Set<Int?>()
-    (arguments, exit_code) = each(("log", 0), ("log gone", 1))
+    (arguments, exit_code) = each(("log", 0), ("log gone", 1), ("log log.gz", 1))
+    write_file("log.gz", Archive.gzip.bytes())
     for _ in 0..4 {
       expect scrub_logs(arguments).exit_code == exit_code
       sizes.add(read_file_bytes("state/journal")?.size)
@@ -1443,6 +1444,43 @@ test "a half-masked copy that was named while it was compressed is finished late
       "log.1: 0 masked, 1 resumed, 1 in all, 0 bytes waiting",
     ])
     expect read_file("log.1") == "pan=************1111\n"
+  })
+}
+
+// What keeps a pass from getting through a file that's there.
+type Obstacle = archive(Archive) | utf16(is_big_endian: Bool) | denied | folder
+
+type Obstacles = List<(Obstacle, Bool)> where it.size <= 4
+
+test "whatever kept passes from a copy that they named, it's finished once it can be read" (
+  obstacles: Obstacles,
+  rotation: Rotation?,
+) with scenarios {
+  with_log("", () => {
+    half_mask_after_a_pass()
+    half_masked = read_file("log") else panic("it was just written")
+    if rotation is some(how) { rotate(how, "") }
+    others = if rotation is none { "log" } else { "log log.1" }
+    for at, (obstacle, is_first) in obstacles {
+      name = "copy.{at}"
+      match obstacle {
+        :archive(archive) => write_file(name, archive.bytes())
+        :utf16(is_big_endian) => write_file(name, utf16("\u{feff}{half_masked}", is_big_endian))
+        :denied => {
+          write_file(name, half_masked)
+          main_host().edit_disk(disk => disk.denied.push(name))
+        }
+        :folder => main_host().run_function(() => io.make_folders("./{name}"))
+      }
+
+      expect try_then_scrub(if is_first { "{name} {others}" } else { "{others} {name}" }).exit_code
+        == 1
+    }
+
+    write_file("copy", half_masked)
+    result = try_then_scrub("{others} copy")
+    expect result.exit_code == 0 and result.stdout.contains("copy: 0 masked, 1 resumed, 1 in all")
+    expect read_file("copy") == "{scrubbed}pan=************1111\n"
   })
 }
 

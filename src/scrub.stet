@@ -473,6 +473,12 @@ pub fn run(plan: Plan) -> Report {
       and rescans == plan.rescans
   }
 
+  // Positions that a copy may need are kept until a pass gets through every named file that's
+  // there.
+  claim before Journal.drop_resumed(_) {
+    every Pass.scrub(_, _, _) failed e { e is io.Error(cause) and cause.reason is :missing }
+  }
+
   var journal = Journal.open(plan.state_folder, plan.is_dry_run)
   journal.adopt(plan.policy.fingerprint(), plan.rescans)
   inherited = journal.resumed().map(batch => Inherited { batch, is_finished: true })
