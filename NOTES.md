@@ -54,7 +54,8 @@
 - If that masks numbers above the file's bookmark, as it may in a copy of a log that was being
   rescanned, the file is read from its top, and keeps its total.
 - Once they're finished in the log itself, their positions are kept until a pass gets through every
-  named file that's there. A copy made while they were half-masked has to be named by then.
+  named file that's there, which one that refuses a file hasn't. A copy made while they were
+  half-masked has to be named by then.
 - Finishing numbers in a copy only ends the warning once the log itself has been named too. If that
   log is gone, was moved to another disk, or was renamed while a restart renumbered the disks, it
   takes `--forget`.

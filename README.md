@@ -142,7 +142,8 @@ a number that overlaps it. So keep these lines as private as the logs.
   for the old log, renamed. Run `--rescan` on it. Since a restart may renumber the disks, a clone of
   a log on another disk can pass for it too, if their paths are the same once they're masked.
 - **A copy that was made of a half-masked log can't be finished once the log is.** Name it along
-  with its log, in the first pass after the kill or the blackout.
+  with its log, in the first pass after the kill or the blackout. If it's refused, as when it's
+  compressed, keep naming it in every pass until it has been unpacked.
 - **A second scan may mask more,** such as the last four and the next group in
   `************1111 1227 90219`, and count it again. Only rescan, or scrub a copy, when you need to.
 - **A copy's total can be too high** if a pass is cut short in a log whose lines the copy has too,
@@ -183,7 +184,9 @@ with the right place, rules and total.
   rules. Recording that change is only tested.
 - **Positions are saved in the journal before their digits are overwritten.** They're kept if the
   writing fails, and it only succeeds once the log is synced. Adding or dropping one piece's
-  positions loses no other's. When those of a copied or lost log may be dropped is only tested.
+  positions loses no other's. Those that are kept for a copy aren't dropped by a pass in which a
+  named file is refused, or is there and fails. The other rules for when those of a copied or lost
+  log may be dropped are only tested.
 - **A half-masked piece can be finished from the journal,** whichever of its stars reached the disk,
   and whatever the rules are by then. Resuming only writes to a piece that matches the journal's
   digest of it. That a pass looks for every journaled piece is only tested.

@@ -494,6 +494,12 @@ pub fn run(plan: Plan) -> Report {
 
   var outcomes = List<Outcome>()
   for path in plan.paths {
+    invariant every Pass.scrub(_, _, _) failed e {
+      (e is io.Error(cause) and cause.reason is :missing)
+        or outcomes.any(outcome => outcome is :refused(_, _))
+        or outcomes.any(outcome => outcome is :failed(error) and error.reason is not :missing)
+    }
+
     outcome = Outcome.scrubbed("{path}", pass.scrub(path, plan.rescans)) catch e {
       match e {
         logs.Unsearchable(kind) => :refused("{path}", kind)
@@ -514,8 +520,10 @@ pub fn run(plan: Plan) -> Report {
   // A file that failed may be a copy or a rotated log that still needs its batch and its total.
   if not outcomes.any(outcome => outcome is :failed(e) and e.reason is not :missing) {
     pass.retire_moved()
-    pass.journal.drop_resumed()
     pass.journal.drop_replaced_bookmarks(pass.searched)
+
+    // One that was refused may come back as a new file, which needs the batch but has no total.
+    if not outcomes.any(outcome => outcome is :refused(_, _)) { pass.journal.drop_resumed() }
   }
 
   pass.journal.save()
