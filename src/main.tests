@@ -1484,6 +1484,27 @@ test "whatever kept passes from a copy that they named, it's finished once it ca
   })
 }
 
+test "wherever a pass stops, a restored log counts a number whose positions were being kept"
+    with scenarios {
+  (operation, stop) = (each(1..=most_operations), each(Stop.all))
+  (obstacle, restored) = each(("log.gz", "4111111111111111"), ("folder", "******1111111111"))
+  with_log("", () => {
+    half_mask()
+    write_file("log.gz", Archive.gzip.bytes())
+    main_host().run_function(() => io.make_folders("folder"))
+    expect scrub_logs("log {obstacle}").exit_code == 1
+
+    write_file("log", "pan={restored}\n")
+    stopped = scrub_until(operation, stop, "log {obstacle}")
+    if operation == most_operations { expect stopped is none }  // So no operation was left out.
+
+    write_file("copy", "pan=******1111111111\n")
+    result = try_then_scrub("log copy")
+    expect result.exit_code == 0 and result.stdout.count(" 1 in all") == 2
+    for name in ["log", "copy"] { expect read_file(name) == "pan=************1111\n" }
+  })
+}
+
 type Operation = Int where 1 <= it <= most_operations
 
 type Event =
