@@ -239,6 +239,14 @@ pub fn Journal.add_resumed(edit self, batch: Batch) -> Bool {
   true
 }
 
+// Call this for a piece that lacks some of its stars. If it was resumed in this log, the log has
+// been rewritten since, and the piece has to count again.
+pub fn Journal.reopen(edit self, batch: Batch) {
+  at = @contents.resumed.find_where(other => other.is_same_batch(batch)) else return
+  @retire(batch)
+  @contents.unfinished.push(@contents.resumed.remove(at))
+}
+
 // A piece that's unfinished in another log will be resumed again, and mustn't then count as new.
 pub fn Journal.drop_resumed(edit self) {
   @contents.resumed.retain(batch => @contents.unfinished.any(other => other.is_same_piece(batch)))

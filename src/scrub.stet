@@ -163,12 +163,14 @@ fn Pass.resume(
       @journal.set_bookmark(cursor.bookmark())
     }
 
+    own = Batch(log.id, start, piece, era)
+    if seen != piece.bytes { @journal.reopen(own) }
     write_masks(edit @journal, log, start, piece, era)
     if @journal.is_dry_run { log.pretend(start, piece) }
     inherited.is_finished = true
 
     // A log may be named twice, or have a piece that was journaled for its copy too.
-    if not @journal.add_resumed(Batch(log.id, start, piece, era)) { continue }
+    if not @journal.add_resumed(own) { continue }
 
     // What earlier rules spared in the piece is left for the scan to judge.
     if start == cursor.offset and era == @journal.era() {
