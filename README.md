@@ -213,6 +213,7 @@ with the right place, rules and total.
   appended to.
 - That a named copy is finished too, and that a pass warns until the log itself is.
 - That compressed and UTF-16 logs are refused.
+- That a new file with a deleted log's inode is read from its top, and a renamed log isn't.
 - That an earlier version's half-masked numbers are finished, that its journal's names are masked,
   and that `--rescan` then counts each card once.
 - The whole program against a plain model of the masking rule, the policy's rules, the count of

@@ -73,11 +73,15 @@ report=$("$PROGRAM" -s untried --policy ids.policy --dry-run try.log pipe folder
 cmp try.log before.log
 "$PROGRAM" -s state pipe folder 2>&1 | cmp - tried
 
-# A read ends at each place in a card, or between it and the next, whose lead-up has it masked.
+# A read ends at each place in a card, or between it and the next, whose lead-up has it masked,
+# even if it's spared.
+echo 'issuer 42' > other.policy
 for offset in $(seq 0 41); do
   head -c $((4194304 - offset)) /dev/zero | tr '\0' , > wide.log
   printf '%s\n' '4111111111111111;name=Jane Doe;other card=4222222222222' >> wide.log
-  line=$("$PROGRAM" -s untried --dry-run --show 2 wide.log | sed -n 2p)
   lead_up='**********1111;name=Jane Doe;other card='
-  [ "$line" = "wide.log:$((4194304 - offset + 42)): masked: $lead_up<number>" ]
+  for policy in '' '--policy other.policy'; do
+    line=$("$PROGRAM" -s untried $policy --dry-run --show 2 wide.log | sed -n 2p)
+    [ "$line" = "wide.log:$((4194304 - offset + 42)): masked: $lead_up<number>" ]
+  done
 done
