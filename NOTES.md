@@ -67,8 +67,8 @@
 - A log's bookmark, of about 100 bytes, stays in the journal until another log takes its inode or
   its path. So a rotated log keeps its total only if it's named in the first pass after that. A
   taken path doesn't end the bookmark while its log has unfinished numbers, or while a named file is
-  there but fails. Nor does it ever if the path has a masked number or a `*` in it, since the journal
-  can't tell such paths apart.
+  there but fails. Nor does it ever if the path has a masked number or a `*` in it, since the
+  journal can't tell such paths apart.
 - A policy's comment may be indented, but can't follow a rule on its line. The file may have CR LF
   and a UTF-8 mark. A length is written as just its two digits.
 - It's no change of rules to repeat one, to reorder an issuer's lengths or spread them over several

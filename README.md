@@ -194,8 +194,8 @@ with the right place, rules and total.
 - **A masked piece keeps nothing of its hidden digits but where they were.** That the journal learns
   nothing else of a log's text, and nor does the report without `--show`, is only tested.
 - **A scan takes what leads up to a number from the log with every likely number masked,** spared
-  or not, even one above the scan's start, and wherever the reads fall. This assumes that the log has
-  only grown, and that the scan starts at its top or where a piece can end. It takes the 40 bytes
+  or not, even one above the scan's start, and wherever the reads fall. This assumes that the log
+  has only grown, and that the scan starts at its top or where a piece can end. It takes the 40 bytes
   before, or all from the start of the line, and does so for as many numbers of each kind as it
   counts, up to N. That those are the first numbers, how `--show` prints them, and that it hides a
   spared number that resuming has just masked a part of, are only tested.

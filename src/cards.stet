@@ -465,13 +465,7 @@ pub fn search(take text: List<u8>, policy: Policy, before: [u8]) -> Search {
     found_numbers_hide_what_is_private(found, text, at)
   }
 
-  counted = apart_from(spared, numbers)
-  piece = mask(text, numbers)
-  prove every at in 0..piece.bytes.size {
-    is_hidden(spared, piece.bytes, at) == is_hidden(spared, old text, at)
-  }
-
-  Search { piece, spared: counted, all_spared: spared }
+  Search { spared: apart_from(spared, numbers), piece: mask(text, numbers), all_spared: spared }
 }
 
 // Masks every likely number, whatever a pass's policy is.

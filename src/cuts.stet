@@ -260,10 +260,6 @@ proof fn number_is_likely_alike(text: [u8], at: Size, part: [u8], start: Size, l
     no_number_has_a_cut(text, at + part.size, start, layout)
     if start < at { no_number_has_a_cut(text, at, start, layout) }
   }
-
-  if start >= at and has_digit_at(text, start) {
-    prove may_start_at(text, start) == may_start_at(part, start - at)
-  }
 }
 
 proof fn no_number_has_a_cut(text: [u8], at: Size, start: Size, layout: [u8]) {

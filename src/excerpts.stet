@@ -81,15 +81,19 @@ pub spec fn Collector.has_reached(self, text: [u8], at: Int) -> Bool {
   is_lead_up(text, at, @above) and are_from(text, @masked) and are_from(text, @spared)
 }
 
+spec fn is_above_scan(context: [u8], text: [u8], at: Int) -> Bool {
+  0 <= at <= text.size
+    and context == text[max(at - context_size, 0)..at]
+    and cards.is_boundary(text, at)
+}
+
 // `context` is what leads up to the first piece.
 pub fn Collector.new(limit: Size, context: [u8]) -> Collector {
   claim result.limit == limit and result.masked.is_empty() and result.spared.is_empty()
   claim every text: List<u8> {
     every shown: List<u8> {
       every at in 0..=text.size {
-        if context == text[max(at - context_size, 0)..at]
-            and cards.is_boundary(text, at)
-            and cards.is_all_masked(shown, text) {
+        if is_above_scan(context, text, at) and cards.is_all_masked(shown, text) {
           result.has_reached(shown, at)
         }
       }
@@ -100,9 +104,7 @@ pub fn Collector.new(limit: Size, context: [u8]) -> Collector {
   prove every text: List<u8> {
     every shown: List<u8> {
       every at in 0..=text.size {
-        if context == text[max(at - context_size, 0)..at]
-            and cards.is_boundary(text, at)
-            and cards.is_all_masked(shown, text) {
+        if is_above_scan(context, text, at) and cards.is_all_masked(shown, text) {
           cards.is_piece_of(shown, max(at - 40, 0), masked.last_items(40))
         }
       }
@@ -127,11 +129,6 @@ pub fn Collector.add(edit self, at: Size, take found: cards.Search) {
   masked = cards.first_counted(found.piece.numbers, @limit - @masked.size)
   spared = cards.first_counted(found.spared, @limit - @spared.size)
   piece = found.all_masked()
-  prove every text: List<u8> {
-    if (old self).has_reached(text, at) and (old found).shows(text, at) {
-      cards.is_piece_of(text, at, piece)
-    }
-  }
 
   for number in masked { @masked.push(@excerpt(at, piece, number, :masked)) }
   for number in spared {

@@ -396,6 +396,12 @@ fn Pass.scan(edit self, log: logs.Log, edit cursor: Cursor, lines_end: Size) -> 
       write_masks(edit @journal, log, at, found.piece, @journal.era())
     }
 
+    prove every contents: List<u8> {
+      if pieces_are_from(contents) and not @journal.is_dry_run {
+        is_scrubbed(@policy, contents, at, at + found.piece.bytes.size)
+      }
+    }
+
     scanned.masked += cards.count(found.piece.numbers)
     scanned.spared += cards.count(found.spared)
     cursor.advance(found.piece)
