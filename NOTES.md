@@ -1,10 +1,5 @@
 # Notes
 
-## Open questions
-- Should `--show` hide what's left of a spared number once an earlier pass has masked a part of it,
-  as in `5555 5555 5555 **** **** **** 0007`? For now it doesn't, since that's no longer a likely
-  number, and hiding it would mean hiding any digits that stand next to a masked card.
-
 ## Rules that must always hold
 1. No likely number on a finished line is left readable after a successful pass, escaped or not,
    unless that pass's rules spare it. That holds whatever rules came before, and wherever the reads

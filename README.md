@@ -94,7 +94,8 @@ The state folder remembers the rules in force, and a new folder takes any. A pas
 touches nothing and exits with 2, unless it has `--rescan`, which brings them into force. Each log
 that was scrubbed under other rules is then read from its top when it's next named, and keeps its
 total. Comments, spacing and the order of lines are no change. No `--policy` means no rules, so
-**`--rescan` without `--policy` masks all that was spared.**
+**`--rescan` without `--policy` masks all that was spared,** except for a spared card that overlaps
+a number that was masked (see Limits).
 
 ## Showing where the numbers are
 `--show N`, where N is 1 to 1000, prints a line for each of the first N numbers that the pass counts
@@ -122,8 +123,12 @@ a number that overlaps it. So keep these lines as private as the logs.
 
 ## Limits
 - **Some cards aren't found,** and the exit code is still 0: those with dots, in groups of 6 and 13,
-  encoded twice (`%2522`), touching any other digit, or in UTF-16 without its mark. Search for those
-  another way, and stop them at the service.
+  encoded twice (`%2522`), touching any other digit, or in UTF-16 without its mark. Nor are those
+  after `#012`, `\011` or `=20`, or with tabs, two spaces, no-break spaces or `%2B` between their
+  groups. Search for those another way, and stop them at the service.
+- **Where a spared card overlaps a masked number, no rescan masks the rest of it,** as in
+  `5555 5555 5555 **** **** **** 0007`. What's left is no longer a likely number, so `--show` can
+  print it too.
 - **Without a policy, the first digit doesn't count,** so one in ten long ids and millisecond
   timestamps is masked too.
 - **A narrow issuer rule hints at the masked digits,** since whatever was masked fits one.
@@ -132,8 +137,9 @@ a number that overlaps it. So keep these lines as private as the logs.
   as private as the logs.
 - **An earlier version can't read this one's journal,** and calls it damaged.
 - **A last line that's never finished waits,** and shows as bytes waiting. Add a newline to it.
-- **Rotating by truncation needs a lock,** or a write could regrow the log, and the copy could be
-  half-masked. Rotate under `flock state logrotate …`, or by renaming.
+- **Rotating by truncation needs a lock,** or a write could regrow the log or put stars in the new
+  log's text, and the copy could be half-masked. Rotate under `flock state logrotate …`, or by
+  renaming.
 - **A log that's restored or edited in place may be taken for scrubbed.** Run `--rescan` on it.
 - **So may a new file that gets a deleted log's inode, if a time of creation is missing.** A log is
   known by its inode and that time, and by the inode alone where there's no time to compare. That's
@@ -146,8 +152,13 @@ a number that overlaps it. So keep these lines as private as the logs.
   compressed, keep naming it in every pass until it has been unpacked.
 - **A second scan may mask more,** such as the last four and the next group in
   `************1111 1227 90219`, and count it again. Only rescan, or scrub a copy, when you need to.
-- **A copy's total can be too high** if a pass is cut short in a log whose lines the copy has too,
-  and some of their numbers were already masked in the copy alone.
+- **A total can be too high or too low** if passes are cut short and a log is then truncated, or
+  shares lines with another, as a copy does.
+- **A pass is much slower** with tens of thousands of issuer rules, with thousands of logs in one
+  state folder, on text that's dense with `%20`, or during and after failed writes to many logs.
+- **Of two `--policy` or `--state` options, only the last counts.**
+- **`--forget` does nothing while a named file is missing, is refused or fails.**
+- **A warning that others can read the state folder prints that folder's name unmasked.**
 - **Links are followed,** so a service could point the scrubber at another file. Run it with no more
   rights than the logs' owner.
 
