@@ -24,23 +24,36 @@ fn append(text: Str) {
 
 const most_operations = 80  // more than a pass over a few lines makes
 
+// The point just before one of a pass's file operations.
+data Point { operation: Int, is_last: Bool = false }
+
+// The points before a pass's first `count` operations. A test fails if its pass gets to the last of
+// them, so none is ever left out.
+fn all_points(count: Size = most_operations) -> List<Point> {
+  List.filled_by(count, at => Point { operation: at + 1, is_last: at + 1 == count })
+}
+
+// Runs a pass, and pauses it at the point for `interruption`, which is given the pass's process.
+// Returns none if the pass ended before that.
+fn interrupt(point: Point, arguments: Str, interruption: concurrent fn(Int)) -> CommandResult? {
+  (result, reached) =
+    sim.pause_at_file_operation(point.operation, 1m, () => scrub_logs(arguments), interruption)
+  if point.is_last { expect reached is none }
+  reached.map(_ => result)
+}
+
 type Stop = kill | blackout | disk_failure
 
-// Returns none if the pass has fewer file operations, and so wasn't stopped.
-fn scrub_until(operation: Int, stop: Stop, arguments: Str) -> CommandResult? {
-  (result, stopped) = sim.pause_at_file_operation(
-    operation,
-    1m,
-    () => scrub_logs(arguments),
-    caller => match stop {
-      :kill => sim.kill(caller)
-      :blackout => power_loss()
-      :disk_failure => main_host().edit_disk(disk => { disk.failing_calls = [0] })
-    },
-  )
+// Returns none if the pass ended before the point, and so wasn't stopped.
+fn scrub_until(point: Point, stop: Stop, arguments: Str) -> CommandResult? {
+  stopped = interrupt(point, arguments, process => match stop {
+    :kill => sim.kill(process)
+    :blackout => power_loss()
+    :disk_failure => main_host().edit_disk(disk => { disk.failing_calls = [0] })
+  })
 
   main_host().edit_disk(disk => { disk.failing_calls = [] })
-  stopped.map(_ => result)
+  stopped
 }
 
 test "a number is masked wherever the reads fall" with scenarios {
@@ -385,11 +398,10 @@ test "what was half-masked before escapes were known is finished, and --rescan a
 }
 
 test "wherever that rescan stops, another masks each card and counts it once" with scenarios {
-  (operation, stop) = (each(1..=most_operations), each(Stop.all))
+  (point, stop) = (each(all_points()), each(Stop.all))
   with_log("", () => {
     half_mask_without_escapes()
-    stopped = scrub_until(operation, stop, "--rescan log")
-    if operation == most_operations { expect stopped is none }  // So no operation was left out.
+    _ = scrub_until(point, stop, "--rescan log")
 
     result = scrub_logs("--rescan log")
     expect result.exit_code == 0 and result.stdout.contains(" 3 in all")
@@ -400,14 +412,13 @@ test "wherever that rescan stops, another masks each card and counts it once" wi
 test "wherever that rescan stops in a log and its copy, another counts all and leaves no warning"
     with scenarios {
   set_time_limit(120s)
-  (operation, stop) = (each(1..=2 * most_operations), each(Stop.kill, :disk_failure))
+  (point, stop) = (each(all_points(2 * most_operations)), each(Stop.kill, :disk_failure))
   (is_truncated, arguments) = (each(true, false), each("log log.1", "log.1 log"))
   with_log("", () => {
     half_mask_without_escapes()
     main_host().run_function(() => io.copy_file("log", "log.1"))
     if is_truncated { write_file("log", "") }
-    stopped = scrub_until(operation, stop, "--rescan {arguments}")
-    if operation == 2 * most_operations { expect stopped is none }  // So none was left out.
+    _ = scrub_until(point, stop, "--rescan {arguments}")
 
     result = scrub_logs("--rescan {arguments}")
     expect result.exit_code == 0
@@ -420,7 +431,7 @@ test "wherever that rescan stops in a log and its copy, another counts all and l
 test "a card that one log's rescan journaled is counted in a twin that had passed it"
     with scenarios {
   set_time_limit(120s)
-  (operation, stop) = (each(1..=most_operations), each(Stop.all))
+  (point, stop) = (each(all_points()), each(Stop.all))
   with_log("", () => {
     half_mask_without_escapes()
     main_host().run_function(() => io.copy_file("log", "twin"))
@@ -431,11 +442,10 @@ test "a card that one log's rescan journaled is counted in a twin that had passe
     var step = 0
     while scrub_logs("empty").exit_code == 0 {
       step += 1
-      expect scrub_until(step, :kill, "--rescan log") is not none
+      expect scrub_until(Point { operation: step }, :kill, "--rescan log") is not none
     }
 
-    stopped = scrub_until(operation, stop, "twin")
-    if operation == most_operations { expect stopped is none }  // So no operation was left out.
+    _ = scrub_until(point, stop, "twin")
 
     result = scrub_logs("twin log")
     expect result.exit_code == 0 and result.stdout.count(" 3 in all") == 2
@@ -501,9 +511,9 @@ test "whatever cuts two passes short, a third finishes the work for good" with s
 
 test "a write that fails halfway is reported, and finished by the next pass" with scenarios {
   var torn = 0
-  for operation in 1..=most_operations {
+  for point in all_points() {
     with_log(leaky, 1000, () => {
-      stopped = scrub_until(operation, :disk_failure, "log")
+      stopped = scrub_until(point, :disk_failure, "log")
       if read_file("log") is some(log) and log.contains("\n*****2246310005\n") {
         torn += 1
         expect stopped is some(result) and result.exit_code == 1
@@ -517,10 +527,9 @@ test "a write that fails halfway is reported, and finished by the next pass" wit
 }
 
 test "a log that's named twice, and fails once, has each number counted once" with scenarios {
-  operation = each(1..=most_operations)
+  point = each(all_points())
   with_log(leaky, 1000, () => {
-    stopped = scrub_until(operation, :disk_failure, "log log")
-    if operation == most_operations { expect stopped is none }  // So no operation was left out.
+    _ = scrub_until(point, :disk_failure, "log log")
     result = scrub_logs("log")
     expect result.exit_code == 0 and result.stdout.contains(" 4 in all")
     expect read_file("log") == scrubbed
@@ -587,12 +596,11 @@ test "a number is finished in the rotated log, and the new log is spared" with s
 }
 
 test "a number that's journaled for both a log and its copy is resumed once" with scenarios {
-  operation = each(1..=most_operations)
+  point = each(all_points())
   with_log("", () => {
     half_mask()
     rotate(:copied_and_truncated, "")
-    stopped = scrub_until(operation, :kill, "log log.1")
-    if operation == most_operations { expect stopped is none }  // So no operation was left out.
+    _ = scrub_until(point, :kill, "log log.1")
 
     // The pass may have been killed before or after its last save.
     result = scrub_logs("log log.1")
@@ -699,13 +707,12 @@ test "a batch that's finished in a copy is retired if its own log is seen to be 
 }
 
 test "two batches in one log are each counted once, wherever a pass fails" with scenarios {
-  operation = each(1..=most_operations)
+  point = each(all_points())
   with_log("4222222222222\n", () => {
     record_batch()
     append("4111111111111111\n")
     record_batch(14)
-    stopped = scrub_until(operation, :disk_failure, "log")
-    if operation == most_operations { expect stopped is none }  // So no operation was left out.
+    _ = scrub_until(point, :disk_failure, "log")
     expect scrub_logs("log").stdout.ends_with(" 2 in all, 0 bytes waiting\n")
   })
 }
@@ -756,7 +763,7 @@ test "a copy that can't be opened is finished later, though the log itself is do
 test "wherever a pass stops, the next finishes a log and its copy, and counts each number once"
     with scenarios {
   set_time_limit(120s)
-  (operation, stop) = (each(1..=2 * most_operations), each(Stop.all))
+  (point, stop) = (each(all_points(2 * most_operations)), each(Stop.all))
   arguments = each("log backup", "backup log", "--rescan log backup")
   above = each("", scrubbed)
   with_log("", () => {
@@ -767,8 +774,7 @@ test "wherever a pass stops, the next finishes a log and its copy, and counts ea
       io.copy_file("log", "backup")
     })
 
-    stopped = scrub_until(operation, stop, arguments)
-    if operation == 2 * most_operations { expect stopped is none }  // So none was left out.
+    _ = scrub_until(point, stop, arguments)
 
     result = scrub_logs(arguments)
     expect result.exit_code == 0
@@ -791,7 +797,7 @@ test "after any run of stopped passes, a copy is finished and counted once" (pas
     for pass in passes {
       options = if pass.rescans { "--rescan" } else { "" }
       names = if pass.names_log { "log backup" } else { "backup" }
-      _ = scrub_until(pass.operation, pass.stop, "{options} {names}")
+      _ = scrub_until(Point { operation: pass.operation }, pass.stop, "{options} {names}")
     }
 
     result = scrub_logs("log backup")
@@ -804,13 +810,12 @@ test "after any run of stopped passes, a copy is finished and counted once" (pas
 }
 
 test "a copy's number counts once, though the batch outlasts a stopped rescan" with scenarios {
-  operation = each(1..=most_operations)
+  point = each(all_points())
   with_log("", () => {
     half_mask_after_a_pass()
     main_host().run_function(() => io.copy_file("log", "backup"))
     expect scrub_logs("backup").stderr == still_unfinished
-    stopped = scrub_until(operation, :disk_failure, "--rescan backup")
-    if operation == most_operations { expect stopped is none }  // So no operation was left out.
+    _ = scrub_until(point, :disk_failure, "--rescan backup")
     write_file("other", "")
     expect scrub_logs("other").stderr.starts_with(still_unfinished)  // The copy may have one too.
     expect scrub_logs("backup").stdout == "backup: 0 masked, 0 resumed, 1 in all, 0 bytes waiting\n"
@@ -882,13 +887,12 @@ test "a renamed log keeps its total until its half-masked number is finished" wi
 }
 
 test "a renamed log that fails loses neither its batch nor its total" with scenarios {
-  operation = each(1..=2 * most_operations)
+  point = each(all_points(2 * most_operations))
   with_log("", () => {
     half_mask_after_a_pass()
     main_host().run_function(() => io.copy_file("log", "backup"))
     rotate(:renamed, "")
-    stopped = scrub_until(operation, :disk_failure, "log backup log.1")
-    if operation == 2 * most_operations { expect stopped is none }  // So none was left out.
+    _ = scrub_until(point, :disk_failure, "log backup log.1")
 
     expect scrub_logs("log log.1").stdout.ends_with(" 5 in all, 0 bytes waiting\n")
     expect read_file("log.1") == "{scrubbed}pan=************1111\n"
@@ -905,45 +909,23 @@ test "--forget gives up on a lost log, but only in a pass where no log fails" wi
   })
 }
 
-test "a truncation is noticed unless it comes between a check and its write" with scenarios {
-  var regrown = 0
-  for operation in 1..=80 {
-    with_log("pan=4111111111111111\n", () => {
-      (_, truncation) = sim.pause_at_file_operation(
-        operation,
-        1m,
-        () => scrub_logs("log"),
-        _ => write_file("log", ""),
-      )
-
-      if operation == 80 { expect truncation is none }  // So no operation was left out.
-      if truncation is not none and read_file("log") != "" { regrown += 1 }
-    })
-  }
-
-  // A write can't be told not to grow the file. NOTES.md says how to rotate safely.
-  expect regrown == 1
-}
-
 // Rewrites the log at each of a pass's file operations in turn, and counts the passes that went on
 // to change the new text.
 fn damaging_passes(before: Str, after: Str) -> Int {
   var damaging = 0
-  for operation in 1..=most_operations {
+  for point in all_points() {
     with_log(before, 1000, () => {
-      (_, rewritten) = sim.pause_at_file_operation(
-        operation,
-        1m,
-        () => scrub_logs("log"),
-        _ => write_file("log", after),
-      )
-
-      if operation == most_operations { expect rewritten is none }  // So none was left out.
+      rewritten = interrupt(point, "log", _ => write_file("log", after))
       if rewritten is not none and read_file("log") != after { damaging += 1 }
     })
   }
 
   damaging
+}
+
+test "a truncation is noticed unless it comes between a check and its write" with scenarios {
+  // A write can't be told not to grow the file. README.md says how to rotate safely.
+  expect damaging_passes("pan=4111111111111111\n", "") == 1
 }
 
 test "a rewrite is noticed, though the new log has the same digits at the same place"
@@ -978,12 +960,8 @@ test "a log that grows by any steps ends up as if it were scrubbed once" (
 
 test "what a service appends during a pass is kept, and masked by the next" with scenarios {
   with_log("4222222222222\n41111111", () => {
-    operation = each(1..=80)
     added = "11111111\n378282246310005"
-    (_, appended) =
-      sim.pause_at_file_operation(operation, 1m, () => scrub_logs("log"), _ => append(added))
-    if operation == 80 { expect appended is none }  // So no operation was left out.
-    if appended is none { append(added) }
+    if interrupt(each(all_points()), "log", _ => append(added)) is none { append(added) }
 
     expect scrub_logs("log").stdout.ends_with("2 in all, 15 bytes waiting\n")
     expect read_file("log") == "*********2222\n************1111\n378282246310005"
@@ -1001,14 +979,13 @@ test "a blackout after a pass doesn't lose the total" with scenarios {
 }
 
 test "a bookmark never covers lines that a blackout can take" with scenarios {
-  (operation, stop) = (each(1..=260), each(Stop.kill, :disk_failure))
+  (point, stop) = (each(all_points(260)), each(Stop.kill, :disk_failure))
   with_log(leaky, () => {
     expect scrub_logs("log").exit_code == 0
 
     // Each line is a piece, and there are enough for a save along the way.
     append("a line that isn't yet synced.\n".repeat(70))
-    stopped = scrub_until(operation, stop, "log")
-    if operation == 260 { expect stopped is none }  // So no operation was left out.
+    _ = scrub_until(point, stop, "log")
     power_loss()
     expect scrub_logs("log").stdout.starts_with("log: 0 masked, 0 resumed, 4 in all")
   })
@@ -1018,7 +995,7 @@ test "a long stretch with no numbers is bookmarked before its end" with scenario
   var journals_left = Set<List<u8>?>()
   for operation in 1..=260 by 4 {
     with_log("a line that has no numbers.....\n".repeat(100), () => {
-      _ = scrub_until(operation, :kill, "log")
+      _ = scrub_until(Point { operation }, :kill, "log")
       journals_left.add(read_file_bytes("state/journal"))
     })
   }
@@ -1270,11 +1247,11 @@ fn twin_in_same_places(card: Str, edit rng: random.Rng) -> Text {
 }
 
 // Returns all that's printed and saved by a pass that's stopped, and by the one after it.
-fn traces_after(card: Str, operation: Int, stop: Stop) -> List<(CommandResult?, List<List<u8>>)> {
+fn traces_after(card: Str, point: Point, stop: Stop) -> List<(CommandResult?, List<List<u8>>)> {
   var traces = List<(CommandResult?, List<List<u8>>)>()
   with_log("", () => {
     write_file("{card}.log", "pan={card}\nagain, {card}\n")
-    traces.push((scrub_until(operation, stop, "'{card}.log'"), saved_state()))
+    traces.push((scrub_until(point, stop, "'{card}.log'"), saved_state()))
     traces.push((scrub_logs("'{card}.log'"), saved_state()))
   })
 
@@ -1282,17 +1259,17 @@ fn traces_after(card: Str, operation: Int, stop: Stop) -> List<(CommandResult?, 
 }
 
 test "wherever a pass stops, nothing saved or shown depends on the masked digits" with scenarios {
-  (operation, stop) = (each(1..=most_operations), each(Stop.kill, :disk_failure))
+  (point, stop) = (each(all_points()), each(Stop.kill, :disk_failure))
 
   // Each operation gets another card, and that covers every shape with every separator.
+  operation = point.operation
   shapes = model.Shape.all[..Int(model.Shape.too_short)]
   separator = model.Separator.all[operation % model.Separator.all.size]
   card = model.card_text(shapes[operation % shapes.size], u32(operation), separator)
   var rng = random.new(operation)
-  traces = traces_after(card, operation, stop)
-  expect traces == traces_after(twin_in_same_places(card, edit rng), operation, stop)
+  traces = traces_after(card, point, stop)
+  expect traces == traces_after(twin_in_same_places(card, edit rng), point, stop)
   expect traces[1].0?.exit_code == 0 and not traces[1].1.is_empty()
-  if operation == most_operations { expect traces[0].0 is none }  // So no operation was left out.
 }
 
 test "the journal doesn't grow as a log is rotated" with scenarios {
@@ -1486,7 +1463,7 @@ test "whatever kept passes from a copy that they named, it's finished once it ca
 
 test "wherever a pass stops, a restored log counts a number whose positions were being kept"
     with scenarios {
-  (operation, stop) = (each(1..=most_operations), each(Stop.all))
+  (point, stop) = (each(all_points()), each(Stop.all))
   (obstacle, restored) = each(("log.gz", "4111111111111111"), ("folder", "******1111111111"))
   with_log("", () => {
     half_mask()
@@ -1495,8 +1472,7 @@ test "wherever a pass stops, a restored log counts a number whose positions were
     expect scrub_logs("log {obstacle}").exit_code == 1
 
     write_file("log", "pan={restored}\n")
-    stopped = scrub_until(operation, stop, "log {obstacle}")
-    if operation == most_operations { expect stopped is none }  // So no operation was left out.
+    _ = scrub_until(point, stop, "log {obstacle}")
 
     write_file("copy", "pan=******1111111111\n")
     result = try_then_scrub("log copy")
@@ -1559,7 +1535,8 @@ test "after any history, each card is masked and counted once" (history: History
           add_and_sync(edit live, "")
         }
         :pass(operation, stop) => {
-          _ = scrub_until(operation, stop, ([live] + rotated).map(log => log.name).join(" "))
+          names = ([live] + rotated).map(log => log.name).join(" ")
+          _ = scrub_until(Point { operation }, stop, names)
         }
       }
 
@@ -1719,12 +1696,11 @@ test "an empty policy, no policy and an earlier version's journal all have no ru
 
 test "once a pass with new rules has changed a log, a forgotten --policy is refused"
     with scenarios {
-  (operation, stop) = (each(1..=most_operations), each(Stop.all))
+  (point, stop) = (each(all_points()), each(Stop.all))
   text = "4222222222222 id=4111111111111111\n"
   with_log(text, () => {
     write_file("rules", "field id")
-    stopped = scrub_until(operation, stop, "--policy rules log")
-    if operation == most_operations { expect stopped is none }  // So no operation was left out.
+    _ = scrub_until(point, stop, "--policy rules log")
     if read_file("log") != text { expect scrub_logs("log") == policy_changed }
   })
 }
@@ -1784,12 +1760,11 @@ test "a log isn't read again if its own rules come back before it's named" with 
 
 test "a log whose rescan under new rules was cut short is read from its top" with scenarios {
   set_time_limit(120s)
-  (operation, stop) = (each(1..=2 * most_operations), each(Stop.all))
+  (point, stop) = (each(all_points(2 * most_operations)), each(Stop.all))
   with_log("id=4222222222222\n{leaky}id=4222222222222\n", () => {
     expect scrub_under("field id\nissuer 4", "log").stdout.starts_with("log: 2 masked")
     expect scrub_under("field id", "--rescan gone").exit_code == 1
-    stopped = scrub_until(operation, stop, "--policy rules --rescan log")
-    if operation == 2 * most_operations { expect stopped is none }  // So none was left out.
+    _ = scrub_until(point, stop, "--policy rules --rescan log")
 
     // Both are read, unless the rescan got to the end.
     result = scrub_under("field id", "log")
@@ -1801,8 +1776,8 @@ test "a log whose rescan under new rules was cut short is read from its top" wit
 // Kills passes later and later, until one has journaled some numbers.
 fn kill_once_journaled(rules: Str, arguments: Str) {
   write_file("rules", rules)
-  for operation in 1..=most_operations {
-    expect scrub_until(operation, :kill, "--policy rules {arguments}") is not none
+  for point in all_points() {
+    expect scrub_until(point, :kill, "--policy rules {arguments}") is not none
     var count = 0
     main_host().run_function(() => { count = journals.Journal.open("state").unfinished().size })
     if count > 0 { return }
@@ -1842,13 +1817,12 @@ test "a journaled number is finished though the rules now spare it, and its piec
 test "wherever a pass with new rules stops, the next finishes a log and its copy, and counts once"
     with scenarios {
   set_time_limit(120s)
-  (operation, stop) = (each(1..=2 * most_operations), each(Stop.kill, :blackout))
+  (point, stop) = (each(all_points(2 * most_operations)), each(Stop.kill, :blackout))
   (above, names) = (each("", "an earlier line\n"), each("log backup", "backup log"))
   with_log("", 1000, () => {
     half_mask_visa_only(above)
     expect scrub_under("issuer 37", "--rescan gone").exit_code == 1
-    stopped = scrub_until(operation, stop, "--policy rules {names}")
-    if operation == 2 * most_operations { expect stopped is none }  // So none was left out.
+    _ = scrub_until(point, stop, "--policy rules {names}")
 
     result = scrub_under("issuer 37", names)
     expect result.exit_code == 0 and result.stdout.count(" 2 in all") == 2
@@ -1921,13 +1895,12 @@ test "a dry run neither finishes nor forgets a half-masked number" with scenario
 
 test "wherever a pass stopped, a dry run says what the next will, under any rules" with scenarios {
   set_time_limit(120s)
-  operation = each(1..=2 * most_operations)
+  point = each(all_points(2 * most_operations))
   (rules, options) = each(("issuer 37", ""), ("issuer 37", "--rescan"), ("issuer 4", "--rescan"))
   with_log("", 1000, () => {
     half_mask_visa_only(each("", "4222222222222\n"))
     expect scrub_under("issuer 37", "--rescan gone").exit_code == 1
-    stopped = scrub_until(operation, :kill, "--policy rules log backup")
-    if operation == 2 * most_operations { expect stopped is none }  // So none was left out.
+    _ = scrub_until(point, :kill, "--policy rules log backup")
 
     write_file("rules", rules)
     expect try_then_scrub("--policy rules {options} backup log").exit_code == 0
@@ -1993,7 +1966,8 @@ test "whatever rules came before, each leak ends up masked and counted once, or 
         }
         :pass(operation, stop, names_both, rescans) => {
           options = if rescans { "--policy rules --rescan" } else { "--policy rules" }
-          _ = scrub_until(operation, stop, "{options} log {if names_both { "other" } else { "" }}")
+          names = if names_both { "log other" } else { "log" }
+          _ = scrub_until(Point { operation }, stop, "{options} {names}")
         }
         :tried_pass(names_both) => {
           _ = try_then_scrub("--policy rules other {if names_both { "log" } else { "" }}")
@@ -2155,14 +2129,14 @@ fn without_excerpts(result: CommandResult) -> CommandResult {
 data Trace { result: CommandResult?, log: Text?, state: List<List<u8>> }
 
 // Stops a pass over one line that has this card three times, and then tries and runs another.
-fn traces_of_line(card: Str, options: Str, operation: Int, stop: Stop) -> List<Trace> {
+fn traces_of_line(card: Str, options: Str, point: Point, stop: Stop) -> List<Trace> {
   var traces = List<Trace>()
   with_log("a={card},b={card},id=4222222222222,c={card}\n", () => {
     write_file("rules", "field id")
     arguments = "--policy rules {options} log"
     for is_first in [true, false] {
       result = if is_first {
-        scrub_until(operation, stop, arguments)
+        scrub_until(point, stop, arguments)
       } else {
         some(try_then_scrub(arguments))
       }
@@ -2171,40 +2145,39 @@ fn traces_of_line(card: Str, options: Str, operation: Int, stop: Stop) -> List<T
     }
   })
 
-  if operation == 2 * most_operations { expect traces[0].result is none }  // So none was left out.
   traces
 }
 
 test "wherever a pass stops, --show only adds its lines" with scenarios {
   set_time_limit(120s)
-  (operation, stop) = (each(1..=2 * most_operations), each(Stop.all))
-  shown = traces_of_line("4111111111111111", "--show 9", operation, stop)
+  (point, stop) = (each(all_points(2 * most_operations)), each(Stop.all))
+  shown = traces_of_line("4111111111111111", "--show 9", point, stop)
   expect shown.map(trace => Trace { ..trace, result: trace.result.map(without_excerpts) })
-    == traces_of_line("4111111111111111", "", operation, stop)
+    == traces_of_line("4111111111111111", "", point, stop)
 }
 
 test "wherever a pass stops, no line depends on the masked digits" with scenarios {
   set_time_limit(120s)
-  (operation, stop) = (each(1..=2 * most_operations), each(Stop.all))
+  (point, stop) = (each(all_points(2 * most_operations)), each(Stop.all))
   (card, twin) = each(
     ("4111111111111111", "5500000000081111"),
     ("4111%201111+1111-1111", "5500%200000+0008-1111"),
   )
-  expect traces_of_line(card, "--show 9", operation, stop).map(trace => trace.result)
-    == traces_of_line(twin, "--show 9", operation, stop).map(trace => trace.result)
+  expect traces_of_line(card, "--show 9", point, stop).map(trace => trace.result)
+    == traces_of_line(twin, "--show 9", point, stop).map(trace => trace.result)
 }
 
 test "wherever a pass stops, each number that's reported has its line, and no other"
     with scenarios {
   set_time_limit(120s)
-  (operation, stop) = (each(1..=2 * most_operations), each(Stop.all))
+  (point, stop) = (each(all_points(2 * most_operations)), each(Stop.all))
   all_lines = [
     "log:2: masked: a=<number>",
     "log:21: masked: a=************1111,b=<number>",
     "log:41: spared: =************1111,b=************1111,id=<number>",
     "log:57: masked: 1,b=************1111,id=*********2222,c=<number>",
   ]
-  for trace in traces_of_line("4111111111111111", "--show 9", operation, stop) {
+  for trace in traces_of_line("4111111111111111", "--show 9", point, stop) {
     lines = (trace.result else continue).stdout.lines()
     report = lines.last() else continue
     shown = lines[..lines.size - 1]
