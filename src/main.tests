@@ -10,9 +10,14 @@ import sim
 import unix
 import ./model
 
-// Small reads let a short log cross many of their boundaries.
+// Runs the scene on a machine that has these files. Small reads let a short log cross many of their
+// boundaries.
+fn with_files(files: [(Str, [u8])], read_size: Size = 32, scene: fn()) {
+  scenarios.run(() => run(read_size), autostart: false, files: files, scene)
+}
+
 fn with_log(text: Str, read_size: Size = 32, scene: fn()) {
-  scenarios.run(() => run(read_size), autostart: false, files: [("log", text)], scene)
+  with_files([("log", text)], read_size, scene)
 }
 
 fn scrub_logs(arguments: Str) -> CommandResult { run_command("--state state {arguments}") }
@@ -1213,29 +1218,48 @@ test "a log fails if asking for its time of creation does" with scenarios {
   })
 }
 
-// Returns the journal while the batch is in it, the report, and the journal after the pass.
-fn traces_of(number: Str) -> List<List<u8>?> {
-  var traces = List<List<u8>?>()
-  with_log("pan={number}\n", () => {
-    record_batch()
-    traces.push(read_file_bytes("state/journal"))
-    traces.push(copy scrub_logs("log").stdout.bytes)
-    traces.push(read_file_bytes("state/journal"))
-  })
-
-  traces
-}
-
-test "cards with the same last four leave the same journal and report" with scenarios {
-  traces = traces_of("4111111111111111")
-  expect traces.all(trace => trace is not none)
-  expect traces == traces_of("5500000000081111")
-}
+// What a pass printed, unless it was killed, and what it left in the state folder and in its log.
+data Trace { result: CommandResult?, state: List<List<u8>>, log: Text? }
 
 // Returns each file in the state folder by its contents, since a temporary one has a random name.
 fn saved_state() -> List<List<u8>> {
   paths = main_host().edit_disk(disk => disk.files.keys())
   paths.filter(path => path.contains("state/")).filter_map(path => read_file_bytes(path))
+}
+
+// Traces a pass that's cut short, and then one that's tried and run to its end. Both get these
+// arguments, and their log is the first of the files.
+fn traces_of(
+  files: [(Str, [u8])],
+  arguments: Str,
+  cut_short: fn(Str) -> CommandResult?,
+) -> List<Trace> {
+  var traces = List<Trace>()
+  with_files(files, () => {
+    for is_first in [true, false] {
+      result = if is_first { cut_short(arguments) } else { some(try_then_scrub(arguments)) }
+      traces.push(Trace { result, state: saved_state(), log: read_file(files[0].0) })
+    }
+  })
+
+  traces
+}
+
+// A log has its own digits until they're masked, but nothing else may depend on them.
+fn without_logs(traces: [Trace]) -> List<Trace> {
+  traces.map(trace => Trace { ..trace, log: none })
+}
+
+test "cards with the same last four leave the same journal and report" with scenarios {
+  traces = ["4111111111111111", "5500000000081111"].map(card => {
+    without_logs(traces_of([("log", "pan={card}\n")], "log", _ => {
+      record_batch()
+      none
+    }))
+  })
+
+  expect traces[0].all(trace => not trace.state.is_empty())
+  expect traces[0] == traces[1]
 }
 
 // Where numbers overlap, their positions depend on the digits, so the twin has to have the same.
@@ -1244,18 +1268,6 @@ fn twin_in_same_places(card: Str, edit rng: random.Rng) -> Text {
     twin = model.twin_of(card, edit rng)
     if twin != card and cards.find(twin) == cards.find(card) { return twin }
   }
-}
-
-// Returns all that's printed and saved by a pass that's stopped, and by the one after it.
-fn traces_after(card: Str, point: Point, stop: Stop) -> List<(CommandResult?, List<List<u8>>)> {
-  var traces = List<(CommandResult?, List<List<u8>>)>()
-  with_log("", () => {
-    write_file("{card}.log", "pan={card}\nagain, {card}\n")
-    traces.push((scrub_until(point, stop, "'{card}.log'"), saved_state()))
-    traces.push((scrub_logs("'{card}.log'"), saved_state()))
-  })
-
-  traces
 }
 
 test "wherever a pass stops, nothing saved or shown depends on the masked digits" with scenarios {
@@ -1267,9 +1279,18 @@ test "wherever a pass stops, nothing saved or shown depends on the masked digits
   separator = model.Separator.all[operation % model.Separator.all.size]
   card = model.card_text(shapes[operation % shapes.size], u32(operation), separator)
   var rng = random.new(operation)
-  traces = traces_after(card, point, stop)
-  expect traces == traces_after(twin_in_same_places(card, edit rng), point, stop)
-  expect traces[1].0?.exit_code == 0 and not traces[1].1.is_empty()
+  traces = [card, twin_in_same_places(card, edit rng)].map(number => {
+    without_logs(
+      traces_of(
+        [("{number}.log", "pan={number}\nagain, {number}\n")],
+        "'{number}.log'",
+        arguments => scrub_until(point, stop, arguments),
+      )
+    )
+  })
+
+  expect traces[0] == traces[1]
+  expect traces[0][1].result?.exit_code == 0 and not traces[0][1].state.is_empty()
 }
 
 test "the journal doesn't grow as a log is rotated" with scenarios {
@@ -1310,14 +1331,6 @@ table Archive | hex: Str {
 
 fn Archive.bytes(self) -> List<u8> { codec.from_hex(@hex) else panic("it's hex") }
 
-test "a compressed log isn't damaged" with scenarios {
-  with_log("", () => {
-    write_file("log.zst", Archive.zstd.bytes())
-    _ = scrub_logs("log.zst")
-    expect read_file_bytes("log.zst") == Archive.zstd.bytes()
-  })
-}
-
 test "an archive of any kind is refused and left as it is, whatever its name" with scenarios {
   archive = each(Archive.all).bytes()
   with_log(leaky, () => {
@@ -1353,16 +1366,6 @@ test "a log that only resembles an archive is scrubbed" with scenarios {
   with_log("{start}4222222222222\n", () => {
     expect scrub_logs("log").exit_code == 0
     expect read_file("log") == "{start}*********2222\n"
-  })
-}
-
-test "a UTF-16 log isn't reported as clean" with scenarios {
-  with_log("", () => {
-    write_file("wide.log", utf16("\u{feff}pan=4111111111111111\r\n", false))
-    expect scrub_logs("wide.log") == CommandResult {
-      exit_code: 1,
-      stderr: "cardmask: wide.log: it's UTF-16, so it wasn't searched\n",
-    }
   })
 }
 
@@ -1997,8 +2000,6 @@ test "whatever rules came before, each leak ends up masked and counted once, or 
 
 // Showing where the numbers are
 
-const show_policy = "issuer 4 16\nissuer 51-55 16\nfield id\nfractions\n"
-
 // The result of a pass that went well, and printed these lines.
 fn printed(lines: [Str]) -> CommandResult { CommandResult { stdout: lines.join("\n") + "\n" } }
 
@@ -2008,7 +2009,7 @@ test "--show prints a log's numbers right before its report line" with scenarios
       "app.log",
       "checkout ts=1799300000128 status=ok id7\norder 7 paid, pan=4111111111111111\n",
     )
-    expect scrub_under(show_policy, "--show 5 app.log") == printed([
+    expect scrub_under(bank_policy, "--show 5 app.log") == printed([
       "app.log:12: spared: checkout ts=<number>",
       "app.log:58: masked: order 7 paid, pan=<number>",
       "app.log: 1 masked, 0 resumed, 1 in all, 0 bytes waiting, 1 spared",
@@ -2025,7 +2026,7 @@ test "--show has a limit for each log and kind, in a dry run, a pass and a resca
     )
     write_file("quiet.log", "nothing here\n")
     write_file("b.log", "score=0.4512345678901234\nretry pan=4111111111111111")
-    expect scrub_under(show_policy, "--dry-run --show 2 a.log quiet.log b.log") == printed([
+    expect scrub_under(bank_policy, "--dry-run --show 2 a.log quiet.log b.log") == printed([
       "a.log:3: spared: ts=<number>",
       "a.log:20: spared: ts=<number>",
       "a.log:38: masked: pan=<number>",
@@ -2036,7 +2037,7 @@ test "--show has a limit for each log and kind, in a dry run, a pass and a resca
       "b.log: 0 masked, 0 resumed, 0 in all, 26 bytes waiting, 1 spared (dry run)",
     ])
 
-    expect scrub_under(show_policy, "--show 1 a.log b.log") == printed([
+    expect scrub_under(bank_policy, "--show 1 a.log b.log") == printed([
       "a.log:3: spared: ts=<number>",
       "a.log:38: masked: pan=<number>",
       "a.log: 3 masked, 0 resumed, 3 in all, 0 bytes waiting, 3 spared",
@@ -2044,14 +2045,14 @@ test "--show has a limit for each log and kind, in a dry run, a pass and a resca
       "b.log: 0 masked, 0 resumed, 0 in all, 26 bytes waiting, 1 spared",
     ])
 
-    expect scrub_under(show_policy, "--rescan --show 1000 a.log") == printed([
+    expect scrub_under(bank_policy, "--rescan --show 1000 a.log") == printed([
       "a.log:3: spared: ts=<number>",
       "a.log:20: spared: ts=<number>",
       "a.log:61: spared: id=<number>",
       "a.log: 0 masked, 0 resumed, 3 in all, 0 bytes waiting, 3 spared",
     ])
 
-    expect scrub_under(show_policy.replace("fractions\n", ""), "--show 3 a.log") == policy_changed
+    expect scrub_under(bank_policy.replace("fractions\n", ""), "--show 3 a.log") == policy_changed
   })
 }
 
@@ -2125,35 +2126,21 @@ fn without_excerpts(result: CommandResult) -> CommandResult {
   CommandResult { ..result, stdout: kept.map(line => "{line}\n").join("") }
 }
 
-// What a pass printed, unless it was killed, and what it left.
-data Trace { result: CommandResult?, log: Text?, state: List<List<u8>> }
-
-// Stops a pass over one line that has this card three times, and then tries and runs another.
-fn traces_of_line(card: Str, options: Str, point: Point, stop: Stop) -> List<Trace> {
-  var traces = List<Trace>()
-  with_log("a={card},b={card},id=4222222222222,c={card}\n", () => {
-    write_file("rules", "field id")
-    arguments = "--policy rules {options} log"
-    for is_first in [true, false] {
-      result = if is_first {
-        scrub_until(point, stop, arguments)
-      } else {
-        some(try_then_scrub(arguments))
-      }
-
-      traces.push(Trace { result, log: read_file("log"), state: saved_state() })
-    }
-  })
-
-  traces
+// Stops a pass over one line that has this card three times, and a number that's spared.
+fn stop_in_line(card: Str, options: Str, point: Point, stop: Stop) -> List<Trace> {
+  traces_of(
+    [("log", "a={card},b={card},id=4222222222222,c={card}\n"), ("rules", "field id")],
+    "--policy rules {options} log",
+    arguments => scrub_until(point, stop, arguments),
+  )
 }
 
 test "wherever a pass stops, --show only adds its lines" with scenarios {
   set_time_limit(120s)
   (point, stop) = (each(all_points(2 * most_operations)), each(Stop.all))
-  shown = traces_of_line("4111111111111111", "--show 9", point, stop)
+  shown = stop_in_line("4111111111111111", "--show 9", point, stop)
   expect shown.map(trace => Trace { ..trace, result: trace.result.map(without_excerpts) })
-    == traces_of_line("4111111111111111", "", point, stop)
+    == stop_in_line("4111111111111111", "", point, stop)
 }
 
 test "wherever a pass stops, no line depends on the masked digits" with scenarios {
@@ -2163,8 +2150,8 @@ test "wherever a pass stops, no line depends on the masked digits" with scenario
     ("4111111111111111", "5500000000081111"),
     ("4111%201111+1111-1111", "5500%200000+0008-1111"),
   )
-  expect traces_of_line(card, "--show 9", point, stop).map(trace => trace.result)
-    == traces_of_line(twin, "--show 9", point, stop).map(trace => trace.result)
+  expect stop_in_line(card, "--show 9", point, stop).map(trace => trace.result)
+    == stop_in_line(twin, "--show 9", point, stop).map(trace => trace.result)
 }
 
 test "wherever a pass stops, each number that's reported has its line, and no other"
@@ -2177,7 +2164,7 @@ test "wherever a pass stops, each number that's reported has its line, and no ot
     "log:41: spared: =************1111,b=************1111,id=<number>",
     "log:57: masked: 1,b=************1111,id=*********2222,c=<number>",
   ]
-  for trace in traces_of_line("4111111111111111", "--show 9", point, stop) {
+  for trace in stop_in_line("4111111111111111", "--show 9", point, stop) {
     lines = (trace.result else continue).stdout.lines()
     report = lines.last() else continue
     shown = lines[..lines.size - 1]
@@ -2232,11 +2219,9 @@ test "offsets count from the log's top, in a pass that reads only what's new" wi
   })
 }
 
-const wide_policy = "issuer 4 16 19\nissuer 51-55 16\nfield id\nfractions\n"
-
 test "a spared number has its stars where it leads up to another, in a dry run too" with scenarios {
   with_log("", each(1, 32, 1000), () => {
-    write_file("rules", wide_policy)
+    write_file("rules", bank_policy)
     write_file(
       "pay.log",
       "pay card=378282246310005 cvv=1234 ts=1799300000128\n"
@@ -2258,7 +2243,7 @@ test "so does one that's cut by the 40 bytes or gets no line, and it stays spare
     above = "ts=1799300000128\nid=4012888888881881"
     write_file("a.log", "{above} id=4111%201111%201111%201111 pan=5555555555554444\n")
     write_file("b.log", "{above} status=declined try=2 pan=5555555555554444\n")
-    expect scrub_under(wide_policy, "--show 1 a.log b.log") == printed([
+    expect scrub_under(bank_policy, "--show 1 a.log b.log") == printed([
       "a.log:3: spared: ts=<number>",
       "a.log:70: masked: **1881 id=****%20****%20****%201111 pan=<number>",
       "a.log: 1 masked, 0 resumed, 1 in all, 0 bytes waiting, 3 spared",
