@@ -158,7 +158,7 @@ test "what only resembles an encoded card is left alone" with scenarios {
   })
 }
 
-test "an encoded card on an unfinished last line waits too" with scenarios {
+test "an encoded card on an unfinished last line waits for the next pass" with scenarios {
   with_log("a=%224111111111111111%22\nb=4111%201111%201111%201111", () => {
     expect scrub_logs("log")
       == CommandResult { stdout: "log: 1 masked, 0 resumed, 1 in all, 27 bytes waiting\n" }
@@ -286,7 +286,7 @@ test "no error depends on a card number's hidden digits, however long its path" 
   })
 }
 
-test "usage" with scenarios {
+test "a pass needs a state folder and a log, and --help says how to run one" with scenarios {
   scenarios.run(main, autostart: false, () => {
     expect run_command("log")
       == CommandResult { exit_code: 2, stderr: "cardmask: --state is needed (see --help)\n" }
@@ -314,7 +314,7 @@ fn half_mask() {
   write_file("log", "pan=*****11111111111\n")
 }
 
-// The same, in a line that was added after a pass had masked the four numbers above it.
+// Half-masks a number in a line that was added after a pass had masked the four above it.
 fn half_mask_after_a_pass() {
   write_file("log", leaky)
   expect scrub_logs("log").exit_code == 0
@@ -402,7 +402,8 @@ test "what was half-masked before escapes were known is finished, and --rescan a
   })
 }
 
-test "wherever that rescan stops, another masks each card and counts it once" with scenarios {
+test "wherever a rescan for encoded cards stops, another masks each and counts it once"
+    with scenarios {
   (point, stop) = (each(all_points()), each(Stop.all))
   with_log("", () => {
     half_mask_without_escapes()
@@ -414,7 +415,7 @@ test "wherever that rescan stops, another masks each card and counts it once" wi
   })
 }
 
-test "wherever that rescan stops in a log and its copy, another counts all and leaves no warning"
+test "wherever a rescan for encoded cards stops in a log and its copy, another counts all in both"
     with scenarios {
   set_time_limit(120s)
   (point, stop) = (each(all_points(2 * most_operations)), each(Stop.kill, :disk_failure))
@@ -584,7 +585,7 @@ fn rotate(rotation: Rotation, new_text: Str) {
   })
 }
 
-test "a number is finished in the rotated log, and the new log is spared" with scenarios {
+test "a number is finished in the rotated log, and the new log is left alone" with scenarios {
   with_log("", () => {
     half_mask()
     new_text = each("", "ref=1234567890123456\n")
@@ -683,7 +684,7 @@ test "a total is the sum of what was reported, wherever a batch lies from the bo
   })
 }
 
-test "a rewritten log is spared, though only its number differs" with scenarios {
+test "a rewritten log is left alone, though only its number differs" with scenarios {
   with_log("", () => {
     half_mask()
 
@@ -2086,7 +2087,7 @@ test "--show masks a log's name, and finds where an encoded card starts" with sc
   })
 }
 
-test "a wrong N touches nothing, and isn't shown" with scenarios {
+test "a wrong limit for --show touches nothing, and isn't printed" with scenarios {
   n = each(
     "1001",
     "0",
@@ -2143,7 +2144,7 @@ test "wherever a pass stops, --show only adds its lines" with scenarios {
     == stop_in_line("4111111111111111", "", point, stop)
 }
 
-test "wherever a pass stops, no line depends on the masked digits" with scenarios {
+test "wherever a pass stops, no line of --show depends on the masked digits" with scenarios {
   set_time_limit(120s)
   (point, stop) = (each(all_points(2 * most_operations)), each(Stop.all))
   (card, twin) = each(
@@ -2154,7 +2155,7 @@ test "wherever a pass stops, no line depends on the masked digits" with scenario
     == stop_in_line(twin, "--show 9", point, stop).map(trace => trace.result)
 }
 
-test "wherever a pass stops, each number that's reported has its line, and no other"
+test "wherever a pass stops, --show has a line for each number that's reported, and no other"
     with scenarios {
   set_time_limit(120s)
   (point, stop) = (each(all_points(2 * most_operations)), each(Stop.all))
@@ -2237,7 +2238,7 @@ test "a spared number has its stars where it leads up to another, in a dry run t
   })
 }
 
-test "so does one that's cut by the 40 bytes or gets no line, and it stays spared in the log"
+test "a spared number that's cut by the 40 bytes or gets no line has its stars, but not in the log"
     with scenarios {
   with_log("", each(1, 32, 1000), () => {
     above = "ts=1799300000128\nid=4012888888881881"
@@ -2259,7 +2260,8 @@ test "so does one that's cut by the 40 bytes or gets no line, and it stays spare
   })
 }
 
-test "so does one that overlaps a masked number, but not what fails the Luhn test" with scenarios {
+test "a lead-up hides a spared number that overlaps a masked one, but not what fails the Luhn test"
+    with scenarios {
   with_log("", each(1, 32, 1000), () => {
     write_file(
       "row.log",
@@ -2300,7 +2302,7 @@ fn expect_all_stars(above: Str, below: Str, rules: [model.Rule], takeover: Takeo
   })
 }
 
-test "no line has a likely number's leading digits, wherever an earlier pass stopped" (
+test "no lead-up has a likely number's leading digits, wherever an earlier pass stopped" (
   above: List<model.Piece>,
   below: List<model.Piece>,
   seed: u32,
@@ -2310,7 +2312,7 @@ test "no line has a likely number's leading digits, wherever an earlier pass sto
   expect_all_stars("{piece};", rest, model.some_rules(seed), takeover)
 }
 
-test "nor if a long spared number is cut by the 40 bytes, or resuming masks a part of one"
+test "a lead-up hides a long spared number that the 40 bytes cut, or that resuming masks a part of"
     with scenarios {
   number = each(
     `\u00226205%205000%200000%200000%20004`,
