@@ -1119,9 +1119,27 @@ test "only --rescan goes back for an edit in the middle of a log" with scenarios
 
 // The simulated disk never uses an inode again, and doesn't say when a file was created. So a new
 // file in an old inode is played by rewriting the old file, and giving the pass another time.
-fn scrub_file_created_at(created: Int?, name: Str) -> CommandResult {
+fn date_next_log(created: Int) {
   FileInfo.id_of.answer_next(:ok(unix.FileIdentity { mount: 1, created }))
-  scrub_logs(name)
+}
+
+// Runs a pass after its dry run, and gives both this time.
+fn scrub_file_created_at(created: Int, name: Str) -> CommandResult {
+  for _ in 0..2 { date_next_log(created) }
+  try_then_scrub(name)
+}
+
+test "a dry run reads a new file in a deleted log's inode from its top" with scenarios {
+  filler = "the same line\n".repeat(300)
+  text = "{filler}pan=4111111111111111\n{filler}"
+  with_log(text, 4000, () => {
+    expect scrub_file_created_at(1, "log").exit_code == 0
+    write_file("log", text)
+    (created, masked) = each((1, 0), (2, 1))
+    date_next_log(created)
+    expect scrub_logs("--dry-run log")
+      == printed(["log: {masked} masked, 0 resumed, 1 in all, 0 bytes waiting (dry run)"])
+  })
 }
 
 type InodeEvent = replaced | renamed | leak | pass
@@ -1186,7 +1204,7 @@ test "a log that's unpacked into its old inode is finished, and leaves nothing o
   with_log("", () => {
     var sizes = Set<Int?>()
     for created in [1, 3, 5] {
-      FileInfo.id_of.answer_next(:ok(unix.FileIdentity { mount: 1, created }))
+      date_next_log(created)
       half_mask()
       main_host().run_function(() => io.rename("log", "./log.{created}"))
       expect scrub_file_created_at(created + 1, "log.{created}")
@@ -1204,8 +1222,7 @@ test "a log is held open until no new file could get its time of creation" with 
   (age, wait) = each((0ms, 20ms), (9ms, 11ms), (20ms, 0ms), (24h, 0ms), (-24h, 0ms))
   with_log("", () => main_host().run_function(() => {
     start = Clock.now()
-    created = (start - age).micros() * 1000
-    FileInfo.id_of.answer_next(:ok(unix.FileIdentity { mount: 1, created }))
+    date_next_log((start - age).micros() * 1000)
     _ = logs.open("log")
     expect (Clock.now() - start).ms() == wait.ms()  // A sleep only keeps to the millisecond.
   }))
