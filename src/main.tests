@@ -7,58 +7,25 @@ import codec
 import file_details
 import random
 import sim
-import unix
 import ./model
+import ./scenes/fixtures {
+  Archive, Rotation, append, bank_policy, date_next_log, half_mask, half_mask_after_a_pass,
+  half_mask_visa_only, leaky, record_batch, rotate, scrub_file_created_at, scrubbed, some_of,
+  still_unfinished, utf16, with_bank_logs,
+}
+import ./scenes/helpers {
+  Operation, Point, Stop, Trace, all_points, interrupt, most_operations, policy_changed, printed,
+  scrub_logs, scrub_under, scrub_until, traces_of, try_then_scrub, whole_disk,
+}
 
 // Runs the scene on a machine that has these files. Small reads let a short log cross many of their
 // boundaries.
-fn with_files(files: [(Str, [u8])], read_size: Size = 32, scene: fn()) {
+pub fn with_files(files: [(Str, [u8])], read_size: Size = 32, scene: fn()) {
   scenarios.run(() => run(read_size), autostart: false, files: files, scene)
 }
 
-fn with_log(text: Str, read_size: Size = 32, scene: fn()) {
+pub fn with_log(text: Str, read_size: Size = 32, scene: fn()) {
   with_files([("log", text)], read_size, scene)
-}
-
-fn scrub_logs(arguments: Str) -> CommandResult { run_command("--state state {arguments}") }
-
-// Adds to the log as a service does, without syncing it.
-fn append(text: Str) {
-  main_host().run_function(() => io.open_to_write("log").add(text))
-}
-
-const most_operations = 80  // more than a pass over a few lines makes
-
-// The point just before one of a pass's file operations.
-data Point { operation: Int, is_last: Bool = false }
-
-// The points before a pass's first `count` operations. A test fails if its pass gets to the last of
-// them, so none is ever left out.
-fn all_points(count: Size = most_operations) -> List<Point> {
-  List.filled_by(count, at => Point { operation: at + 1, is_last: at + 1 == count })
-}
-
-// Runs a pass, and pauses it at the point for `interruption`, which is given the pass's process.
-// Returns none if the pass ended before that.
-fn interrupt(point: Point, arguments: Str, interruption: concurrent fn(Int)) -> CommandResult? {
-  (result, reached) =
-    sim.pause_at_file_operation(point.operation, 1m, () => scrub_logs(arguments), interruption)
-  if point.is_last { expect reached is none }
-  reached.map(_ => result)
-}
-
-type Stop = kill | blackout | disk_failure
-
-// Returns none if the pass ended before the point, and so wasn't stopped.
-fn scrub_until(point: Point, stop: Stop, arguments: Str) -> CommandResult? {
-  stopped = interrupt(point, arguments, process => match stop {
-    :kill => sim.kill(process)
-    :blackout => power_loss()
-    :disk_failure => main_host().edit_disk(disk => { disk.failing_calls = [0] })
-  })
-
-  main_host().edit_disk(disk => { disk.failing_calls = [] })
-  stopped
 }
 
 test "a number is masked wherever the reads fall" with scenarios {
@@ -293,34 +260,6 @@ test "a pass needs a state folder and a log, and --help says how to run one" wit
     expect scrub_logs("").exit_code == 2
     expect run_command("--help").stdout.contains("usage")
   })
-}
-
-const leaky = "a 4111 1111 1111 1111 b\n378282246310005\nok\n4222222222222 5555555555554444\n"
-const scrubbed = "a **** **** **** 1111 b\n***********0005\nok\n*********2222 ************4444\n"
-
-// Records one batch, for all of the log from `start` on.
-fn record_batch(start: Size = 0, rules: Str = "") {
-  main_host().run_function(() => {
-    piece = cards.search(io.read("log")[start..], policies.parse(rules), []).piece
-    var journal = journals.Journal.open("state")
-    journal.record(journals.Batch(logs.open("log").id, start, piece, journal.era()))
-  })
-}
-
-// Leaves "log" as a blackout in the middle of a write would, with its batch in the journal.
-fn half_mask() {
-  write_file("log", "pan=4111111111111111\n")
-  record_batch()
-  write_file("log", "pan=*****11111111111\n")
-}
-
-// Half-masks a number in a line that was added after a pass had masked the four above it.
-fn half_mask_after_a_pass() {
-  write_file("log", leaky)
-  expect scrub_logs("log").exit_code == 0
-  write_file("log", "{scrubbed}pan=4111111111111111\n")
-  record_batch(scrubbed.size)
-  write_file("log", "{scrubbed}pan=*****11111111111\n")
 }
 
 test "a half-masked number is finished" with scenarios {
@@ -564,24 +503,6 @@ test "a blackout that takes the service's unsynced lines leaves nothing unfinish
 test "two passes at once act as if one ran after the other" with scenarios {
   with_log(leaky, () => {
     check_concurrent("-s state log", "-s state log", busy: ["another pass is running"])
-  })
-}
-
-const still_unfinished = "cardmask: /here/log: 1 number may be half-masked. "
-  + "Run again with that log and its rotated copies, or with --forget if they're gone\n"
-
-type Rotation = renamed | copied_and_truncated
-
-fn rotate(rotation: Rotation, new_text: Str) {
-  main_host().run_function(() => {
-    match rotation {
-      :renamed => io.rename("log", "log.1")
-      :copied_and_truncated => io.copy_file("log", "log.1")
-    }
-
-    file = io.open_to_write("log")
-    file.resize(0)
-    file.add(new_text)
   })
 }
 
@@ -849,11 +770,6 @@ test "a batch that's kept for a copy makes no work, and goes once no file fails"
   })
 }
 
-// Returns one of the ways to choose among these names, by the bits of `choice`.
-fn some_of(names: [Text], choice: Int) -> List<Text> {
-  List.filled_by(names.size, at => at).filter(at => ((choice >> at) & 1) == 1).map(at => names[at])
-}
-
 type Move = backup | rename
 
 test "wherever a half-masked log goes, a pass warns unless it's finished" with scenarios {
@@ -1117,18 +1033,6 @@ test "only --rescan goes back for an edit in the middle of a log" with scenarios
   })
 }
 
-// The simulated disk never uses an inode again, and doesn't say when a file was created. So a new
-// file in an old inode is played by rewriting the old file, and giving the pass another time.
-fn date_next_log(created: Int) {
-  FileInfo.id_of.answer_next(:ok(unix.FileIdentity { mount: 1, created }))
-}
-
-// Runs a pass after its dry run, and gives both this time.
-fn scrub_file_created_at(created: Int, name: Str) -> CommandResult {
-  for _ in 0..2 { date_next_log(created) }
-  try_then_scrub(name)
-}
-
 test "a dry run reads a new file in a deleted log's inode from its top" with scenarios {
   filler = "the same line\n".repeat(300)
   text = "{filler}pan=4111111111111111\n{filler}"
@@ -1236,33 +1140,6 @@ test "a log fails if asking for its time of creation does" with scenarios {
   })
 }
 
-// What a pass printed, unless it was killed, and what it left in the state folder and in its log.
-data Trace { result: CommandResult?, state: List<List<u8>>, log: Text? }
-
-// Returns each file in the state folder by its contents, since a temporary one has a random name.
-fn saved_state() -> List<List<u8>> {
-  paths = main_host().edit_disk(disk => disk.files.keys())
-  paths.filter(path => path.contains("state/")).filter_map(path => read_file_bytes(path))
-}
-
-// Traces a pass that's cut short, and then one that's tried and run to its end. Both get these
-// arguments, and their log is the first of the files.
-fn traces_of(
-  files: [(Str, [u8])],
-  arguments: Str,
-  cut_short: fn(Str) -> CommandResult?,
-) -> List<Trace> {
-  var traces = List<Trace>()
-  with_files(files, () => {
-    for is_first in [true, false] {
-      result = if is_first { cut_short(arguments) } else { some(try_then_scrub(arguments)) }
-      traces.push(Trace { result, state: saved_state(), log: read_file(files[0].0) })
-    }
-  })
-
-  traces
-}
-
 // A log has its own digits until they're masked, but nothing else may depend on them.
 fn without_logs(traces: [Trace]) -> List<Trace> {
   traces.map(trace => Trace { ..trace, log: none })
@@ -1335,20 +1212,6 @@ test "bytes that aren't text, and CR LF, are kept" with scenarios {
   })
 }
 
-// Each was made from the line "pan=4716928351047260".
-table Archive | hex: Str {
-  gzip        | "1f8b08000000000000032b48ccb335313734b334b2303635343031373233e00200436fca1915000000"
-  zstd        | "28b52ffd0458a9000070616e3d343731363932383335313034373236300abe27918e"
-  pzstd       | "502a4d18040000002200000028b52ffd0458a9000070616e3d343731363932383335313034373236300abe27918e"
-  lz4         | "04224d186440a71500008070616e3d343731363932383335313034373236300a000000005a9166a2"
-  old_lz4     | "02214c1817000000f00670616e3d343731363932383335313034373236300a"
-  xz          | "fd377a585a000004e6d6b4460200210116000000742fe5a301001470616e3d343731363932383335313034373236300a00000000f54ebab8944e13f300012d152f0b716d1fb6f37d010000000004595a"
-  bzip2       | "425a68393141592653591b3db7df00000a498000107fe2200140002000314c00011034f49e86a646c4313209896d1b497c5dc914e142406cf6df7c"
-  zip         | "504b030414000000000000002100436fca191500000015000000010000007070616e3d343731363932383335313034373236300a504b0102140314000000000000002100436fca19150000001500000001000000000000000000000080010000000070504b050600000000010001002f000000340000000000"
-}
-
-fn Archive.bytes(self) -> List<u8> { codec.from_hex(@hex) else panic("it's hex") }
-
 test "an archive of any kind is refused and left as it is, whatever its name" with scenarios {
   archive = each(Archive.all).bytes()
   with_log(leaky, () => {
@@ -1385,15 +1248,6 @@ test "a log that only resembles an archive is scrubbed" with scenarios {
     expect scrub_logs("log").exit_code == 0
     expect read_file("log") == "{start}*********2222\n"
   })
-}
-
-fn utf16(text: Str, is_big_endian: Bool) -> List<u8> {
-  var bytes = List<u8>()
-  for char in text.chars {
-    if is_big_endian { bytes.put_be16(u16(Int(char))) } else { bytes.put_le16(u16(Int(char))) }
-  }
-
-  bytes
 }
 
 test "any file with a UTF-16 mark is refused and left as it is, and the other logs are scrubbed" (
@@ -1502,8 +1356,6 @@ test "wherever a pass stops, a restored log counts a number whose positions were
   })
 }
 
-type Operation = Int where 1 <= it <= most_operations
-
 type Event =
   | leak(model.Escape?, model.Shape, seed: u32, model.Separator?)
   | end_line
@@ -1578,12 +1430,6 @@ test "after any history, each card is masked and counted once" (history: History
 
 // Passes that have a policy
 
-// Writes the rules to the file "rules", and runs a pass with that as its policy.
-fn scrub_under(rules: Str, arguments: Str) -> CommandResult {
-  write_file("rules", rules)
-  scrub_logs("--policy rules {arguments}")
-}
-
 test "each kind of rule spares just what it says, but not in a name" with scenarios {
   lines = [
     (`ref=4111111111111111`, none),
@@ -1657,11 +1503,6 @@ test "any log ends up as the model says, under any rules" (
   })
 }
 
-// Returns the names of the machine's folders, and its files with their contents.
-fn whole_disk() -> (Map<Text, Bool>, Map<Text, List<u8>>) {
-  main_host().edit_disk(disk => (disk.folders, disk.files))
-}
-
 test "a policy that's bad or can't be read stops the pass before it touches anything"
     with scenarios {
   (name, message) = each(
@@ -1676,11 +1517,6 @@ test "a policy that's bad or can't be read stops the pass before it touches anyt
       == CommandResult { exit_code: 2, stderr: "cardmask: {message}\n" }
     expect whole_disk() == before
   })
-}
-
-const policy_changed = CommandResult {
-  exit_code: 2,
-  stderr: "cardmask: state: the policy has changed, so run with --rescan\n",
 }
 
 test "a pass with other rules touches nothing, until --rescan brings them into force"
@@ -1723,22 +1559,6 @@ test "once a pass with new rules has changed a log, a forgotten --policy is refu
     write_file("rules", "field id")
     _ = scrub_until(point, stop, "--policy rules log")
     if read_file("log") != text { expect scrub_logs("log") == policy_changed }
-  })
-}
-
-const bank_policy = "# our issuers\nissuer 4 16 19\nissuer 51-55 16\n\nfield id\nfractions\n"
-
-fn with_bank_logs(scene: fn()) {
-  with_log("", () => {
-    write_file(
-      "app.log",
-      [
-        `{"ts":1799300000128,"id":4123456789012345677,"score":0.4512345678901234}`,
-        "pan=4111 1111 1111 1111\ncard_id=5555555555554444\namex=378282246310005\nold=4222222222222\n",
-      ].join("\n"),
-    )
-    write_file("old.log", "amex=3782 822463 10005\npan=4111111111111111\nretry 41")
-    scene()
   })
 }
 
@@ -1794,32 +1614,6 @@ test "a log whose rescan under new rules was cut short is read from its top" wit
   })
 }
 
-// Kills passes later and later, until one has journaled some numbers.
-fn kill_once_journaled(rules: Str, arguments: Str) {
-  write_file("rules", rules)
-  for point in all_points() {
-    expect scrub_until(point, :kill, "--policy rules {arguments}") is not none
-    var count = 0
-    main_host().run_function(() => { count = journals.Journal.open("state").unfinished().size })
-    if count > 0 { return }
-  }
-
-  panic("no pass journaled anything")
-}
-
-// Leaves "log" and "backup" with the Visa card half-masked, and the other one spared.
-fn half_mask_visa_only(above: Str = "") {
-  write_file("log", above)
-  expect scrub_under("issuer 4", "log").exit_code == 0
-  append("4111111111111111 378282246310005\n")
-  kill_once_journaled("issuer 4", "log")
-  write_file("log", "{above}*****11111111111 378282246310005\n")
-  main_host().run_function(() => {
-    io.sync("log")
-    io.copy_file("log", "backup")
-  })
-}
-
 test "a journaled number is finished though the rules now spare it, and its piece is searched again"
     with scenarios {
   with_log("", 1000, () => {
@@ -1854,19 +1648,6 @@ test "wherever a pass with new rules stops, the next finishes a log and its copy
 }
 
 // Dry runs
-
-// Runs a pass after its dry run, which has to change nothing and to say the same.
-fn try_then_scrub(arguments: Str) -> CommandResult {
-  (before, changes) = (whole_disk(), main_host().edit_disk(disk => disk.changes_tried))
-  tried = scrub_logs("--dry-run {arguments}")
-  expect whole_disk() == before
-  expect main_host().edit_disk(disk => disk.changes_tried) == changes
-
-  result = scrub_logs(arguments)
-  stdout = result.stdout.replace("\n", " (dry run)\n").replace("<number> (dry run)", "<number>")
-  expect tried == CommandResult { ..result, stdout }
-  result
-}
 
 test "a dry run reports what a policy would do, and needs only to read the logs" with scenarios {
   with_bank_logs(() => {
@@ -2017,9 +1798,6 @@ test "whatever rules came before, each leak ends up masked and counted once, or 
 }
 
 // Showing where the numbers are
-
-// The result of a pass that went well, and printed these lines.
-fn printed(lines: [Str]) -> CommandResult { CommandResult { stdout: lines.join("\n") + "\n" } }
 
 test "--show prints a log's numbers right before its report line" with scenarios {
   with_log("", each(1..=80), () => {
