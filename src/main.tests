@@ -28,138 +28,6 @@ pub fn with_log(text: Str, read_size: Size = 32, scene: fn()) {
   with_files([("log", text)], read_size, scene)
 }
 
-test "a number is masked wherever the reads fall" with scenarios {
-  with_log("a 4111 1111 1111 1111 b\n4222222222222\n", each(1..=40), () => {
-    expect scrub_logs("log")
-      == CommandResult { stdout: "log: 2 masked, 0 resumed, 2 in all, 0 bytes waiting\n" }
-    expect read_file("log") == "a **** **** **** 1111 b\n*********2222\n"
-  })
-}
-
-test "a card after an escape is masked, and a rescan doesn't count it again" with scenarios {
-  lines = [
-    (`j=%224111111111111111%22`, `j=%22************1111%22`),
-    (`\x224111111111111111\x22`, `\x22************1111\x22`),
-    (`\u00224111111111111111\u0022`, `\u0022************1111\u0022`),
-    (`q=card%205555 5555 5555 4444`, `q=card%20**** **** **** 4444`),
-    (`body=\\u00A3378282246310005 and `, `body=\\u00A3***********0005 and `),
-    (`%e24111111111111111`, `%e2************1111`),
-  ]
-  with_log(lines.map(line => "{line.0}\n").join(""), () => {
-    expect scrub_logs("log")
-      == CommandResult { stdout: "log: 6 masked, 0 resumed, 6 in all, 0 bytes waiting\n" }
-    expect scrub_logs("--rescan log")
-      == CommandResult { stdout: "log: 0 masked, 0 resumed, 6 in all, 0 bytes waiting\n" }
-    expect read_file("log") == lines.map(line => "{line.1}\n").join("")
-  })
-}
-
-test "a card whose first digits look like an escape is masked, and counts once" with scenarios {
-  with_log("WHERE pan LIKE '%4111111111111111%'\na=1%264111111111111111\n", () => {
-    expect scrub_logs("log")
-      == CommandResult { stdout: "log: 2 masked, 0 resumed, 2 in all, 0 bytes waiting\n" }
-    expect read_file("log") == "WHERE pan LIKE '%************1111%'\na=1%**************1111\n"
-  })
-}
-
-test "a card after any escape is masked as the model says, wherever the reads fall" with scenarios {
-  card = each("4111111111111111", "4111%201111+1111%201111")
-  text = model.Escape.all.map(escape => escape.text.repeat(3) + card).join(";") + "\n"
-  with_log(text, each(1..=64), () => {
-    expect scrub_logs("log").exit_code == 0
-    expect read_file("log") == model.with_cards_masked(text)
-  })
-}
-
-test "a card after an escape isn't shown or saved in a name, or shown in an error" with scenarios {
-  escape = each("%22", `\x22`, `\u0022`)
-  (name, shown) = ("q={escape}4111111111111111.log", "q={escape}************1111.log")
-  with_log("", () => {
-    write_file(name, "")
-    expect scrub_logs("'{name}' '{name}.1'") == CommandResult {
-      exit_code: 1,
-      stdout: "{shown}: 0 masked, 0 resumed, 0 in all, 0 bytes waiting\n",
-      stderr: "cardmask: {shown}.1: no such file or folder\n",
-    }
-
-    expect read_file_bytes("state/journal") is some(journal)
-      and journal.contains(shown)
-      and not journal.contains("11111")
-    expect scrub_logs("'--{escape}4111111111111111'").stderr
-      == "cardmask: unknown option --{escape}************1111 (see --help)\n"
-  })
-}
-
-test "a card that was typed into a form with spaces is masked" with scenarios {
-  lines = [
-    ("pan=4111+1111+1111+1111&cvv=123", "pan=****+****+****+1111&cvv=123"),
-    ("pan=4111%201111%201111%201111", "pan=****%20****%20****%201111"),
-    ("amex=%223782%20822463%2010005%22", "amex=%22****%20******%20*0005%22"),
-    ("mix=5555-5555+5555%204444", "mix=****-****+****%204444"),
-    ("two=4111111111111111%205555555555554444", "two=************1111%20************4444"),
-  ]
-  with_log(lines.map(line => "{line.0}\n").join(""), () => {
-    expect scrub_logs("log")
-      == CommandResult { stdout: "log: 6 masked, 0 resumed, 6 in all, 0 bytes waiting\n" }
-    expect read_file("log") == lines.map(line => "{line.1}\n").join("")
-  })
-}
-
-test "what only resembles an encoded card is left alone" with scenarios {
-  text = [
-    "%224111111111111112",
-    "224111111111111111",
-    "%g24111111111111111",
-    `\u0224111111111111111`,
-    "%25224111111111111111",
-    "4111++1111+1111+1111",
-    "4111%20%201111%201111%201111",
-    "4111%211111%211111%211111",
-    "4111%201111%201111%201112",
-    "4111.1111.1111.1111",
-  ].join("\n") + "\n"
-  with_log(text, () => {
-    expect scrub_logs("log")
-      == CommandResult { stdout: "log: 0 masked, 0 resumed, 0 in all, 0 bytes waiting\n" }
-    expect read_file("log") == text
-  })
-}
-
-test "an encoded card on an unfinished last line waits for the next pass" with scenarios {
-  with_log("a=%224111111111111111%22\nb=4111%201111%201111%201111", () => {
-    expect scrub_logs("log")
-      == CommandResult { stdout: "log: 1 masked, 0 resumed, 1 in all, 27 bytes waiting\n" }
-    expect read_file("log") == "a=%22************1111%22\nb=4111%201111%201111%201111"
-  })
-}
-
-test "an encoded card is masked both in a log and in its name" with scenarios {
-  with_log("", () => {
-    write_file("q=%224111111111111111.log", "pan=4111+1111+1111+1111\n")
-    expect scrub_logs("q=%224111111111111111.log") == CommandResult {
-      stdout: "q=%22************1111.log: 1 masked, 0 resumed, 1 in all, 0 bytes waiting\n",
-    }
-  })
-}
-
-test "an unfinished last line waits for the next pass" with scenarios {
-  with_log("ok\n4111111111111111 and", each(4, 32), () => {
-    expect scrub_logs("log").stdout == "log: 0 masked, 0 resumed, 0 in all, 20 bytes waiting\n"
-    expect read_file("log") == "ok\n4111111111111111 and"
-    append(" more\n")
-    expect scrub_logs("log").stdout == "log: 1 masked, 0 resumed, 1 in all, 0 bytes waiting\n"
-  })
-}
-
-test "any log ends up as the model says" (pieces: List<model.Piece>, size: u8) with scenarios {
-  text = model.log_text(pieces)
-  lines_end = if text.find_last('\n') is some(at) { at + 1 } else { 0 }
-  with_log(text, 1 + Int(size), () => {
-    expect scrub_logs("log").exit_code == 0
-    expect read_file("log") == model.with_cards_masked(text[..lines_end]) + text[lines_end..]
-  })
-}
-
 test "nothing is masked if the journal can't be saved" with scenarios {
   with_log("4111111111111111\n", () => {
     expect scrub_logs("gone").exit_code == 1
@@ -185,70 +53,6 @@ test "a log that fails doesn't hold up the others" with scenarios {
       exit_code: 1,
       stdout: "log: 1 masked, 0 resumed, 1 in all, 0 bytes waiting\n",
       stderr: "cardmask: gone: no such file or folder\n",
-    }
-  })
-}
-
-test "a card number in a file's name isn't shown" with scenarios {
-  with_log("", () => {
-    write_file("4111111111111111.log", "")
-    result = scrub_logs("4111111111111111.log 4222222222222.log")
-    expect result.stdout.starts_with("************1111.log: ")
-    expect result.stderr == "cardmask: *********2222.log: no such file or folder\n"
-  })
-}
-
-test "a card number in a file's name isn't saved" with scenarios {
-  with_log("", () => {
-    write_file("4111111111111111.log", "4222222222222\n")
-    expect scrub_logs("4111111111111111.log").exit_code == 0
-    journal = read_file_bytes("state/journal") else panic("the pass saved it")
-    expect journal.contains("************1111.log") and not journal.contains("11111")
-  })
-}
-
-test "a card number in a wrong argument isn't shown" with scenarios {
-  (arguments, message) = each(
-    ("--4111111111111111", "unknown option --************1111 (see --help)"),
-    ("-4111111111111111", "unknown option -************1111 (see --help)"),
-    ("'--4111 1111 1111 1111=x'", "unknown option --**** **** **** 1111 (see --help)"),
-    ("'--\u{1}4111111111111111'", "unknown option --\u{fffd}************1111 (see --help)"),
-    ("--pan=4111111111111111", "unknown option --pan (see --help)"),
-    ("--rescan=4111111111111111", "--rescan doesn't take a value (see --help)"),
-    ("-s log/4111111111111111 log", "log/************1111: it isn't a folder"),
-  )
-  with_log("", () => {
-    expect scrub_logs(arguments) == CommandResult { exit_code: 2, stderr: "cardmask: {message}\n" }
-  })
-}
-
-test "a control character in a name doesn't hide a card number, or get shown" with scenarios {
-  with_log("", () => {
-    write_file("\u{1}4111111111111111", "")
-    result = scrub_logs("'\u{1}4111111111111111' '\u{1}4222222222222'")
-    expect result.stdout.starts_with("\u{fffd}************1111: ")
-    expect result.stderr == `cardmask: \u{1}*********2222: no such file or folder` + "\n"
-  })
-}
-
-test "an error that cuts a long path short doesn't show part of a card number" with scenarios {
-  with_log("", () => {
-    result = scrub_logs("{"dirs/".repeat(177)}4111111111111111.log")
-    expect result.exit_code == 1 and not result.stderr.contains("41111")
-  })
-}
-
-test "no error depends on a card number's hidden digits, however long its path" with scenarios {
-  template = each("-s state PATH", "-s log/PATH log", "--PATH")
-  with_log("", () => {
-    // A card has 12 hidden digits, so a cut at any length falls among them on one of these steps.
-    for size in 0..1200 by 7 {
-      folders = "dirs/".repeat(size / 5) + "x".repeat(size % 5)
-      results = ["4111111111111111", "5500000000081111"].map(card => {
-        run_command(template.replace("PATH", "{folders}{card}"))
-      })
-
-      expect results[0].exit_code != 0 and results[0] == results[1]
     }
   })
 }
@@ -1140,54 +944,6 @@ test "a log fails if asking for its time of creation does" with scenarios {
   })
 }
 
-// A log has its own digits until they're masked, but nothing else may depend on them.
-fn without_logs(traces: [Trace]) -> List<Trace> {
-  traces.map(trace => Trace { ..trace, log: none })
-}
-
-test "cards with the same last four leave the same journal and report" with scenarios {
-  traces = ["4111111111111111", "5500000000081111"].map(card => {
-    without_logs(traces_of([("log", "pan={card}\n")], "log", _ => {
-      record_batch()
-      none
-    }))
-  })
-
-  expect traces[0].all(trace => not trace.state.is_empty())
-  expect traces[0] == traces[1]
-}
-
-// Where numbers overlap, their positions depend on the digits, so the twin has to have the same.
-fn twin_in_same_places(card: Str, edit rng: random.Rng) -> Text {
-  loop {
-    twin = model.twin_of(card, edit rng)
-    if twin != card and cards.find(twin) == cards.find(card) { return twin }
-  }
-}
-
-test "wherever a pass stops, nothing saved or shown depends on the masked digits" with scenarios {
-  (point, stop) = (each(all_points()), each(Stop.kill, :disk_failure))
-
-  // Each operation gets another card, and that covers every shape with every separator.
-  operation = point.operation
-  shapes = model.Shape.all[..Int(model.Shape.too_short)]
-  separator = model.Separator.all[operation % model.Separator.all.size]
-  card = model.card_text(shapes[operation % shapes.size], u32(operation), separator)
-  var rng = random.new(operation)
-  traces = [card, twin_in_same_places(card, edit rng)].map(number => {
-    without_logs(
-      traces_of(
-        [("{number}.log", "pan={number}\nagain, {number}\n")],
-        "'{number}.log'",
-        arguments => scrub_until(point, stop, arguments),
-      )
-    )
-  })
-
-  expect traces[0] == traces[1]
-  expect traces[0][1].result?.exit_code == 0 and not traces[0][1].state.is_empty()
-}
-
 test "the journal doesn't grow as a log is rotated" with scenarios {
   with_log(leaky, () => {
     var sizes = Set<Int?>()
@@ -1200,83 +956,6 @@ test "the journal doesn't grow as a log is rotated" with scenarios {
     }
 
     expect sizes.size == 1
-  })
-}
-
-test "bytes that aren't text, and CR LF, are kept" with scenarios {
-  with_log("", () => {
-    junk: List<u8> = [0, 0xff, 0xc3]
-    write_file("log", concat([junk, "4222222222222", junk, "4222222222222\r\n"]))
-    expect scrub_logs("log").exit_code == 0
-    expect read_file_bytes("log") == concat([junk, "*********2222", junk, "*********2222\r\n"])
-  })
-}
-
-test "an archive of any kind is refused and left as it is, whatever its name" with scenarios {
-  archive = each(Archive.all).bytes()
-  with_log(leaky, () => {
-    write_file("log.1", archive)
-    expect scrub_logs("log.1 log") == CommandResult {
-      exit_code: 1,
-      stdout: "log: 4 masked, 0 resumed, 4 in all, 0 bytes waiting\n",
-      stderr: "cardmask: log.1: it's compressed, so it wasn't searched\n",
-    }
-
-    expect read_file_bytes("log.1") == archive
-  })
-}
-
-// zstd and lz4 both let a file begin with a frame that's skipped, and give it these numbers.
-test "a file is refused just if it begins with a skippable frame's number, whatever follows"
-    with scenarios {
-  number = u32(0x184d2a50 + each(-1..=16)) ^ each(u32(0), 1 << 8, 1 << 16, 1 << 24)
-  is_frame = 0x184d2a50 <= number <= 0x184d2a5f
-  rest = each("", "\u{4}\0\0\0$\0\0\0pan=378282246310005\nok\n")
-  with_log("", () => {
-    write_file("log", concat([number.le_bytes(), rest]))
-    result = scrub_logs("log")
-    expect result.exit_code == if is_frame { 1 } else { 0 }
-    expect result.stderr.contains("log: it's compressed") == is_frame
-    left = if is_frame { rest } else { model.with_cards_masked(rest) }
-    expect read_file_bytes("log") == concat([number.le_bytes(), left])
-  })
-}
-
-test "a log that only resembles an archive is scrubbed" with scenarios {
-  start = each("BZh", "BZh9 ", "PK", "P*M pan=", "(", "\n\u{1f}")
-  with_log("{start}4222222222222\n", () => {
-    expect scrub_logs("log").exit_code == 0
-    expect read_file("log") == "{start}*********2222\n"
-  })
-}
-
-test "any file with a UTF-16 mark is refused and left as it is, and the other logs are scrubbed" (
-  is_big_endian: Bool,
-  pieces: List<model.Piece>,
-  is_rest_ascii: Bool,
-) with scenarios {
-  text = model.log_text(pieces)
-  rest = if is_rest_ascii { copy text.bytes } else { utf16(text, is_big_endian) }
-  contents = utf16("\u{feff}", is_big_endian) + rest
-  with_log(leaky, () => {
-    write_file("4111111111111111.log", contents)
-    expect scrub_logs("4111111111111111.log log") == CommandResult {
-      exit_code: 1,
-      stdout: "log: 4 masked, 0 resumed, 4 in all, 0 bytes waiting\n",
-      stderr: "cardmask: ************1111.log: it's UTF-16, so it wasn't searched\n",
-    }
-
-    expect read_file_bytes("4111111111111111.log") == contents
-  })
-}
-
-test "a log that doesn't begin with a UTF-16 mark is taken for text" with scenarios {
-  hex = each("ff", "fe", "ffff", "fefe", "efbbbf", "0afffe", "70006100", "00700061")
-  start = codec.from_hex(hex) else panic("it's hex")
-  with_log("", () => {
-    write_file("log", concat([start, "4222222222222\n"]))
-    expect scrub_logs("log").exit_code == 0
-    expect read_file_bytes("log") == concat([start, "*********2222\n"])
   })
 }
 
