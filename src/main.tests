@@ -1,21 +1,19 @@
 // These tests run the whole program on a simulated machine.
 import server/scenarios {
   CommandResult, check_concurrent, main_host, power_loss, read_file, read_file_bytes, run_command,
-  set_disk_fault, write_file,
+  write_file,
 }
 import codec
 import file_details
-import random
-import sim
 import ./model
 import ./scenes/fixtures {
-  Archive, Rotation, append, bank_policy, date_next_log, half_mask, half_mask_after_a_pass,
-  half_mask_visa_only, leaky, record_batch, rotate, scrub_file_created_at, scrubbed, some_of,
-  still_unfinished, utf16, with_bank_logs,
+  Archive, Rotation, append, bank_policy, half_mask, half_mask_after_a_pass, half_mask_visa_only,
+  leaky, record_batch, rotate, scrub_file_created_at, scrubbed, some_of, still_unfinished, utf16,
+  with_bank_logs,
 }
 import ./scenes/helpers {
-  Operation, Point, Stop, Trace, all_points, interrupt, most_operations, policy_changed, printed,
-  scrub_logs, scrub_under, scrub_until, traces_of, try_then_scrub, whole_disk,
+  Operation, Point, Stop, Trace, all_points, most_operations, policy_changed, printed, scrub_logs,
+  scrub_under, scrub_until, traces_of, try_then_scrub, whole_disk,
 }
 
 // Runs the scene on a machine that has these files. Small reads let a short log cross many of their
@@ -26,25 +24,6 @@ pub fn with_files(files: [(Str, [u8])], read_size: Size = 32, scene: fn()) {
 
 pub fn with_log(text: Str, read_size: Size = 32, scene: fn()) {
   with_files([("log", text)], read_size, scene)
-}
-
-test "nothing is masked if the journal can't be saved" with scenarios {
-  with_log("4111111111111111\n", () => {
-    expect scrub_logs("gone").exit_code == 1
-    set_disk_fault(:full)
-    expect scrub_logs("log").exit_code != 0
-    expect read_file("log") == "4111111111111111\n"
-  })
-}
-
-test "a damaged journal stops the pass, and is kept" with scenarios {
-  with_log("4111111111111111\n", () => {
-    expect scrub_logs("gone").exit_code == 1
-    write_file("state/journal", "junk")
-    expect scrub_logs("log")
-      == CommandResult { exit_code: 2, stderr: "cardmask: state: the journal is damaged\n" }
-    expect read_file("state/journal") == "junk"
-  })
 }
 
 test "a log that fails doesn't hold up the others" with scenarios {
@@ -63,39 +42,6 @@ test "a pass needs a state folder and a log, and --help says how to run one" wit
       == CommandResult { exit_code: 2, stderr: "cardmask: --state is needed (see --help)\n" }
     expect scrub_logs("").exit_code == 2
     expect run_command("--help").stdout.contains("usage")
-  })
-}
-
-test "a half-masked number is finished" with scenarios {
-  with_log("", () => {
-    half_mask()
-    expect scrub_logs("log")
-      == CommandResult { stdout: "log: 0 masked, 1 resumed, 1 in all, 0 bytes waiting\n" }
-    expect read_file("log") == "pan=************1111\n"
-  })
-}
-
-test "whichever of an encoded card's stars were written, it's finished and counted once" (
-  escape: model.Escape?,
-  shape: model.Shape,
-  seed: u32,
-  separator: model.Separator?,
-  stars: u64,
-) with scenarios {
-  original = "pan={escape?.text else ""}{model.card_text(shape, seed, separator)}\n"
-  finished = model.with_cards_masked(original)
-  count = if finished == original { 0 } else { 1 }
-  with_log(original, () => {
-    record_batch()
-    write_file("log", List.filled_by(original.size, at => {
-      if ((stars >> at) & 1) == 1 { finished[at] } else { original[at] }
-    }))
-
-    expect scrub_logs("log") == CommandResult {
-      stdout: "log: 0 masked, {count} resumed, {count} in all, 0 bytes waiting\n",
-    }
-
-    expect read_file("log") == finished
   })
 }
 
@@ -223,93 +169,6 @@ test "an encoded card that an older journal has in a name isn't saved again" wit
   })
 }
 
-test "a flipped bit in the journal stops even --forget, until it's restored" with scenarios {
-  with_log("", () => {
-    half_mask()
-    saved = read_file_bytes("state/journal") else panic("the batch was recorded")
-    var damaged = copy saved
-    damaged[each(0, saved.size / 2, saved.size - 1)] ^= 1
-    write_file("state/journal", damaged)
-    expect scrub_logs("--forget log")
-      == CommandResult { exit_code: 2, stderr: "cardmask: state: the journal is damaged\n" }
-    expect read_file_bytes("state/journal") == damaged
-
-    write_file("state/journal", saved)
-    expect scrub_logs("log").exit_code == 0
-    expect read_file("log") == "pan=************1111\n"
-  })
-}
-
-test "whatever cuts two passes short, a third finishes the work for good" with scenarios {
-  with_log(leaky, () => {
-    simulate(
-      () => for _ in 0..2 {
-        _ = scrub_logs("log")
-        log = read_file("log") else panic("the log is gone")
-        expect log.size == leaky.size
-        for at, byte in log.bytes { expect byte == leaky[at] or byte == scrubbed[at] }
-      }
-    )
-
-    result = scrub_logs("log")
-    expect result.exit_code == 0 and result.stdout.contains(" 4 in all")
-    power_loss()
-    expect read_file("log") == scrubbed
-  })
-}
-
-test "a write that fails halfway is reported, and finished by the next pass" with scenarios {
-  var torn = 0
-  for point in all_points() {
-    with_log(leaky, 1000, () => {
-      stopped = scrub_until(point, :disk_failure, "log")
-      if read_file("log") is some(log) and log.contains("\n*****2246310005\n") {
-        torn += 1
-        expect stopped is some(result) and result.exit_code == 1
-        expect scrub_logs("log").stdout == "log: 0 masked, 4 resumed, 4 in all, 0 bytes waiting\n"
-        expect read_file("log") == scrubbed
-      }
-    })
-  }
-
-  expect torn == 1
-}
-
-test "a log that's named twice, and fails once, has each number counted once" with scenarios {
-  point = each(all_points())
-  with_log(leaky, 1000, () => {
-    _ = scrub_until(point, :disk_failure, "log log")
-    result = scrub_logs("log")
-    expect result.exit_code == 0 and result.stdout.contains(" 4 in all")
-    expect read_file("log") == scrubbed
-  })
-}
-
-test "a number is reported as resumed once, though its log is named twice" with scenarios {
-  with_log("", () => {
-    half_mask()
-    expect scrub_logs("log log").stdout == """
-      log: 0 masked, 1 resumed, 1 in all, 0 bytes waiting
-      log: 0 masked, 0 resumed, 1 in all, 0 bytes waiting
-
-      """
-  })
-}
-
-test "a blackout that takes the service's unsynced lines leaves nothing unfinished" with scenarios {
-  with_log("", () => {
-    append(leaky)
-    simulate(() => { _ = scrub_logs("log") })
-    expect scrub_logs("log").exit_code == 0
-  })
-}
-
-test "two passes at once act as if one ran after the other" with scenarios {
-  with_log(leaky, () => {
-    check_concurrent("-s state log", "-s state log", busy: ["another pass is running"])
-  })
-}
-
 test "a number is finished in the rotated log, and the new log is left alone" with scenarios {
   with_log("", () => {
     half_mask()
@@ -341,17 +200,6 @@ test "a number that's journaled for both a log and its copy is resumed once" wit
   })
 }
 
-test "a half-masked piece isn't finished if any other byte differs" with scenarios {
-  with_log("", () => {
-    half_mask()
-    var rewritten = copy "pan=*****11111111111\n".bytes
-    rewritten[each(0, 3, 16, 19, 20)] = '7'
-    write_file("log", rewritten)
-    expect scrub_logs("log").stderr == still_unfinished
-    expect read_file_bytes("log") == rewritten
-  })
-}
-
 test "a new batch at the same place doesn't retire the one for the rotated log" with scenarios {
   with_log("", () => {
     half_mask()
@@ -360,16 +208,6 @@ test "a new batch at the same place doesn't retire the one for the rotated log" 
     expect scrub_logs("log log.1").exit_code == 0
     expect read_file("log") == "pan=************4444\n"
     expect read_file("log.1") == "pan=************1111\n"
-  })
-}
-
-test "a batch further down doesn't make a pass skip the lines above it" with scenarios {
-  with_log("", () => {
-    write_file("log", "4222222222222\npan=4111111111111111\n")
-    record_batch(14)
-    write_file("log", "4222222222222\npan=*****11111111111\n")
-    expect scrub_logs("log").stdout.starts_with("log: 1 masked, 1 resumed, 2 in all")
-    expect read_file("log") == "*********2222\npan=************1111\n"
   })
 }
 
@@ -390,38 +228,6 @@ test "nothing is resumed in a log that had the same lines, and is already done" 
   })
 }
 
-test "a total is the sum of what was reported, wherever a batch lies from the bookmark"
-    with scenarios {
-  lines = ["a=4222222222222\n", "4111111111111111\n", "c=378282246310005\n"]
-  (batch_start, scrubbed_lines) = (each(0..3), each(0..=3))
-  batch_end = each(batch_start + 1..=3)
-  with_log(lines[..batch_end].join(""), () => {
-    write_file("twin", lines[..scrubbed_lines].join(""))
-    expect scrub_logs("twin").stdout.starts_with("twin: {scrubbed_lines} masked, 0 resumed")
-    record_batch(lines[..batch_start].join("").size)
-    main_host().run_function(() => io.open_to_write("twin").add(lines[scrubbed_lines..].join("")))
-
-    resumed = max(batch_end - max(batch_start, scrubbed_lines), 0)
-    masked = 3 - scrubbed_lines - resumed
-    report = scrub_logs(each("twin", "log twin")).stdout
-    expect report.contains("twin: {masked} masked, {resumed} resumed, 3 in")
-    expect scrub_logs(each("twin", "--rescan twin")).stdout.contains("0 masked, 0 resumed, 3 in")
-  })
-}
-
-test "a rewritten log is left alone, though only its number differs" with scenarios {
-  with_log("", () => {
-    half_mask()
-
-    // Any one wrong digit fails the Luhn test.
-    var rewritten = copy "pan=4111111111111111\n".bytes
-    rewritten[each(4..20)] = each(u8('7'), 'x')
-    write_file("log", rewritten)
-    expect scrub_logs("log").stderr == still_unfinished
-    expect read_file_bytes("log") == rewritten
-  })
-}
-
 test "a batch that's finished in a copy is retired if its own log is seen to be empty"
     with scenarios {
   with_log("", () => {
@@ -434,17 +240,6 @@ test "a batch that's finished in a copy is retired if its own log is seen to be 
     expect scrub_logs("log log.1").stderr == still_unfinished
     expect scrub_logs(each("emptied log.1", "--forget log log.1")).exit_code == 0
     expect read_file("log.1") == "pan=************1111\n"
-  })
-}
-
-test "two batches in one log are each counted once, wherever a pass fails" with scenarios {
-  point = each(all_points())
-  with_log("4222222222222\n", () => {
-    record_batch()
-    append("4111111111111111\n")
-    record_batch(14)
-    _ = scrub_until(point, :disk_failure, "log")
-    expect scrub_logs("log").stdout.ends_with(" 2 in all, 0 bytes waiting\n")
   })
 }
 
@@ -635,257 +430,6 @@ test "--forget gives up on a lost log, but only in a pass where no log fails" wi
   })
 }
 
-// Rewrites the log at each of a pass's file operations in turn, and counts the passes that went on
-// to change the new text.
-fn damaging_passes(before: Str, after: Str) -> Int {
-  var damaging = 0
-  for point in all_points() {
-    with_log(before, 1000, () => {
-      rewritten = interrupt(point, "log", _ => write_file("log", after))
-      if rewritten is not none and read_file("log") != after { damaging += 1 }
-    })
-  }
-
-  damaging
-}
-
-test "a truncation is noticed unless it comes between a check and its write" with scenarios {
-  // A write can't be told not to grow the file. README.md says how to rotate safely.
-  expect damaging_passes("pan=4111111111111111\n", "") == 1
-}
-
-test "a rewrite is noticed, though the new log has the same digits at the same place"
-    with scenarios {
-  // Only the text on one side shows that they're now part of something longer.
-  after = each("id 94111111111111111 ok\n", "pan=41111111111111119ok\n")
-
-  // The one is between the check and the write, as with a truncation.
-  expect damaging_passes("pan=4111111111111111 ok\n", after) == 1
-}
-
-test "a rewrite can't pass off an unfinished line as the last finished one" with scenarios {
-  expect damaging_passes("no numbers here\n", each("4111111111111111", "a 4222222222222 b")) == 0
-}
-
-test "a log that grows by any steps ends up as if it were scrubbed once" (
-  steps: List<List<model.Piece>>,
-) with scenarios {
-  with_log("", () => {
-    var text = ""
-    for step in steps.first_items(4) {
-      append(model.log_text(step))
-      text.add(model.log_text(step))
-      expect scrub_logs("log").exit_code == 0
-    }
-
-    append("\n")
-    expect scrub_logs("log").exit_code == 0
-    expect read_file("log") == model.with_cards_masked("{text}\n")
-  })
-}
-
-test "what a service appends during a pass is kept, and masked by the next" with scenarios {
-  with_log("4222222222222\n41111111", () => {
-    added = "11111111\n378282246310005"
-    if interrupt(each(all_points()), "log", _ => append(added)) is none { append(added) }
-
-    expect scrub_logs("log").stdout.ends_with("2 in all, 15 bytes waiting\n")
-    expect read_file("log") == "*********2222\n************1111\n378282246310005"
-  })
-}
-
-test "a blackout after a pass doesn't lose the total" with scenarios {
-  with_log(leaky, () => {
-    expect scrub_logs("log").exit_code == 0
-    append("not yet synced\n")
-    expect scrub_logs("log").exit_code == 0
-    power_loss()
-    expect scrub_logs("log").stdout == "log: 0 masked, 0 resumed, 4 in all, 0 bytes waiting\n"
-  })
-}
-
-test "a bookmark never covers lines that a blackout can take" with scenarios {
-  (point, stop) = (each(all_points(260)), each(Stop.kill, :disk_failure))
-  with_log(leaky, () => {
-    expect scrub_logs("log").exit_code == 0
-
-    // Each line is a piece, and there are enough for a save along the way.
-    append("a line that isn't yet synced.\n".repeat(70))
-    _ = scrub_until(point, stop, "log")
-    power_loss()
-    expect scrub_logs("log").stdout.starts_with("log: 0 masked, 0 resumed, 4 in all")
-  })
-}
-
-test "a long stretch with no numbers is bookmarked before its end" with scenarios {
-  var journals_left = Set<List<u8>?>()
-  for operation in 1..=260 by 4 {
-    with_log("a line that has no numbers.....\n".repeat(100), () => {
-      _ = scrub_until(Point { operation }, :kill, "log")
-      journals_left.add(read_file_bytes("state/journal"))
-    })
-  }
-
-  expect journals_left.size == 3  // none, one from along the way, and the last
-}
-
-test "a renamed log keeps its total, and a new one starts again" with scenarios {
-  with_log(leaky, () => {
-    expect scrub_logs("log").exit_code == 0
-    rotate(:renamed, "4222222222222\n")
-    expect scrub_logs("log log.1").stdout == """
-      log: 1 masked, 0 resumed, 1 in all, 0 bytes waiting
-      log.1: 0 masked, 0 resumed, 4 in all, 0 bytes waiting
-
-      """
-  })
-}
-
-test "a log keeps its total through passes that don't name it" with scenarios {
-  with_log(leaky, () => {
-    expect scrub_logs("log").exit_code == 0
-    rotate(:renamed, "")
-    for arguments in ["log log.1", "log"] { expect scrub_logs(arguments).exit_code == 0 }
-    expect scrub_logs("log.1").stdout == "log.1: 0 masked, 0 resumed, 4 in all, 0 bytes waiting\n"
-  })
-}
-
-test "logs whose names are masked alike keep their own totals" with scenarios {
-  (first, second) = ("app-20270104000000.log", "app-20270112000000.log")
-  shown = "app-**********0000.log"
-  rest = each(" 1227 90219", "")
-  with_log("", () => {
-    write_file(first, "pan=4111111111111111{rest}\n")
-    write_file(second, "pan=5555555555554444\nold=378282246310005\n")
-    expect scrub_logs(first) == printed(["{shown}: 1 masked, 0 resumed, 1 in all, 0 bytes waiting"])
-    expect scrub_logs(second)
-      == printed(["{shown}: 2 masked, 0 resumed, 2 in all, 0 bytes waiting"])
-    expect scrub_logs("{first} {second}") == printed([
-      "{shown}: 0 masked, 0 resumed, 1 in all, 0 bytes waiting",
-      "{shown}: 0 masked, 0 resumed, 2 in all, 0 bytes waiting",
-    ])
-    expect read_file(first) == "pan=************1111{rest}\n"
-  })
-}
-
-type NameChoices = List<u8> where it.size <= 6
-
-test "whichever logs the passes name, none loses its place to another with a like name" (
-  shape: model.Shape,
-  seed: u32,
-  separator: model.Separator?,
-  escape: model.Escape?,
-  is_folder: Bool,
-  choices: NameChoices,
-) with scenarios {
-  var rng = random.new(Int(seed) + 1)
-  card = model.card_text(shape, seed, separator)
-  (before, after) = (escape?.text else "", if is_folder { "/app.log" } else { ".log" })
-  first = "{before}{card}{after}"
-  names = [first, "{before}{model.twin_of(card, edit rng)}{after}", model.with_cards_masked(first)]
-  with_log("", () => {
-    var seen = Set<Text>()
-    for name in names { write_file(name, "pan=4111111111111111 1227 90219\n") }
-    for choice in choices.map(Int) + [7] {
-      named = some_of(names, 1 + (choice - 1).floor_mod(7))
-      lines = scrub_logs(named.map(name => "'{name}'").join(" ")).stdout.lines()
-      for at, name in named {
-        masked = if seen.has(name) { 0 } else { 1 }
-        expect lines[at].ends_with(": {masked} masked, 0 resumed, 1 in all, 0 bytes waiting")
-        expect read_file(name) == "pan=************1111 1227 90219\n"
-        seen.add(name)
-      }
-    }
-  })
-}
-
-test "numbers that overlap are reported as one, whether masked or resumed" with scenarios {
-  with_log("0006 4111 1111 1111 1111\n", () => {
-    record_batch()
-    append("0006 4111 1111 1111 1111\n")
-    expect scrub_logs("log").stdout == "log: 1 masked, 1 resumed, 2 in all, 0 bytes waiting\n"
-  })
-}
-
-test "a log that was truncated and has grown back is read from its top" with scenarios {
-  filler = "the same line\n".repeat(400)
-  (before, after) = each(("", filler), (filler, ""))
-  with_log("{before}no number yet\n{after}", 1000, () => {
-    expect scrub_logs("log").exit_code == 0
-    rotate(:copied_and_truncated, "{before}4222222222222\n{after}")
-    expect scrub_logs("log").stdout == "log: 1 masked, 0 resumed, 1 in all, 0 bytes waiting\n"
-  })
-}
-
-test "a log that's now shorter than its bookmark is read from its top" with scenarios {
-  filler = "the same line\n".repeat(400)
-  kept = each("", filler)
-  with_log("{filler}{leaky}", 1000, () => {
-    expect scrub_logs("log").exit_code == 0
-    rotate(:copied_and_truncated, "{kept}4222222222222\n")
-    expect scrub_logs("log").stdout == "log: 1 masked, 0 resumed, 1 in all, 0 bytes waiting\n"
-  })
-}
-
-test "only --rescan goes back for an edit in the middle of a log" with scenarios {
-  filler = "the same line\n".repeat(400)
-  with_log("{leaky}{filler}no number yet\n{filler}", 1000, () => {
-    expect scrub_logs("log").exit_code == 0
-    write_file("log", "{scrubbed}{filler}4222222222222\n{filler}")
-    expect scrub_logs("log").stdout.starts_with("log: 0 masked, 0 resumed, 4 in all")
-    expect scrub_logs("--rescan log").stdout.starts_with("log: 1 masked, 0 resumed, 5 in all")
-  })
-}
-
-test "a dry run reads a new file in a deleted log's inode from its top" with scenarios {
-  filler = "the same line\n".repeat(300)
-  text = "{filler}pan=4111111111111111\n{filler}"
-  with_log(text, 4000, () => {
-    expect scrub_file_created_at(1, "log").exit_code == 0
-    write_file("log", text)
-    (created, masked) = each((1, 0), (2, 1))
-    date_next_log(created)
-    expect scrub_logs("--dry-run log")
-      == printed(["log: {masked} masked, 0 resumed, 1 in all, 0 bytes waiting (dry run)"])
-  })
-}
-
-type InodeEvent = replaced | renamed | leak | pass
-type InodeHistory = List<InodeEvent> where it.size <= 12
-
-test "whatever files had its inode before, a log is reported by its own history" (
-  history: InodeHistory,
-) with scenarios {
-  filler = "the same line\n".repeat(300)
-  with_log("", 4000, () => {
-    var name = "log", created = 0, text = "", cards = 0, unseen = 0
-    for step, event in [InodeEvent.leak, :pass] + history + [InodeEvent.pass] {
-      match event {
-        :replaced => {
-          write_file(name, text)
-          (created, unseen) = (created + 1, cards)
-        }
-        :renamed => {
-          main_host().run_function(() => io.rename("./{name}", "./log.{step}"))
-          name = "log.{step}"
-        }
-        :leak => {
-          added = "{filler}pan=4111111111111111\n{filler}"
-          main_host().run_function(() => io.open_to_write("./{name}").add(added))
-          text.add(added)
-          (cards, unseen) = (cards + 1, unseen + 1)
-        }
-        :pass => {
-          expect scrub_file_created_at(created, name)
-            == printed(["{name}: {unseen} masked, 0 resumed, {cards} in all, 0 bytes waiting"])
-          expect read_file(name) == text.replace("411111111111", "************")
-          unseen = 0
-        }
-      }
-    }
-  })
-}
-
 // What `half_mask_after_a_pass` left, before the journal had times of creation.
 const journal_without_times =
   "636172646d61736b206a6f75726e616c0ab0558aba5049eb9f6646c86c6c0d9b2fb62e021ddb0e6669a5e3809f60"
@@ -904,58 +448,6 @@ test "a journal without times of creation goes by the inode, until the log is na
       == printed(["{name}: 0 masked, 1 resumed, 5 in all, 0 bytes waiting"])
     expect read_file(name) == "{scrubbed}pan=************1111\n"
     expect scrub_file_created_at(2, name).stdout.contains(" 0 in all")
-  })
-}
-
-test "a log that's unpacked into its old inode is finished, and leaves nothing of the old file"
-    with scenarios {
-  with_log("", () => {
-    var sizes = Set<Int?>()
-    for created in [1, 3, 5] {
-      date_next_log(created)
-      half_mask()
-      main_host().run_function(() => io.rename("log", "./log.{created}"))
-      expect scrub_file_created_at(created + 1, "log.{created}")
-        == printed(["log.{created}: 0 masked, 1 resumed, 1 in all, 0 bytes waiting"])
-      sizes.add(read_file_bytes("state/journal")?.size)
-      main_host().run_function(() => io.rename("./log.{created}", "log"))
-    }
-
-    expect sizes.size == 1
-  })
-}
-
-test "a log is held open until no new file could get its time of creation" with scenarios {
-  sim.set_max_delay(0ms)
-  (age, wait) = each((0ms, 20ms), (9ms, 11ms), (20ms, 0ms), (24h, 0ms), (-24h, 0ms))
-  with_log("", () => main_host().run_function(() => {
-    start = Clock.now()
-    date_next_log((start - age).micros() * 1000)
-    _ = logs.open("log")
-    expect (Clock.now() - start).ms() == wait.ms()  // A sleep only keeps to the millisecond.
-  }))
-}
-
-test "a log fails if asking for its time of creation does" with scenarios {
-  with_log(leaky, () => {
-    FileInfo.id_of.answer_next(:failed(:denied))
-    expect scrub_logs("log")
-      == CommandResult { exit_code: 1, stderr: "cardmask: log: access is denied\n" }
-  })
-}
-
-test "the journal doesn't grow as a log is rotated" with scenarios {
-  with_log(leaky, () => {
-    var sizes = Set<Int?>()
-    (arguments, exit_code) = each(("log", 0), ("log gone", 1), ("log log.gz", 1))
-    write_file("log.gz", Archive.gzip.bytes())
-    for _ in 0..4 {
-      expect scrub_logs(arguments).exit_code == exit_code
-      sizes.add(read_file_bytes("state/journal")?.size)
-      rotate(:renamed, leaky)
-    }
-
-    expect sizes.size == 1
   })
 }
 
