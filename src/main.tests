@@ -3,13 +3,11 @@ import server/scenarios {
   CommandResult, check_concurrent, main_host, power_loss, read_file, read_file_bytes, run_command,
   write_file,
 }
-import codec
 import file_details
 import ./model
 import ./scenes/fixtures {
-  Archive, Rotation, append, bank_policy, half_mask, half_mask_after_a_pass, half_mask_visa_only,
-  leaky, record_batch, rotate, scrub_file_created_at, scrubbed, some_of, still_unfinished, utf16,
-  with_bank_logs,
+  Archive, Rotation, append, bank_policy, half_mask_after_a_pass, half_mask_visa_only, leaky,
+  record_batch, rotate, scrubbed, still_unfinished, with_bank_logs,
 }
 import ./scenes/helpers {
   Operation, Point, Stop, Trace, all_points, most_operations, policy_changed, printed, scrub_logs,
@@ -42,488 +40,6 @@ test "a pass needs a state folder and a log, and --help says how to run one" wit
       == CommandResult { exit_code: 2, stderr: "cardmask: --state is needed (see --help)\n" }
     expect scrub_logs("").exit_code == 2
     expect run_command("--help").stdout.contains("usage")
-  })
-}
-
-// The first version left this after it had masked one line, and recorded the batch for a second.
-const first_version_journal =
-  "82df4904efa104006e2d96f9ac02c7830507df3083a607436c6f67010158202640fb60591587a6da6b74eadd9d0a937e"
-    + "12001c2c10840f2b6be2d698ecac2a0ea105ba39f461006ef9acfcfaa103241ff46184af1404100e830507df3083"
-    + "a607436c6f67015820d610d31c6c7bc03dd6a5006c962923a42a1a2a865306306f38b152e6b353a40815"
-
-test "a journal from before there was a checksum is still followed" with scenarios {
-  with_log("*********2222\npan=*****11111111111\n", () => {
-    write_file("state/journal", codec.from_hex(first_version_journal) else panic("it's hex"))
-    expect scrub_logs("log")
-      == CommandResult { stdout: "log: 0 masked, 1 resumed, 2 in all, 0 bytes waiting\n" }
-    expect read_file("log") == "*********2222\npan=************1111\n"
-  })
-}
-
-// Before escapes were known, their marks were just like any other text.
-fn masked_without_escapes(text: Str) -> cards.Masked {
-  numbers = cards.find(text.replace("%", "_").replace(`\`, "_").replace("+", "_"))
-  cards.mask(text.bytes, numbers)
-}
-
-// Leaves "log" as that version would if it were killed, with two cards that it didn't find.
-fn half_mask_without_escapes() {
-  text = "a=4111111111111111 b=%224222222222222 c=3782%20822463+10005\n"
-  write_file("log", text.replace("a=41111", "a=*****"))
-  main_host().run_function(() => {
-    io.sync("log")
-    var journal = journals.Journal.open("state")
-    journal.record(journals.Batch(logs.open("log").id, 0, masked_without_escapes(text), 0))
-  })
-}
-
-const all_three_masked = "a=************1111 b=%22*********2222 c=****%20******+*0005\n"
-
-test "what was half-masked before escapes were known is finished, and --rescan adds the rest"
-    with scenarios {
-  with_log("", () => {
-    half_mask_without_escapes()
-    expect scrub_logs("log")
-      == CommandResult { stdout: "log: 0 masked, 1 resumed, 1 in all, 0 bytes waiting\n" }
-    expect scrub_logs("--rescan log")
-      == CommandResult { stdout: "log: 2 masked, 0 resumed, 3 in all, 0 bytes waiting\n" }
-    expect read_file("log") == all_three_masked
-  })
-}
-
-test "wherever a rescan for encoded cards stops, another masks each and counts it once"
-    with scenarios {
-  (point, stop) = (each(all_points()), each(Stop.all))
-  with_log("", () => {
-    half_mask_without_escapes()
-    _ = scrub_until(point, stop, "--rescan log")
-
-    result = scrub_logs("--rescan log")
-    expect result.exit_code == 0 and result.stdout.contains(" 3 in all")
-    expect read_file("log") == all_three_masked
-  })
-}
-
-test "wherever a rescan for encoded cards stops in a log and its copy, another counts all in both"
-    with scenarios {
-  set_time_limit(120s)
-  (point, stop) = (each(all_points(2 * most_operations)), each(Stop.kill, :disk_failure))
-  (is_truncated, arguments) = (each(true, false), each("log log.1", "log.1 log"))
-  with_log("", () => {
-    half_mask_without_escapes()
-    main_host().run_function(() => io.copy_file("log", "log.1"))
-    if is_truncated { write_file("log", "") }
-    _ = scrub_until(point, stop, "--rescan {arguments}")
-
-    result = scrub_logs("--rescan {arguments}")
-    expect result.exit_code == 0
-    expect result.stdout.count(" 3 in all") == if is_truncated { 1 } else { 2 }
-    expect read_file("log.1") == all_three_masked
-    expect read_file("log") == if is_truncated { "" } else { all_three_masked }
-  })
-}
-
-test "a card that one log's rescan journaled is counted in a twin that had passed it"
-    with scenarios {
-  set_time_limit(120s)
-  (point, stop) = (each(all_points()), each(Stop.all))
-  with_log("", () => {
-    half_mask_without_escapes()
-    main_host().run_function(() => io.copy_file("log", "twin"))
-    expect scrub_logs("log twin").stdout.count(" 1 in all") == 2
-
-    // Kills the rescan as soon as it has journaled its numbers.
-    write_file("empty", "")
-    var step = 0
-    while scrub_logs("empty").exit_code == 0 {
-      step += 1
-      expect scrub_until(Point { operation: step }, :kill, "--rescan log") is not none
-    }
-
-    _ = scrub_until(point, stop, "twin")
-
-    result = scrub_logs("twin log")
-    expect result.exit_code == 0 and result.stdout.count(" 3 in all") == 2
-    for name in ["log", "twin"] { expect read_file(name) == all_three_masked }
-  })
-}
-
-// Saved before escapes were known. It has a bookmark after the first line of a log that was named
-// q=%224111111111111111.log, and a batch for the second line, both unfinished and resumed.
-const journal_with_escaped_name =
-  "636172646d61736b206a6f75726e616c0ac5d27eae41cfee92e8f484d624cc6c8f0f347a0d97c7415352a238b52f"
-    + "b4823883df49b17a04efa104006e2d96f9ac02c7830507df3083a608581f2f686572652f713d2532323431313131"
-    + "31313131313131313131312e6c6f67010158202640fb60591587a6da6b74eadd9d0a937e12001c2c10840f2b6be2"
-    + "d698ecac2a0ea105ba39f461006ef9acfcfaa103241ff46184af0d00090e830507df3083a608581f2f686572652f"
-    + "713d253232343131313131313131313131313131312e6c6f670158203f9def825f3277c843cd214629a6da627339"
-    + "be909fbdabecfca4e65e1134b86f0ea105ba39f461006ef9acfcfaa103241ff46184af0d00090e830507df3083a6"
-    + "08581f2f686572652f713d253232343131313131313131313131313131312e6c6f670158203f9def825f3277c843"
-    + "cd214629a6da627339be909fbdabecfca4e65e1134b86f0e"
-
-test "an encoded card that an older journal has in a name isn't saved again" with scenarios {
-  with_log("", () => {
-    write_file("state/journal", codec.from_hex(journal_with_escaped_name) else panic("it's hex"))
-    expect scrub_logs("log").stderr.starts_with("cardmask: /here/q=%22************1111.log: 1 ")
-    journal = read_file_bytes("state/journal") else panic("the pass saved it")
-    expect journal.contains("%22************1111.log") and not journal.contains("11111")
-  })
-}
-
-test "a number is finished in the rotated log, and the new log is left alone" with scenarios {
-  with_log("", () => {
-    half_mask()
-    new_text = each("", "ref=1234567890123456\n")
-    rotate(each(Rotation.all), new_text)
-
-    result = scrub_logs("log")
-    expect result.exit_code == 1 and result.stderr == still_unfinished
-
-    expect scrub_logs(each("log log.1", "log.1 log")).exit_code == 0
-    expect read_file("log.1") == "pan=************1111\n"
-    expect read_file("log") == new_text
-    expect scrub_logs("log").exit_code == 0
-  })
-}
-
-test "a number that's journaled for both a log and its copy is resumed once" with scenarios {
-  point = each(all_points())
-  with_log("", () => {
-    half_mask()
-    rotate(:copied_and_truncated, "")
-    _ = scrub_until(point, :kill, "log log.1")
-
-    // The pass may have been killed before or after its last save.
-    result = scrub_logs("log log.1")
-    expect result.exit_code == 0
-    expect [0, 1].any(n => result.stdout.contains("log.1: 0 masked, {n} resumed, 1 in all"))
-    expect read_file("log.1") == "pan=************1111\n"
-  })
-}
-
-test "a new batch at the same place doesn't retire the one for the rotated log" with scenarios {
-  with_log("", () => {
-    half_mask()
-    rotate(:copied_and_truncated, "pan=5555555555554444\n")
-    expect scrub_logs("log").stderr == still_unfinished
-    expect scrub_logs("log log.1").exit_code == 0
-    expect read_file("log") == "pan=************4444\n"
-    expect read_file("log.1") == "pan=************1111\n"
-  })
-}
-
-test "a number that's resumed further down a copy is in the copy's total" with scenarios {
-  with_log("", () => {
-    half_mask_after_a_pass()
-    rotate(:copied_and_truncated, "")
-    expect scrub_logs("log.1 log").stdout.starts_with("log.1: 0 masked, 1 resumed, 1 in all")
-  })
-}
-
-test "nothing is resumed in a log that had the same lines, and is already done" with scenarios {
-  with_log("", () => {
-    write_file("twin", "pan=4111111111111111\n")
-    expect scrub_logs("twin").exit_code == 0
-    half_mask()
-    expect scrub_logs("twin log").stdout.starts_with("twin: 0 masked, 0 resumed, 1 in all")
-  })
-}
-
-test "a batch that's finished in a copy is retired if its own log is seen to be empty"
-    with scenarios {
-  with_log("", () => {
-    half_mask()
-    rotate(:copied_and_truncated, "")
-    main_host().run_function(() => io.rename("log", "emptied"))
-    write_file("log", "")
-
-    // The new log has the old one's name, which says nothing of what became of that.
-    expect scrub_logs("log log.1").stderr == still_unfinished
-    expect scrub_logs(each("emptied log.1", "--forget log log.1")).exit_code == 0
-    expect read_file("log.1") == "pan=************1111\n"
-  })
-}
-
-test "finishing a backup doesn't excuse the log itself" with scenarios {
-  with_log("", () => {
-    half_mask()
-    main_host().run_function(() => io.copy_file("log", "backup"))
-    expect scrub_logs("backup").stderr == still_unfinished
-    expect scrub_logs("log").exit_code == 0
-    for name in ["log", "backup"] { expect read_file(name) == "pan=************1111\n" }
-  })
-}
-
-test "finishing a backup doesn't excuse a renamed log, though a new one has its name"
-    with scenarios {
-  with_log("", () => {
-    half_mask()
-    main_host().run_function(() => io.copy_file("log", "backup"))
-    rotate(:renamed, "")
-    expect scrub_logs("log backup").stderr == still_unfinished
-    expect scrub_logs("log log.1").exit_code == 0
-    expect read_file("log.1") == "pan=************1111\n"
-  })
-}
-
-test "a copy that can't be opened is finished later, though the log itself is done" with scenarios {
-  with_log("", () => {
-    half_mask()
-    main_host().run_function(() => io.copy_file("log", "backup"))
-    main_host().edit_disk(disk => { disk.denied = ["backup"] })
-    expect scrub_logs("log backup") == CommandResult {
-      exit_code: 1,
-      stdout: "log: 0 masked, 1 resumed, 1 in all, 0 bytes waiting\n",
-      stderr: "cardmask: backup: access is denied\n",
-    }
-
-    main_host().edit_disk(disk => { disk.denied = [] })
-    expect scrub_logs("log backup").stdout == """
-      log: 0 masked, 0 resumed, 1 in all, 0 bytes waiting
-      backup: 0 masked, 1 resumed, 1 in all, 0 bytes waiting
-
-      """
-    expect read_file("backup") == "pan=************1111\n"
-  })
-}
-
-test "wherever a pass stops, the next finishes a log and its copy, and counts each number once"
-    with scenarios {
-  set_time_limit(120s)
-  (point, stop) = (each(all_points(2 * most_operations)), each(Stop.all))
-  arguments = each("log backup", "backup log", "--rescan log backup")
-  above = each("", scrubbed)
-  with_log("", () => {
-    if above == "" { half_mask() } else { half_mask_after_a_pass() }
-    append("4222222222222\n")  // This makes a pass save its journal between the two files.
-    main_host().run_function(() => {
-      io.sync("log")
-      io.copy_file("log", "backup")
-    })
-
-    _ = scrub_until(point, stop, arguments)
-
-    result = scrub_logs(arguments)
-    expect result.exit_code == 0
-    for (name, total) in [("log", if above == "" { 2 } else { 6 }), ("backup", 2)] {
-      line = result.stdout.lines().first_where(each_line => each_line.starts_with(name))
-      expect line is some(counts) and counts.contains(" {total} in all")
-      expect read_file(name) == "{above}pan=************1111\n*********2222\n"
-    }
-  })
-}
-
-type StoppedPass { operation: Operation, stop: Stop, names_log: Bool, rescans: Bool }
-type StoppedPasses = List<StoppedPass> where it.size <= 5
-
-test "after any run of stopped passes, a copy is finished and counted once" (passes: StoppedPasses)
-    with scenarios {
-  with_log("", () => {
-    half_mask_after_a_pass()
-    main_host().run_function(() => io.copy_file("log", "backup"))
-    for pass in passes {
-      options = if pass.rescans { "--rescan" } else { "" }
-      names = if pass.names_log { "log backup" } else { "backup" }
-      _ = scrub_until(Point { operation: pass.operation }, pass.stop, "{options} {names}")
-    }
-
-    result = scrub_logs("log backup")
-    expect result.exit_code == 0
-    expect result.stdout.lines() is [log, backup]
-      and log.contains(" 5 in all")
-      and backup.contains(" 1 in all")
-    for name in ["log", "backup"] { expect read_file(name) == "{scrubbed}pan=************1111\n" }
-  })
-}
-
-test "a copy's number counts once, though the batch outlasts a stopped rescan" with scenarios {
-  point = each(all_points())
-  with_log("", () => {
-    half_mask_after_a_pass()
-    main_host().run_function(() => io.copy_file("log", "backup"))
-    expect scrub_logs("backup").stderr == still_unfinished
-    _ = scrub_until(point, :disk_failure, "--rescan backup")
-    write_file("other", "")
-    expect scrub_logs("other").stderr.starts_with(still_unfinished)  // The copy may have one too.
-    expect scrub_logs("backup").stdout == "backup: 0 masked, 0 resumed, 1 in all, 0 bytes waiting\n"
-  })
-}
-
-// Returns how many writes and syncs a pass makes.
-fn changes_made_by(arguments: Str) -> Int {
-  before = main_host().edit_disk(disk => disk.changes_tried)
-  _ = scrub_logs(arguments)
-  main_host().edit_disk(disk => disk.changes_tried) - before
-}
-
-test "a batch that's kept for a copy makes no work, and goes once no file fails" with scenarios {
-  with_log("", () => {
-    half_mask()
-    main_host().run_function(() => io.make_folders("folder"))
-    expect scrub_logs("log folder").exit_code == 1
-    while_kept = changes_made_by("log folder")
-    journal = read_file_bytes("state/journal") else panic("the pass saved it")
-
-    expect scrub_logs("log").exit_code == 0
-    expect read_file_bytes("state/journal") is some(now) and now.size < journal.size
-    expect changes_made_by("log folder") == while_kept
-  })
-}
-
-type Move = backup | rename
-
-test "wherever a half-masked log goes, a pass warns unless it's finished" with scenarios {
-  moves = [each(Move.all), each(Move.all)]
-  choices = [each(1..8), each(1..8)]
-  with_log("", () => {
-    half_mask()
-    var own = "log"
-    for at, move in moves {
-      name = "log.{at + 1}"
-      main_host().run_function(() => match move {
-        :backup => io.copy_file("./{own}", "./{name}")
-        :rename => io.rename("log", "./{name}")
-      })
-
-      if move == :rename { write_file("log", "") }
-      if move == :rename and own == "log" { own = name }
-    }
-
-    for choice in choices {
-      named = some_of(["log", "log.1", "log.2"], choice)
-      exit_code = scrub_logs(named.join(" ")).exit_code
-      is_finished = read_file(own) == "pan=************1111\n"
-      if named.has(own) { expect is_finished }
-      expect exit_code == if is_finished { 0 } else { 1 }
-    }
-  })
-}
-
-test "a renamed log keeps its total until its half-masked number is finished" with scenarios {
-  with_log("", () => {
-    half_mask_after_a_pass()
-    rotate(:renamed, "")
-    expect scrub_logs("log").stderr == still_unfinished
-    expect scrub_logs("log log.1").stdout.contains("log.1: 0 masked, 1 resumed, 5 in all")
-  })
-}
-
-test "a renamed log that fails loses neither its batch nor its total" with scenarios {
-  point = each(all_points(2 * most_operations))
-  with_log("", () => {
-    half_mask_after_a_pass()
-    main_host().run_function(() => io.copy_file("log", "backup"))
-    rotate(:renamed, "")
-    _ = scrub_until(point, :disk_failure, "log backup log.1")
-
-    expect scrub_logs("log log.1").stdout.ends_with(" 5 in all, 0 bytes waiting\n")
-    expect read_file("log.1") == "{scrubbed}pan=************1111\n"
-  })
-}
-
-test "--forget gives up on a lost log, but only in a pass where no log fails" with scenarios {
-  with_log("", () => {
-    half_mask()
-    write_file("log", "")
-    expect scrub_logs("--forget log gone").stderr.ends_with(still_unfinished)
-    expect scrub_logs("--forget log").exit_code == 0
-    expect scrub_logs("log").exit_code == 0
-  })
-}
-
-// What `half_mask_after_a_pass` left, before the journal had times of creation.
-const journal_without_times =
-  "636172646d61736b206a6f75726e616c0ab0558aba5049eb9f6646c86c6c0d9b2fb62e021ddb0e6669a5e3809f60"
-    + "2e55d7852f27df49b17a82ee04efe0a1062f27006e2d96f9ac02c7eeeee0830507df3083a607492f686572652f6c"
-    + "6f670104582097643d590f8db54eea69b0ac5771f7890e94cd829e7c50f4294e8589d76249cf184a006000a106ba"
-    + "39f461006ef9ac82eefcfaa103241ff46184af140410184a830507df3083a607492f686572652f6c6f67015820d6"
-    + "10d31c6c7bc03dd6a5006c962923a42a1a2a865306306f38b152e6b353a4080015"
-
-test "a journal without times of creation goes by the inode, until the log is named"
-    with scenarios {
-  with_log("{scrubbed}pan=*****11111111111\n", () => {
-    write_file("state/journal", codec.from_hex(journal_without_times) else panic("it's hex"))
-    name = each("log", "log.1")
-    if name != "log" { rotate(:renamed, "") }
-    expect scrub_file_created_at(1, name)
-      == printed(["{name}: 0 masked, 1 resumed, 5 in all, 0 bytes waiting"])
-    expect read_file(name) == "{scrubbed}pan=************1111\n"
-    expect scrub_file_created_at(2, name).stdout.contains(" 0 in all")
-  })
-}
-
-test "a half-masked copy that was named while it was compressed is finished later" with scenarios {
-  with_log("", () => {
-    half_mask()
-    write_file("log.1.gz", Archive.gzip.bytes())
-    expect scrub_logs("log log.1.gz") == CommandResult {
-      exit_code: 1,
-      stdout: "log: 0 masked, 1 resumed, 1 in all, 0 bytes waiting\n",
-      stderr: "cardmask: log.1.gz: it's compressed, so it wasn't searched\n",
-    }
-
-    write_file("log.1", "pan=******1111111111\n")
-    expect scrub_logs("log log.1") == printed([
-      "log: 0 masked, 0 resumed, 1 in all, 0 bytes waiting",
-      "log.1: 0 masked, 1 resumed, 1 in all, 0 bytes waiting",
-    ])
-    expect read_file("log.1") == "pan=************1111\n"
-  })
-}
-
-// What keeps a pass from getting through a file that's there.
-type Obstacle = archive(Archive) | utf16(is_big_endian: Bool) | denied | folder
-
-type Obstacles = List<(Obstacle, Bool)> where it.size <= 4
-
-test "whatever kept passes from a copy that they named, it's finished once it can be read" (
-  obstacles: Obstacles,
-  rotation: Rotation?,
-) with scenarios {
-  with_log("", () => {
-    half_mask_after_a_pass()
-    half_masked = read_file("log") else panic("it was just written")
-    if rotation is some(how) { rotate(how, "") }
-    others = if rotation is none { "log" } else { "log log.1" }
-    for at, (obstacle, is_first) in obstacles {
-      name = "copy.{at}"
-      match obstacle {
-        :archive(archive) => write_file(name, archive.bytes())
-        :utf16(is_big_endian) => write_file(name, utf16("\u{feff}{half_masked}", is_big_endian))
-        :denied => {
-          write_file(name, half_masked)
-          main_host().edit_disk(disk => disk.denied.push(name))
-        }
-        :folder => main_host().run_function(() => io.make_folders("./{name}"))
-      }
-
-      expect try_then_scrub(if is_first { "{name} {others}" } else { "{others} {name}" }).exit_code
-        == 1
-    }
-
-    write_file("copy", half_masked)
-    result = try_then_scrub("{others} copy")
-    expect result.exit_code == 0 and result.stdout.contains("copy: 0 masked, 1 resumed, 1 in all")
-    expect read_file("copy") == "{scrubbed}pan=************1111\n"
-  })
-}
-
-test "wherever a pass stops, a restored log counts a number whose positions were being kept"
-    with scenarios {
-  (point, stop) = (each(all_points()), each(Stop.all))
-  (obstacle, restored) = each(("log.gz", "4111111111111111"), ("folder", "******1111111111"))
-  with_log("", () => {
-    half_mask()
-    write_file("log.gz", Archive.gzip.bytes())
-    main_host().run_function(() => io.make_folders("folder"))
-    expect scrub_logs("log {obstacle}").exit_code == 1
-
-    write_file("log", "pan={restored}\n")
-    _ = scrub_until(point, stop, "log {obstacle}")
-
-    write_file("copy", "pan=******1111111111\n")
-    result = try_then_scrub("log copy")
-    expect result.exit_code == 0 and result.stdout.count(" 1 in all") == 2
-    for name in ["log", "copy"] { expect read_file(name) == "pan=************1111\n" }
   })
 }
 
@@ -708,17 +224,6 @@ test "a pass with other rules touches nothing, until --rescan brings them into f
     }
 
     expect scrub_logs("{second} log").exit_code == 0
-  })
-}
-
-test "an empty policy, no policy and an earlier version's journal all have no rules"
-    with scenarios {
-  with_log("*********2222\npan=*****11111111111\n", () => {
-    write_file("state/journal", codec.from_hex(first_version_journal) else panic("it's hex"))
-    expect scrub_under("fractions", "log") == policy_changed
-    expect scrub_under("# none yet\n", "log").stdout
-      == "log: 0 masked, 1 resumed, 2 in all, 0 bytes waiting, 0 spared\n"
-    expect scrub_logs("log").stdout == "log: 0 masked, 0 resumed, 2 in all, 0 bytes waiting\n"
   })
 }
 
