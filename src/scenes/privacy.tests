@@ -69,6 +69,7 @@ test "a control character in a name doesn't hide a card number, or get shown" wi
 test "a card number in a wrong argument isn't shown" with scenarios {
   (arguments, message) = each(
     ("--4111111111111111", "unknown option --************1111 (see --help)"),
+    ("--4111111111111111 log", "unknown option --************1111 (see --help)"),
     ("-4111111111111111", "unknown option -************1111 (see --help)"),
     ("'--4111 1111 1111 1111=x'", "unknown option --**** **** **** 1111 (see --help)"),
     ("'--\u{1}4111111111111111'", "unknown option --\u{fffd}************1111 (see --help)"),

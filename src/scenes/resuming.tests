@@ -198,7 +198,7 @@ test "a damaged journal stops the pass, and is kept" with scenarios {
   with_log("4111111111111111\n", () => {
     expect scrub_logs("gone").exit_code == 1
     write_file("state/journal", "junk")
-    expect scrub_logs("log")
+    expect scrub_logs(each("log", "--forget log"))
       == CommandResult { exit_code: 2, stderr: "cardmask: state: the journal is damaged\n" }
     expect read_file("state/journal") == "junk"
   })

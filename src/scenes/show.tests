@@ -24,6 +24,39 @@ test "--show prints a log's numbers right before its report line" with scenarios
   })
 }
 
+test "a number of each shape gets a line, and what only resembles one doesn't" with scenarios {
+  lines = [
+    "a=4222 222 222 222",
+    "b=4222-2222-22222",
+    "c=3056 930902 5904",
+    "d=3782-822463-10005",
+    "e=3782 82246 310005",
+    "f=4222 2222 2222 2",
+    "g=6205 5000 0000 0000 004",
+    "h=6205500000000000004",
+    "%B4111111111111111^DOE/J",
+    "no 4111111111111112",
+    "no 411111111117",
+    "no 41111111111111111115",
+    "no 41111111 11111111",
+    "no 4111 1111\n1111 1111",
+  ]
+  with_log(lines.join("\n") + "\n", () => {
+    expect scrub_logs("--show 20 log") == printed([
+      "log:2: masked: a=<number>",
+      "log:21: masked: b=<number>",
+      "log:39: masked: c=<number>",
+      "log:58: masked: d=<number>",
+      "log:78: masked: e=<number>",
+      "log:98: masked: f=<number>",
+      "log:117: masked: g=<number>",
+      "log:143: masked: h=<number>",
+      "log:165: masked: %B<number>",
+      "log: 9 masked, 0 resumed, 9 in all, 0 bytes waiting",
+    ])
+  })
+}
+
 test "--show has a limit for each log and kind, in a dry run, a pass and a rescan" with scenarios {
   with_log("", each(1, 32, 1000), () => {
     write_file(

@@ -122,6 +122,15 @@ test "a pass with other rules touches nothing, until --rescan brings them into f
   })
 }
 
+test "a policy that's written another way is no change of rules" with scenarios {
+  with_log("pan=4111111111111111\nold=4222222222222\namex=378282246310005\n", () => {
+    expect scrub_under("\u{feff}issuer 40-49 19 16\r\n  # ours\r\n", "log")
+      == CommandResult { stdout: "log: 1 masked, 0 resumed, 1 in all, 0 bytes waiting, 2 spared\n" }
+    expect scrub_under("issuer 4 16\nissuer 4-4 19\nissuer 4 16\n", "log")
+      == CommandResult { stdout: "log: 0 masked, 0 resumed, 1 in all, 0 bytes waiting, 0 spared\n" }
+  })
+}
+
 test "once a pass with new rules has changed a log, a forgotten --policy is refused"
     with scenarios {
   (point, stop) = (each(all_points()), each(Stop.all))
