@@ -1,4 +1,6 @@
 // What passes remember. It's one file, which is replaced whole, so a blackout can't tear it.
+part batches
+
 import bytes { Bytes }
 import io
 import sha256
@@ -10,79 +12,11 @@ import ./policies { Fingerprint }
 // How many times the rules had changed.
 pub type Era = Size
 
-// The numbers in one piece of a log. The digest is of the piece once it's masked, because a digest
-// of the digits would give them away to anyone who tried them all.
-pub type Batch {
-  pub readonly log: LogId,
-  pub readonly start: Size,
-  size: Size,
-  pub readonly numbers: List<cards.Number>,
-  digest: [u8; 32],
-  pub readonly era: Era = 0,  // when the piece was searched
-} where numbers.all(number => number.end <= size)
-
-pub fn Batch.new(log: LogId, start: Size, piece: cards.Masked, era: Era) -> Batch {
-  digest = sha256.sha256(piece.bytes)
-  Batch { log, start, size: piece.bytes.size, numbers: piece.numbers, digest, era }
-}
-
-pub fn Batch.end(self) -> Int { @start + @size }
-
-pub fn Batch.count(self) -> Size { cards.count(@numbers) }
-
-// Returns the batch's piece with its masks finished, if this text is that piece. It goes by the
-// contents, since neither a name nor an inode says that a log hasn't been rewritten.
-fn Batch.finish(self, take text: List<u8>) -> cards.Masked? {
-  require text.size == @size
-  claim if result is some(piece) {
-    piece == cards.mask_again(old text, @numbers) and sha256.sha256(piece.bytes) == @digest
-  }
-
-  piece = try cards.mask_again(text, @numbers)
-  if sha256.sha256(piece.bytes) == @digest { piece } else { none }
-}
-
-// Whichever of a piece's stars reached the disk, its batch recognizes it and supplies the rest.
-// That takes no policy, so it's the same under any later rules.
-pub proof fn half_masked_is_finished(
-  log: LogId,
-  start: Size,
-  era: Era,
-  original: List<u8>,
-  policy: policies.Policy,
-  before: List<u8>,
-  piece: cards.Masked,
-  text: List<u8>,
-) {
-  require piece == cards.search(original, policy, before).piece
-  require cards.is_partly_masked(text, original, piece)
-  claim Batch(log, start, piece, era).finish(text) == piece
-
-  cards.any_part_is_finished(original, policy, before, piece, text)
-}
-
-pub fn Batch.find_in(self, log: Log) -> cards.Masked? {
-  claim if succeeds and result is some(piece) {
-    piece.numbers == @numbers and sha256.sha256(piece.bytes) == @digest
-  }
-
-  @finish(try log.read_if_there(@start, @size))
-}
-
-pub fn Batch.is_same_piece(self, other: Batch) -> Bool {
-  @start == other.start and @digest == other.digest
-}
-
-fn Batch.is_same_batch(self, other: Batch) -> Bool {
-  @log.is_same_log(other.log) and @is_same_piece(other)
-}
-
-Batch is Bytes
-
+// Only batches.stet moves a batch into `unfinished` or `resumed`, or out of them.
 data Contents {
   unfinished: List<Batch> = [],
   bookmarks: List<Bookmark> = [],
-  resumed: List<Batch> = [],  // finished in the log that each names, but a copy may still need them
+  resumed: List<Batch> = [],
   rules: Fingerprint? = none,  // those in force
   era: Era = 0,
 }
@@ -139,6 +73,7 @@ pub type Journal {
   path: Path,
   lock: io.Lock?,  // none if a dry run found no folder
   contents: Contents = Contents {},
+  pub readonly inherited: List<Inherited> = [],
   is_new: Bool = false,
   pub readonly is_dry_run: Bool,  // It then only changes in memory.
 }
@@ -169,10 +104,10 @@ pub fn Journal.open(folder: Path, is_dry_run: Bool = false) -> Journal {
   for edit batch in contents.unfinished { batch.log.mask_old_name() }
   for edit batch in contents.resumed { batch.log.mask_old_name() }
   for edit bookmark in contents.bookmarks { bookmark.mask_old_name() }
-  Journal { path, lock, contents, is_dry_run }
+  var journal = Journal { path, lock, contents, is_dry_run }
+  journal.inherit_saved()
+  journal
 }
-
-pub fn Journal.unfinished(self) -> List<Batch> { @contents.unfinished }
 
 pub fn Journal.save(self) {
   if not @is_dry_run { io.save_private(@path, encode(@contents)) }
@@ -197,66 +132,11 @@ pub fn Journal.adopt(edit self, rules: Fingerprint?, rescans: Bool) {
   @save()
 }
 
-spec fn is_other_piece(a: Batch, b: Batch) -> Bool {
-  a.log.inode != b.log.inode or a.start != b.start or a.digest != b.digest
-}
-
-// When this returns, the batch is on the disk.
-pub fn Journal.record(edit self, batch: Batch) {
-  require not @is_dry_run
-  claim if succeeds {
-    @contents.unfinished.has(batch)
-      and last io.save_private(_, saved) returned _
-      and saved == encode(@contents)
-  }
-
-  // No other piece's positions are lost.
-  claim every other in old @contents.unfinished {
-    if is_other_piece(other, batch) { @contents.unfinished.has(other) }
-  }
-
-  @retire(batch)
-  @contents.unfinished.push(batch)
-  @save()
-}
-
-// This waits for the next save, since finishing a batch twice does no harm.
-pub fn Journal.retire(edit self, batch: Batch) {
-  claim every other in old @contents.unfinished {
-    if is_other_piece(other, batch) { @contents.unfinished.has(other) }
-  }
-
-  @contents.unfinished.retain(other => not other.is_same_batch(batch))
-}
-
-pub fn Journal.resumed(self) -> List<Batch> { @contents.resumed }
-
-// Returns false if this piece of this log had been resumed already. Like retiring a batch, this
-// waits for the next save.
-pub fn Journal.add_resumed(edit self, batch: Batch) -> Bool {
-  if @contents.resumed.any(other => other.is_same_batch(batch)) { return false }
-  @contents.resumed.push(batch)
-  true
-}
-
-// Call this for a piece that lacks some of its stars. If it was resumed in this log, the log has
-// been rewritten since, and the piece has to count again.
-pub fn Journal.reopen(edit self, batch: Batch) {
-  at = @contents.resumed.find_where(other => other.is_same_batch(batch)) else return
-  @retire(batch)
-  @contents.unfinished.push(@contents.resumed.remove(at))
-}
-
-// A piece that's unfinished in another log will be resumed again, and mustn't then count as new.
-pub fn Journal.drop_resumed(edit self) {
-  @contents.resumed.retain(batch => @contents.unfinished.any(other => other.is_same_piece(batch)))
-}
-
 pub fn Journal.bookmark(self, log: LogId) -> Bookmark? {
   @contents.bookmarks.first_where(bookmark => bookmark.log.is_same_log(log))
 }
 
-// This waits for the next save too, so a batch is retired and counted in the same one.
+// This waits for the next save, so a batch is retired and counted in the same one.
 pub fn Journal.set_bookmark(edit self, take bookmark: Bookmark) {
   @contents.bookmarks.retain(other => not bookmark.log.supersedes(other.log))
   @contents.bookmarks.push(bookmark)

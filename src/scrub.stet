@@ -42,17 +42,12 @@ fn all_scrubbed(outcomes: [Outcome]) -> Bool { outcomes.all(outcome => outcome i
 
 pub fn Report.is_complete(self) -> Bool { @unfinished.is_empty() and all_scrubbed(@outcomes) }
 
-// A batch that was left unfinished, by an earlier pass or by a log that failed in this one.
-// `is_finished` means that it has since been finished in some log, though others may still have it.
-type Inherited { batch: Batch, is_finished: Bool = false }
-
 type Pass {
   journal: Journal,
   policy: Policy,
   read_size: Size,
   excerpt_limit: Size,
-  inherited: List<Inherited> = [],
-  searched: List<logs.LogId> = [],  // the logs that have been searched for those
+  searched: List<logs.LogId> = [],  // the logs that have been searched for the inherited batches
 }
 
 // The only place where a log is changed. An inherited batch is recorded again, since the pass that
@@ -103,16 +98,6 @@ internal fn write_masks(
   journal.retire(batch)
 }
 
-fn Pass.inherit(edit self) {
-  for batch in @journal.unfinished() {
-    if not @inherited.any(known => known.batch == batch) { @inherited.push(Inherited { batch }) }
-  }
-
-  // A piece is no longer recognized once later rules have masked more of it. And the cursor only
-  // moves past a batch that starts where it is.
-  @inherited.sort_by(known => (known.batch.era, known.batch.start))
-}
-
 // Finishes what earlier passes began in this log, and returns how many numbers that was.
 fn Pass.resume(
   edit self,
@@ -145,10 +130,9 @@ fn Pass.resume(
   claim if succeeds { cursor.total == old cursor.total + result }
 
   var resumed = 0
-  for edit inherited in @inherited {
-    // Such a piece is masked already. If it were written again, a pass that keeps being cut short
-    // would have more to redo each time, and might never reach the new lines.
-    if inherited.is_finished and inherited.batch.end() <= cursor.offset { continue }
+  for index in 0..@journal.inherited.size {
+    inherited = @journal.inherited[index]
+    if inherited.is_done_by(cursor.offset) { continue }
 
     piece = inherited.batch.find_in(log) else continue
     (start, era) = (inherited.batch.start, inherited.batch.era)
@@ -167,10 +151,9 @@ fn Pass.resume(
     if seen != piece.bytes { @journal.reopen(own) }
     write_masks(edit @journal, log, start, piece, era)
     if @journal.is_dry_run { log.pretend(start, piece) }
-    inherited.is_finished = true
 
     // A log may be named twice, or have a piece that was journaled for its copy too.
-    if not @journal.add_resumed(own) { continue }
+    if not @journal.add_resumed(index, own) { continue }
 
     // What earlier rules spared in the piece is left for the scan to judge.
     if start == cursor.offset and era == @journal.era() {
@@ -185,21 +168,6 @@ fn Pass.resume(
 
   @searched.push(log.id)
   resumed
-}
-
-// A log whose inode another has taken is gone, so there's nothing left of it to search.
-fn Pass.has_searched(self, log: logs.LogId) -> Bool { @searched.any(id => id.supersedes(log)) }
-
-// Retires the batches that were finished in a copy of their log. Finding one in a copy isn't
-// enough, since its own log may still have it too, even if another log now has its name.
-fn Pass.retire_moved(edit self) {
-  // Once a rescan has masked more of a copy's piece, only the journal shows that it was finished.
-  resumed = @journal.resumed().filter(batch => @has_searched(batch.log))
-  for inherited in @inherited {
-    batch = inherited.batch
-    is_finished = inherited.is_finished or resumed.any(other => other.is_same_piece(batch))
-    if is_finished and @has_searched(batch.log) { @journal.retire(batch) }
-  }
 }
 
 spec fn leads_up_to(contents: [u8], at: Int, context: [u8]) -> Bool {
@@ -489,16 +457,12 @@ pub fn run(plan: Plan) -> Report {
 
   var journal = Journal.open(plan.state_folder, plan.is_dry_run)
   journal.adopt(plan.policy.fingerprint(), plan.rescans)
-  inherited = journal.resumed().map(batch => Inherited { batch, is_finished: true })
   var pass = Pass {
     journal,
     policy: plan.policy,
     read_size: plan.read_size,
     excerpt_limit: plan.excerpt_limit,
-    inherited,
   }
-
-  pass.inherit()
 
   var outcomes = List<Outcome>()
   for path in plan.paths {
@@ -516,18 +480,16 @@ pub fn run(plan: Plan) -> Report {
     }
 
     // A log that failed may be named again, and a scan would miss what it left half-masked.
-    if outcome is :failed(_) { pass.inherit() }
+    if outcome is :failed(_) { pass.journal.inherit_unfinished() }
     outcomes.push(outcome)
   }
 
   // A batch isn't known to be lost while a log that might have it can't be scrubbed.
-  if plan.forgets_lost and all_scrubbed(outcomes) {
-    for lost in pass.inherited { pass.journal.retire(lost.batch) }
-  }
+  if plan.forgets_lost and all_scrubbed(outcomes) { pass.journal.forget_inherited() }
 
   // A file that failed may be a copy or a rotated log that still needs its batch and its total.
   if not outcomes.any(outcome => outcome is :failed(e) and e.reason is not :missing) {
-    pass.retire_moved()
+    pass.journal.retire_moved(pass.searched)
     pass.journal.drop_replaced_bookmarks(pass.searched)
 
     // One that was refused may come back as a new file, which needs the batch but has no total.
