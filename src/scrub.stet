@@ -1,4 +1,6 @@
 // One pass over the logs.
+part resuming
+
 import io
 import ./bookmarks { Cursor }
 import ./cards
@@ -96,78 +98,6 @@ internal fn write_masks(
   }
 
   journal.retire(batch)
-}
-
-// Finishes what earlier passes began in this log, and returns how many numbers that was.
-fn Pass.resume(
-  edit self,
-  edit log: logs.Log,
-  edit cursor: Cursor,
-  edit stencils: List<Stencil>,
-) -> Size {
-  // Only a piece that a batch has just recognized is written, and at that batch's place.
-  claim before write_masks(_, target, at, written, _) {
-    last Batch.find_in(batch, searched) returned some(piece)
-      and searched.id == target.id
-      and at == batch.start
-      and written == piece
-  }
-
-  // The cursor skips nothing, and so counts nothing twice.
-  claim before Cursor.advance(moved, piece) {
-    last write_masks(_, _, at, written, _) returned _ and at == moved.offset and written == piece
-  }
-
-  // Nor does it skip what earlier rules spared.
-  claim before Cursor.advance(_, _) {
-    last write_masks(journal, _, _, _, era) returned _ and era == journal.era()
-  }
-
-  // Only a dry run reads anything but what the log holds.
-  claim @journal.is_dry_run or log.pretended == old log.pretended
-
-  // What's reported as resumed is in the total.
-  claim if succeeds { cursor.total == old cursor.total + result }
-
-  var resumed = 0
-  for index in 0..@journal.inherited.size {
-    inherited = @journal.inherited[index]
-    if inherited.is_done_by(cursor.offset) { continue }
-
-    piece = inherited.batch.find_in(log) else continue
-    (start, era) = (inherited.batch.start, inherited.batch.era)
-    seen = log.read_if_there(start, piece.bytes.size) else continue
-    if @excerpt_limit > 0 { stencils.push(Stencil(start, seen)) }
-
-    // Another log's rescan can find numbers that this cursor has passed without counting. Going
-    // back has them counted below, or by the next pass if this one is cut short.
-    passed = piece.bytes.first_items(max(cursor.offset - start, 0))
-    if not seen.starts_with(passed) {
-      cursor.rewind()
-      @journal.set_bookmark(cursor.bookmark())
-    }
-
-    own = Batch(log.id, start, piece, era)
-    if seen != piece.bytes { @journal.reopen(own) }
-    write_masks(edit @journal, log, start, piece, era)
-    if @journal.is_dry_run { log.pretend(start, piece) }
-
-    // A log may be named twice, or have a piece that was journaled for its copy too.
-    if not @journal.add_resumed(index, own) { continue }
-
-    // What earlier rules spared in the piece is left for the scan to judge.
-    if start == cursor.offset and era == @journal.era() {
-      resumed += cards.count(piece.numbers)
-      cursor.advance(piece)
-    } else {
-      resumed += cursor.count_ahead(start, piece)
-    }
-
-    @journal.set_bookmark(cursor.bookmark())
-  }
-
-  @searched.push(log.id)
-  resumed
 }
 
 spec fn leads_up_to(contents: [u8], at: Int, context: [u8]) -> Bool {
