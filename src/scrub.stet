@@ -37,6 +37,13 @@ pub type Outcome =
   | refused(name: Text, logs.Unsearchable)
   | failed(io.Error)
 
+// A file that's there and failed may be a rotated log that still needs its batch and its total.
+fn Outcome.may_be_known_log(self) -> Bool { self is :failed(e) and e.reason is not :missing }
+
+// Such a file may be a half-masked copy too. So may one that was refused, which can come back as a
+// new file with no total.
+fn Outcome.may_be_copy(self) -> Bool { @may_be_known_log() or self is :refused(_, _) }
+
 // The numbers in `unfinished` may be half-masked.
 pub data Report { outcomes: List<Outcome>, unfinished: List<Batch> }
 
@@ -361,6 +368,19 @@ fn Pass.scrub(edit self, path: Path, rescans: Bool) -> Counts {
   Counts { masked, resumed, total: cursor.total, waiting_bytes, spared, excerpts }
 }
 
+// Drops from the journal what none of the named files can still need.
+fn Pass.drop_unneeded(edit self, outcomes: [Outcome], forgets_lost: Bool) {
+  // A batch isn't known to be lost while a log that might have it can't be scrubbed.
+  if forgets_lost and all_scrubbed(outcomes) { @journal.forget_inherited() }
+
+  if not outcomes.any(Outcome.may_be_known_log) {
+    @journal.retire_moved(@searched)
+    @journal.drop_replaced_bookmarks(@searched)
+  }
+
+  if not outcomes.any(Outcome.may_be_copy) { @journal.drop_resumed() }
+}
+
 // A log that fails doesn't hold up the others.
 pub fn run(plan: Plan) -> Report {
   // A dry run changes no file, and doesn't open a log to write.
@@ -397,9 +417,7 @@ pub fn run(plan: Plan) -> Report {
   var outcomes = List<Outcome>()
   for path in plan.paths {
     invariant every Pass.scrub(_, _, _) failed e {
-      (e is io.Error(cause) and cause.reason is :missing)
-        or outcomes.any(outcome => outcome is :refused(_, _))
-        or outcomes.any(outcome => outcome is :failed(error) and error.reason is not :missing)
+      (e is io.Error(cause) and cause.reason is :missing) or outcomes.any(Outcome.may_be_copy)
     }
 
     outcome = Outcome.scrubbed("{path}", pass.scrub(path, plan.rescans)) catch e {
@@ -414,18 +432,7 @@ pub fn run(plan: Plan) -> Report {
     outcomes.push(outcome)
   }
 
-  // A batch isn't known to be lost while a log that might have it can't be scrubbed.
-  if plan.forgets_lost and all_scrubbed(outcomes) { pass.journal.forget_inherited() }
-
-  // A file that failed may be a copy or a rotated log that still needs its batch and its total.
-  if not outcomes.any(outcome => outcome is :failed(e) and e.reason is not :missing) {
-    pass.journal.retire_moved(pass.searched)
-    pass.journal.drop_replaced_bookmarks(pass.searched)
-
-    // One that was refused may come back as a new file, which needs the batch but has no total.
-    if not outcomes.any(outcome => outcome is :refused(_, _)) { pass.journal.drop_resumed() }
-  }
-
+  pass.drop_unneeded(outcomes, plan.forgets_lost)
   pass.journal.save()
   Report { outcomes, unfinished: pass.journal.unfinished() }
 }
