@@ -4,7 +4,7 @@ import ./cards
 const longest_lead_up = 40
 
 // Any number that reaches into a lead-up is whole in this many bytes, and so is its escape.
-pub const context_size = cards.longest_escape + cards.longest_layout + longest_lead_up
+pub const look_back = cards.longest_escape + cards.longest_layout + longest_lead_up
 
 pub type Verdict = masked | spared
 
@@ -81,36 +81,36 @@ pub spec fn Collector.has_reached(self, text: [u8], at: Int) -> Bool {
   is_lead_up(text, at, @above) and are_from(text, @masked) and are_from(text, @spared)
 }
 
-spec fn is_above_scan(context: [u8], text: [u8], at: Int) -> Bool {
-  0 <= at <= text.size
-    and context == text[max(at - context_size, 0)..at]
+spec fn is_above_scan(above: [u8], text: [u8], at: Int) -> Bool {
+  cards.is_piece_of(text, at - above.size, above)
+    and above.size >= min(look_back, at)
     and cards.is_boundary(text, at)
 }
 
-// `context` is what leads up to the first piece.
-pub fn Collector.new(limit: Size, context: [u8]) -> Collector {
+// `above` is the text before the first piece, of which the last `look_back` bytes are enough.
+pub fn Collector.new(limit: Size, above: [u8]) -> Collector {
   claim result.limit == limit and result.masked.is_empty() and result.spared.is_empty()
   claim every text: List<u8> {
     every shown: List<u8> {
       every at in 0..=text.size {
-        if is_above_scan(context, text, at) and cards.is_all_masked(shown, text) {
+        if is_above_scan(above, text, at) and cards.is_all_masked(shown, text) {
           result.has_reached(shown, at)
         }
       }
     }
   }
 
-  masked = cards.find_and_mask(context).bytes
+  masked = cards.find_and_mask(above).bytes
   prove every text: List<u8> {
     every shown: List<u8> {
       every at in 0..=text.size {
-        if is_above_scan(context, text, at) and cards.is_all_masked(shown, text) {
+        if is_above_scan(above, text, at) and cards.is_all_masked(shown, text) {
           cards.is_piece_of(shown, max(at - 40, 0), masked.last_items(40))
         }
       }
     }
   } by {
-    cards.part_is_shown_alike(text, at - context.size, context)
+    cards.part_is_shown_alike(text, at - above.size, above)
   }
 
   Collector { limit, above: lead_up(masked, []) }

@@ -4,7 +4,6 @@ import system
 import tasks
 import unix
 import ./cards
-import ./policies
 
 // How much text on each side of a number is checked just before the number is overwritten.
 const margin = 32
@@ -159,17 +158,21 @@ pub fn Log.read_if_there(self, at: Size, size: Size) -> List<u8>? {
   @as_pretended(at, try @file.read_exact(at, size))
 }
 
-// Reads as much of what leads up to `at` as a policy's rules or an excerpt can need.
-pub fn Log.read_context(self, at: Size) -> List<u8> {
+// These are the `size` bytes before `at`, or all of them if there are fewer.
+pub spec fn is_above(contents: [u8], at: Int, size: Int, bytes: [u8]) -> Bool {
+  0 <= at <= contents.size and size >= 0 and bytes == contents[max(at - size, 0)..at]
+}
+
+pub fn Log.read_above(self, at: Size, size: Size) -> List<u8> {
   claim never uses files except [files.read]
   claim every contents: List<u8> {
     if succeeds and @pretended.is_empty() and io.holds(@file.name, contents) {
-      at <= contents.size and policies.is_context_of(contents[..at], result)
+      is_above(contents, at, size, result)
     }
   }
 
-  size = min(at, policies.context_size)
-  @as_pretended(at - size, @read(at - size, size))
+  from = max(at - size, 0)
+  @as_pretended(from, @read(from, at - from))
 }
 
 // Finds where the last finished line ends. `from` is in a line that's known to be finished, or just

@@ -1,6 +1,5 @@
 // The owner's rules for which likely numbers aren't cards.
 import sha256
-import ./excerpts
 
 const longest_prefix = 8
 const longest_name = 32
@@ -9,9 +8,8 @@ const card_lengths: List<Int> = [13, 14, 15, 16, 17, 18, 19]
 // What may come between a field's name and its value.
 const joiners: List<Text> = ["=", `="`, ": ", `":`, `": `, `":"`, `": "`]
 
-// No rule looks further back from a number than a joiner, a name and the byte before that. A scan
-// takes its first lead-up from the same read, so that `--show` needs none of its own.
-pub const context_size = max(4 + longest_name + 1, excerpts.context_size)
+// No rule looks further back from a number than a joiner, a name and the byte before that.
+pub const context_size = 4 + longest_name + 1
 
 // The range is of a card's first eight digits, so a prefix of 4 is 40000000 to 49999999.
 data Issuer { low: Int, high: Int, lengths: List<Int> }

@@ -4,6 +4,9 @@ part of scrub
 // A long stretch with no numbers in it is bookmarked this often, so that a kill loses little work.
 const pieces_per_save = 64
 
+// One read above a scan serves both the rules and the first lead-up, so `--show` adds none.
+const above_size = max(policies.context_size, excerpts.look_back)
+
 spec fn leads_up_to(contents: [u8], at: Int, context: [u8]) -> Bool {
   0 <= at <= contents.size and policies.is_context_of(contents[..at], context)
 }
@@ -13,7 +16,10 @@ spec fn leads_up_to(contents: [u8], at: Int, context: [u8]) -> Bool {
 spec fn pieces_are_from(contents: [u8]) -> Bool {
   (every logs.Log.read_piece(_, at, _, _) returned piece {
     cards.is_piece_of(contents, at, piece.seen)
-  }) and every logs.Log.read_context(_, at) returned context { leads_up_to(contents, at, context) }
+  })
+    and every logs.Log.read_above(_, at, size) returned above {
+      logs.is_above(contents, at, size, above)
+    }
 }
 
 // A number that follows an escape counts as lying after `from` if its escape does.
@@ -125,7 +131,7 @@ fn Pass.scan(edit self, log: logs.Log, edit cursor: Cursor, lines_end: Size) -> 
     every write_masks(_, _, start, written, _) returned _ { start + written.bytes.size <= at }
   }
 
-  claim before logs.Log.read_context(_, _) { write_masks never called }
+  claim before logs.Log.read_above(_, _, _) { write_masks never called }
 
   // The next pass goes on from the end, and the cursor only moves past numbers once they're masked.
   claim if succeeds { cursor.offset == max(old cursor.offset, lines_end) }
@@ -164,8 +170,9 @@ fn Pass.scan(edit self, log: logs.Log, edit cursor: Cursor, lines_end: Size) -> 
   if cursor.offset >= lines_end { return Scanned {} }
   if not @journal.is_dry_run { log.sync() }
 
-  var scanned = Scanned {}, pieces = 0, context = log.read_context(cursor.offset)
-  var collector = Collector(@excerpt_limit, context)
+  above = log.read_above(cursor.offset, above_size)
+  var scanned = Scanned {}, pieces = 0, context = policies.context([], above)
+  var collector = Collector(@excerpt_limit, above)
   while cursor.offset < lines_end {
     invariant old cursor.offset <= cursor.offset <= max(old cursor.offset, lines_end)
     invariant every write_masks(_, _, start, written, _) returned _ {
