@@ -1,4 +1,5 @@
-// Where a scan's first numbers are, and what leads up to each.
+// Where a scan's first numbers are, and what leads up to each. All hiding of digits in a lead-up is
+// done here, by a Collector.
 import ./cards
 
 const longest_lead_up = 40
@@ -18,20 +19,13 @@ fn printable(text: [u8]) -> Text {
   text.map(byte => if byte is ' '..='~' { byte } else { u8('?') }).utf8_lossy()
 }
 
-// A piece that's about to be resumed, with every likely number in it masked. Resuming may mask a
-// part of a spared one, and a scan wouldn't recognize the rest.
-pub type Stencil { at: Size, bytes: List<u8> }
+// A piece of a log, with every likely number in it masked, spared or not. Lead-ups are made only of
+// these. A piece is masked whole, since what a lead-up has of a number may be too little to
+// recognize.
+pub type SafePiece { at: Size, bytes: List<u8> }
 
-pub fn Stencil.new(at: Size, piece: [u8]) -> Stencil {
-  Stencil { at, bytes: cards.find_and_mask(piece).bytes }
-}
-
-// Adds the stencil's stars to the lead-up.
-pub fn Excerpt.apply(edit self, stencil: Stencil) {
-  from = @offset - @lead_up.size
-  for at in max(from, stencil.at)..min(@offset, stencil.at + stencil.bytes.size) {
-    if stencil.bytes[at - stencil.at] == '*' { @lead_up[at - from] = '*' }
-  }
+spec fn has_star_at(pieces: [SafePiece], at: Int) -> Bool {
+  any piece in pieces { piece.bytes.get(at - piece.at) == '*' }
 }
 
 // These are the 40 bytes before `at`, or all from the start of its line if that's less.
@@ -43,8 +37,19 @@ pub spec fn is_lead_up(text: [u8], at: Int, bytes: [u8]) -> Bool {
     and (bytes.size == 40 or from == 0 or text[from - 1] == '\n')
 }
 
-pub spec fn are_from(text: [u8], excerpts: [Excerpt]) -> Bool {
-  every excerpt in excerpts { is_lead_up(text, excerpt.offset, excerpt.lead_up) }
+// The excerpt has its lead-up in the text, with the stars of the resumed pieces as well.
+spec fn is_from(text: [u8], resumed: [SafePiece], excerpt: Excerpt) -> Bool {
+  from = excerpt.offset - excerpt.lead_up.size
+  0 <= from
+    and excerpt.offset <= text.size
+    and is_lead_up(text, excerpt.offset, text[from..excerpt.offset])
+    and every i, byte in excerpt.lead_up {
+      byte == if has_star_at(resumed, from + i) { '*' } else { text[from + i] }
+    }
+}
+
+pub spec fn are_from(text: [u8], resumed: [SafePiece], excerpts: [Excerpt]) -> Bool {
+  every excerpt in excerpts { is_from(text, resumed, excerpt) }
 }
 
 // Returns the last bytes of two texts, one of which follows the other, from within their last line.
@@ -64,21 +69,35 @@ fn lead_up(earlier: [u8], later: [u8]) -> List<u8> {
   copy text[newline + 1..]
 }
 
-// Takes a scan's pieces in order. It masks every likely number in one before it quotes from it,
-// since one may lead up to another, and what's left of it in a lead-up may be too little to
-// recognize.
+// Makes one log's excerpts. It's given the pieces that a pass resumes, then the text above the
+// scan, and then the pieces that are scanned, in order.
 pub type Collector {
   pub readonly limit: Size,  // for each verdict
-  above: List<u8>,           // what leads up to the next piece
+  pub readonly resumed: List<SafePiece> = [],
+  above: List<u8> = [],  // what leads up to the next piece
   pub readonly masked: List<Excerpt> = [],
   pub readonly spared: List<Excerpt> = [],
 }
   claim @masked.size <= @limit and @masked.all(excerpt => excerpt.verdict == :masked)
   claim @spared.size <= @limit and @spared.all(excerpt => excerpt.verdict == :spared)
 
+pub fn Collector.new(limit: Size) -> Collector { Collector { limit } }
+
+pub spec fn Collector.is_empty(self) -> Bool { @masked.is_empty() and @spared.is_empty() }
+
+// Takes a piece as it is before it's resumed. Resuming may mask a part of a spared number, and the
+// scan wouldn't recognize the rest.
+pub fn Collector.add_resumed(edit self, at: Size, seen: [u8]) {
+  if @limit > 0 {
+    @resumed.push(SafePiece { at, bytes: cards.find_and_mask(seen).bytes })
+  }
+}
+
 // It's as if it had been given this text up to `at`, in pieces of any size.
 pub spec fn Collector.has_reached(self, text: [u8], at: Int) -> Bool {
-  is_lead_up(text, at, @above) and are_from(text, @masked) and are_from(text, @spared)
+  is_lead_up(text, at, @above)
+    and are_from(text, @resumed, @masked)
+    and are_from(text, @resumed, @spared)
 }
 
 spec fn is_above_scan(above: [u8], text: [u8], at: Int) -> Bool {
@@ -88,13 +107,14 @@ spec fn is_above_scan(above: [u8], text: [u8], at: Int) -> Bool {
 }
 
 // `above` is the text before the first piece, of which the last `look_back` bytes are enough.
-pub fn Collector.new(limit: Size, above: [u8]) -> Collector {
-  claim result.limit == limit and result.masked.is_empty() and result.spared.is_empty()
+pub fn Collector.start_scan(edit self, above: [u8]) {
+  proved require @is_empty()
+  claim @limit == old @limit and @resumed == old @resumed and @is_empty()
   claim every text: List<u8> {
     every shown: List<u8> {
       every at in 0..=text.size {
         if is_above_scan(above, text, at) and cards.is_all_masked(shown, text) {
-          result.has_reached(shown, at)
+          @has_reached(shown, at)
         }
       }
     }
@@ -113,11 +133,11 @@ pub fn Collector.new(limit: Size, above: [u8]) -> Collector {
     cards.part_is_shown_alike(text, at - above.size, above)
   }
 
-  Collector { limit, above: lead_up(masked, []) }
+  @above = lead_up(masked, [])
 }
 
-pub fn Collector.add(edit self, at: Size, take found: cards.Search) {
-  claim @limit == old @limit
+pub fn Collector.add_scanned(edit self, at: Size, take found: cards.Search) {
+  claim @limit == old @limit and @resumed == old @resumed
   claim @masked.size == min(@limit, old @masked.size + cards.count((old found).piece.numbers))
   claim @spared.size == min(@limit, old @spared.size + cards.count((old found).spared))
   claim every text: List<u8> {
@@ -128,37 +148,49 @@ pub fn Collector.add(edit self, at: Size, take found: cards.Search) {
 
   masked = cards.first_counted(found.piece.numbers, @limit - @masked.size)
   spared = cards.first_counted(found.spared, @limit - @spared.size)
-  piece = found.all_masked()
+  piece = SafePiece { at, bytes: found.all_masked() }
 
-  for number in masked { @masked.push(@excerpt(at, piece, number, :masked)) }
+  for number in masked { @masked.push(@excerpt(piece, number, :masked)) }
   for number in spared {
     invariant every text: List<u8> {
-      if (old self).has_reached(text, at) and cards.is_piece_of(text, at, piece) {
+      if (old self).has_reached(text, at) and cards.is_piece_of(text, at, piece.bytes) {
         @has_reached(text, at)
       }
     }
 
-    @spared.push(@excerpt(at, piece, number, :spared))
+    @spared.push(@excerpt(piece, number, :spared))
   }
 
-  @above = lead_up(@above, piece)
+  @above = lead_up(@above, piece.bytes)
 }
 
-fn Collector.excerpt(
-  self,
-  at: Size,
-  piece: [u8],
-  number: cards.Number,
-  verdict: Verdict,
-) -> Excerpt {
-  claim result.offset == at + number.start and result.verdict == verdict
+fn Collector.excerpt(self, piece: SafePiece, number: cards.Number, verdict: Verdict) -> Excerpt {
+  claim result.offset == piece.at + number.start and result.verdict == verdict
   claim every text: List<u8> {
-    if is_lead_up(text, at, @above) and cards.is_piece_of(text, at, piece) {
-      is_lead_up(text, result.offset, result.lead_up)
+    if is_lead_up(text, piece.at, @above) and cards.is_piece_of(text, piece.at, piece.bytes) {
+      is_from(text, @resumed, result)
     }
   }
 
-  Excerpt { offset: at + number.start, verdict, lead_up: lead_up(@above, piece[..number.start]) }
+  offset = piece.at + number.start
+  scanned = lead_up(@above, piece.bytes[..number.start])
+  Excerpt { offset, verdict, lead_up: with_stars_of(@resumed, offset - scanned.size, scanned) }
+}
+
+// Adds the pieces' stars to bytes that are at `from` in the same log.
+fn with_stars_of(pieces: [SafePiece], from: Int, take bytes: List<u8>) -> List<u8> {
+  claim result.size == (old bytes).size
+  claim every i, byte in old bytes {
+    result[i] == if has_star_at(pieces, from + i) { '*' } else { byte }
+  }
+
+  for piece in pieces {
+    for at in max(from, piece.at)..min(from + bytes.size, piece.at + piece.bytes.size) {
+      if piece.bytes[at - piece.at] == '*' { bytes[at - from] = '*' }
+    }
+  }
+
+  bytes
 }
 
 pub fn Collector.in_order(self) -> List<Excerpt> {

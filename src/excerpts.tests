@@ -3,10 +3,10 @@ import ./policies
 
 // Returns the lines for a log that's searched in these pieces.
 fn lines_of(pieces: [Text], limit: Size, rules: Str = "") -> List<Text> {
-  var collector = Collector(limit, []), before = ""
+  var collector = Collector(limit), before = ""
   for piece in pieces {
     found = cards.search(piece.bytes, policies.parse(rules), before)
-    collector.add(before.size, found)
+    collector.add_scanned(before.size, found)
     before.add(piece)
   }
 

@@ -10,7 +10,7 @@ fn Pass.resume(
   edit self,
   edit log: logs.Log,
   edit cursor: Cursor,
-  edit stencils: List<Stencil>,
+  edit collector: Collector,
 ) -> Size {
   // Only a piece that a batch has just recognized is written, and at that batch's place.
   claim before write_masks(_, target, at, written, _) {
@@ -42,7 +42,7 @@ fn Pass.resume(
     if inherited.is_done_by(cursor.offset) { continue }
 
     found = recognize(inherited.batch, log) else continue
-    if @excerpt_limit > 0 { stencils.push(Stencil(found.batch.start, found.seen)) }
+    collector.add_resumed(found.batch.start, found.seen)
     @rewind_for(found, edit cursor)
     @finish(found, edit log)
 

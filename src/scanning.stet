@@ -103,7 +103,15 @@ spec fn may_quote(shown: [u8], contents: [u8], from: Int) -> Bool {
 data Scanned { masked: Size = 0, spared: Size = 0, excerpts: List<Excerpt> = [] }
 
 // Masks the numbers from the cursor up to `lines_end`, unless the policy spares them.
-fn Pass.scan(edit self, log: logs.Log, edit cursor: Cursor, lines_end: Size) -> Scanned {
+fn Pass.scan(
+  edit self,
+  log: logs.Log,
+  edit cursor: Cursor,
+  lines_end: Size,
+  take collector: Collector,
+) -> Scanned {
+  proved require collector.limit == @excerpt_limit and collector.is_empty()
+
   // No number is left readable unless it's spared, wherever the reads fall.
   claim every contents: List<u8> {
     if succeeds and pieces_are_from(contents) and not @journal.is_dry_run {
@@ -146,11 +154,11 @@ fn Pass.scan(edit self, log: logs.Log, edit cursor: Cursor, lines_end: Size) -> 
   claim if succeeds { cursor.total == old cursor.total + result.masked }
 
   // An excerpt quotes the log with every likely number masked, spared or not, wherever the reads
-  // fall.
+  // fall. It has the stars of the resumed pieces too.
   claim every contents: List<u8> {
     every shown: List<u8> {
       if succeeds and may_quote(shown, contents, old cursor.offset) {
-        excerpts.are_from(shown, result.excerpts)
+        excerpts.are_from(shown, (old collector).resumed, result.excerpts)
       }
     }
   }
@@ -171,8 +179,8 @@ fn Pass.scan(edit self, log: logs.Log, edit cursor: Cursor, lines_end: Size) -> 
   if not @journal.is_dry_run { log.sync() }
 
   above = log.read_above(cursor.offset, above_size)
+  collector.start_scan(above)
   var scanned = Scanned {}, pieces = 0, context = policies.context([], above)
-  var collector = Collector(@excerpt_limit, above)
   while cursor.offset < lines_end {
     invariant old cursor.offset <= cursor.offset <= max(old cursor.offset, lines_end)
     invariant every write_masks(_, _, start, written, _) returned _ {
@@ -189,6 +197,7 @@ fn Pass.scan(edit self, log: logs.Log, edit cursor: Cursor, lines_end: Size) -> 
     }
 
     invariant collector.limit == @excerpt_limit
+      and collector.resumed == (old collector).resumed
       and collector.masked.size == min(@excerpt_limit, scanned.masked)
       and collector.spared.size == min(@excerpt_limit, scanned.spared)
     invariant every contents: List<u8> {
@@ -214,7 +223,7 @@ fn Pass.scan(edit self, log: logs.Log, edit cursor: Cursor, lines_end: Size) -> 
     scanned.masked += cards.count(found.piece.numbers)
     scanned.spared += cards.count(found.spared)
     cursor.advance(found.piece)
-    collector.add(at, found)
+    collector.add_scanned(at, found)
     @journal.set_bookmark(cursor.bookmark())
 
     pieces += 1
@@ -224,7 +233,8 @@ fn Pass.scan(edit self, log: logs.Log, edit cursor: Cursor, lines_end: Size) -> 
   prove every contents: List<u8> {
     every shown: List<u8> {
       if may_quote(shown, contents, old cursor.offset) {
-        excerpts.are_from(shown, collector.masked) and excerpts.are_from(shown, collector.spared)
+        excerpts.are_from(shown, collector.resumed, collector.masked)
+          and excerpts.are_from(shown, collector.resumed, collector.spared)
       }
     }
   }

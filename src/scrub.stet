@@ -4,7 +4,7 @@ part resuming, scanning
 import io
 import ./bookmarks { Cursor }
 import ./cards
-import ./excerpts { Collector, Excerpt, Stencil }
+import ./excerpts { Collector, Excerpt }
 import ./journals { Batch, Era, Journal }
 import ./logs
 import ./policies { Policy }
@@ -125,23 +125,19 @@ fn Pass.scrub(edit self, path: Path, rescans: Bool) -> Counts {
 
   var log = logs.open(path, @journal.is_dry_run)
   var cursor = Cursor(log, @journal.bookmark(log.id), @journal.rules())
-  var stencils = List<Stencil>()
-  resumed = @resume(edit log, edit cursor, edit stencils)
+  var collector = Collector(@excerpt_limit)
+  resumed = @resume(edit log, edit cursor, edit collector)
   if rescans or cursor.is_stale { cursor.rewind() }
   @journal.set_bookmark(cursor.bookmark())
 
   extent = log.extent(cursor.offset, @read_size)
-  Scanned { masked, spared, excerpts: quoted } = @scan(log, edit cursor, extent.lines_end)
+  Scanned { masked, spared, excerpts: quoted } =
+    @scan(log, edit cursor, extent.lines_end, collector)
   cursor.mark_fresh()
   @journal.set_bookmark(cursor.bookmark())
 
-  var excerpts = quoted
-  for edit excerpt in excerpts {
-    for stencil in stencils { excerpt.apply(stencil) }
-  }
-
   waiting_bytes = extent.size - extent.lines_end
-  Counts { masked, resumed, total: cursor.total, waiting_bytes, spared, excerpts }
+  Counts { masked, resumed, total: cursor.total, waiting_bytes, spared, excerpts: quoted }
 }
 
 // Drops from the journal what none of the named files can still need.
