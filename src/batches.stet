@@ -48,10 +48,10 @@ pub fn Batch.count(self) -> Size { cards.count(@numbers) }
 fn Batch.finish(self, take text: List<u8>) -> cards.Masked? {
   require text.size == @size
   claim if result is some(piece) {
-    piece == cards.mask_again(old text, @numbers) and sha256.sha256(piece.bytes) == @digest
+    piece == cards.mask_listed_again(old text, @numbers) and sha256.sha256(piece.bytes) == @digest
   }
 
-  piece = try cards.mask_again(text, @numbers)
+  piece = try cards.mask_listed_again(text, @numbers)
   if sha256.sha256(piece.bytes) == @digest { piece } else { none }
 }
 

@@ -311,7 +311,9 @@ pub spec fn is_in_separator(text: [u8], start: Int, at: Int) -> Bool {
   (start <= at - 1 and text.get(at - 1) == '%') or (start <= at - 2 and text.get(at - 2) == '%')
 }
 
-spec fn is_hidden(numbers: [Number], text: [u8], at: Int) -> Bool {
+// `mask_listed` hides a digit that's here. This goes by the list alone, whatever the text has
+// there.
+spec fn is_listed_position(numbers: [Number], text: [u8], at: Int) -> Bool {
   any number in numbers {
     number.start <= at < number.hidden_end and not is_in_separator(text, number.start, at)
   }
@@ -321,16 +323,17 @@ spec fn is_hidden(numbers: [Number], text: [u8], at: Int) -> Bool {
 pub type Masked { pub readonly bytes: List<u8>, pub readonly numbers: List<Number> }
   claim every number in @numbers { number.end <= @bytes.size }
   claim every at, byte in @bytes {
-    if is_hidden(@numbers, @bytes, at) { not byte.is_digit() }
+    if is_listed_position(@numbers, @bytes, at) { not byte.is_digit() }
   }
 
-// Also finishes a number that's partly masked, and does nothing to one that's fully masked.
-pub fn mask(take text: List<u8>, take numbers: List<Number>) -> Masked {
+// Masks these numbers, without searching. It finishes one that's partly masked, and does nothing to
+// one that's fully masked.
+pub fn mask_listed(take text: List<u8>, take numbers: List<Number>) -> Masked {
   require numbers.all(number => number.end <= text.size)
   claim result.numbers == old numbers and result.bytes.size == (old text).size
   claim every at, byte in old text {
     result.bytes[at]
-      == if byte.is_digit() and is_hidden(old numbers, old text, at) { '*' } else { byte }
+      == if byte.is_digit() and is_listed_position(old numbers, old text, at) { '*' } else { byte }
   }
 
   for number in numbers {
@@ -349,13 +352,14 @@ spec fn is_spared(policy: Policy, before: [u8], text: [u8], start: Int, end: Int
     and policies.is_spared(policy, before + text[..start], text[start..end])
 }
 
-// In the claims, a card is a likely number that isn't spared.
+// In the claims' names, a card is a likely number that isn't spared, and a number's leading digits
+// are all but its last four.
 spec fn is_card(policy: Policy, before: [u8], text: [u8], start: Int, layout: [u8]) -> Bool {
   is_likely_number(text, start, layout)
     and not is_spared(policy, before, text, start, start + layout.size)
 }
 
-spec fn is_leading_digit(policy: Policy, before: [u8], text: [u8], at: Int) -> Bool {
+spec fn is_leading_digit_of_card(policy: Policy, before: [u8], text: [u8], at: Int) -> Bool {
   any start in 0..=at {
     any layout in layouts {
       is_card(policy, before, text, start, layout) and layout.get(at - start) == '*'
@@ -375,18 +379,26 @@ pub spec fn are_cards_of(numbers: [Number], policy: Policy, before: [u8], text: 
     }
 }
 
-pub spec fn hides_only_cards(bytes: [u8], policy: Policy, before: [u8], text: [u8]) -> Bool {
-  bytes.size == text.size and every at, byte in bytes {
-    byte == text[at] or is_leading_digit(policy, before, text, at)
+// These bytes are as the text has them at `offset`, but for the leading digits of its cards.
+pub spec fn changes_only_cards(
+  bytes: [u8],
+  policy: Policy,
+  before: [u8],
+  text: [u8],
+  offset: Int,
+) -> Bool {
+  every i, byte in bytes {
+    text.get(offset + i) == byte or is_leading_digit_of_card(policy, before, text, offset + i)
   }
 }
 
-// `spared` leaves out the numbers that overlap a masked one.
-pub data Search { piece: Masked, spared: List<Number>, all_spared: List<Number> }
+// A searched piece. A spared number that overlaps a masked one isn't reported, but has to be hidden
+// in what's shown like any other.
+pub data Search { piece: Masked, spared: List<Number>, spared_apart_from_masked: List<Number> }
 
 spec fn Search.shown_at(self, at: Int) -> u8? {
   byte = try @piece.bytes.get(at)
-  if byte.is_digit() and is_hidden(@all_spared, @piece.bytes, at) { '*' } else { byte }
+  if byte.is_digit() and is_listed_position(@spared, @piece.bytes, at) { '*' } else { byte }
 }
 
 // With its spared numbers masked too, the piece is the part of `shown` at `at`.
@@ -396,11 +408,11 @@ pub spec fn Search.shows(self, shown: [u8], at: Int) -> Bool {
 }
 
 // Returns the piece as it would be with no policy.
-pub fn Search.all_masked(take self) -> List<u8> {
+pub fn Search.mask_spared_too(take self) -> List<u8> {
   claim result.size == (old self).piece.bytes.size and (old self).shows(result, 0)
 
-  Search { piece, all_spared, .. } = take self
-  mask(take piece.bytes, all_spared).bytes
+  Search { piece, spared, .. } = take self
+  mask_listed(take piece.bytes, spared).bytes
 }
 
 // Masks each likely number that the policy doesn't spare. `before` is what leads up to the text.
@@ -408,7 +420,7 @@ pub fn search(take text: List<u8>, policy: Policy, before: [u8]) -> Search {
   claim are_cards_of(result.piece.numbers, policy, before, old text)
   claim result.piece.numbers == find(old text)
     .filter(number => not is_spared(policy, before, old text, number.start, number.end))
-  claim result.piece == mask(old text, result.piece.numbers)
+  claim result.piece == mask_listed(old text, result.piece.numbers)
 
   // No card is left readable.
   claim every start in 0..(old text).size {
@@ -423,7 +435,8 @@ pub fn search(take text: List<u8>, policy: Policy, before: [u8]) -> Search {
 
   // Nothing is lost but their leading digits, so a spared number only changes where it overlaps
   // one.
-  claim hides_only_cards(result.piece.bytes, policy, before, old text)
+  claim result.piece.bytes.size == (old text).size
+    and changes_only_cards(result.piece.bytes, policy, before, old text, 0)
 
   // What may be shown doesn't depend on the policy.
   claim every at in 0..(old text).size { result.shown_at(at) == public_byte(old text, at) }
@@ -459,17 +472,22 @@ pub fn search(take text: List<u8>, policy: Policy, before: [u8]) -> Search {
   }
 
   prove every at in 0..text.size {
-    is_private(text, at)
-      == (text[at].is_digit() and (is_hidden(numbers, text, at) or is_hidden(spared, text, at)))
+    is_leading_digit_of_likely_number(text, at)
+      == (text[at].is_digit()
+        and (is_listed_position(numbers, text, at) or is_listed_position(spared, text, at)))
   } by {
-    found_numbers_hide_what_is_private(found, text, at)
+    found_numbers_list_the_leading_digits(found, text, at)
   }
 
-  Search { spared: apart_from(spared, numbers), piece: mask(text, numbers), all_spared: spared }
+  Search {
+    spared_apart_from_masked: apart_from(spared, numbers),
+    piece: mask_listed(text, numbers),
+    spared,
+  }
 }
 
 // Masks every likely number, whatever a pass's policy is.
-pub fn find_and_mask(take text: List<u8>) -> Masked {
+pub fn mask_all(take text: List<u8>) -> Masked {
   claim result.bytes.size == (old text).size and result.numbers == find(old text)
 
   // No likely number is left readable.
@@ -486,10 +504,11 @@ pub fn find_and_mask(take text: List<u8>) -> Masked {
   // Nothing is lost but their leading digits.
   claim every number in result.numbers { is_genuine(number, old text) }
   claim every at, byte in old text {
-    result.bytes[at] == byte or (byte.is_digit() and is_hidden(result.numbers, old text, at))
+    result.bytes[at] == byte
+      or (byte.is_digit() and is_listed_position(result.numbers, old text, at))
   }
 
-  claim hides_only_cards(result.bytes, policies.no_rules(), [], old text)
+  claim changes_only_cards(result.bytes, policies.no_rules(), [], old text, 0)
   claim is_all_masked(result.bytes, old text)
 
   search(text, policies.no_rules(), []).piece
@@ -497,17 +516,17 @@ pub fn find_and_mask(take text: List<u8>) -> Masked {
 
 // Masks numbers that were found earlier. Returns none if one has no star yet and fails the Luhn
 // test, since other digits have then taken its place.
-pub fn mask_again(take text: List<u8>, numbers: List<Number>) -> Masked? {
+pub fn mask_listed_again(take text: List<u8>, numbers: List<Number>) -> Masked? {
   require numbers.all(number => number.end <= text.size)
   claim (result is not none) == every number in numbers { may_be_card(old text, number) }
-  claim if result is some(piece) { piece == mask(old text, numbers) }
+  claim if result is some(piece) { piece == mask_listed(old text, numbers) }
 
   for number in numbers {
     written = text[number.start..number.end]
     if not written.has('*') and not passes_luhn(written) { return none }
   }
 
-  mask(text, numbers)
+  mask_listed(text, numbers)
 }
 
 spec fn may_be_card(text: [u8], number: Number) -> Bool {
@@ -530,14 +549,16 @@ pub proof fn any_part_is_finished(
   text: List<u8>,
 ) {
   require piece == search(original, policy, before).piece, is_partly_masked(text, original, piece)
-  claim mask_again(text, piece.numbers) == piece
+  claim mask_listed_again(text, piece.numbers) == piece
 }
 
 // Where these numbers are hidden, each text may have any digit, or a star.
 pub spec fn differ_only_in_hidden_digits(a: [u8], b: [u8], numbers: [Number]) -> Bool {
   a.size == b.size and every at in 0..a.size {
     a[at] == b[at]
-      or (is_hidden(numbers, a, at) and a[at] is '0'..='9' | '*' and b[at] is '0'..='9' | '*')
+      or (is_listed_position(numbers, a, at)
+        and a[at] is '0'..='9' | '*'
+        and b[at] is '0'..='9' | '*')
   }
 }
 
@@ -555,8 +576,8 @@ pub proof fn hidden_digits_leave_no_trace(
 }
 
 // Masks the card numbers in a file's name or a message, before it's saved or shown.
-pub fn masked(text: Str) -> Text {
-  claim result.bytes == find_and_mask(text.bytes).bytes
+pub fn mask_all_in_str(text: Str) -> Text {
+  claim result.bytes == mask_all(text.bytes).bytes
 
-  find_and_mask(text.bytes).bytes.into_text() else panic("masking only swaps ASCII for ASCII")
+  mask_all(text.bytes).bytes.into_text() else panic("masking only swaps ASCII for ASCII")
 }

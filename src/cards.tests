@@ -47,40 +47,41 @@ test "numbers that overlap are all found, and count as one" {
 
 test "of numbers that overlap, the one that starts first is counted" {
   text = "0006 4111 1111 1111 1111,4222222222222"
-  numbers = each(find(text), search(text.bytes, policies.parse("issuer 5"), []).spared)
+  numbers =
+    each(find(text), search(text.bytes, policies.parse("issuer 5"), []).spared_apart_from_masked)
   limit = each(0..=3)
   expect first_counted(numbers, limit).map(number => number.start) == [0, 25].first_items(limit)
 }
 
 expect count(find("4111 1111 1111 1111 5555 5555 5555 4444,4222222222222")) == 3
 
-expect masked("pan=4111111111111111;") == "pan=************1111;"
-expect masked("3782-822463-10005 é") == "****-******-*0005 é"
-expect masked("0006 4111 1111 1111 1111") == "**** **** **** **** 1111"
+expect mask_all_in_str("pan=4111111111111111;") == "pan=************1111;"
+expect mask_all_in_str("3782-822463-10005 é") == "****-******-*0005 é"
+expect mask_all_in_str("0006 4111 1111 1111 1111") == "**** **** **** **** 1111"
 
 test "known positions finish a half-masked number that a search misses" {
   text = "**** **11 1111 1111"
   expect find(text).is_empty()
-  expect mask(text.bytes, find("4111 1111 1111 1111")).bytes == "**** **** **** 1111".bytes
+  expect mask_listed(text.bytes, find("4111 1111 1111 1111")).bytes == "**** **** **** 1111".bytes
 }
 
 test "every shape is masked as the model does it" {
   text = model.card_text(each(model.Shape.all), each(u32(1), 2, 3), each(model.Separator.all))
-  expect masked(text) == model.with_cards_masked(text)
+  expect mask_all_in_str(text) == model.with_cards_masked(text)
 }
 
 test "every shape is masked as the model does it, with every mix of separators" {
   groups = model.card_text(each(model.Shape.all), 1, :space).words().map(group => "{group}")
   var text = copy groups[0]
   for group in groups[1..] { text.add(each(model.Separator.all).text + group) }
-  expect masked(text) == model.with_cards_masked(text)
+  expect mask_all_in_str(text) == model.with_cards_masked(text)
 }
 
 test "every shape is masked as the model does it, after every escape or look-alike" {
   before = each("", "7") + each(model.Escape.all).text
   for shape in model.Shape.all {
     text = before + model.card_text(shape, 1, none)
-    expect masked(text) == model.with_cards_masked(text)
+    expect mask_all_in_str(text) == model.with_cards_masked(text)
   }
 }
 
@@ -89,13 +90,13 @@ test "every byte is taken for a part of an escape just if the model takes it so"
   at = each(0..escape.size)
   for byte in 0..128 {
     text = "{escape[..at]}{Char(u8(byte))}{escape[at + 1..]}4111111111111111"
-    expect masked(text) == model.with_cards_masked(text)
+    expect mask_all_in_str(text) == model.with_cards_masked(text)
   }
 }
 
 test "any text is masked as the model does it" (pieces: List<model.Piece>) {
   text = model.log_text(pieces)
-  expect masked(text) == model.with_cards_masked(text)
+  expect mask_all_in_str(text) == model.with_cards_masked(text)
 }
 
 test "a long line of escapes or of hex can be cut, so it needn't fit in memory" {
@@ -112,7 +113,7 @@ test "each layout has 13 to 19 digits, and keeps just the last four" {
 
 fn searched(text: Str, rules: Str) -> (Text, Size) {
   found = search(text.bytes, policies.parse(rules), [])
-  (found.piece.bytes.utf8_lossy(), count(found.spared))
+  (found.piece.bytes.utf8_lossy(), count(found.spared_apart_from_masked))
 }
 
 test "numbers that overlap are judged one by one, and only count as spared if all are" {

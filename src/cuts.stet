@@ -40,7 +40,7 @@ pub spec fn is_cut_off(text: [u8], at: Int, start: Int) -> Bool {
 }
 
 // A card starts at `start`, and its hidden digits run up to `hidden_end`.
-pub spec fn has_number(policy: Policy, text: [u8], start: Int, hidden_end: Int) -> Bool {
+pub spec fn has_card(policy: Policy, text: [u8], start: Int, hidden_end: Int) -> Bool {
   any layout in layouts {
     is_card(policy, [], text, start, layout) and layout.find_last('*') == hidden_end - start - 1
   }
@@ -51,7 +51,7 @@ pub spec fn is_piece_of(text: [u8], at: Int, piece: [u8]) -> Bool {
 }
 
 // Each of the text's cards that starts from `at` to `end` is among these, which count from `at`.
-pub spec fn are_all_numbers(
+pub spec fn include_every_card(
   numbers: [Number],
   policy: Policy,
   text: [u8],
@@ -60,7 +60,7 @@ pub spec fn are_all_numbers(
 ) -> Bool {
   every start in at..end {
     every hidden_end: Int {
-      if has_number(policy, text, start, hidden_end) and not is_cut_off(text, at, start) {
+      if has_card(policy, text, start, hidden_end) and not is_cut_off(text, at, start) {
         any number in numbers {
           at + number.start == start and at + number.hidden_end == hidden_end
         }
@@ -69,26 +69,14 @@ pub spec fn are_all_numbers(
   }
 }
 
-pub spec fn are_only_numbers(numbers: [Number], policy: Policy, text: [u8], at: Int) -> Bool {
+pub spec fn are_only_cards(numbers: [Number], policy: Policy, text: [u8], at: Int) -> Bool {
   every number in numbers {
-    has_number(policy, text, at + number.start, at + number.hidden_end)
+    has_card(policy, text, at + number.start, at + number.hidden_end)
   }
 }
 
-// These bytes are as the text has them at `offset`, but for the leading digits of its cards.
-pub spec fn hides_only_leading_digits(
-  bytes: [u8],
-  policy: Policy,
-  text: [u8],
-  offset: Int,
-) -> Bool {
-  every i, byte in bytes {
-    text.get(offset + i) == byte or is_leading_digit(policy, [], text, offset + i)
-  }
-}
-
-// This is one of a likely number's leading digits, whatever a policy says of that number.
-spec fn is_private(text: [u8], at: Int) -> Bool {
+// It doesn't matter what a policy says of that number.
+spec fn is_leading_digit_of_likely_number(text: [u8], at: Int) -> Bool {
   opaque
   any start in 0..=at {
     any layout in layouts {
@@ -98,7 +86,7 @@ spec fn is_private(text: [u8], at: Int) -> Bool {
 }
 
 spec fn public_byte(text: [u8], at: Int) -> u8? {
-  if is_private(text, at) { '*' } else { text.get(at) }
+  if is_leading_digit_of_likely_number(text, at) { '*' } else { text.get(at) }
 }
 
 // `shown` is the text with a star for each of those digits, and no other change.
@@ -134,11 +122,11 @@ pub proof fn cuts_change_nothing(
     is_cut(seen, size),
     policies.is_context_of(text[..at], before)
   require are_cards_of(piece.numbers, policy, before, seen[..size])
-  require hides_only_cards(piece.bytes, policy, before, seen[..size])
-  claim are_all_numbers(piece.numbers, policy, text, at, at + size)
-  claim if not is_after_digit(text, at) { are_only_numbers(piece.numbers, policy, text, at) }
+  require piece.bytes.size == size, changes_only_cards(piece.bytes, policy, before, seen[..size], 0)
+  claim include_every_card(piece.numbers, policy, text, at, at + size)
+  claim if not is_after_digit(text, at) { are_only_cards(piece.numbers, policy, text, at) }
   claim ends_well(text, at, at + size)
-  claim if not is_after_digit(text, at) { hides_only_leading_digits(piece.bytes, policy, text, at) }
+  claim if not is_after_digit(text, at) { changes_only_cards(piece.bytes, policy, [], text, at) }
 
   layouts_are_well_formed()
   prove every start in 0..size {
@@ -151,8 +139,8 @@ pub proof fn cuts_change_nothing(
 
   if not is_after_digit(text, at) {
     prove every i in 0..size {
-      if is_leading_digit(policy, before, seen[..size], i) {
-        is_leading_digit(policy, [], text, at + i)
+      if is_leading_digit_of_card(policy, before, seen[..size], i) {
+        is_leading_digit_of_card(policy, [], text, at + i)
       }
     }
   }
@@ -226,17 +214,18 @@ pub proof fn part_is_shown_alike(text: [u8], at: Size, part: [u8]) {
 
   prove every i in 0..part.size {
     if is_boundary(text, at) or i >= longest_escape + longest_layout {
-      is_private(part, i) == is_private(text, at + i)
+      is_leading_digit_of_likely_number(part, i) == is_leading_digit_of_likely_number(text, at + i)
     }
   } by {
-    byte_is_private_alike(text, at, part, i)
+    byte_is_shown_alike(text, at, part, i)
   }
 }
 
-proof fn byte_is_private_alike(text: [u8], at: Size, part: [u8], i: Size) {
+proof fn byte_is_shown_alike(text: [u8], at: Size, part: [u8], i: Size) {
   require is_piece_of(text, at, part), is_boundary(text, at + part.size), i < part.size
   require is_boundary(text, at) or i >= longest_escape + longest_layout
-  claim is_private(part, i) == is_private(text, at + i)
+  claim is_leading_digit_of_likely_number(part, i)
+    == is_leading_digit_of_likely_number(text, at + i)
 
   layouts_are_well_formed()
   prove every start in 0..=at + i {

@@ -89,7 +89,7 @@ pub spec fn Collector.is_empty(self) -> Bool { @masked.is_empty() and @spared.is
 // scan wouldn't recognize the rest.
 pub fn Collector.add_resumed(edit self, at: Size, seen: [u8]) {
   if @limit > 0 {
-    @resumed.push(SafePiece { at, bytes: cards.find_and_mask(seen).bytes })
+    @resumed.push(SafePiece { at, bytes: cards.mask_all(seen).bytes })
   }
 }
 
@@ -120,7 +120,7 @@ pub fn Collector.start_scan(edit self, above: [u8]) {
     }
   }
 
-  masked = cards.find_and_mask(above).bytes
+  masked = cards.mask_all(above).bytes
   prove every text: List<u8> {
     every shown: List<u8> {
       every at in 0..=text.size {
@@ -139,7 +139,8 @@ pub fn Collector.start_scan(edit self, above: [u8]) {
 pub fn Collector.add_scanned(edit self, at: Size, take found: cards.Search) {
   claim @limit == old @limit and @resumed == old @resumed
   claim @masked.size == min(@limit, old @masked.size + cards.count((old found).piece.numbers))
-  claim @spared.size == min(@limit, old @spared.size + cards.count((old found).spared))
+  claim @spared.size
+    == min(@limit, old @spared.size + cards.count((old found).spared_apart_from_masked))
   claim every text: List<u8> {
     if (old self).has_reached(text, at) and (old found).shows(text, at) {
       @has_reached(text, at + (old found).piece.bytes.size)
@@ -147,8 +148,8 @@ pub fn Collector.add_scanned(edit self, at: Size, take found: cards.Search) {
   }
 
   masked = cards.first_counted(found.piece.numbers, @limit - @masked.size)
-  spared = cards.first_counted(found.spared, @limit - @spared.size)
-  piece = SafePiece { at, bytes: found.all_masked() }
+  spared = cards.first_counted(found.spared_apart_from_masked, @limit - @spared.size)
+  piece = SafePiece { at, bytes: found.mask_spared_too() }
 
   for number in masked { @masked.push(@excerpt(piece, number, :masked)) }
   for number in spared {

@@ -1,6 +1,6 @@
 const app_log = LogId { name: "app.log", device: 1, inode: 12 }
 
-fn batch_of(text: Str) -> Batch { Batch(app_log, 100, cards.find_and_mask(text.bytes), 0) }
+fn batch_of(text: Str) -> Batch { Batch(app_log, 100, cards.mask_all(text.bytes), 0) }
 
 fn sample() -> Contents {
   Contents { unfinished: [batch_of("pan=4111111111111111\n")] }

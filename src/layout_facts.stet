@@ -30,7 +30,7 @@ proof fn encoded_number_has_escape(text: [u8], start: Int, layout: [u8]) {
   claim text[start..].first_items(longest_layout).contains("%20")
 }
 
-// The digits that `mask` hides are the layout's stars.
+// The digits that `mask_listed` hides are the layout's stars.
 spec fn hides_the_stars(number: Number, text: [u8], layout: [u8]) -> Bool {
   every at in number.start..number.end {
     (layout.get(at - number.start) == '*')
@@ -46,13 +46,14 @@ proof fn stars_are_hidden(number: Number, text: [u8], layout: [u8]) {
   claim hides_the_stars(number, text, layout)
 }
 
-proof fn found_numbers_hide_what_is_private(found: [Number], text: [u8], at: Size) {
+proof fn found_numbers_list_the_leading_digits(found: [Number], text: [u8], at: Size) {
   require at < text.size, every number in found { is_genuine(number, text) }
   require every start in 0..text.size {
     every layout in layouts { is_covered(found, text, start, layout) }
   }
 
-  claim is_private(text, at) == (text[at].is_digit() and is_hidden(found, text, at))
+  claim is_leading_digit_of_likely_number(text, at)
+    == (text[at].is_digit() and is_listed_position(found, text, at))
 
   layouts_are_well_formed()
   prove every number in found {

@@ -52,7 +52,7 @@ pub fn LogId.has_path_of(self, other: LogId) -> Bool { @name == other.name and n
 // A name that was saved before escapes and `+` were known may still have a card number in it. Any
 // other is left alone, since a second scan can mask more, and it would then no longer match.
 pub fn LogId.mask_old_name(edit self) {
-  if @name.bytes.any(byte => byte is '%' | '\\' | '+') { @name = cards.masked(@name) }
+  if @name.bytes.any(byte => byte is '%' | '\\' | '+') { @name = cards.mask_all_in_str(@name) }
 }
 
 // A LogId as the first version saved it.
@@ -114,10 +114,10 @@ fn creation_time(file: io.File) -> Int? {
 pub fn open(path: Path, is_dry_run: Bool = false) -> Log {
   // This name is the one that goes in the journal.
   claim if succeeds {
-    last io.real_path(_) returned full_path and result.id.name == cards.masked(full_path)
+    last io.real_path(_) returned full_path and result.id.name == cards.mask_all_in_str(full_path)
   }
 
-  name = cards.masked(io.real_path(path))
+  name = cards.mask_all_in_str(io.real_path(path))
   file = if is_dry_run { io.open(path) } else { io.open_to_write(path, create: false) }
   stat = file.stat()
   if stat.kind is :folder { fail file.error(:is_folder) }  // Only opening it to write says so.

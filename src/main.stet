@@ -48,7 +48,7 @@ Options is cli.Cli {
 
 // A file's name or an option can hold a card number too, so each one that's shown goes through
 // here.
-fn safe_to_show(line: Str) -> Text { printf.replace_control_chars(cards.masked(line)) }
+fn safe_to_show(line: Str) -> Text { printf.replace_control_chars(cards.mask_all_in_str(line)) }
 
 fn complain(message: Str) { io.print_error(safe_to_show("cardmask: {message}")) }
 
@@ -65,14 +65,16 @@ fn print_counts(name: Str, counts: scrub.Counts, options: Options) {
 }
 
 // The library cuts a long path short, and a card number that it cut would no longer be recognized.
-fn file_message(e: io.Error) -> Text { io.Error { ..e, path: cards.masked(e.path) }.unquoted() }
+fn file_message(e: io.Error) -> Text {
+  io.Error { ..e, path: cards.mask_all_in_str(e.path) }.unquoted()
+}
 
 fn usage_message(e: cli.Error) -> Text {
   if e.reason is :unknown_option and e.position is some(at) {
     // The library shows a backslash as \x5c. That would spoil an escape, and a card number that
     // came next would no longer be recognized.
     option = "{Env.args()[at]}"
-    if cards.masked(option) != option { return "unknown option {option.cut('=').0}" }
+    if cards.mask_all_in_str(option) != option { return "unknown option {option.cut('=').0}" }
   }
 
   "{e}"

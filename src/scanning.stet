@@ -26,7 +26,7 @@ spec fn pieces_are_from(contents: [u8]) -> Bool {
 spec fn is_scrubbed(policy: Policy, contents: [u8], from: Int, to: Int) -> Bool {
   every start in from..to {
     every hidden_end: Int {
-      if cards.has_number(policy, contents, start, hidden_end) {
+      if cards.has_card(policy, contents, start, hidden_end) {
         logs.was_overwritten(start, hidden_end) or cards.is_cut_off(contents, from, start)
       }
     }
@@ -46,12 +46,12 @@ fn Pass.search_piece(
   claim every contents: List<u8> {
     if succeeds and pieces_are_from(contents) and leads_up_to(contents, at, old context) {
       end = at + result.piece.bytes.size
-      cards.are_all_numbers(result.piece.numbers, @policy, contents, at, end)
+      cards.include_every_card(result.piece.numbers, @policy, contents, at, end)
         and cards.ends_well(contents, at, end)
         and leads_up_to(contents, end, context)
         and (cards.is_after_digit(contents, at)
-          or (cards.are_only_numbers(result.piece.numbers, @policy, contents, at)
-            and cards.hides_only_leading_digits(result.piece.bytes, @policy, contents, at)))
+          or (cards.are_only_cards(result.piece.numbers, @policy, contents, at)
+            and cards.changes_only_cards(result.piece.bytes, @policy, [], contents, at)))
     }
   }
 
@@ -71,11 +71,11 @@ fn Pass.search_piece(
   found = cards.search(text, @policy, before)
   prove every contents: List<u8> {
     if cards.is_piece_of(contents, at, read) and leads_up_to(contents, at, before) {
-      cards.are_all_numbers(found.piece.numbers, @policy, contents, at, at + size)
+      cards.include_every_card(found.piece.numbers, @policy, contents, at, at + size)
         and cards.ends_well(contents, at, at + size)
         and (cards.is_after_digit(contents, at)
-          or (cards.are_only_numbers(found.piece.numbers, @policy, contents, at)
-            and cards.hides_only_leading_digits(found.piece.bytes, @policy, contents, at)))
+          or (cards.are_only_cards(found.piece.numbers, @policy, contents, at)
+            and cards.changes_only_cards(found.piece.bytes, @policy, [], contents, at)))
     }
   } by {
     cards.cuts_change_nothing(@policy, contents, at, before, read, size, found.piece)
@@ -123,8 +123,8 @@ fn Pass.scan(
   claim before io.File.write_at(_, offset, data) {
     every contents: List<u8> {
       if pieces_are_from(contents) and not cards.is_after_digit(contents, old cursor.offset) {
-        cards.has_number(old @policy, contents, offset, offset + data.size)
-          and cards.hides_only_leading_digits(data, old @policy, contents, offset)
+        cards.has_card(old @policy, contents, offset, offset + data.size)
+          and cards.changes_only_cards(data, old @policy, [], contents, offset)
       }
     }
   }
@@ -221,7 +221,7 @@ fn Pass.scan(
     }
 
     scanned.masked += cards.count(found.piece.numbers)
-    scanned.spared += cards.count(found.spared)
+    scanned.spared += cards.count(found.spared_apart_from_masked)
     cursor.advance(found.piece)
     collector.add_scanned(at, found)
     @journal.set_bookmark(cursor.bookmark())

@@ -66,7 +66,7 @@ test "an encoded card that an older journal has in a name isn't saved again" wit
 // Before escapes were known, their marks were just like any other text.
 fn masked_without_escapes(text: Str) -> cards.Masked {
   numbers = cards.find(text.replace("%", "_").replace(`\`, "_").replace("+", "_"))
-  cards.mask(text.bytes, numbers)
+  cards.mask_listed(text.bytes, numbers)
 }
 
 // Leaves "log" as that version would if it were killed, with two cards that it didn't find.
