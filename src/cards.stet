@@ -1,5 +1,5 @@
 // Finds likely card numbers in bytes, and masks them.
-part cuts, layout_facts
+part cuts, layout_facts, showing
 
 import ./policies { Policy }
 
@@ -395,25 +395,6 @@ pub spec fn changes_only_cards(
 // A searched piece. A spared number that overlaps a masked one isn't reported, but has to be hidden
 // in what's shown like any other.
 pub data Search { piece: Masked, spared: List<Number>, spared_apart_from_masked: List<Number> }
-
-spec fn Search.shown_at(self, at: Int) -> u8? {
-  byte = try @piece.bytes.get(at)
-  if byte.is_digit() and is_listed_position(@spared, @piece.bytes, at) { '*' } else { byte }
-}
-
-// With its spared numbers masked too, the piece is the part of `shown` at `at`.
-pub spec fn Search.shows(self, shown: [u8], at: Int) -> Bool {
-  opaque
-  every i in 0..@piece.bytes.size { shown.get(at + i) == @shown_at(i) }
-}
-
-// Returns the piece as it would be with no policy.
-pub fn Search.mask_spared_too(take self) -> List<u8> {
-  claim result.size == (old self).piece.bytes.size and (old self).shows(result, 0)
-
-  Search { piece, spared, .. } = take self
-  mask_listed(take piece.bytes, spared).bytes
-}
 
 // Masks each likely number that the policy doesn't spare. `before` is what leads up to the text.
 pub fn search(take text: List<u8>, policy: Policy, before: [u8]) -> Search {

@@ -75,26 +75,6 @@ pub spec fn are_only_cards(numbers: [Number], policy: Policy, text: [u8], at: In
   }
 }
 
-// It doesn't matter what a policy says of that number.
-spec fn is_leading_digit_of_likely_number(text: [u8], at: Int) -> Bool {
-  opaque
-  any start in 0..=at {
-    any layout in layouts {
-      is_likely_number(text, start, layout) and layout.get(at - start) == '*'
-    }
-  }
-}
-
-spec fn public_byte(text: [u8], at: Int) -> u8? {
-  if is_leading_digit_of_likely_number(text, at) { '*' } else { text.get(at) }
-}
-
-// `shown` is the text with a star for each of those digits, and no other change.
-pub spec fn is_all_masked(shown: [u8], text: [u8]) -> Bool {
-  opaque
-  shown.size == text.size and every at, byte in shown { byte == public_byte(text, at) }
-}
-
 // The text starts here, or can be cut here.
 pub spec fn is_boundary(text: [u8], at: Int) -> Bool {
   opaque
@@ -198,45 +178,6 @@ spec fn reads_alike(text: [u8], at: Int, piece: [u8], start: Int, layout: [u8]) 
 pub proof fn cut_is_boundary(text: [u8], at: Size, seen: [u8], size: Size) {
   require is_piece_of(text, at, seen), is_boundary(text, at), is_cut(seen, size)
   claim is_boundary(text, at + size)
-}
-
-// From `from` on, the part of the text at `at` gets the same stars by itself as it does in the
-// text.
-pub spec fn is_shown_alike(text: [u8], at: Int, part: [u8], from: Int) -> Bool {
-  every i in from..part.size { public_byte(part, i) == public_byte(text, at + i) }
-}
-
-// A part that starts just anywhere may have the end of a number, or of an escape, at its start.
-pub proof fn part_is_shown_alike(text: [u8], at: Size, part: [u8]) {
-  require is_piece_of(text, at, part), is_boundary(text, at + part.size)
-  claim is_shown_alike(text, at, part, longest_escape + longest_layout)
-  claim if is_boundary(text, at) { is_shown_alike(text, at, part, 0) }
-
-  prove every i in 0..part.size {
-    if is_boundary(text, at) or i >= longest_escape + longest_layout {
-      is_leading_digit_of_likely_number(part, i) == is_leading_digit_of_likely_number(text, at + i)
-    }
-  } by {
-    byte_is_shown_alike(text, at, part, i)
-  }
-}
-
-proof fn byte_is_shown_alike(text: [u8], at: Size, part: [u8], i: Size) {
-  require is_piece_of(text, at, part), is_boundary(text, at + part.size), i < part.size
-  require is_boundary(text, at) or i >= longest_escape + longest_layout
-  claim is_leading_digit_of_likely_number(part, i)
-    == is_leading_digit_of_likely_number(text, at + i)
-
-  layouts_are_well_formed()
-  prove every start in 0..=at + i {
-    every layout in layouts {
-      if layout.get(at + i - start) == '*' {
-        is_likely_number(text, start, layout) == is_likely_number(part, start - at, layout)
-      }
-    }
-  } by {
-    number_is_likely_alike(text, at, part, start, layout)
-  }
 }
 
 proof fn number_is_likely_alike(text: [u8], at: Size, part: [u8], start: Size, layout: [u8]) {

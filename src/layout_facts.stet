@@ -45,24 +45,3 @@ proof fn stars_are_hidden(number: Number, text: [u8], layout: [u8]) {
   require describes(number, number.start, layout)
   claim hides_the_stars(number, text, layout)
 }
-
-proof fn found_numbers_list_the_leading_digits(found: [Number], text: [u8], at: Size) {
-  require at < text.size, every number in found { is_genuine(number, text) }
-  require every start in 0..text.size {
-    every layout in layouts { is_covered(found, text, start, layout) }
-  }
-
-  claim is_leading_digit_of_likely_number(text, at)
-    == (text[at].is_digit() and is_listed_position(found, text, at))
-
-  layouts_are_well_formed()
-  prove every number in found {
-    every layout in layouts {
-      if is_likely_number(text, number.start, layout) and describes(number, number.start, layout) {
-        hides_the_stars(number, text, layout)
-      }
-    }
-  } by {
-    stars_are_hidden(number, text, layout)
-  }
-}
