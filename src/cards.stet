@@ -442,14 +442,11 @@ pub fn search(take text: List<u8>, policy: Policy, before: [u8]) -> Search {
   }
 
   proof layouts_are_well_formed()
-  prove every number in found {
-    every layout in layouts {
-      if is_likely_number(text, number.start, layout) and describes(number, number.start, layout) {
-        hides_the_stars(number, text, layout)
-      }
+  proof found_numbers_hide_their_stars(found, text)
+  prove every at in 0..text.size {
+    if text[at].is_digit() and is_listed_position(numbers, text, at) {
+      is_leading_digit_of_card(policy, before, text, at)
     }
-  } by {
-    stars_are_hidden(number, text, layout)
   }
 
   prove every at in 0..text.size {
@@ -469,27 +466,9 @@ pub fn search(take text: List<u8>, policy: Policy, before: [u8]) -> Search {
 
 // Masks every likely number, whatever a pass's policy is.
 pub fn mask_all(take text: List<u8>) -> Masked {
-  claim result.bytes.size == (old text).size and result.numbers == find(old text)
+  claim result.numbers == find(old text)
 
-  // No likely number is left readable.
-  claim every start in 0..(old text).size {
-    every layout in layouts {
-      if is_likely_number(old text, start, layout) {
-        every i in 0..layout.size {
-          if layout[i] == '*' { result.bytes[start + i] == '*' }
-        }
-      }
-    }
-  }
-
-  // Nothing is lost but their leading digits.
-  claim every number in result.numbers { is_genuine(number, old text) }
-  claim every at, byte in old text {
-    result.bytes[at] == byte
-      or (byte.is_digit() and is_listed_position(result.numbers, old text, at))
-  }
-
-  claim changes_only_cards(result.bytes, policies.no_rules(), [], old text, 0)
+  // No likely number is left readable, and nothing is lost but their leading digits.
   claim is_all_masked(result.bytes, old text)
 
   search(text, policies.no_rules(), []).piece

@@ -45,3 +45,16 @@ proof fn stars_are_hidden(number: Number, text: [u8], layout: [u8]) {
   require describes(number, number.start, layout)
   claim hides_the_stars(number, text, layout)
 }
+
+proof fn found_numbers_hide_their_stars(found: [Number], text: [u8]) {
+  claim every number in found {
+    every layout in layouts {
+      if is_likely_number(text, number.start, layout) and describes(number, number.start, layout) {
+        hides_the_stars(number, text, layout)
+      }
+    }
+  } by {
+    layouts_are_well_formed()
+    stars_are_hidden(number, text, layout)
+  }
+}

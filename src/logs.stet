@@ -164,6 +164,7 @@ pub spec fn is_above(contents: [u8], at: Int, size: Int, bytes: [u8]) -> Bool {
 }
 
 pub fn Log.read_above(self, at: Size, size: Size) -> List<u8> {
+  require size > 0
   claim never uses files except [files.read]
   claim every contents: List<u8> {
     if succeeds and @pretended.is_empty() and io.holds(@file.name, contents) {

@@ -50,15 +50,7 @@ proof fn found_numbers_list_the_leading_digits(found: [Number], text: [u8], at: 
     == (text[at].is_digit() and is_listed_position(found, text, at))
 
   layouts_are_well_formed()
-  prove every number in found {
-    every layout in layouts {
-      if is_likely_number(text, number.start, layout) and describes(number, number.start, layout) {
-        hides_the_stars(number, text, layout)
-      }
-    }
-  } by {
-    stars_are_hidden(number, text, layout)
-  }
+  found_numbers_hide_their_stars(found, text)
 }
 
 // From `from` on, the part of the text at `at` gets the same stars by itself as it does in the
