@@ -2,7 +2,7 @@
 import bytes { Bytes }
 import sha256
 import ./cards
-import ./logs { FirstLogId, Log, LogId }
+import ./logs { Log, LogId }
 import ./policies { Fingerprint }
 
 // A log is taken to have only grown if it still has this many of the first and last bytes that were
@@ -10,7 +10,7 @@ import ./policies { Fingerprint }
 const sample_size = 4096
 
 pub type Bookmark {
-  pub readonly log: LogId,
+  pub log: LogId,
   offset: Size,
   total: Size,
   digest: [u8; 32],
@@ -19,17 +19,6 @@ pub type Bookmark {
 }
 
 pub Bookmark is Bytes
-
-pub fn Bookmark.mask_old_name(edit self) { @log.mask_old_name() }
-
-// A bookmark as the first version saved it.
-pub data FirstBookmark { log: FirstLogId, offset: Size, total: Size, digest: [u8; 32] }
-
-pub FirstBookmark is Bytes
-
-pub fn FirstBookmark.upgraded(self) -> Bookmark {
-  Bookmark { log: @log.upgraded(), offset: @offset, total: @total, digest: @digest }
-}
 
 // A bookmark that's in use. The samples come from the pieces that were scrubbed, and aren't read
 // back later, when the log may have been rewritten.

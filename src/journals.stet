@@ -1,12 +1,12 @@
 // What passes remember. It's one file, which is replaced whole, so a blackout can't tear it.
-part batches
+part batches, old_journals
 
 import bytes { Bytes }
 import io
 import sha256
-import ./bookmarks { Bookmark, FirstBookmark }
+import ./bookmarks { Bookmark }
 import ./cards
-import ./logs { FirstLogId, Log, LogId }
+import ./logs { Log, LogId }
 import ./policies { Fingerprint }
 
 // How many times the rules had changed.
@@ -23,7 +23,8 @@ data Contents {
 
 Contents is Bytes { is_saved = true }
 
-// The file is this line, the SHA-256 of the rest, and then the contents.
+// The file is this line, the SHA-256 of the rest, and then the contents. old_journals.stet lists
+// the earlier forms that are still read.
 const header = "cardmask journal\n"
 
 fn encode(contents: Contents) -> List<u8> {
@@ -39,34 +40,6 @@ fn decode(saved: [u8]) -> Contents? {
   body = try rest.slice(32, rest.size)
   if rest[..32] != sha256.sha256(body) { return none }
   bytes.try_decode<Contents>(body)
-}
-
-// The first version saved just this, and its last journal may have unfinished batches. It has no
-// defaults, so that a field that's missing isn't read as empty.
-data FirstContents { unfinished: List<FirstBatch>, bookmarks: List<FirstBookmark> }
-
-data FirstBatch {
-  log: FirstLogId,
-  start: Size,
-  size: Size,
-  numbers: List<cards.Number>,
-  digest: [u8; 32],
-} where numbers.all(number => number.end <= size)
-
-FirstContents is Bytes { is_saved = true }
-FirstBatch is Bytes
-
-fn FirstBatch.upgraded(self) -> Batch {
-  Batch { log: @log.upgraded(), start: @start, size: @size, numbers: @numbers, digest: @digest }
-}
-
-fn decode_without_checksum(saved: [u8]) -> Contents? {
-  first = try bytes.try_decode<FirstContents>(saved)
-  if bytes.encode(first) != saved { return none }
-  Contents {
-    unfinished: first.unfinished.map(FirstBatch.upgraded),
-    bookmarks: first.bookmarks.map(FirstBookmark.upgraded),
-  }
 }
 
 pub type Journal {
@@ -101,9 +74,7 @@ pub fn Journal.open(folder: Path, is_dry_run: Bool = false) -> Journal {
   }
 
   var contents = decode(saved) else fail Refusal.damaged
-  for edit batch in contents.unfinished { batch.log.mask_old_name() }
-  for edit batch in contents.resumed { batch.log.mask_old_name() }
-  for edit bookmark in contents.bookmarks { bookmark.mask_old_name() }
+  contents.mask_old_names()
   var journal = Journal { path, lock, contents, is_dry_run }
   journal.inherit_saved()
   journal

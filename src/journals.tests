@@ -28,20 +28,6 @@ test "a journal that's cut short, zeroed or added to is damaged" {
   expect decode(concat([saved, "\n"])) is none
 }
 
-test "a record with no fields isn't taken for the first version's empty journal" {
-  expect decode(bytes.encode(FirstContents { unfinished: [], bookmarks: [] })) == Contents {}
-  expect bytes.try_decode<Contents>([0x80]) == Contents {}
-  expect decode([0x80]) is none
-}
-
-test "a journal from before resumed batches were kept is still read" {
-  Batch { start, size, numbers, digest, .. } = sample().unfinished[0]
-  log = FirstLogId { name: app_log.name, device: app_log.device, inode: app_log.inode }
-  unfinished: List<FirstBatch> = [FirstBatch { log, start, size, numbers, digest }]
-  body = bytes.encode(FirstContents { unfinished, bookmarks: [] })
-  expect decode(concat([header, sha256.sha256(body), body])) == sample()
-}
-
 test "a batch finishes its piece, whichever stars were written" {
   (original, finished) = each(
     ("pan=4111111111111111\n", "pan=************1111\n"),

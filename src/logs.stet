@@ -49,17 +49,6 @@ pub spec fn is_one_path(a: LogId, b: LogId) -> Bool {
 // Names that are masked alike may be different paths, and nothing that would tell can be saved.
 pub fn LogId.has_path_of(self, other: LogId) -> Bool { @name == other.name and not @name.has('*') }
 
-// A name that was saved before escapes and `+` were known may still have a card number in it. Any
-// other is left alone, since a second scan can mask more, and it would then no longer match.
-pub fn LogId.mask_old_name(edit self) {
-  if @name.bytes.any(byte => byte is '%' | '\\' | '+') { @name = cards.mask_all_in_str(@name) }
-}
-
-// A LogId as the first version saved it.
-pub data FirstLogId { name: Text, device: Int, inode: Int }
-
-pub fn FirstLogId.upgraded(self) -> LogId { LogId { name: @name, device: @device, inode: @inode } }
-
 pub type Log { file: io.File, pub readonly id: LogId, pub readonly pretended: List<Pretended> = [] }
 
 // A piece that a dry run would have finished. It's read back as if that had been done.

@@ -18,15 +18,3 @@ test "logs with one inode are the same unless both have a time of creation, and 
     created: found,
   }) == ((saved, found) != (some(1), some(2)))
 }
-
-test "an old name is masked as a new one is, and any other stays as it was saved" {
-  (saved, expected) = each(
-    ("%224111111111111111", "%22************1111"),
-    (`\x224111111111111111`, `\x22************1111`),
-    ("4111+1111+1111+1111", "****+****+****+1111"),
-    ("************1111-1227-90219", "************1111-1227-90219"),
-  )
-  var id = LogId { ..app_log, name: saved }
-  id.mask_old_name()
-  expect id.name == expected
-}
