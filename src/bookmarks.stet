@@ -2,7 +2,8 @@
 import bytes { Bytes }
 import sha256
 import ./cards
-import ./logs { Log, LogId }
+import ./log_ids { LogId }
+import ./logs { Log }
 import ./policies { Fingerprint }
 
 // A log is taken to have only grown if it still has this many of the first and last bytes that were

@@ -6,7 +6,8 @@ import io
 import sha256
 import ./bookmarks { Bookmark }
 import ./cards
-import ./logs { Log, LogId }
+import ./log_ids { LogId }
+import ./logs { Log }
 import ./policies { Fingerprint }
 
 // How many times the rules had changed.
@@ -118,7 +119,7 @@ pub fn Journal.set_bookmark(edit self, take bookmark: Bookmark) {
 pub fn Journal.drop_replaced_bookmarks(edit self, current: [LogId]) {
   // A log keeps its bookmark unless one of these is sure to have its path.
   claim every bookmark in old @contents.bookmarks {
-    @contents.bookmarks.has(bookmark) or any id in current { logs.is_one_path(id, bookmark.log) }
+    @contents.bookmarks.has(bookmark) or any id in current { log_ids.is_one_path(id, bookmark.log) }
   }
 
   @contents.bookmarks.retain(bookmark => {

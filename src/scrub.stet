@@ -6,6 +6,7 @@ import ./bookmarks { Cursor }
 import ./cards
 import ./excerpts { Collector, Excerpt }
 import ./journals { Batch, Era, Journal }
+import ./log_ids { LogId }
 import ./logs
 import ./policies { Policy }
 
@@ -53,7 +54,7 @@ type Pass {
   policy: Policy,
   read_size: Size,
   excerpt_limit: Size,
-  searched: List<logs.LogId> = [],  // the logs that have been searched for the inherited batches
+  searched: List<LogId> = [],  // the logs that have been searched for the inherited batches
 }
 
 // The only place where a log is changed. An inherited batch is recorded again, since the pass that
