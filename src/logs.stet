@@ -1,6 +1,7 @@
 // A log that a service may still be appending to.
 import io
 import ./cards
+import ./formats
 import ./log_ids { LogId }
 
 // How much text on each side of a number is checked just before the number is overwritten.
@@ -17,28 +18,6 @@ pub data Extent { lines_end: Size, size: Size }
 // A piece is the first `size` bytes of what was read. The rest show that it can end there.
 pub data Piece { seen: List<u8>, size: Size }
 
-// A search would pass over most of the numbers in these, and masking would ruin an archive.
-pub table Unsearchable | description: Str {
-  compressed           | "compressed"
-  utf16                | "UTF-16"
-}
-
-const signature_size = 10
-
-fn is_compressed(first_bytes: [u8]) -> Bool {
-  match first_bytes {
-    [0x1f, 0x8b, ..] => true                                      // gzip
-    [0x28, 0xb5, 0x2f, 0xfd, ..] => true                          // zstd
-    [0x04, 0x22, 0x4d, 0x18, ..] => true                          // lz4
-    [0x02, 0x21, 0x4c, 0x18, ..] => true                          // lz4's older format
-    [0x50..=0x5f, 0x2a, 0x4d, 0x18, ..] => true                   // zstd or lz4, skippable frame
-    [0xfd, '7', 'z', 'X', 'Z', 0, ..] => true                     // xz
-    ['B', 'Z', 'h', _, '1', 'A', 'Y', '&', 'S', 'Y', ..] => true  // bzip2
-    ['P', 'K', 3, 4, ..] => true                                  // zip
-    else => false
-  }
-}
-
 pub fn open(path: Path, is_dry_run: Bool = false) -> Log {
   // This name is the one that goes in the journal.
   claim if succeeds {
@@ -50,11 +29,7 @@ pub fn open(path: Path, is_dry_run: Bool = false) -> Log {
   stat = file.stat()
   if stat.kind is :folder { fail file.error(:is_folder) }  // Only opening it to write says so.
   if stat.kind is not :file { fail file.error(:not_file) }
-
-  var signature = [u8(0); signature_size]
-  size = file.read_at(0, edit signature)
-  if is_compressed(signature[..size]) { fail Unsearchable.compressed }
-  if signature[..size] is [0xff, 0xfe, ..] | [0xfe, 0xff, ..] { fail Unsearchable.utf16 }
+  formats.check_searchable(file)
 
   id = LogId { name, device: stat.device, inode: stat.inode, created: log_ids.creation_time(file) }
   Log { file, id }

@@ -5,6 +5,7 @@ import io
 import ./bookmarks { Cursor }
 import ./cards
 import ./excerpts { Collector, Excerpt }
+import ./formats
 import ./journals { Batch, Era, Journal }
 import ./log_ids { LogId }
 import ./logs
@@ -32,7 +33,7 @@ pub data Counts {
 
 pub type Outcome =
   | scrubbed(name: Text, Counts)
-  | refused(name: Text, logs.Unsearchable)
+  | refused(name: Text, formats.Unsearchable)
   | failed(io.Error)
 
 // A file that's there and failed may be a rotated log that still needs its batch and its total.
@@ -195,7 +196,7 @@ pub fn run(plan: Plan) -> Report {
 
     outcome = Outcome.scrubbed("{path}", pass.scrub(path, plan.rescans)) catch e {
       match e {
-        logs.Unsearchable(kind) => :refused("{path}", kind)
+        formats.Unsearchable(kind) => :refused("{path}", kind)
         io.Error(cause) => :failed(cause)
       }
     }
