@@ -1,16 +1,15 @@
-// A log that a service may still be appending to.
+// Reads and writes a log that a service may still be appending to.
 import io
 import ./cards
 import ./formats
 import ./log_ids { LogId }
+import ./overlays { Overlay }
 
 // How much text on each side of a number is checked just before the number is overwritten.
 const margin = 32
 
-pub type Log { file: io.File, pub readonly id: LogId, pub readonly pretended: List<Pretended> = [] }
-
-// A piece that a dry run would have finished. It's read back as if that had been done.
-pub data Pretended { at: Size, bytes: List<u8> }
+// Reads see what a dry run has `pretended` to write, which is nothing in any other pass.
+pub type Log { file: io.File, pub readonly id: LogId, pub readonly pretended: Overlay = Overlay() }
 
 // How far a log had got when a pass came to it.
 pub data Extent { lines_end: Size, size: Size }
@@ -35,20 +34,7 @@ pub fn open(path: Path, is_dry_run: Bool = false) -> Log {
   Log { file, id }
 }
 
-pub fn Log.pretend(edit self, at: Size, piece: cards.Masked) {
-  @pretended.push(Pretended { at, bytes: piece.bytes })
-}
-
-// Adds the pretended masks to bytes that were read at `at`.
-fn Log.as_pretended(self, at: Size, take bytes: List<u8>) -> List<u8> {
-  for piece in @pretended {
-    for offset in max(at, piece.at)..min(at + bytes.size, piece.at + piece.bytes.size) {
-      bytes[offset - at] = piece.bytes[offset - piece.at]
-    }
-  }
-
-  bytes
-}
+pub fn Log.pretend(edit self, at: Size, piece: cards.Masked) { @pretended.add(at, piece.bytes) }
 
 // Reads bytes that the log is known to have had, so if they're gone, it has been cut short.
 fn Log.read(self, at: Size, size: Size) -> List<u8> {
@@ -58,7 +44,7 @@ fn Log.read(self, at: Size, size: Size) -> List<u8> {
 // Returns none if the log ends first.
 pub fn Log.read_if_there(self, at: Size, size: Size) -> List<u8>? {
   if at + size > @file.size() { return none }
-  @as_pretended(at, try @file.read_exact(at, size))
+  @pretended.apply(at, try @file.read_exact(at, size))
 }
 
 // These are the `size` bytes before `at`, or all of them if there are fewer.
@@ -76,7 +62,7 @@ pub fn Log.read_above(self, at: Size, size: Size) -> List<u8> {
   }
 
   from = max(at - size, 0)
-  @as_pretended(from, @read(from, at - from))
+  @pretended.apply(from, @read(from, at - from))
 }
 
 // Finds where the last finished line ends. `from` is in a line that's known to be finished, or just
@@ -136,7 +122,7 @@ pub fn Log.read_piece(self, at: Size, lines_end: Size, read_size: Size) -> Piece
 
   var size = read_size
   while size < lines_end - at {
-    seen = @as_pretended(at, @read(at, size))
+    seen = @pretended.apply(at, @read(at, size))
     for end in reverse 1..size + 1 {
       if cards.can_cut_at(seen, end) { return Piece { seen, size: end } }
     }
@@ -144,7 +130,7 @@ pub fn Log.read_piece(self, at: Size, lines_end: Size, read_size: Size) -> Piece
     size *= 2
   }
 
-  rest = @as_pretended(at, @read(at, lines_end - at))
+  rest = @pretended.apply(at, @read(at, lines_end - at))
   if not rest.ends_with("\n") { fail @file.error(:changed) }
   Piece { size: rest.size, seen: rest }
 }
