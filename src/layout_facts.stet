@@ -40,12 +40,6 @@ spec fn hides_the_stars(number: Number, text: [u8], layout: [u8]) -> Bool {
   }
 }
 
-proof fn stars_are_hidden(number: Number, text: [u8], layout: [u8]) {
-  require is_well_formed(layout), is_likely_number(text, number.start, layout)
-  require describes(number, number.start, layout)
-  claim hides_the_stars(number, text, layout)
-}
-
 proof fn found_numbers_hide_their_stars(found: [Number], text: [u8]) {
   claim every number in found {
     every layout in layouts {
@@ -55,6 +49,5 @@ proof fn found_numbers_hide_their_stars(found: [Number], text: [u8]) {
     }
   } by {
     layouts_are_well_formed()
-    stars_are_hidden(number, text, layout)
   }
 }

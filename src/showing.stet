@@ -49,7 +49,6 @@ proof fn found_numbers_list_the_leading_digits(found: [Number], text: [u8], at: 
   claim is_leading_digit_of_likely_number(text, at)
     == (text[at].is_digit() and is_listed_position(found, text, at))
 
-  layouts_are_well_formed()
   found_numbers_hide_their_stars(found, text)
 }
 
