@@ -117,6 +117,17 @@ pub proof fn cuts_change_nothing(
     number_reads_alike(policy, text, at, before, seen, size, start, layout)
   }
 
+  // Each of the text's cards is one of the piece's too, and so was found.
+  prove every start in at..at + size {
+    every layout in layouts {
+      if is_card(policy, [], text, start, layout) and not is_cut_off(text, at, start) {
+        any number in piece.numbers { describes(number, start - at, layout) }
+      }
+    }
+  } by {
+    prove is_same_card(policy, text, at, before, seen[..size], start - at, layout)
+  }
+
   if not is_after_digit(text, at) {
     prove every i in 0..size {
       if is_leading_digit_of_card(policy, before, seen[..size], i) {
